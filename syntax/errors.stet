@@ -1,0 +1,27 @@
+// Why an entry can be refused.
+
+// `at` is the byte offset, in the text that was given, of the character that's at fault.
+pub data ParseError { at: Size, problem: Problem }
+
+pub type Problem =
+  | blank_entry
+  | unclosed_parenthesis
+  | unopened_parenthesis
+  | empty_parentheses
+  | nested_too_deeply(Size)
+  | detached_accent
+
+ParseError is Shown {
+  fn text(self) -> Text { "{describe(@problem)} (at byte {@at})" }
+}
+
+fn describe(problem: Problem) -> Text {
+  match problem {
+    :blank_entry => "the entry is blank"
+    :unclosed_parenthesis => "a parenthesis is never closed"
+    :unopened_parenthesis => "a parenthesis was never opened"
+    :empty_parentheses => "there's nothing between the parentheses"
+    :nested_too_deeply(limit) => "parentheses are nested deeper than max_nesting, which is {limit}"
+    :detached_accent => "an accent is cut off from its letter"
+  }
+}

@@ -1,0 +1,56 @@
+// Turns an entry's tokens into parts.
+
+import ./errors { ParseError }
+import ./scanner { Item }
+import ./tree { Part, add_part }
+
+// A parenthesis that's still open, and the items that came before it.
+data Opening { at: Size, before: List<Item> }
+
+pub fn parse(text: Str, max_nesting: Size) -> List<Part> fails ParseError {
+  var items = List<Item>(), openings = List<Opening>()
+  for token in scanner.scan(text) {
+    match token {
+      :item(item) => items.push(item)
+      :open(at) => {
+        if openings.size >= max_nesting {
+          fail ParseError { at, problem: :nested_too_deeply(max_nesting) }
+        }
+
+        openings.push(Opening { at, before: replace(edit items, []) })
+      }
+      :close(at) => {
+        opening = openings.pop() else fail ParseError { at, problem: :unopened_parenthesis }
+        if is_blank(items) {
+          fail ParseError { at: opening.at, problem: :empty_parentheses }
+        }
+
+        group = to_parts(items)
+        items = take opening.before
+        items.push(:group(group))
+      }
+    }
+  }
+
+  if openings.last() is some(opening) {
+    fail ParseError { at: opening.at, problem: :unclosed_parenthesis }
+  }
+
+  if is_blank(items) { fail ParseError { at: 0, problem: :blank_entry } }
+  to_parts(items)
+}
+
+fn is_blank(items: [Item]) -> Bool { items.all(item => item is :space) }
+
+fn to_parts(items: [Item]) -> List<Part> {
+  var parts = List<Part>()
+  for item in items {
+    add_part(edit parts, match item {
+      :plain(char) => :required("{char}")
+      :space => :required(" ")
+      :group(inner) => :optional(inner)
+    })
+  }
+
+  parts
+}

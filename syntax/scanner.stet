@@ -1,0 +1,53 @@
+// Turns an entry's text into tokens.
+
+import unicode
+import ./errors { ParseError }
+import ./letters
+import ./tree { Part }
+
+// What a phrase is made of. The parser adds the groups, which are what it found in parentheses.
+pub type Item = plain(Char) | space | group(List<Part>)
+
+// The numbers are byte offsets, for error messages.
+pub type Token = open(Size) | close(Size) | item(Item)
+
+// `at` is a byte offset in the text that was given. For a letter, it's that of the word.
+data Character { char: Char, at: Size }
+
+pub fn scan(text: Str) -> List<Token> fails ParseError {
+  normalize(text).map(each => match each.char {
+    '(' => Token.open(each.at)
+    ')' => :close(each.at)
+    ' ' => :item(:space)
+    else => :item(:plain(each.char))
+  })
+}
+
+// Puts the text in NFC, with one space for each run of whitespace and none at either end. It goes a
+// word at a time, since NFC would otherwise move the offsets.
+fn normalize(text: Str) -> List<Character> fails ParseError {
+  var characters = List<Character>(), word_start = 0
+  for (at, char) in unicode.char_indices(text) {
+    if not (char is '(' | ')' or char.is_space()) { continue }
+    add_word(edit characters, text[word_start..at], word_start)
+    word_start = at + char.utf8_size()
+    if not char.is_space() {
+      characters.push(Character { char, at })
+    } else if characters.last() is some(last) and last.char != ' ' {
+      characters.push(Character { char: ' ', at })
+    }
+  }
+
+  add_word(edit characters, text[word_start..], word_start)
+  if characters.last() is some(last) and last.char == ' ' { characters.pop() }
+  characters
+}
+
+fn add_word(edit characters: List<Character>, word: Str, at: Size) fails ParseError {
+  chars = unicode.nfc(word).char_list()
+  if chars.first() is some(first) and letters.needs_a_letter(first) {
+    fail ParseError { at, problem: :detached_accent }
+  }
+
+  for char in chars { characters.push(Character { char, at }) }
+}

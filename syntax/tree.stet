@@ -1,0 +1,14 @@
+// What an entry is parsed into.
+
+// An entry is a list of parts, which are read one after another. Spaces stay where they were
+// written, so "(to) go" is an optional "to" and then a required " go".
+pub type Part = required(Text) | optional(List<Part>)
+
+// Adds a part, joining it to the one before if both are required.
+pub fn add_part(edit parts: List<Part>, take part: Part) {
+  if part is :required(text) and edit parts.last() is some(:required(before)) {
+    before.add(text)
+  } else {
+    parts.push(part)
+  }
+}
