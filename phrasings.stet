@@ -3,6 +3,8 @@
 
 pub module
 
+import ./forms/builder
+import ./forms/graph { Graph }
 import ./syntax/errors
 import ./syntax/parser
 import ./syntax/tree
@@ -12,10 +14,16 @@ pub type ParseError = errors.ParseError
 pub type Problem = errors.Problem
 
 // An entry of a glossary, a flash card or an answer key, once it has been parsed.
-pub type Entry { pub readonly parts: List<Part> }
+pub type Entry { pub readonly parts: List<Part>, graph: Graph }
 
 // Parses an entry. Parts are a tree that takes stack to walk, so parentheses may only be nested
 // `max_nesting` deep.
 pub fn parse(text: Str, max_nesting: Size = 100) -> Entry fails ParseError {
-  Entry { parts: parser.parse(text, max_nesting) }
+  parts = parser.parse(text, max_nesting)
+  graph = builder.build(parts)
+  Entry { parts, graph }
 }
+
+// Lists the phrases that the entry stands for. Alternatives come in the order they were written, an
+// optional part is first left out and then put in, and the last choice changes fastest.
+pub fn Entry.forms(self) -> List<Text> { @graph.forms() }

@@ -1,7 +1,7 @@
 // Turns an entry's tokens into parts.
 
 import ./errors { ParseError }
-import ./scanner { Item }
+import ./scanner { Item, Token }
 import ./tree { Part, add_part }
 
 // A parenthesis that's still open, and the items that came before it.
@@ -9,7 +9,8 @@ data Opening { at: Size, before: List<Item> }
 
 pub fn parse(text: Str, max_nesting: Size) -> List<Part> fails ParseError {
   var items = List<Item>(), openings = List<Opening>()
-  for token in scanner.scan(text) {
+  tokens = scanner.scan(text)
+  for token in tokens {
     match token {
       :item(item) => items.push(item)
       :open(at) => {
@@ -21,7 +22,7 @@ pub fn parse(text: Str, max_nesting: Size) -> List<Part> fails ParseError {
       }
       :close(at) => {
         opening = openings.pop() else fail ParseError { at, problem: :unopened_parenthesis }
-        if is_blank(items) {
+        if items.is_empty() {
           fail ParseError { at: opening.at, problem: :empty_parentheses }
         }
 
@@ -36,11 +37,11 @@ pub fn parse(text: Str, max_nesting: Size) -> List<Part> fails ParseError {
     fail ParseError { at: opening.at, problem: :unclosed_parenthesis }
   }
 
-  if is_blank(items) { fail ParseError { at: 0, problem: :blank_entry } }
+  if not tokens.any(is_visible) { fail ParseError { at: 0, problem: :blank_entry } }
   to_parts(items)
 }
 
-fn is_blank(items: [Item]) -> Bool { items.all(item => item is :space) }
+fn is_visible(token: Token) -> Bool { token is :item(item) and item is not :space }
 
 fn to_parts(items: [Item]) -> List<Part> {
   var parts = List<Part>()
