@@ -27,6 +27,10 @@ fn Builder.add_parts(edit self, from: [Tip], parts: [Part]) -> List<Tip> {
         included = @add_parts(tips, inner)
         @merge(omitted + included)
       }
+      :alternatives(choices) => {
+        ends = choices.flat_map(choice => @add_parts(tips, choice))
+        @merge(ends)
+      }
     }
   }
 

@@ -9,6 +9,7 @@ pub type Problem =
   | unopened_parenthesis
   | empty_parentheses
   | nested_too_deeply(Size)
+  | missing_alternative
   | detached_accent
 
 ParseError is Shown {
@@ -22,6 +23,7 @@ fn describe(problem: Problem) -> Text {
     :unopened_parenthesis => "a parenthesis was never opened"
     :empty_parentheses => "there's nothing between the parentheses"
     :nested_too_deeply(limit) => "parentheses are nested deeper than max_nesting, which is {limit}"
+    :missing_alternative => "a slash has nothing on one side"
     :detached_accent => "an accent is cut off from its letter"
   }
 }

@@ -2,7 +2,8 @@
 
 import ./errors { ParseError }
 import ./scanner { Item, Token }
-import ./tree { Part, add_part }
+import ./slashes
+import ./tree { Part }
 
 // A parenthesis that's still open, and the items that came before it.
 data Opening { at: Size, before: List<Item> }
@@ -26,7 +27,7 @@ pub fn parse(text: Str, max_nesting: Size) -> List<Part> fails ParseError {
           fail ParseError { at: opening.at, problem: :empty_parentheses }
         }
 
-        group = to_parts(items)
+        group = slashes.read_phrases(items)
         items = take opening.before
         items.push(:group(group))
       }
@@ -38,20 +39,7 @@ pub fn parse(text: Str, max_nesting: Size) -> List<Part> fails ParseError {
   }
 
   if not tokens.any(is_visible) { fail ParseError { at: 0, problem: :blank_entry } }
-  to_parts(items)
+  slashes.read_phrases(items)
 }
 
 fn is_visible(token: Token) -> Bool { token is :item(item) and item is not :space }
-
-fn to_parts(items: [Item]) -> List<Part> {
-  var parts = List<Part>()
-  for item in items {
-    add_part(edit parts, match item {
-      :plain(char) => :required("{char}")
-      :space => :required(" ")
-      :group(inner) => :optional(inner)
-    })
-  }
-
-  parts
-}

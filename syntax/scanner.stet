@@ -3,13 +3,28 @@
 import unicode
 import ./errors { ParseError }
 import ./letters
-import ./tree { Part }
+import ./tree { Part, add_part }
 
 // What a phrase is made of. The parser adds the groups, which are what it found in parentheses.
-pub type Item = plain(Char) | space | group(List<Part>)
+pub type Item = plain(Char) | space | slash(Size) | group(List<Part>)
 
-// The numbers are byte offsets, for error messages.
+// The numbers here and in a slash are byte offsets, for error messages.
 pub type Token = open(Size) | close(Size) | item(Item)
+
+// Converts items whose slashes have all been dealt with.
+pub fn to_parts(items: [Item]) -> List<Part> {
+  var parts = List<Part>()
+  for item in items {
+    add_part(edit parts, match item {
+      :plain(char) => :required("{char}")
+      :space => :required(" ")
+      :group(inner) => :optional(inner)
+      :slash(_) => panic("a slash was left in a word")
+    })
+  }
+
+  parts
+}
 
 // `at` is a byte offset in the text that was given. For a letter, it's that of the word.
 data Character { char: Char, at: Size }
@@ -18,6 +33,7 @@ pub fn scan(text: Str) -> List<Token> fails ParseError {
   normalize(text).map(each => match each.char {
     '(' => Token.open(each.at)
     ')' => :close(each.at)
+    '/' => :item(:slash(each.at))
     ' ' => :item(:space)
     else => :item(:plain(each.char))
   })
@@ -28,7 +44,7 @@ pub fn scan(text: Str) -> List<Token> fails ParseError {
 fn normalize(text: Str) -> List<Character> fails ParseError {
   var characters = List<Character>(), word_start = 0
   for (at, char) in unicode.char_indices(text) {
-    if not (char is '(' | ')' or char.is_space()) { continue }
+    if not (char is '(' | ')' | '/' or char.is_space()) { continue }
     add_word(edit characters, text[word_start..at], word_start)
     word_start = at + char.utf8_size()
     if not char.is_space() {
