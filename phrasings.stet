@@ -6,9 +6,11 @@ pub module
 import ./forms/builder
 import ./forms/graph { Graph }
 import ./syntax/errors
+import ./syntax/notation as declarations
 import ./syntax/parser
 import ./syntax/tree
 
+pub type Notation = declarations.Notation
 pub type Part = tree.Part
 pub type ParseError = errors.ParseError
 pub type Problem = errors.Problem
@@ -18,8 +20,9 @@ pub type Entry { pub readonly parts: List<Part>, graph: Graph }
 
 // Parses an entry. Parts are a tree that takes stack to walk, so parentheses may only be nested
 // `max_nesting` deep.
-pub fn parse(text: Str, max_nesting: Size = 100) -> Entry fails ParseError {
-  parts = parser.parse(text, max_nesting)
+pub fn parse(text: Str, notation: Notation = Notation.new(), max_nesting: Size = 100) -> Entry
+    fails ParseError {
+  parts = parser.parse(text, notation, max_nesting)
   graph = builder.build(parts)
   Entry { parts, graph }
 }

@@ -26,3 +26,21 @@ pub fn is_closing_mark(c: Char) -> Bool {
 
 // Single quotes are left out, since they may be a word's apostrophe.
 fn is_quotation_mark(c: Char) -> Bool { c is '"' | '“' | '”' | '„' | '«' | '»' }
+
+// Whether `c` is a digit of any script, or a raised or lowered one as in ¹/₂.
+pub fn is_digit(c: Char) -> Bool {
+  unicode.is_digit(c) or c is '⁰' | '¹' | '²' | '³' | '⁴'..='⁹' | '₀'..='₉'
+}
+
+// Whether `c` is a letter, or a mark that goes on one.
+pub fn is_letter(c: Char) -> Bool {
+  unicode.is_letter(c) or unicode.category(c) is :nonspacing_mark | :spacing_mark
+}
+
+// Whether `c` is in the same word as a letter beside it. That can't be told in scripts that put no
+// space between words, or before a particle as Korean doesn't.
+pub fn continues_word(c: Char) -> Bool {
+  is_letter(c)
+    and unicode.script(c) is not :han | :hiragana | :katakana | :hangul | :thai | :lao | :khmer
+      | :myanmar
+}

@@ -1,6 +1,7 @@
 // Turns an entry's tokens into parts.
 
 import ./errors { ParseError }
+import ./notation { Notation }
 import ./scanner { Item, Token }
 import ./slashes
 import ./tree { Part }
@@ -8,9 +9,9 @@ import ./tree { Part }
 // A parenthesis that's still open, and the items that came before it.
 data Opening { at: Size, before: List<Item> }
 
-pub fn parse(text: Str, max_nesting: Size) -> List<Part> fails ParseError {
+pub fn parse(text: Str, notation: Notation, max_nesting: Size) -> List<Part> fails ParseError {
   var items = List<Item>(), openings = List<Opening>()
-  tokens = scanner.scan(text)
+  tokens = scanner.scan(text, notation)
   for token in tokens {
     match token {
       :item(item) => items.push(item)

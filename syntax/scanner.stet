@@ -3,10 +3,12 @@
 import unicode
 import ./errors { ParseError }
 import ./letters
+import ./notation { Notation, protected_ends }
 import ./tree { Part, add_part }
 
-// What a phrase is made of. The parser adds the groups, which are what it found in parentheses.
-pub type Item = plain(Char) | space | slash(Size) | group(List<Part>)
+// What a phrase is made of. A protected character is in an exception or a fraction, and has no
+// special meaning. The parser adds the groups, which are what it found in parentheses.
+pub type Item = plain(Char) | protected(Char) | space | slash(Size) | group(List<Part>)
 
 // The numbers here and in a slash are byte offsets, for error messages.
 pub type Token = open(Size) | close(Size) | item(Item)
@@ -16,7 +18,7 @@ pub fn to_parts(items: [Item]) -> List<Part> {
   var parts = List<Part>()
   for item in items {
     add_part(edit parts, match item {
-      :plain(char) => :required("{char}")
+      :plain(char) | :protected(char) => :required("{char}")
       :space => :required(" ")
       :group(inner) => :optional(inner)
       :slash(_) => panic("a slash was left in a word")
@@ -29,14 +31,21 @@ pub fn to_parts(items: [Item]) -> List<Part> {
 // `at` is a byte offset in the text that was given. For a letter, it's that of the word.
 data Character { char: Char, at: Size }
 
-pub fn scan(text: Str) -> List<Token> fails ParseError {
-  normalize(text).map(each => match each.char {
-    '(' => Token.open(each.at)
-    ')' => :close(each.at)
-    '/' => :item(:slash(each.at))
+pub fn scan(text: Str, notation: Notation) -> List<Token> fails ParseError {
+  characters = normalize(text)
+  ends = protected_ends(notation, characters.map(character => character.char))
+  List.filled_by(characters.size, index => characters[index].token(ends[index] > index))
+}
+
+fn Character.token(self, is_protected: Bool) -> Token {
+  if is_protected { return :item(:protected(@char)) }
+  match @char {
+    '(' => :open(@at)
+    ')' => :close(@at)
+    '/' => :item(:slash(@at))
     ' ' => :item(:space)
-    else => :item(:plain(each.char))
-  })
+    else => :item(:plain(@char))
+  }
 }
 
 // Puts the text in NFC, with one space for each run of whitespace and none at either end. It goes a

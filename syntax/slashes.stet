@@ -60,7 +60,8 @@ fn shared_closing(last: [Item], others: [Choice]) -> Size {
 
   letter = last.find_last_where(item => not is_closing_mark(item)) else return 0
   marks = last[letter + 1..]
-  keeps_dot = marks.first() is some(:plain('.')) and ends.any(item => item is :plain('.'))
+  keeps_dot =
+    marks.first() is some(:plain('.')) and ends.any(item => item is :plain('.') | :protected('.'))
   if keeps_dot { marks.size - 1 } else { marks.size }
 }
 

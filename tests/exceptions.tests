@@ -1,0 +1,52 @@
+import phrasings { Notation, parse }
+
+fn forms(entry: Str, exceptions: [Str] = []) -> List<Text> {
+  var notation = Notation.new()
+  for exception in exceptions { notation.add_exception(exception) }
+  parse(entry, notation).forms()
+}
+
+test "a fraction is never split" {
+  entry = each("1/2", "1 3/4 cups", "1/100th", "0.5/2", "9/1/2027", "¹/₂", "١/٢")
+  expect forms(entry) == [entry]
+}
+
+test "other slashes around numbers still split" {
+  expect forms("1/2/half a cup") == ["1/2 a cup", "half a cup"]
+  expect forms("1/2 / 0.5") == ["1/2", "0.5"]
+  expect forms("1 / 2") == ["1", "2"]
+  expect forms("1st/2nd") == ["1st", "2nd"]
+}
+
+test "an exception is never split" {
+  expect forms("km/h") == ["km", "h"]
+  entry = each("km/h", "90km/h!", "KM/H", "時速90km/hで")
+  expect forms(entry, ["km/h"]) == [entry]
+}
+
+test "an exception can be an alternative or optional" {
+  expect forms("50 km/h/mph", ["km/h"]) == ["50 km/h", "50 mph"]
+  expect forms("m/s/km/h", ["km/h", "m/s"]) == ["m/s", "km/h"]
+  expect forms("50 (km/h)", ["km/h"]) == ["50", "50 km/h"]
+}
+
+test "an exception isn't found inside other words" {
+  expect forms("him/she", ["m/s"]) == ["him", "she"]
+  expect forms("km/hour", ["km/h"]) == ["km", "hour"]
+}
+
+test "exceptions that overlap all hold" {
+  expect forms("a/b/c", ["a/b", "b/c"]) == ["a/b/c"]
+  expect forms("m/s/s", ["m/s", "m/s/s"]) == ["m/s/s"]
+}
+
+test "an exception can hold parentheses, spaces, dots and accents" {
+  expect forms("(a) 401(k)", ["401(k)"]) == ["401(k)", "a 401(k)"]
+  expect forms("tea w/ milk", ["w/"]) == ["tea w/ milk"]
+  expect forms("AC /  DC", [" AC\t/ DC"]) == ["AC / DC"]
+  expect forms("Miss/Mrs.", ["Mrs."]) == ["Miss", "Mrs."]
+  expect forms("Mr./Mrs.", ["Mr."]) == ["Mr.", "Mrs."]
+  expect forms("é/a", ["e\u{301}/a"]) == ["é/a"]
+}
+
+test "a blank exception protects nothing" { expect forms("a/b", ["", " "]) == ["a", "b"] }
