@@ -11,6 +11,7 @@ import ./syntax/parser
 import ./syntax/tree
 
 pub type Notation = declarations.Notation
+pub type BadAbbreviation = declarations.BadAbbreviation
 pub type Part = tree.Part
 pub type ParseError = errors.ParseError
 pub type Problem = errors.Problem

@@ -44,3 +44,8 @@ pub fn continues_word(c: Char) -> Bool {
     and unicode.script(c) is not :han | :hiragana | :katakana | :hangul | :thai | :lao | :khmer
       | :myanmar
 }
+
+// A hyphen, or the en dash that's often typeset for one.
+pub fn is_hyphen(c: Char) -> Bool { c is '-' | '\u{2010}' | '\u{2011}' | '–' }
+
+pub fn is_apostrophe(c: Char) -> Bool { c is '\'' | '’' }

@@ -2,16 +2,63 @@
 
 import unicode
 import ./letters
+import ./word_edges { WordEdges }
 
-// The exceptions are kept in the form that they're compared in.
-pub type Notation { exceptions: List<List<Char>> }
+// What's declared is kept in the form that it's compared in.
+pub type Notation { exceptions: List<List<Char>>, abbreviations: Map<List<Char>, List<Text>> }
 
-pub fn Notation.new() -> Notation { Notation { exceptions: [] } }
+pub data BadAbbreviation { abbreviation: Text }
+
+BadAbbreviation is Shown {
+  fn text(self) -> Text {
+    "the abbreviation \"{@abbreviation}\" is blank, has no wordings, or has a wording that's blank or starts with a bare accent"
+  }
+}
+
+// An abbreviation that was found in an entry, which goes on up to `end`.
+pub data Expansion { end: Size, wordings: List<Text> }
+
+pub fn Notation.new() -> Notation { Notation { exceptions: [], abbreviations: Map() } }
 
 // Declares text that's kept as it's written, such as km/h, 401(k) or Mrs. It's found in either case
 // and after a number, as in 90KM/H, but not as part of a longer word.
 pub fn Notation.add_exception(edit self, text: Str) {
   @exceptions.push(normalize(text).char_list().map(unicode.fold_char))
+}
+
+// Declares that a word, in exactly this case, stands for any of some plain wordings. To keep the
+// abbreviation as a form too, list it among them. Declaring it again adds to its wordings.
+pub fn Notation.add_abbreviation(edit self, abbreviation: Str, wordings: [Text])
+    fails BadAbbreviation {
+  short = normalize(abbreviation)
+  long = wordings.map(wording => normalize(wording))
+  if short.is_empty() or long.is_empty() or not long.all(wording => can_be_a_form(wording)) {
+    fail BadAbbreviation { abbreviation }
+  }
+
+  @abbreviations.get_or_insert(short.char_list(), []).append(long)
+
+  // One such as w/o mustn't be split even where it isn't expanded.
+  @add_exception(short)
+}
+
+fn can_be_a_form(wording: Str) -> Bool {
+  wording.char_list().first() is some(first) and not letters.needs_a_letter(first)
+}
+
+// Returns the abbreviation that's a whole word at `start`, unless it's just a piece of a longer
+// exception, as km is of km/h. `ends` is from `protected_ends`.
+pub fn expansion_at(
+  notation: Notation,
+  chars: [Char],
+  start: Size,
+  ends: [Int],
+  edges: WordEdges,
+) -> Expansion? {
+  end = ends[start]
+  if end <= start or (start > 0 and ends[start - 1] > start) or ends[end - 1] > end { return none }
+  if not edges.stands_alone(start, end) { return none }
+  Expansion { end, wordings: try notation.abbreviations.get(chars[start..end]) }
 }
 
 // For each character, returns the furthest end of the exceptions and fractions that start there or

@@ -3,12 +3,19 @@
 import unicode
 import ./errors { ParseError }
 import ./letters
-import ./notation { Notation, protected_ends }
+import ./notation { Notation, expansion_at, protected_ends }
 import ./tree { Part, add_part }
+import ./word_edges { WordEdges }
 
 // What a phrase is made of. A protected character is in an exception or a fraction, and has no
 // special meaning. The parser adds the groups, which are what it found in parentheses.
-pub type Item = plain(Char) | protected(Char) | space | slash(Size) | group(List<Part>)
+pub type Item =
+  | plain(Char)
+  | protected(Char)
+  | space
+  | slash(Size)
+  | abbreviation(List<Text>)
+  | group(List<Part>)
 
 // The numbers here and in a slash are byte offsets, for error messages.
 pub type Token = open(Size) | close(Size) | item(Item)
@@ -20,6 +27,8 @@ pub fn to_parts(items: [Item]) -> List<Part> {
     add_part(edit parts, match item {
       :plain(char) | :protected(char) => :required("{char}")
       :space => :required(" ")
+      :abbreviation([only]) => :required(only)
+      :abbreviation(wordings) => :alternatives(wordings.map(wording => [Part.required(wording)]))
       :group(inner) => :optional(inner)
       :slash(_) => panic("a slash was left in a word")
     })
@@ -33,8 +42,22 @@ data Character { char: Char, at: Size }
 
 pub fn scan(text: Str, notation: Notation) -> List<Token> fails ParseError {
   characters = normalize(text)
-  ends = protected_ends(notation, characters.map(character => character.char))
-  List.filled_by(characters.size, index => characters[index].token(ends[index] > index))
+  chars = characters.map(character => character.char)
+  ends = protected_ends(notation, chars)
+  edges = WordEdges.new(chars)
+
+  var tokens = List<Token>(), index = 0
+  while index < characters.size {
+    if expansion_at(notation, chars, index, ends, edges) is some(expansion) {
+      tokens.push(:item(:abbreviation(expansion.wordings)))
+      index = expansion.end
+    } else {
+      tokens.push(characters[index].token(ends[index] > index))
+      index += 1
+    }
+  }
+
+  tokens
 }
 
 fn Character.token(self, is_protected: Bool) -> Token {

@@ -1,0 +1,64 @@
+import phrasings { BadAbbreviation, Notation, parse }
+
+fn glossary() -> Notation {
+  var notation = Notation.new()
+  notation.add_abbreviation("sb", ["somebody", "someone"])
+  notation.add_abbreviation("sth", ["something"])
+  notation.add_abbreviation("s", ["seconds"])
+  notation.add_abbreviation("re", ["about"])
+  notation.add_abbreviation("km", ["km", "kilometers"])
+  notation.add_abbreviation("w/o", ["without"])
+  notation.add_abbreviation("e.g.", ["for example"])
+  notation.add_exception("km/h")
+  notation
+}
+
+fn forms(entry: Str) -> List<Text> { parse(entry, glossary()).forms() }
+
+test "an abbreviation stands for its wordings" {
+  expect forms("sb/sth") == ["somebody", "someone", "something"]
+  expect forms("ask (sb) for sth.")
+    == ["ask for something.", "ask somebody for something.", "ask someone for something."]
+
+  expect forms("sb's") == ["somebody's", "someone's"]
+  expect forms("'sth'") == ["'something'"]
+  expect forms("5 km") == ["5 km", "5 kilometers"]
+}
+
+test "an abbreviation keeps its own slash and dots" {
+  expect forms("with/w/o milk") == ["with milk", "without milk"]
+  expect forms("like/e.g., tea") == ["like, tea", "for example, tea"]
+  expect forms("W/O") == ["W/O"]
+}
+
+test "only a whole word in the same case is an abbreviation" {
+  entry = each("husband", "Sb", "it's", "re-enter", "1990s", "u.s.", "km/h")
+  expect forms(entry) == [entry]
+  expect forms("cat(s)") == ["cat", "cats"]
+  expect forms("read(ing/s)") == ["read", "reading", "reads"]
+  expect forms("(re/un)do") == ["do", "redo", "undo"]
+}
+
+test "the longest abbreviation wins, and one that's declared again gains wordings" {
+  var notation = glossary()
+  notation.add_abbreviation("sth else", ["another thing"])
+  notation.add_abbreviation("sth else", ["more"])
+  expect parse("sth else/sth", notation).forms() == ["another thing", "more", "something"]
+}
+
+test "a wording is plain text, and not more shorthand" {
+  var notation = glossary()
+  notation.add_abbreviation("x", [" sb  (a/b) "])
+  expect parse("x", notation).forms() == ["sb (a/b)"]
+}
+
+test "an abbreviation has to stand for something" {
+  var notation = Notation.new()
+  expect notation.add_abbreviation(" ", ["a"]) fails BadAbbreviation { abbreviation: " " }
+  expect notation.add_abbreviation("x", []) fails BadAbbreviation { .. }
+  expect notation.add_abbreviation("x", ["a", each("", " ", "\u{301}")]) fails BadAbbreviation {
+    ..,
+  }
+
+  expect parse("x", notation).forms() == ["x"]
+}
