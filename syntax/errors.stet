@@ -10,6 +10,8 @@ pub type Problem =
   | empty_parentheses
   | nested_too_deeply(Size)
   | missing_alternative
+  | unattached_ending(Text)       // The ending, without its hyphen.
+  | ambiguous_ending(Text, Text)  // Two of the words that it could make.
   | detached_accent
 
 ParseError is Shown {
@@ -24,6 +26,8 @@ fn describe(problem: Problem) -> Text {
     :empty_parentheses => "there's nothing between the parentheses"
     :nested_too_deeply(limit) => "parentheses are nested deeper than max_nesting, which is {limit}"
     :missing_alternative => "a slash has nothing on one side"
+    :unattached_ending(ending) => "no shared letters show where the ending -{ending} attaches"
+    :ambiguous_ending(one, other) => "an ending could make either {one} or {other}"
     :detached_accent => "an accent is cut off from its letter"
   }
 }

@@ -49,3 +49,9 @@ pub fn continues_word(c: Char) -> Bool {
 pub fn is_hyphen(c: Char) -> Bool { c is '-' | '\u{2010}' | '\u{2011}' | '–' }
 
 pub fn is_apostrophe(c: Char) -> Bool { c is '\'' | '’' }
+
+// Returns a letter in lower case and without its accents.
+pub fn base_letter(c: Char) -> Char {
+  chars = unicode.nfd("{c}").char_list()
+  unicode.fold_char(if chars[1..].all(is_accent) { chars[0] } else { c })
+}

@@ -20,6 +20,10 @@ pub type Item =
 // The numbers here and in a slash are byte offsets, for error messages.
 pub type Token = open(Size) | close(Size) | item(Item)
 
+pub fn Item.char(self) -> Char? {
+  if self is :plain(char) | :protected(char) { char } else { none }
+}
+
 // Converts items whose slashes have all been dealt with.
 pub fn to_parts(items: [Item]) -> List<Part> {
   var parts = List<Part>()

@@ -1,6 +1,7 @@
 // Decides how far each slash reaches. No slash reaches out of its parentheses, so this reads one
 // level of them at a time.
 
+import ./endings { Ending }
 import ./errors { ParseError }
 import ./letters
 import ./scanner { Item, to_parts }
@@ -11,10 +12,29 @@ data Choice { items: [Item], slash_at: Size }
 
 // A slash with a space beside it separates whole phrases.
 pub fn read_phrases(items: [Item]) -> List<Part> fails ParseError {
-  (before, middle, after) = trim_spaces(items)
+  closed_up = close_up_endings(items)
+  (before, middle, after) = trim_spaces(closed_up)
   choices = split(middle, index => is_beside_space(middle, index))
-  if choices.is_empty() { return read_words(items) }
+  if choices.is_empty() { return read_words(closed_up) }
   around(before, [:alternatives(choices.map(choice => read_words(choice.items)))], after)
+}
+
+// An ending is part of a word however it's spaced, so this drops the spaces around its slash.
+fn close_up_endings(items: [Item]) -> List<Item> {
+  var kept = List<Item>()
+  for index, item in items {
+    if item is :space and kept.last() is some(:slash(_)) and endings.is_ending(items[index + 1..]) {
+      continue
+    }
+
+    if kept is [.., :space, :slash(_)] and endings.is_ending(items[index..]) {
+      _ = kept.remove(kept.size - 2)
+    }
+
+    kept.push(item)
+  }
+
+  kept
 }
 
 fn is_beside_space(items: [Item], index: Int) -> Bool {
@@ -42,8 +62,32 @@ fn read_word(items: [Item]) -> List<Part> fails ParseError {
   choices[0].items = choices[0].items[opening..]
   choices[last].items = choices[last].items[..choices[last].items.size - closing]
 
-  words = choices.map(choice => to_parts(choice.items))
-  around(items[..opening], [:alternatives(words)], items[items.size - closing..])
+  around(items[..opening], [:alternatives(spell_out(choices))], items[items.size - closing..])
+}
+
+// Converts a word's choices to parts. Each ending goes on the nearest whole word before it.
+fn spell_out(choices: [Choice]) -> List<List<Part>> fails ParseError {
+  var words = List<List<Part>>(), rest = choices
+  while rest is [word, ..] {
+    others = rest[1..]
+    count = if endings.takes_endings(word.items) {
+      others.find_where(other => not endings.is_ending(other.items)) else others.size
+    } else {
+      0
+    }
+
+    if count == 0 {
+      words.push(to_parts(word.items))
+    } else {
+      hanging =
+        others[..count].map(other => Ending { items: other.items[1..], slash_at: other.slash_at })
+      words.append(endings.attach(word.items, hanging))
+    }
+
+    rest = others[count..]
+  }
+
+  words
 }
 
 // How many marks at the start of the first word belong to the others too.

@@ -1,0 +1,106 @@
+import phrasings { Notation, ParseError, parse }
+
+fn forms(entry: Str) -> List<Text> { parse(entry).forms() }
+
+test "an ending replaces the word from the letters that they share" {
+  (word, ending, expected) = each(
+    ("actor", "tress", "actress"),
+    ("waiter", "tress", "waitress"),
+    ("emperor", "press", "empress"),
+    ("city", "ties", "cities"),
+    ("cactus", "ti", "cacti"),
+    ("criterion", "ia", "criteria"),
+    ("woman", "men", "women"),
+    ("big", "gger", "bigger"),
+    ("decision", "cide", "decide"),
+    ("sportif", "ive", "sportive"),
+    ("beau", "elle", "belle"),
+    ("léger", "ère", "légère"),
+    ("alemán", "ana", "alemana"),
+    ("amigo", "ga", "amiga"),
+    ("новый", "вая", "новая"),
+    ("लड़का", "की", "लड़की"),
+  )
+
+  expect forms("{word}/-{ending}") == [word, expected]
+}
+
+test "a place near the end wins, unless one further back shares much more" {
+  expect forms("heureux/-euse")[1] == "heureuse"
+  expect forms("instituteur/-trice")[1] == "institutrice"
+  expect forms("illustrator/-trix")[1] == "illustratrix"
+  expect forms("introduction/-troduce")[1] == "introduce"
+}
+
+test "an ending with nowhere to attach is reported" {
+  expect parse("Lehrer/-in") fails ParseError { at: 6, problem: :unattached_ending("in") }
+  entry = each(
+    "knife/-ves",
+    "blanco/-as",
+    "amigo/-a",
+    "horse/-s",
+    "fatigué/-e",
+    "man/-men",
+    "boy/-'s",
+    "actor/-(t)ress",
+    "(actor)/-tress",
+  )
+
+  expect parse(entry) fails ParseError { problem: :unattached_ending(_), .. }
+}
+
+test "an ending that fits two places equally well is reported" {
+  expect parse("analysis/-ses") fails ParseError {
+    at: 8,
+    problem: :ambiguous_ending("analyses", "analysises"),
+  }
+
+  expect parse("phenomenon/-na") fails ParseError { problem: :ambiguous_ending(_, _), .. }
+  expect parse("happy/-pier") fails ParseError { problem: :ambiguous_ending(_, _), .. }
+  expect parse("distributor/-trix") fails ParseError { problem: :ambiguous_ending(_, _), .. }
+  expect forms("analysis/-yses")[1] == "analyses"
+}
+
+test "an ending belongs to its word however the slash is spaced" {
+  slash = each("/-", " / -", " /-", "/ -", "/–")
+  expect forms("an actor{slash}tress sings") == ["an actor sings", "an actress sings"]
+  expect forms("actor{slash}tress / film star") == ["actor", "actress", "film star"]
+}
+
+test "each ending goes on the nearest whole word" {
+  expect forms("big/-gger/-ggest") == ["big", "bigger", "biggest"]
+  expect forms("actor/-tress/waiter/-tress!") == ["actor!", "actress!", "waiter!", "waitress!"]
+}
+
+test "endings and optional parts go together" {
+  expect forms("colo(u)r/-red") == ["color", "colour", "colored", "coloured"]
+  expect forms("actor(s)/-tress(es)") == ["actor", "actors", "actress", "actresses"]
+  expect forms("(air)man/-men") == ["man", "airman", "men", "airmen"]
+  expect forms("(ex-/co-)actor/-tress").size == 6
+  expect forms("an (actor/-tress)") == ["an", "an actor", "an actress"]
+}
+
+test "an ending doesn't cut into an exception's slash or an abbreviation" {
+  var notation = Notation.new()
+  notation.add_exception("km/h")
+  notation.add_abbreviation("sth", ["something"])
+  expect parse("km/h/-hr", notation).forms() == ["km/h", "km/hr"]
+  expect parse(each("km/h/-miles", "sth/-things"), notation) fails ParseError {
+    problem: :unattached_ending(_),
+    ..,
+  }
+}
+
+test "other hyphens are just text" {
+  expect forms("-ise/-ize/-yze") == ["-ise", "-ize", "-yze"]
+  expect forms("5/-5") == ["5", "-5"]
+  expect forms("+/-") == ["+", "-"]
+  expect forms("words in -ing") == ["words in -ing"]
+  expect forms("mother(-in-law)") == ["mother", "mother-in-law"]
+}
+
+test "nested endings don't multiply an entry's size" {
+  var entry = "a"
+  for _ in 0..99 { entry = "x({entry})yz/-zw/-zv" }
+  expect parse(entry).parts.size == 1
+}
