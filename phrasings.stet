@@ -4,7 +4,9 @@
 pub module
 
 import ./forms/builder
+import ./forms/comparison as comparing
 import ./forms/graph { Graph }
+import ./forms/matching
 import ./syntax/errors
 import ./syntax/notation as declarations
 import ./syntax/parser
@@ -12,6 +14,7 @@ import ./syntax/tree
 
 pub type Notation = declarations.Notation
 pub type BadAbbreviation = declarations.BadAbbreviation
+pub type Comparison = comparing.Comparison
 pub type Part = tree.Part
 pub type ParseError = errors.ParseError
 pub type Problem = errors.Problem
@@ -31,3 +34,12 @@ pub fn parse(text: Str, notation: Notation = Notation.new(), max_nesting: Size =
 // Lists the phrases that the entry stands for. Alternatives come in the order they were written, an
 // optional part is first left out and then put in, and the last choice changes fastest.
 pub fn Entry.forms(self) -> List<Text> { @graph.forms() }
+
+// Whether a typed answer is one of the forms. It doesn't list them, so it's quick however many
+// there are.
+pub fn Entry.accepts(self, answer: Str, comparison: Comparison = Comparison {}) -> Bool {
+  key = comparison.key(comparison.tidy(answer))
+
+  // A path that leaves out every part spells nothing, and isn't a form.
+  not key.is_empty() and matching.has_key(@graph, key, comparison)
+}

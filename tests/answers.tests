@@ -1,0 +1,53 @@
+import phrasings { Comparison, parse }
+
+const forgiving = Comparison {
+  ignore_case: true,
+  ignore_accents: true,
+  ignore_extra_spaces: true,
+  ignore_quote_style: true,
+}
+
+test "an answer has to be one whole form" {
+  entry = parse("(to) give up/in")
+  expect entry.accepts(each("give up", "to give in"))
+  wrong = each("give", "to", "give up in", "giveup", "to give ups", "(to) give up/in")
+  expect not entry.accepts(wrong, each(Comparison {}, forgiving))
+}
+
+test "an empty answer is never right, even if every part is optional" {
+  expect not parse("(a) (b)").accepts(each("", " ", "\u{301}"), each(Comparison {}, forgiving))
+}
+
+test "each option forgives just its own kind of difference" (comparison: Comparison) {
+  entry = parse("l'été (dernier)")
+  expect entry.accepts("l'été dernier", comparison)
+  expect entry.accepts("L'ÉTÉ", comparison) == comparison.ignore_case
+  expect entry.accepts("l'ete", comparison) == comparison.ignore_accents
+  expect entry.accepts(" l'été \u{a0}dernier\n", comparison) == comparison.ignore_extra_spaces
+  expect entry.accepts("l’été", comparison) == comparison.ignore_quote_style
+}
+
+test "it doesn't matter how an accent was typed" {
+  expect parse("café(s)").accepts("cafe\u{301}s")
+  expect parse("Việt (Nam)").accepts(each("Viê\u{323}t", "Vie\u{323}\u{302}t"))
+  expect parse("ب\u{651}\u{64e}").accepts(each("ب\u{651}\u{64e}", "ب\u{64e}\u{651}"))
+}
+
+test "ignoring case follows Unicode, across parts" {
+  expect parse("Stras(s)e").accepts("STRAßE", forgiving)
+  expect parse("Maß").accepts("MASS", forgiving)
+  expect not parse("Maß").accepts("MAS", forgiving)
+  expect parse("οδό(ς)").accepts("ΟΔΟΣ", forgiving)
+}
+
+test "vowel signs and voicing marks aren't accents" {
+  expect not parse("लड़की").accepts("लड़के", forgiving)
+  expect not parse("がき").accepts("かき", forgiving)
+}
+
+test "an answer is checked without listing the forms" {
+  entry = parse("yes/no ".repeat(200))
+  expect entry.accepts("no yes ".repeat(100).trim())
+  expect not entry.accepts("no yes ".repeat(100) + "no")
+  expect not parse("(a)".repeat(200)).accepts("a".repeat(100) + "b")
+}
