@@ -5,6 +5,7 @@ pub module
 
 import ./forms/builder
 import ./forms/comparison as comparing
+import ./forms/counting
 import ./forms/graph { Graph }
 import ./forms/matching
 import ./syntax/errors
@@ -15,6 +16,7 @@ import ./syntax/tree
 pub type Notation = declarations.Notation
 pub type BadAbbreviation = declarations.BadAbbreviation
 pub type Comparison = comparing.Comparison
+pub type TooManyForms = counting.TooManyForms
 pub type Part = tree.Part
 pub type ParseError = errors.ParseError
 pub type Problem = errors.Problem
@@ -34,6 +36,12 @@ pub fn parse(text: Str, notation: Notation = Notation.new(), max_nesting: Size =
 // Lists the phrases that the entry stands for. Alternatives come in the order they were written, an
 // optional part is first left out and then put in, and the last choice changes fastest.
 pub fn Entry.forms(self) -> List<Text> { @graph.forms() }
+
+// Returns how many forms there are, without listing them, or fails if that's more than `limit`. A
+// limit also bounds the work, which a short but hostile entry could otherwise make enormous.
+pub fn Entry.count(self, limit: Int = Int.max_value()) -> Int fails TooManyForms {
+  counting.count(@graph, limit)
+}
 
 // Whether a typed answer is one of the forms. It doesn't list them, so it's quick however many
 // there are.
