@@ -43,4 +43,4 @@ pub fn parse(text: Str, notation: Notation, max_nesting: Size) -> List<Part> fai
   slashes.read_phrases(items)
 }
 
-fn is_visible(token: Token) -> Bool { token is :item(item) and item is not :space }
+fn is_visible(token: Token) -> Bool { token is :item(item) and item is not :space | :slash(_) }

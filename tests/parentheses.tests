@@ -11,7 +11,7 @@ test "whitespace and accents are normalized" {
 }
 
 test "a malformed entry is reported where it goes wrong" {
-  expect parse(each("", " \n", "( )")) fails ParseError { at: 0, problem: :blank_entry }
+  expect parse(each("", " \n", "( )", "( )/( )")) fails ParseError { at: 0, problem: :blank_entry }
   expect parse("colo(ur") fails ParseError { at: 4, problem: :unclosed_parenthesis }
   expect parse("colou)r") fails ParseError { at: 5, problem: :unopened_parenthesis }
   expect parse("f()") fails ParseError { at: 1, problem: :empty_parentheses }

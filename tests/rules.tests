@@ -1,0 +1,114 @@
+// Tries the rules of NOTES.md on jumbles of awkward text.
+
+import phrasings { Comparison, Entry, Notation, parse }
+import random
+import unicode
+
+const characters = "a|A|é|e\u{301}|\u{323}|ß|ss|ς|한|’|'|1|-|.|!|\"|¿"
+const shorthand = "tor|/-tress|/-ssa|km/h|sb|w/o|3/4|(a)|(s)|( )| | |\t|/|/| / |(|)"
+const pieces: List<Text> = "{characters}|{shorthand}".split('|').map(piece => "{piece}")
+
+fn jumble(edit rng: random.Rng) -> Text {
+  size = 1 + rng.below(8)
+  List.filled_by(size, _ => pieces[rng.below(pieces.size)]).join("")
+}
+
+fn glossary() -> Notation {
+  var notation = Notation.new()
+  notation.add_exception("km/h")
+  notation.add_abbreviation("sb", ["someone", "sb"])
+  notation.add_abbreviation("w/o", ["with no"])
+  notation
+}
+
+// Compares whole texts, where the package goes a character at a time.
+fn comparable(text: Str, comparison: Comparison) -> Text {
+  var out = unicode.nfd(text)
+  if comparison.ignore_extra_spaces { out = unicode.words(out).join(" ") }
+  if comparison.ignore_case { out = unicode.fold_full(out) }
+  if comparison.ignore_accents { out = out.replace("\u{301}", "").replace("\u{323}", "") }
+  if comparison.ignore_quote_style { out = out.replace("’", "'") }
+  out
+}
+
+fn near_misses(form: Str) -> List<Text> {
+  shorter = form.first_chars(form.char_count() - 1)
+  [
+    form,
+    shorter,
+    unicode.upper(form),
+    unicode.nfd(form),
+    " {form}",
+    "{form}a",
+    form.replace("é", "e"),
+    form.replace("'", "’"),
+  ]
+}
+
+fn expect_sound_forms(entry: Entry) {
+  forms = entry.forms()
+  expect not forms.is_empty() and entry.count(limit: forms.size) == forms.size
+  expect entry.count(limit: forms.size - 1) fails _
+  expect Set.of(forms.map(form => unicode.nfc(form))).size == forms.size
+  for form in forms {
+    expect not form.is_empty() and form == unicode.words(form).join(" ")
+    expect entry.accepts(form)
+  }
+}
+
+test "an answer is accepted exactly when it's a listed form" (comparison: Comparison, seed: u32) {
+  var rng = random.new(Int(seed))
+  notation = glossary()
+  for _ in 0..20 {
+    entry = parse(jumble(edit rng), notation) catch _ { continue }
+    forms = entry.forms()
+    listed = forms.map(form => comparable(form, comparison))
+    for answer in forms.flat_map(form => near_misses(form)) + [jumble(edit rng)] {
+      expect entry.accepts(answer, comparison) == listed.has(comparable(answer, comparison))
+    }
+  }
+}
+
+test "forms are tidy, distinct and counted, and errors point into the text" {
+  set_time_limit(120s)
+  var rng = random.new(2), parsed = 0
+  notation = glossary()
+  for _ in 0..20_000 {
+    text = jumble(edit rng)
+    entry = parse(text, notation) catch error {
+      expect error.at < text.size and text.is_boundary(error.at)
+      continue
+    }
+
+    expect_sound_forms(entry)
+    parsed += 1
+  }
+
+  expect parsed > 5000
+}
+
+test "whatever is around an exception or a fraction, it's never split" {
+  set_time_limit(120s)
+  var rng = random.new(3), notation = glossary()
+  notation.add_exception("x/y")
+  for _ in 0..10_000 {
+    for (left, right) in [("7", "8"), ("x", "y")] {
+      before = jumble(edit rng)
+      after = jumble(edit rng)
+
+      // The digits keep the exception from being part of a longer word.
+      whole = "{left}/{right}"
+      forms = parse("{before}0{whole}0{after}", notation).forms() catch _ { continue }
+      expect forms.any(form => form.contains(whole))
+      for form in forms {
+        expect form.count(left) == form.count(whole) and form.count(right) == form.count(whole)
+      }
+    }
+  }
+}
+
+test "any text is either refused or has sound forms" (text: Text) {
+  entry = parse(text, glossary()) catch _ { return }
+  _ = entry.count(limit: 1000) catch _ { return }
+  expect_sound_forms(entry)
+}
