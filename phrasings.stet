@@ -6,7 +6,7 @@ pub module
 import ./forms/builder
 import ./forms/comparison as comparing
 import ./forms/counting
-import ./forms/graph { Graph }
+import ./forms/graph { AnyText, Graph, is_listed }
 import ./forms/matching
 import ./syntax/errors
 import ./syntax/notation as declarations
@@ -35,7 +35,12 @@ pub fn parse(text: Str, notation: Notation = Notation.new(), max_nesting: Size =
 
 // Lists the phrases that the entry stands for. Alternatives come in the order they were written, an
 // optional part is first left out and then put in, and the last choice changes fastest.
-pub fn Entry.forms(self) -> List<Text> { @graph.forms() }
+pub fn Entry.forms(self) -> List<Text> {
+  claim result.all_distinct(form => form)
+  claim every form in result { not form.is_empty() }
+
+  @graph.forms()
+}
 
 // Returns how many forms there are, without listing them, or fails if that's more than `limit`. A
 // limit also bounds the work, which a short but hostile entry could otherwise make enormous.
@@ -50,4 +55,31 @@ pub fn Entry.accepts(self, answer: Str, comparison: Comparison = Comparison {}) 
 
   // A path that leaves out every part spells nothing, and isn't a form.
   not key.is_empty() and matching.has_key(@graph, key, comparison)
+}
+
+// An answer is accepted exactly when a listed form has the same key, and that key isn't empty.
+pub proof fn accepts_exactly_the_forms(entry: Entry, answer: Str, comparison: Comparison) {
+  claim if entry.forms() returns forms
+      and comparison.tidy(answer) returns typed
+      and entry.accepts(answer, comparison) returns is_accepted {
+    is_accepted
+      == (comparison.key_of(typed).size > 0
+        and any form in forms { comparison.key_of(form) == comparison.key_of(typed) })
+  }
+
+  if entry.forms() returns forms and comparison.tidy(answer) returns typed {
+    key = comparison.key_of(typed)
+    prove every form in forms {
+      matching.spells_key(entry.graph, 0, comparison.key_of(form), comparison)
+    } by {
+      matching.text_has_key(entry.graph, 0, form, comparison)
+    }
+
+    if key.size > 0 and matching.spells_key(entry.graph, 0, key, comparison) {
+      matching.key_has_text(entry.graph, 0, key, comparison)
+      text = AnyText { bytes: matching.text_with_key(entry.graph, 0, key, comparison) }
+      prove text.bytes.size > 0 and entry.graph.spells(0, text.bytes)
+      prove is_listed(text.bytes, forms)
+    }
+  }
 }

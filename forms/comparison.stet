@@ -20,7 +20,19 @@ pub fn Comparison.tidy(self, answer: Str) -> Text {
 // Two texts are the same under the comparison if they have the same key. It's made one character at
 // a time, so that a form's key is the keys of its pieces, one after another.
 pub fn Comparison.key(self, text: Str) -> List<Char> {
-  text.char_list().flat_map(char => @char_key(char))
+  claim result == @key_of(text)
+
+  chars = text.char_list()
+  var key = List<Char>()
+  for done, char in chars {
+    invariant key == utf8_chars(text)[..done].flat_map(code => @code_key(code))
+
+    piece = @char_key(char)
+    prove piece == @code_key(Int(char))
+    key.append(piece)
+  }
+
+  key
 }
 
 fn Comparison.char_key(self, char: Char) -> List<Char> {
@@ -35,4 +47,24 @@ table straighten(char: Char) -> Char {
   '‘' or '’' or '‚' => '\''
   '“' or '”' or '„' => '"'
   else              => char
+}
+
+// The key of a text of any size.
+pub spec fn Comparison.key_of(self, text: [u8]) -> List<Char> {
+  utf8_chars(text).flat_map(code => @code_key(code))
+}
+
+spec fn Comparison.code_key(self, code: Int) -> List<Char> {
+  if 0 <= code <= 0x10ffff and Char.of(u32(code)) is some(char) and @char_key(char) returns key {
+    return key
+  }
+
+  []
+}
+
+pub proof fn keys_join(comparison: Comparison, first: Str, rest: [u8]) {
+  claim comparison.key_of(first.bytes + rest) == comparison.key_of(first) + comparison.key_of(rest)
+
+  utf8_chars_join(first, rest)
+  flat_map_join(utf8_chars(first), utf8_chars(rest), code => comparison.code_key(code))
 }
