@@ -5,8 +5,32 @@ pub type Attachment = at(Size) | nowhere | tied(Size, Size)
 
 // Picks the place that fits best, out of those from `first` on.
 pub fn find(word: [Char], first: Size, ending: [Char]) -> Attachment {
+  // An ending is attached exactly when one place fits better than all the others.
+  claim every place in first..word.size {
+    (result == :at(place)) == is_best_place(word, first, ending, place)
+  }
+
+  // It never goes where its first letter isn't shared, and never just cuts the word short.
+  claim if result is :at(place) {
+    first <= place < word.size
+      and ending.size > 0
+      and word[place] == ending[0]
+      and not ending.is_prefix_of(word[place..])
+  }
+
   var attachment = Attachment.nowhere, best = -1
   for place in first..word.size {
+    invariant every earlier in first..place { score_at(word, ending, earlier) <= best }
+    invariant match attachment {
+      :nowhere => best == -1
+      :at(one) => first <= one < place
+        and score_at(word, ending, one) == best >= 0
+        and every other in first..place { other == one or score_at(word, ending, other) < best }
+      :tied(one, other) => first <= one < other < place
+        and score_at(word, ending, one) == best
+        and score_at(word, ending, other) == best
+    }
+
     score = fit(word[place..], ending) else continue
     if score > best {
       attachment = :at(place)
@@ -34,7 +58,22 @@ fn fit(replaced: [Char], ending: [Char]) -> Size? {
 }
 
 fn shared_letters(a: [Char], b: [Char]) -> Size {
+  claim result <= min(a.size, b.size) and a[..result] == b[..result]
+  claim result == min(a.size, b.size) or a[result] != b[result]
+
   var count = 0
   while count < a.size and count < b.size and a[count] == b[count] { count += 1 }
   count
+}
+
+spec fn is_best_place(word: [Char], first: Int, ending: [Char], place: Int) -> Bool {
+  score_at(word, ending, place) >= 0 and every other in first..word.size {
+    other == place or score_at(word, ending, other) < score_at(word, ending, place)
+  }
+}
+
+// This is -1 where the ending doesn't fit.
+spec fn score_at(word: [Char], ending: [Char], place: Int) -> Int {
+  if 0 <= place < word.size and fit(word[place..], ending) returns some(score) { return score }
+  -1
 }

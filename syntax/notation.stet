@@ -64,18 +64,62 @@ pub fn expansion_at(
 // For each character, returns the furthest end of the exceptions and fractions that start there or
 // earlier. So the character at `index` is inside one if `result[index] > index`.
 pub fn protected_ends(notation: Notation, chars: [Char]) -> List<Int> {
+  claim result.size == chars.size
+  claim every slash in 0..chars.size {
+    if is_between_digits(chars, slash) { result[slash] > slash }
+  }
+
+  claim every index in 0..chars.size {
+    every start in 0..=index {
+      covers_exceptions_at(notation, chars.map(unicode.fold_char), start, result[index])
+    }
+  }
+
   folded = chars.map(unicode.fold_char)
   var ends = List<Int>(), end = 0
   for start in 0..chars.size {
-    if is_fraction_at(chars, start) { end = max(end, start + 3) }
-    for exception in notation.exceptions {
-      if is_exception_at(folded, start, exception) { end = max(end, start + exception.size) }
+    invariant ends.size == start
+    invariant if is_between_digits(chars, start) { end > start }
+    invariant every slash in 0..start {
+      if is_between_digits(chars, slash) { ends[slash] > slash }
     }
 
+    invariant every earlier in 0..start { covers_exceptions_at(notation, folded, earlier, end) }
+    invariant every index in 0..start {
+      every earlier in 0..=index { covers_exceptions_at(notation, folded, earlier, ends[index]) }
+    }
+
+    if is_fraction_at(chars, start) { end = max(end, start + 3) }
+    end = max(end, exception_end(notation, folded, start))
     ends.push(end)
   }
 
   ends
+}
+
+// Returns where the longest exception at `start` ends, or `start` if there's none.
+fn exception_end(notation: Notation, folded: [Char], start: Size) -> Int {
+  claim covers_exceptions_at(notation, folded, start, result)
+
+  var end: Int = start
+  for exception in notation.exceptions {
+    if is_exception_at(folded, start, exception) { end = max(end, start + exception.size) }
+  }
+
+  end
+}
+
+spec fn is_between_digits(chars: [Char], slash: Int) -> Bool {
+  0 < slash < chars.size - 1
+    and chars[slash] == '/'
+    and letters.is_digit(chars[slash - 1])
+    and letters.is_digit(chars[slash + 1])
+}
+
+spec fn covers_exceptions_at(notation: Notation, folded: [Char], start: Size, end: Int) -> Bool {
+  every exception in notation.exceptions {
+    if is_exception_at(folded, start, exception) returns true { start + exception.size <= end }
+  }
 }
 
 fn is_fraction_at(chars: [Char], start: Size) -> Bool {
