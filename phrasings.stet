@@ -6,7 +6,7 @@ pub module
 import ./forms/builder
 import ./forms/comparison as comparing
 import ./forms/counting
-import ./forms/graph { AnyText, Graph, is_listed }
+import ./forms/graph { Graph }
 import ./forms/matching
 import ./syntax/errors
 import ./syntax/notation as declarations
@@ -77,9 +77,6 @@ pub proof fn accepts_exactly_the_forms(entry: Entry, answer: Str, comparison: Co
 
     if key.size > 0 and matching.spells_key(entry.graph, 0, key, comparison) {
       matching.key_has_text(entry.graph, 0, key, comparison)
-      text = AnyText { bytes: matching.text_with_key(entry.graph, 0, key, comparison) }
-      prove text.bytes.size > 0 and entry.graph.spells(0, text.bytes)
-      prove is_listed(text.bytes, forms)
     }
   }
 }

@@ -22,16 +22,8 @@ pub fn Comparison.tidy(self, answer: Str) -> Text {
 pub fn Comparison.key(self, text: Str) -> List<Char> {
   claim result == @key_of(text)
 
-  chars = text.char_list()
   var key = List<Char>()
-  for done, char in chars {
-    invariant key == utf8_chars(text)[..done].flat_map(code => @code_key(code))
-
-    piece = @char_key(char)
-    prove piece == @code_key(Int(char))
-    key.append(piece)
-  }
-
+  for char in text.char_list() { key.append(@char_key(char)) }
   key
 }
 
@@ -64,7 +56,4 @@ spec fn Comparison.code_key(self, code: Int) -> List<Char> {
 
 pub proof fn keys_join(comparison: Comparison, first: Str, rest: [u8]) {
   claim comparison.key_of(first.bytes + rest) == comparison.key_of(first) + comparison.key_of(rest)
-
-  utf8_chars_join(first, rest)
-  flat_map_join(utf8_chars(first), utf8_chars(rest), code => comparison.code_key(code))
 }

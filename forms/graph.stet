@@ -93,9 +93,9 @@ fn Graph.first_links(self) -> List<Int> {
 }
 
 // Unlike a Text, this has no limit on its size, and nor has what a path spells.
-pub spec data AnyText { bytes: List<u8> }
+spec data AnyText { bytes: List<u8> }
 
-pub spec fn is_listed(text: [u8], texts: [Text]) -> Bool {
+spec fn is_listed(text: [u8], texts: [Text]) -> Bool {
   any listed in texts { listed.bytes == text }
 }
 
