@@ -3,7 +3,8 @@
 ## Open questions about the spec
 - **Is an abbreviation one of its own forms?** Here it isn't: `sb` gives just the wordings that the caller lists for it, and the caller can list `sb` among them.
 - **What does a slash with a space on only one side separate?** Here it's whole phrases, as in `give up/ surrender`.
-- **When is an ending's place clear?** Here the word and the ending have to share letters, and one place has to be the best. So `Lehrer/-in` and `amigo/-a`, which share none near the end, are reported and not guessed at.
+- **When is an ending's place clear?** Here the word and the ending have to share letters, and one place has to be the best, as README.md describes. So `Lehrer/-in` and `amigo/-a` are reported and not guessed at. But letters can be shared by chance, and `hero/-es` gives "hes".
+- **Can an ending hang without a slash?** Here it can't. The hyphen is plain text in `actor, -tress` and `actor (-tress)`, since `words in -ing` and `mother(-in-law)` look the same. So is a hanging prefix, as in `pre-/post-war`.
 
 ## Rules that must always hold
 1. An answer is accepted exactly when it's one of the listed forms, under the comparison that I chose.
@@ -12,3 +13,16 @@
 4. My exceptions, and fractions such as 1/2, are never split at their slash.
 5. An ending with no clear place to attach is reported, and never guessed at or dropped.
 6. Leaving out an optional part never leaves a stray space.
+
+## Other rules
+- An entry is put in NFC, and each run of whitespace becomes one space. An accent equals itself however it was typed, even in an exact comparison.
+- An entry is refused if it's blank, has unmatched or empty parentheses, has a slash with nothing on one side, or parts an accent from its letter. `ice( )cream` has an optional space.
+- Forms come in the order that alternatives were written, with an optional part first left out, and the last choice changing fastest.
+- Punctuation closes up over a part that's left out: `thanks (a lot)!` gives "thanks!".
+- A word is what's between spaces, so a tight slash takes in hyphens and apostrophes: `left/right-handed` gives "left" and "right-handed".
+- Words keep their punctuation when each has its own, as in `yes!/no?` and `Mr./Mrs.`. Phrases never share any.
+- An exception is found in either case, and beside digits, but not inside a longer word. Its parentheses, spaces and dots are plain text too. It has to be spaced as it was declared, and a fraction has no spaces, so `1 / 2` is two alternatives.
+- An abbreviation is expanded only as a whole word in its declared case, and the longest wins. It may take a possessive, as in `sb's`. It's also an exception, and its wordings are plain text.
+- An ending belongs to the nearest whole word before it, however its slash is spaced, so `an actor / -tress sings` gives two whole sentences.
+- An ending can't replace the whole word, only shorten it, or reach back over an exception's slash, an abbreviation or alternatives in parentheses. Only required letters are compared, and optional ones after the place are replaced too.
+- After a word that starts with a hyphen, the others are suffixes and not endings, as in `-ise/-ize`.
