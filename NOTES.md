@@ -13,9 +13,11 @@
 4. My exceptions, and fractions such as 1/2, are never split at their slash.
 5. An ending with no clear place to attach is reported, and never guessed at or dropped.
 6. Leaving out an optional part never leaves a stray space.
+7. An answer that's accepted is still accepted when the comparison ignores more.
 
 ## Other rules
 - An entry is put in NFC, and each run of whitespace becomes one space. An accent equals itself however it was typed, even in an exact comparison.
+- The Greek iota under a letter can be ignored as an accent (τω for τῷ), or as case (ΤΩ͂Ι). When both are ignored, either way is accepted, but an answer has to treat all such iotas alike.
 - An entry is refused if it's blank, has unmatched or empty parentheses, has a slash with nothing on one side, or parts an accent from its letter. `ice( )cream` has an optional space.
 - Forms come in the order that alternatives were written, with an optional part first left out, and the last choice changing fastest.
 - Punctuation closes up over a part that's left out: `thanks (a lot)!` gives "thanks!".

@@ -51,32 +51,25 @@ pub fn Entry.count(self, limit: Int = Int.max_value()) -> Int fails TooManyForms
 // Whether a typed answer is one of the forms. It doesn't list them, so it's quick however many
 // there are.
 pub fn Entry.accepts(self, answer: Str, comparison: Comparison = Comparison {}) -> Bool {
-  key = comparison.key(comparison.tidy(answer))
-
-  // A path that leaves out every part spells nothing, and isn't a form.
-  not key.is_empty() and matching.has_key(@graph, key, comparison)
+  typed = comparison.tidy(answer)
+  comparing.foldings(comparison).any(folding => matching.has_text(@graph, typed, folding))
 }
 
-// An answer is accepted exactly when a listed form has the same key, and that key isn't empty.
+// An answer is accepted exactly when the comparison makes it the same as a listed form.
 pub proof fn accepts_exactly_the_forms(entry: Entry, answer: Str, comparison: Comparison) {
   claim if entry.forms() returns forms
       and comparison.tidy(answer) returns typed
       and entry.accepts(answer, comparison) returns is_accepted {
-    is_accepted
-      == (comparison.key_of(typed).size > 0
-        and any form in forms { comparison.key_of(form) == comparison.key_of(typed) })
+    is_accepted == any form in forms { comparing.equates(comparison, form, typed) }
   }
 
   if entry.forms() returns forms and comparison.tidy(answer) returns typed {
-    key = comparison.key_of(typed)
-    prove every form in forms {
-      matching.spells_key(entry.graph, 0, comparison.key_of(form), comparison)
+    prove every folding in comparing.foldings(comparison) {
+      matching.matches(entry.graph, typed, folding)
+        == (folding.key_of(typed).size > 0
+          and any form in forms { folding.key_of(form) == folding.key_of(typed) })
     } by {
-      matching.text_has_key(entry.graph, 0, form, comparison)
-    }
-
-    if key.size > 0 and matching.spells_key(entry.graph, 0, key, comparison) {
-      matching.key_has_text(entry.graph, 0, key, comparison)
+      matching.keys_of_listed(entry.graph, forms, folding.key_of(typed), folding)
     }
   }
 }

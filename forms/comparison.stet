@@ -1,7 +1,7 @@
 // How a typed answer is compared with a form.
 
 import unicode
-import ../syntax/letters
+import ./folding { Folding }
 
 // With nothing ignored, an answer has to be a form exactly. Even then, an accented letter is the
 // same whether it was typed as one character or two.
@@ -17,43 +17,28 @@ pub fn Comparison.tidy(self, answer: Str) -> Text {
   unicode.nfc(if @ignore_extra_spaces { unicode.words(answer).join(" ") } else { answer })
 }
 
-// Two texts are the same under the comparison if they have the same key. It's made one character at
-// a time, so that a form's key is the keys of its pieces, one after another.
-pub fn Comparison.key(self, text: Str) -> List<Char> {
-  claim result == @key_of(text)
-
-  var key = List<Char>()
-  for char in text.char_list() { key.append(@char_key(char)) }
-  key
-}
-
-fn Comparison.char_key(self, char: Char) -> List<Char> {
-  var text = unicode.nfd("{char}")
-  if @ignore_case { text = unicode.fold_full(text) }
-  var chars = text.char_list()
-  if @ignore_accents { chars.retain(each => not letters.is_accent(each)) }
-  if @ignore_quote_style { chars.map(straighten) } else { chars }
-}
-
-table straighten(char: Char) -> Char {
-  '‘' or '’' or '‚' => '\''
-  '“' or '”' or '„' => '"'
-  else              => char
-}
-
-// The key of a text of any size.
-pub spec fn Comparison.key_of(self, text: [u8]) -> List<Char> {
-  utf8_chars(text).flat_map(code => @code_key(code))
-}
-
-spec fn Comparison.code_key(self, code: Int) -> List<Char> {
-  if 0 <= code <= 0x10ffff and Char.of(u32(code)) is some(char) and @char_key(char) returns key {
-    return key
+// Two texts are the same under the comparison if any of these gives them the same key. Ignoring
+// accents makes τῷ into τω, and ignoring case makes it τῶι. No one key could allow both without
+// also making τω into τωι, so a comparison that ignores both has two.
+pub fn foldings(comparison: Comparison) -> List<Folding> {
+  plain = Folding {
+    folds_case: comparison.ignore_case,
+    accents: :kept,
+    straightens_quotes: comparison.ignore_quote_style,
   }
 
-  []
+  if not comparison.ignore_accents { return [plain] }
+  bare = Folding { ..plain, accents: :dropped_before_case }
+  if comparison.ignore_case {
+    [bare, Folding { ..plain, accents: :dropped_after_case }]
+  } else {
+    [bare]
+  }
 }
 
-pub proof fn keys_join(comparison: Comparison, first: Str, rest: [u8]) {
-  claim comparison.key_of(first.bytes + rest) == comparison.key_of(first) + comparison.key_of(rest)
+// Whether a tidied answer is the same as a form. One that has nothing left to compare isn't.
+pub spec fn equates(comparison: Comparison, form: [u8], typed: [u8]) -> Bool {
+  any folding in foldings(comparison) {
+    folding.key_of(typed).size > 0 and folding.key_of(form) == folding.key_of(typed)
+  }
 }

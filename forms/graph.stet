@@ -15,11 +15,7 @@ pub fn Graph.new(take nodes: List<Node>) -> Graph { Graph { nodes } }
 
 // Lists what the paths spell, in the order of their links, without duplicates or empty text.
 pub fn Graph.forms(self) -> List<Text> {
-  claim every form in result { not form.is_empty() and @spells(0, form) }
-  claim every text: AnyText {
-    if text.bytes.size > 0 and @spells(0, text.bytes) { is_listed(text.bytes, result) }
-  }
-
+  claim @is_listed_by(result)
   claim result.all_distinct(form => form)
 
   last_readers = @first_links()
@@ -94,6 +90,13 @@ fn Graph.first_links(self) -> List<Int> {
 
 // Unlike a Text, this has no limit on its size, and nor has what a path spells.
 spec data AnyText { bytes: List<u8> }
+
+// Whether `forms` has just what the paths spell, apart from empty text.
+pub spec fn Graph.is_listed_by(self, forms: [Text]) -> Bool {
+  (every form in forms { not form.is_empty() and @spells(0, form) }) and every text: AnyText {
+    if text.bytes.size > 0 and @spells(0, text.bytes) { is_listed(text.bytes, forms) }
+  }
+}
 
 spec fn is_listed(text: [u8], texts: [Text]) -> Bool {
   any listed in texts { listed.bytes == text }

@@ -2,12 +2,26 @@
 
 part proofs/matching
 
-import ./comparison { Comparison, keys_join }
+import ./folding { Folding, keys_join }
 import ./graph { Graph }
 
+// Whether some form has the same key as `typed`.
+pub fn has_text(graph: Graph, typed: Str, folding: Folding) -> Bool {
+  claim result == matches(graph, typed, folding)
+
+  key = folding.key(typed)
+
+  // A path that leaves out every part spells nothing, and isn't a form.
+  not key.is_empty() and has_key(graph, key, folding)
+}
+
+pub spec fn matches(graph: Graph, typed: [u8], folding: Folding) -> Bool {
+  folding.key_of(typed).size > 0 and spells_key(graph, 0, folding.key_of(typed), folding)
+}
+
 // Whether some path spells a text whose key is `wanted`.
-pub fn has_key(graph: Graph, wanted: [Char], comparison: Comparison) -> Bool {
-  claim result == spells_key(graph, 0, wanted, comparison)
+fn has_key(graph: Graph, wanted: [Char], folding: Folding) -> Bool {
+  claim result == spells_key(graph, 0, wanted, folding)
 
   // For each node, how much of `wanted` the paths that lead to it can have matched.
   var arrivals = List.filled(graph.nodes.size, Set<Size>())
@@ -15,22 +29,22 @@ pub fn has_key(graph: Graph, wanted: [Char], comparison: Comparison) -> Bool {
 
   for id, node in graph.nodes {
     invariant arrivals.size == graph.nodes.size
-    invariant spells_key(graph, 0, wanted, comparison) == any later in id..graph.nodes.size {
-      can_finish(graph, later, arrivals[later], wanted, comparison)
+    invariant spells_key(graph, 0, wanted, folding) == any later in id..graph.nodes.size {
+      can_finish(graph, later, arrivals[later], wanted, folding)
     }
 
     spec before = arrivals
     starts = replace(edit arrivals[id], Set())
     if starts.is_empty() { continue }
-    ends = match_piece(wanted, starts, comparison.key(node.text))
-    proof finishes_through(graph, id, starts, ends, wanted, comparison)
+    ends = match_piece(wanted, starts, folding.key(node.text))
+    proof finishes_through(graph, id, starts, ends, wanted, folding)
     if node.next.is_empty() and ends.has(wanted.size) { return true }
     pass_on(edit arrivals, node.next, ends)
 
     prove every later in id + 1..graph.nodes.size {
-      can_finish(graph, later, arrivals[later], wanted, comparison)
-        == (can_finish(graph, later, before[later], wanted, comparison)
-          or (node.next.has(later) and can_finish(graph, later, ends, wanted, comparison)))
+      can_finish(graph, later, arrivals[later], wanted, folding)
+        == (can_finish(graph, later, before[later], wanted, folding)
+          or (node.next.has(later) and can_finish(graph, later, ends, wanted, folding)))
     }
   }
 
@@ -68,14 +82,14 @@ fn pass_on(edit arrivals: List<Set<Size>>, nodes: [Size], ends: Set<Size>) {
 }
 
 // Whether the keys of the nodes on some path from `id` make up `wanted`.
-pub spec fn spells_key(graph: Graph, id: Int, wanted: [Char], comparison: Comparison) -> Bool {
+pub spec fn spells_key(graph: Graph, id: Int, wanted: [Char], folding: Folding) -> Bool {
   decreases graph.nodes.size - id
 
   if not 0 <= id < graph.nodes.size { return false }
   node = graph.nodes[id]
-  key = comparison.key_of(node.text)
+  key = folding.key_of(node.text)
   if node.next.is_empty() { return wanted == key }
   key.is_prefix_of(wanted) and any next in node.next {
-    id < next < graph.nodes.size and spells_key(graph, next, wanted[key.size..], comparison)
+    id < next < graph.nodes.size and spells_key(graph, next, wanted[key.size..], folding)
   }
 }

@@ -40,6 +40,25 @@ test "ignoring case follows Unicode, across parts" {
   expect parse("οδό(ς)").accepts("ΟΔΟΣ", forgiving)
 }
 
+test "an iota under a letter can be left out as an accent, or written beside it as in capitals" (
+  comparison: Comparison,
+) {
+  entry = parse("τῷ")
+  expect entry.accepts("τω", comparison) == comparison.ignore_accents
+  expect entry.accepts("ΤΩ\u{342}Ι", comparison) == comparison.ignore_case
+  expect entry.accepts(each("ΤΩ", "ΤΩΙ"), comparison)
+    == (comparison.ignore_case and comparison.ignore_accents)
+
+  expect parse("τω").accepts("τῷ", comparison) == comparison.ignore_accents
+  expect not parse("τω").accepts("τωι", comparison)
+}
+
+test "each curly quote stands for the straight one of its kind" {
+  (curly, straight, other) = each(("‘’‚", "'''", `"""`), ("“”„", `"""`, "'''"))
+  expect parse(curly).accepts(straight, Comparison { ignore_quote_style: true })
+  expect not parse(curly).accepts(other, forgiving)
+}
+
 test "vowel signs and voicing marks aren't accents" {
   expect not parse("लड़की").accepts("लड़के", forgiving)
   expect not parse("がき").accepts("かき", forgiving)

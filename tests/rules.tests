@@ -69,6 +69,53 @@ test "an answer is accepted exactly when it's a listed form" (comparison: Compar
   }
 }
 
+// The comparisons that ignore one more thing, or the same things.
+fn more_forgiving(comparison: Comparison) -> List<Comparison> {
+  [
+    Comparison { ..comparison, ignore_case: true },
+    Comparison { ..comparison, ignore_accents: true },
+    Comparison { ..comparison, ignore_extra_spaces: true },
+    Comparison { ..comparison, ignore_quote_style: true },
+  ]
+}
+
+fn expect_still_accepted(entry: Entry, answer: Str, comparison: Comparison) {
+  if not entry.accepts(answer, comparison) { return }
+  for looser in more_forgiving(comparison) {
+    expect (answer, looser, entry.accepts(answer, looser)) == (answer, looser, true)
+  }
+}
+
+test "ignoring more never refuses more" (comparison: Comparison, seed: u32) {
+  var rng = random.new(Int(seed))
+  notation = glossary()
+  for _ in 0..20 {
+    entry = parse(jumble(edit rng), notation) catch _ { continue }
+    for answer in entry.forms().flat_map(form => near_misses(form)) {
+      expect_still_accepted(entry, answer, comparison)
+    }
+  }
+}
+
+test "each Latin, Greek or Cyrillic letter is still accepted when more is ignored" {
+  set_time_limit(120s)
+  (start, end) = each((0xc0, 0x530), (0x1e00, 0x2000))
+  for code in start..end {
+    letter = Char.of(u32(code)) else continue
+    if not unicode.is_letter(letter) { continue }
+    text = "{letter}"
+    entry = parse(text)
+    for (answer, comparison) in [
+      (unicode.nfd(text), Comparison {}),
+      (unicode.fold_full(text), Comparison { ignore_case: true }),
+      ("{unicode.nfd(text).first_chars(1)}", Comparison { ignore_accents: true }),
+    ] {
+      expect (text, entry.accepts(answer, comparison)) == (text, true)
+      expect_still_accepted(entry, answer, comparison)
+    }
+  }
+}
+
 test "forms are tidy, distinct and counted, and errors point into the text" {
   set_time_limit(120s)
   var rng = random.new(2), parsed = 0

@@ -10,10 +10,10 @@ spec fn can_finish(
   id: Int,
   starts: Set<Size>,
   wanted: [Char],
-  comparison: Comparison,
+  folding: Folding,
 ) -> Bool {
   any start in starts {
-    start <= wanted.size and spells_key(graph, id, wanted[start..], comparison)
+    start <= wanted.size and spells_key(graph, id, wanted[start..], folding)
   }
 }
 
@@ -24,12 +24,12 @@ proof fn finishes_through(
   starts: Set<Size>,
   ends: Set<Size>,
   wanted: [Char],
-  comparison: Comparison,
+  folding: Folding,
 ) {
   require id < graph.nodes.size, wanted.size <= 1 << 56
 
   spec node = graph.nodes[id]
-  spec piece = comparison.key_of(node.text)
+  spec piece = folding.key_of(node.text)
 
   require every end in ends {
     end >= piece.size and starts.has(end - piece.size) and has_at(wanted, end - piece.size, piece)
@@ -39,57 +39,65 @@ proof fn finishes_through(
     if has_at(wanted, start, piece) { ends.has(start + piece.size) }
   }
 
-  claim can_finish(graph, id, starts, wanted, comparison)
+  claim can_finish(graph, id, starts, wanted, folding)
     == if node.next.is_empty() {
       ends.has(wanted.size)
     } else {
-      any next in node.next { can_finish(graph, next, ends, wanted, comparison) }
+      any next in node.next { can_finish(graph, next, ends, wanted, folding) }
     }
 }
 
 // This lemma and key_has_text show that comparing a node at a time is the same as comparing forms.
-pub proof fn text_has_key(graph: Graph, id: Int, text: [u8], comparison: Comparison) {
+proof fn text_has_key(graph: Graph, id: Int, text: [u8], folding: Folding) {
   require graph.spells(id, text)
-  claim spells_key(graph, id, comparison.key_of(text), comparison)
+  claim spells_key(graph, id, folding.key_of(text), folding)
   decreases graph.nodes.size - id
 
   node = graph.nodes[id]
   rest = text[node.text.size..]
   if node.next.first_where(next => next > id and graph.spells(next, rest)) is some(next) {
-    text_has_key(graph, next, rest, comparison)
-    keys_join(comparison, node.text, rest)
+    text_has_key(graph, next, rest, folding)
+    keys_join(folding, node.text, rest)
   }
 }
 
 // A text that a path from `id` spells, and whose key is `wanted`, if there's such a path.
-pub spec fn text_with_key(
-  graph: Graph,
-  id: Int,
-  wanted: [Char],
-  comparison: Comparison,
-) -> List<u8> {
+spec fn text_with_key(graph: Graph, id: Int, wanted: [Char], folding: Folding) -> List<u8> {
   decreases graph.nodes.size - id
 
   if not 0 <= id < graph.nodes.size { return [] }
   node = graph.nodes[id]
-  size = comparison.key_of(node.text).size
+  size = folding.key_of(node.text).size
   if size > wanted.size { return [] }
-  next = node.next.first_where(next => spells_key(graph, next, wanted[size..], comparison))
+  next = node.next.first_where(next => spells_key(graph, next, wanted[size..], folding))
     else return node.text.bytes
   if not id < next < graph.nodes.size { return [] }
-  node.text.bytes + text_with_key(graph, next, wanted[size..], comparison)
+  node.text.bytes + text_with_key(graph, next, wanted[size..], folding)
 }
 
-pub proof fn key_has_text(graph: Graph, id: Int, wanted: [Char], comparison: Comparison) {
-  require spells_key(graph, id, wanted, comparison)
-  claim graph.spells(id, text_with_key(graph, id, wanted, comparison))
-  claim comparison.key_of(text_with_key(graph, id, wanted, comparison)) == wanted
+proof fn key_has_text(graph: Graph, id: Int, wanted: [Char], folding: Folding) {
+  require spells_key(graph, id, wanted, folding)
+  claim graph.spells(id, text_with_key(graph, id, wanted, folding))
+  claim folding.key_of(text_with_key(graph, id, wanted, folding)) == wanted
   decreases graph.nodes.size - id
 
   node = graph.nodes[id]
-  rest = wanted[comparison.key_of(node.text).size..]
-  if node.next.first_where(next => spells_key(graph, next, rest, comparison)) is some(next) {
-    key_has_text(graph, next, rest, comparison)
-    keys_join(comparison, node.text, text_with_key(graph, next, rest, comparison))
+  rest = wanted[folding.key_of(node.text).size..]
+  if node.next.first_where(next => spells_key(graph, next, rest, folding)) is some(next) {
+    key_has_text(graph, next, rest, folding)
+    keys_join(folding, node.text, text_with_key(graph, next, rest, folding))
   }
+}
+
+pub proof fn keys_of_listed(graph: Graph, forms: [Text], key: [Char], folding: Folding) {
+  require graph.is_listed_by(forms)
+  claim if key.size > 0 {
+    spells_key(graph, 0, key, folding) == any form in forms { folding.key_of(form) == key }
+  }
+
+  prove every form in forms { spells_key(graph, 0, folding.key_of(form), folding) } by {
+    text_has_key(graph, 0, form, folding)
+  }
+
+  if spells_key(graph, 0, key, folding) { key_has_text(graph, 0, key, folding) }
 }

@@ -1,0 +1,109 @@
+// Reduces a text to a key, so that texts which should count as the same have equal keys.
+
+import unicode
+import ../syntax/letters
+
+// The order only matters to the Greek iota under ῳ, which is an accent, and in capitals a letter.
+pub type Accents = kept | dropped_before_case | dropped_after_case
+
+pub data Folding { folds_case: Bool, accents: Accents, straightens_quotes: Bool }
+
+// A key is made one character at a time, so that a form's key is the keys of its pieces, one after
+// another.
+pub fn Folding.key(self, text: Str) -> List<Char> {
+  claim result == @key_of(text)
+
+  chars = text.char_list()
+  prove chars == chars_of(text)
+
+  var key = List<Char>()
+  for done, char in chars {
+    invariant key == chars[..done].flat_map(each => @char_key(each))
+
+    @add_key(edit key, char)
+  }
+
+  key
+}
+
+fn Folding.add_key(self, edit key: List<Char>, char: Char) {
+  claim key == old key + @char_key(char)
+
+  if is_ascii(char) {
+    key.push(if @folds_case { char.lower_ascii() } else { char })
+    return
+  }
+
+  for piece in decompose(char) { @add_piece(edit key, piece) }
+}
+
+fn Folding.add_piece(self, edit key: List<Char>, piece: Char) {
+  claim key == old key + @piece_key(piece)
+
+  if @accents == :dropped_before_case and letters.is_accent(piece) { return }
+  if not @folds_case { return @add_folded(edit key, piece) }
+  for folded in fold_case(piece) { @add_folded(edit key, folded) }
+}
+
+fn Folding.add_folded(self, edit key: List<Char>, folded: Char) {
+  claim key == old key + @folded_key(folded)
+
+  if @accents == :dropped_after_case and letters.is_accent(folded) { return }
+  key.push(if @straightens_quotes { straighten(folded) } else { folded })
+}
+
+fn is_ascii(char: Char) -> Bool { Int(char) < 0x80 }
+fn decompose(char: Char) -> List<Char> { unicode.nfd("{char}").char_list() }
+
+fn fold_case(char: Char) -> List<Char> {
+  if is_ascii(char) { return [char.lower_ascii()] }
+  if straighten(char) != char { return [char] }
+  unicode.fold_full("{char}").char_list()
+}
+
+table straighten(char: Char) -> Char {
+  '‘' or '’' or '‚' => '\''
+  '“' or '”' or '„' => '"'
+  else              => char
+}
+
+// The key of a text of any size.
+pub spec fn Folding.key_of(self, text: [u8]) -> List<Char> {
+  chars_of(text).flat_map(char => @char_key(char))
+}
+
+pub spec fn chars_of(text: [u8]) -> List<Char> { utf8_chars(text).map(code => char_of(code)) }
+
+spec fn char_of(code: Int) -> Char {
+  if 0 <= code <= 0x10ffff and Char.of(u32(code)) is some(char) { char } else { '\u{fffd}' }
+}
+
+pub spec fn Folding.char_key(self, char: Char) -> List<Char> {
+  pieces_of(char).flat_map(piece => @piece_key(piece))
+}
+
+spec fn pieces_of(char: Char) -> List<Char> {
+  if not is_ascii(char) and decompose(char) returns pieces { return pieces }
+  [char]
+}
+
+spec fn Folding.piece_key(self, piece: Char) -> List<Char> {
+  if @accents == :dropped_before_case and letters.is_accent(piece) { return [] }
+  if not @folds_case { return @folded_key(piece) }
+  without_case(piece).flat_map(folded => @folded_key(folded))
+}
+
+spec fn without_case(char: Char) -> List<Char> {
+  if is_ascii(char) { return [char.lower_ascii()] }
+  if straighten(char) == char and fold_case(char) returns folded { return folded }
+  [char]
+}
+
+spec fn Folding.folded_key(self, folded: Char) -> List<Char> {
+  if @accents == :dropped_after_case and letters.is_accent(folded) { return [] }
+  [if @straightens_quotes { straighten(folded) } else { folded }]
+}
+
+pub proof fn keys_join(folding: Folding, first: Str, rest: [u8]) {
+  claim folding.key_of(first.bytes + rest) == folding.key_of(first) + folding.key_of(rest)
+}
