@@ -73,3 +73,30 @@ pub proof fn accepts_exactly_the_forms(entry: Entry, answer: Str, comparison: Co
     }
   }
 }
+
+// Ignoring case, accents or quote style as well never refuses an answer, if any of it is left.
+pub proof fn ignoring_more_refuses_no_more(
+  entry: Entry,
+  answer: Str,
+  strict: Comparison,
+  loose: Comparison,
+) {
+  require comparing.ignores_as_much(loose, strict)
+  claim if entry.accepts(answer, strict) returns true
+      and loose.tidy(answer) returns typed
+      and entry.accepts(answer, loose) returns is_accepted {
+    is_accepted or comparing.leaves_nothing(loose, typed)
+  }
+
+  if loose.tidy(answer) returns typed and not comparing.leaves_nothing(loose, typed) {
+    prove every first in comparing.foldings(strict) {
+      if matching.matches(entry.graph, typed, first) {
+        any second in comparing.foldings(loose) { matching.matches(entry.graph, typed, second) }
+      }
+    } by {
+      if comparing.foldings(loose).first_where(each => each.goes_beyond(first)) is some(second) {
+        matching.still_matches(entry.graph, typed, first, second)
+      }
+    }
+  }
+}

@@ -42,3 +42,15 @@ pub spec fn equates(comparison: Comparison, form: [u8], typed: [u8]) -> Bool {
     folding.key_of(typed).size > 0 and folding.key_of(form) == folding.key_of(typed)
   }
 }
+
+// Whether `loose` ignores all that `strict` does, and treats spaces in the same way.
+pub spec fn ignores_as_much(loose: Comparison, strict: Comparison) -> Bool {
+  (loose.ignore_case or not strict.ignore_case)
+    and (loose.ignore_accents or not strict.ignore_accents)
+    and (loose.ignore_quote_style or not strict.ignore_quote_style)
+    and loose.ignore_extra_spaces == strict.ignore_extra_spaces
+}
+
+pub spec fn leaves_nothing(comparison: Comparison, typed: [u8]) -> Bool {
+  any folding in foldings(comparison) { folding.key_of(typed).size == 0 }
+}

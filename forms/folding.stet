@@ -1,5 +1,7 @@
 // Reduces a text to a key, so that texts which should count as the same have equal keys.
 
+part proofs/folding
+
 import unicode
 import ../syntax/letters
 
@@ -57,6 +59,8 @@ fn decompose(char: Char) -> List<Char> { unicode.nfd("{char}").char_list() }
 
 fn fold_case(char: Char) -> List<Char> {
   if is_ascii(char) { return [char.lower_ascii()] }
+
+  // A quote has no case. The proofs need that, and can't look it up in Unicode's tables.
   if straighten(char) != char { return [char] }
   unicode.fold_full("{char}").char_list()
 }
@@ -102,6 +106,17 @@ spec fn without_case(char: Char) -> List<Char> {
 spec fn Folding.folded_key(self, folded: Char) -> List<Char> {
   if @accents == :dropped_after_case and letters.is_accent(folded) { return [] }
   [if @straightens_quotes { straighten(folded) } else { folded }]
+}
+
+// Whether this takes all the steps that `strict` does, and any others after them.
+pub spec fn Folding.goes_beyond(self, strict: Folding) -> Bool {
+  (@folds_case or not strict.folds_case)
+    and (@straightens_quotes or not strict.straightens_quotes)
+    and match strict.accents {
+      :kept => not (strict.folds_case and @accents == :dropped_before_case)
+      :dropped_before_case => @accents == :dropped_before_case
+      :dropped_after_case => @accents == :dropped_after_case and strict.folds_case
+    }
 }
 
 pub proof fn keys_join(folding: Folding, first: Str, rest: [u8]) {

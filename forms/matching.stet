@@ -2,7 +2,7 @@
 
 part proofs/matching
 
-import ./folding { Folding, keys_join }
+import ./folding { Folding, keys_join, keys_stay_equal }
 import ./graph { Graph }
 
 // Whether some form has the same key as `typed`.

@@ -101,3 +101,13 @@ pub proof fn keys_of_listed(graph: Graph, forms: [Text], key: [Char], folding: F
 
   if spells_key(graph, 0, key, folding) { key_has_text(graph, 0, key, folding) }
 }
+
+pub proof fn still_matches(graph: Graph, typed: [u8], strict: Folding, loose: Folding) {
+  require matches(graph, typed, strict), loose.goes_beyond(strict), loose.key_of(typed).size > 0
+  claim matches(graph, typed, loose)
+
+  form = text_with_key(graph, 0, strict.key_of(typed), strict)
+  key_has_text(graph, 0, strict.key_of(typed), strict)
+  keys_stay_equal(strict, loose, form, typed)
+  text_has_key(graph, 0, form, loose)
+}

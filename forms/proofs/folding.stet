@@ -1,0 +1,66 @@
+part of folding
+
+// The step that takes a stricter folding's key to a looser one's.
+spec fn remaining(strict: Folding, loose: Folding) -> Folding {
+  Folding {
+    folds_case: loose.folds_case and not strict.folds_case,
+    accents: if strict.accents == :kept { loose.accents } else { :kept },
+    straightens_quotes: loose.straightens_quotes,
+  }
+}
+
+spec fn Folding.pieces_key(self, pieces: [Char]) -> List<Char> {
+  pieces.flat_map(piece => @piece_key(piece))
+}
+
+spec fn Folding.all_folded_key(self, folded: [Char]) -> List<Char> {
+  folded.flat_map(each => @folded_key(each))
+}
+
+proof fn folded_key_follows(strict: Folding, loose: Folding, folded: [Char]) {
+  require loose.goes_beyond(strict), strict.folds_case
+  claim loose.all_folded_key(folded)
+    == remaining(strict, loose).pieces_key(strict.all_folded_key(folded))
+
+  if folded is [first, ..] {
+    folded_key_follows(strict, loose, folded[1..])
+    prove loose.folded_key(first) == remaining(strict, loose).pieces_key(strict.folded_key(first))
+  }
+}
+
+proof fn piece_key_follows(strict: Folding, loose: Folding, piece: Char) {
+  require loose.goes_beyond(strict)
+  claim loose.piece_key(piece) == remaining(strict, loose).pieces_key(strict.piece_key(piece))
+
+  if strict.folds_case { folded_key_follows(strict, loose, without_case(piece)) }
+}
+
+proof fn pieces_key_follows(strict: Folding, loose: Folding, pieces: [Char]) {
+  require loose.goes_beyond(strict)
+  claim loose.pieces_key(pieces) == remaining(strict, loose).pieces_key(strict.pieces_key(pieces))
+
+  if pieces is [first, ..] {
+    pieces_key_follows(strict, loose, pieces[1..])
+    piece_key_follows(strict, loose, first)
+  }
+}
+
+proof fn key_is_of_pieces(folding: Folding, chars: [Char]) {
+  claim chars.flat_map(char => folding.char_key(char))
+    == folding.pieces_key(chars.flat_map(char => pieces_of(char)))
+
+  if chars.size > 0 { key_is_of_pieces(folding, chars[1..]) }
+}
+
+// Texts that have the same key still do under a looser folding.
+pub proof fn keys_stay_equal(strict: Folding, loose: Folding, a: [u8], b: [u8]) {
+  require loose.goes_beyond(strict), strict.key_of(a) == strict.key_of(b)
+  claim loose.key_of(a) == loose.key_of(b)
+
+  key_is_of_pieces(strict, chars_of(a))
+  key_is_of_pieces(strict, chars_of(b))
+  key_is_of_pieces(loose, chars_of(a))
+  key_is_of_pieces(loose, chars_of(b))
+  pieces_key_follows(strict, loose, chars_of(a).flat_map(char => pieces_of(char)))
+  pieces_key_follows(strict, loose, chars_of(b).flat_map(char => pieces_of(char)))
+}
