@@ -8,7 +8,7 @@
 
 ## Rules that must always hold
 1. An answer is accepted exactly when it's one of the listed forms, under the comparison that I chose.
-2. No form is listed twice, and none is empty.
+2. No form is listed twice, however its letters are typed, and none is empty.
 3. The count is the number of forms that would be listed.
 4. My exceptions, and fractions such as 1/2, are never split at their slash.
 5. An ending with no clear place to attach is reported, and never guessed at or dropped.
@@ -17,6 +17,7 @@
 
 ## Other rules
 - An entry is put in NFC, and each run of whitespace becomes one space. An accent equals itself however it was typed, even in an exact comparison.
+- A letter that two parts make up, as in `கெ(ா)`, is listed in those two pieces, so that form isn't in NFC. If the entry has the same form in another spelling, only the first is listed.
 - The Greek iota under a letter can be ignored as an accent (τω for τῷ), or as case (ΤΩ͂Ι). When both are ignored, either way is accepted, but an answer has to treat all such iotas alike.
 - An entry is refused if it's blank, has unmatched or empty parentheses, has a slash with nothing on one side, or parts an accent from its letter. `ice( )cream` has an optional space.
 - Forms come in the order that alternatives were written, with an optional part first left out, and the last choice changing fastest.

@@ -6,7 +6,9 @@ pub module
 import ./forms/builder
 import ./forms/comparison as comparing
 import ./forms/counting
+import ./forms/folding { exact }
 import ./forms/graph { Graph }
+import ./forms/listing
 import ./forms/matching
 import ./syntax/errors
 import ./syntax/notation as declarations
@@ -36,10 +38,11 @@ pub fn parse(text: Str, notation: Notation = Notation.new(), max_nesting: Size =
 // Lists the phrases that the entry stands for. Alternatives come in the order they were written, an
 // optional part is first left out and then put in, and the last choice changes fastest.
 pub fn Entry.forms(self) -> List<Text> {
-  claim result.all_distinct(form => form)
+  // No two are the same, even if it doesn't matter how their letters were typed.
+  claim result.all_distinct(form => exact.key_of(form))
   claim every form in result { not form.is_empty() }
 
-  @graph.forms()
+  listing.list(@graph)
 }
 
 // Returns how many forms there are, without listing them, or fails if that's more than `limit`. A

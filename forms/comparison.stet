@@ -1,7 +1,7 @@
 // How a typed answer is compared with a form.
 
 import unicode
-import ./folding { Folding }
+import ./folding { Folding, exact }
 
 // With nothing ignored, an answer has to be a form exactly. Even then, an accented letter is the
 // same whether it was typed as one character or two.
@@ -21,6 +21,8 @@ pub fn Comparison.tidy(self, answer: Str) -> Text {
 // accents makes τῷ into τω, and ignoring case makes it τῶι. No one key could allow both without
 // also making τω into τωι, so a comparison that ignores both has two.
 pub fn foldings(comparison: Comparison) -> List<Folding> {
+  claim if comparison == (Comparison {}) { result == [exact] }
+
   plain = Folding {
     folds_case: comparison.ignore_case,
     accents: :kept,

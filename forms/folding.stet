@@ -10,6 +10,12 @@ pub type Accents = kept | dropped_before_case | dropped_after_case
 
 pub data Folding { folds_case: Bool, accents: Accents, straightens_quotes: Bool }
 
+// This only takes letters apart, so that it doesn't matter how they were typed.
+pub const exact = Folding { folds_case: false, accents: :kept, straightens_quotes: false }
+
+// A letter and its marks, or a Hangul syllable's consonants and vowel.
+pub type Pieces = List<Char> where it.size > 0
+
 // A key is made one character at a time, so that a form's key is the keys of its pieces, one after
 // another.
 pub fn Folding.key(self, text: Str) -> List<Char> {
@@ -54,8 +60,11 @@ fn Folding.add_folded(self, edit key: List<Char>, folded: Char) {
   key.push(if @straightens_quotes { straighten(folded) } else { folded })
 }
 
-fn is_ascii(char: Char) -> Bool { Int(char) < 0x80 }
-fn decompose(char: Char) -> List<Char> { unicode.nfd("{char}").char_list() }
+pub fn is_ascii(char: Char) -> Bool { Int(char) < 0x80 }
+
+pub fn decompose(char: Char) -> Pieces {
+  if is_ascii(char) { [char] } else { unicode.nfd("{char}").char_list() }
+}
 
 fn fold_case(char: Char) -> List<Char> {
   if is_ascii(char) { return [char.lower_ascii()] }
@@ -86,7 +95,9 @@ pub spec fn Folding.char_key(self, char: Char) -> List<Char> {
   pieces_of(char).flat_map(piece => @piece_key(piece))
 }
 
-spec fn pieces_of(char: Char) -> List<Char> {
+pub spec fn pieces_of(char: Char) -> List<Char> {
+  claim result.size > 0
+
   if not is_ascii(char) and decompose(char) returns pieces { return pieces }
   [char]
 }

@@ -14,7 +14,7 @@ fn links_forward(nodes: [Node]) -> Bool {
 pub fn Graph.new(take nodes: List<Node>) -> Graph { Graph { nodes } }
 
 // Lists what the paths spell, in the order of their links, without duplicates or empty text.
-pub fn Graph.forms(self) -> List<Text> {
+pub fn Graph.spellings(self) -> List<Text> {
   claim @is_listed_by(result)
   claim result.all_distinct(form => form)
 
@@ -33,9 +33,9 @@ pub fn Graph.forms(self) -> List<Text> {
     spelled_from[id] = texts
   }
 
-  var forms = spelled_from.swap_remove(0) else panic("no node reads the first")
-  forms.retain(form => not form.is_empty())
-  forms
+  var spellings = spelled_from.swap_remove(0) else panic("no node reads the first")
+  spellings.retain(text => not text.is_empty())
+  spellings
 }
 
 // Lists what the paths from a node spell, given that for the nodes that it links to.
@@ -89,12 +89,12 @@ fn Graph.first_links(self) -> List<Int> {
 }
 
 // Unlike a Text, this has no limit on its size, and nor has what a path spells.
-spec data AnyText { bytes: List<u8> }
+pub spec data AnyText { bytes: List<u8> }
 
-// Whether `forms` has just what the paths spell, apart from empty text.
-pub spec fn Graph.is_listed_by(self, forms: [Text]) -> Bool {
-  (every form in forms { not form.is_empty() and @spells(0, form) }) and every text: AnyText {
-    if text.bytes.size > 0 and @spells(0, text.bytes) { is_listed(text.bytes, forms) }
+// Whether `texts` has just what the paths spell, apart from empty text.
+pub spec fn Graph.is_listed_by(self, texts: [Text]) -> Bool {
+  (every text in texts { not text.is_empty() and @spells(0, text) }) and every text: AnyText {
+    if text.bytes.size > 0 and @spells(0, text.bytes) { is_listed(text.bytes, texts) }
   }
 }
 

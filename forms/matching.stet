@@ -2,8 +2,9 @@
 
 part proofs/matching
 
-import ./folding { Folding, keys_join, keys_stay_equal }
+import ./folding { Folding, exact, keys_join, keys_stay_equal }
 import ./graph { Graph }
+import ./listing { are_forms_of }
 
 // Whether some form has the same key as `typed`.
 pub fn has_text(graph: Graph, typed: Str, folding: Folding) -> Bool {

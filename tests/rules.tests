@@ -134,6 +134,21 @@ test "forms are tidy, distinct and counted, and errors point into the text" {
   expect parsed > 5000
 }
 
+// Hangul and Tamil letters, whole and in pieces.
+const syllables = "\u{1100}|\u{1161}|\u{11a8}|\u{ac00}|\u{ac01}|\u{bc6}|\u{bbe}|\u{bca}"
+
+test "forms are distinct and counted when parts make up a letter" {
+  set_time_limit(120s)
+  letters = syllables.split('|').list()
+  parts = letters.flat_map(letter => ["{letter}", "({letter})"])
+  for first in parts {
+    for second in parts {
+      for third in parts { expect_sound_forms(parse("{first}{second}{third}")) }
+      for other in letters { expect_sound_forms(parse("{first}{second}/{other}")) }
+    }
+  }
+}
+
 test "whatever is around an exception or a fraction, it's never split" {
   set_time_limit(120s)
   var rng = random.new(3), notation = glossary()

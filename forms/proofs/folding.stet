@@ -64,3 +64,24 @@ pub proof fn keys_stay_equal(strict: Folding, loose: Folding, a: [u8], b: [u8]) 
   pieces_key_follows(strict, loose, chars_of(a).flat_map(char => pieces_of(char)))
   pieces_key_follows(strict, loose, chars_of(b).flat_map(char => pieces_of(char)))
 }
+
+pub proof fn exact_key_is_pieces(text: [u8]) {
+  claim exact.key_of(text) == chars_of(text).flat_map(char => pieces_of(char))
+
+  key_is_of_pieces(exact, chars_of(text))
+}
+
+pub proof fn chars_are_listed(text: Str) { claim text.chars.remaining() == chars_of(text) }
+
+pub proof fn chars_join(first: Str, rest: [u8]) {
+  claim chars_of(first.bytes + rest) == chars_of(first) + chars_of(rest)
+}
+
+pub proof fn same_chars(a: Str, b: Str) {
+  require chars_of(a) == chars_of(b)
+  claim a == b
+
+  unicode.utf8_round_trips_text(a)
+  unicode.utf8_round_trips_text(b)
+  prove utf8_chars(a) == utf8_chars(b)
+}

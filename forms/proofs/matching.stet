@@ -90,7 +90,7 @@ proof fn key_has_text(graph: Graph, id: Int, wanted: [Char], folding: Folding) {
 }
 
 pub proof fn keys_of_listed(graph: Graph, forms: [Text], key: [Char], folding: Folding) {
-  require graph.is_listed_by(forms)
+  require are_forms_of(graph, forms)
   claim if key.size > 0 {
     spells_key(graph, 0, key, folding) == any form in forms { folding.key_of(form) == key }
   }
@@ -99,7 +99,13 @@ pub proof fn keys_of_listed(graph: Graph, forms: [Text], key: [Char], folding: F
     text_has_key(graph, 0, form, folding)
   }
 
-  if spells_key(graph, 0, key, folding) { key_has_text(graph, 0, key, folding) }
+  if spells_key(graph, 0, key, folding) {
+    text = text_with_key(graph, 0, key, folding)
+    key_has_text(graph, 0, key, folding)
+    if forms.first_where(form => exact.key_of(form) == exact.key_of(text)) is some(form) {
+      keys_stay_equal(exact, folding, form, text)
+    }
+  }
 }
 
 pub proof fn still_matches(graph: Graph, typed: [u8], strict: Folding, loose: Folding) {
