@@ -15,6 +15,13 @@ pub fn needs_a_letter(c: Char) -> Bool {
   is_accent(c) or not unicode.nfd("\u{345}{c}").starts_with("\u{345}")
 }
 
+// Whether some text can't be parted from the letter before it. Sinhala's U+0DCF is the one vowel
+// sign that can join that letter and then take a mark along, U+0DCA, ahead of any that's between.
+pub fn starts_detached(chars: [Char]) -> Bool {
+  if chars is ['\u{dcf}', mark, ..] { return mark != '\u{dca}' and needs_a_letter(mark) }
+  chars is [first, ..] and needs_a_letter(first)
+}
+
 // Punctuation that goes straight before a word. Languages differ in which way their quotation marks
 // face, so each of those counts as both opening and closing.
 pub fn is_opening_mark(c: Char) -> Bool { c is '¿' | '¡' or is_quotation_mark(c) }

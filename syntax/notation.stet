@@ -43,7 +43,7 @@ pub fn Notation.add_abbreviation(edit self, abbreviation: Str, wordings: [Text])
 }
 
 fn can_be_a_form(wording: Str) -> Bool {
-  wording.char_list().first() is some(first) and not letters.needs_a_letter(first)
+  not wording.is_empty() and not letters.starts_detached(wording.char_list())
 }
 
 // Returns the abbreviation that's a whole word at `start`, unless it's just a piece of a longer
@@ -58,7 +58,11 @@ pub fn expansion_at(
   end = ends[start]
   if end <= start or (start > 0 and ends[start - 1] > start) or ends[end - 1] > end { return none }
   if not edges.stands_alone(start, end) { return none }
-  Expansion { end, wordings: try notation.abbreviations.get(chars[start..end]) }
+  wordings = try notation.abbreviations.get(chars[start..end])
+
+  // The mark would land on a wording's last letter, which the edges miss in a script such as Thai.
+  if letters.starts_detached(chars[end..]) { return none }
+  Expansion { end, wordings }
 }
 
 // For each character, returns the furthest end of the exceptions and fractions that start there or

@@ -97,9 +97,7 @@ fn normalize(text: Str) -> List<Character> fails ParseError {
 
 fn add_word(edit characters: List<Character>, word: Str, at: Size) fails ParseError {
   chars = unicode.nfc(word).char_list()
-  if chars.first() is some(first) and letters.needs_a_letter(first) {
-    fail ParseError { at, problem: :detached_accent }
-  }
+  if letters.starts_detached(chars) { fail ParseError { at, problem: :detached_accent } }
 
   for char in chars { characters.push(Character { char, at }) }
 }

@@ -39,6 +39,15 @@ test "only a whole word in the same case is an abbreviation" {
   expect forms("(re/un)do") == ["do", "redo", "undo"]
 }
 
+test "a word with a mark on its last letter isn't an abbreviation, whatever the mark's script" {
+  var notation = Notation.new()
+  notation.add_abbreviation("x", ["q\u{301}"])
+  text = each("x\u{301}", "x\u{e38}")
+  entry = parse(text, notation)
+  expect entry.accepts(entry.forms()[0])
+  expect entry.forms() == [text]
+}
+
 test "the longest abbreviation wins, and one that's declared again gains wordings" {
   var notation = glossary()
   notation.add_abbreviation("sth else", ["another thing"])
@@ -56,9 +65,10 @@ test "an abbreviation has to stand for something" {
   var notation = Notation.new()
   expect notation.add_abbreviation(" ", ["a"]) fails BadAbbreviation { abbreviation: " " }
   expect notation.add_abbreviation("x", []) fails BadAbbreviation { .. }
-  expect notation.add_abbreviation("x", ["a", each("", " ", "\u{301}")]) fails BadAbbreviation {
-    ..,
-  }
+  expect notation.add_abbreviation("x", [
+    "a",
+    each("", " ", "\u{301}", "\u{dcf}\u{334}\u{dca}"),
+  ]) fails BadAbbreviation { .. }
 
   expect parse("x", notation).forms() == ["x"]
 }

@@ -24,6 +24,12 @@ test "an offset counts the bytes that were given, and not the normalized ones" {
 test "an accent can't be parted from its letter, but a vowel sign can" {
   expect parse("cafe(\u{301})") fails ParseError { at: 5, problem: :detached_accent }
   expect parse("ب\u{651}(\u{64e})") fails ParseError { at: 5, problem: :detached_accent }
+  expect parse("\u{dd9}(\u{dcf}\u{334}\u{dca})") fails ParseError {
+    at: 4,
+    problem: :detached_accent,
+  }
+
+  expect parse("ක\u{dd9}(\u{dcf}\u{dca})").accepts("ක\u{ddd}")
   expect parse("लड़क(ी)").parts.size == 2
 }
 

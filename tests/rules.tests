@@ -149,6 +149,39 @@ test "forms are distinct and counted when parts make up a letter" {
   }
 }
 
+test "every letter that Unicode puts together is accepted and listed once, wherever it's cut" {
+  set_time_limit(120s)
+  var parsed = 0
+  for code in 0xc0..0x20000 {
+    letter = Char.of(u32(code)) else continue
+    pieces_of_letter = unicode.nfd("{letter}").char_list()
+
+    // Hangul has 11,172 syllables, which are all put together in the same way.
+    if 0xac40 <= code < 0xd780 { continue }
+    for cut in 1..pieces_of_letter.size {
+      head = Text.from_chars(pieces_of_letter[..cut])
+      next = pieces_of_letter[cut]
+      rest = Text.from_chars(pieces_of_letter[cut + 1..])
+
+      // U+0334 is an overlay, which Unicode sorts before every other mark.
+      for overlay in ["", "\u{334}"] {
+        text = "{head}({next}{overlay}{rest})/{head}{next}{overlay}{rest}"
+        entry = parse(text) catch error {
+          expect (text, error.problem) == (text, :detached_accent)
+          continue
+        }
+
+        expect (text, entry.count()) == (text, 2)
+        expect_sound_forms(entry)
+        expect_sound_forms(parse("{head}({next}{overlay}{rest})"))
+        parsed += 1
+      }
+    }
+  }
+
+  expect parsed > 500
+}
+
 test "whatever is around an exception or a fraction, it's never split" {
   set_time_limit(120s)
   var rng = random.new(3), notation = glossary()
