@@ -48,6 +48,10 @@ pub fn Entry.forms(self) -> List<Text> {
 // Returns how many forms there are, without listing them, or fails if that's more than `limit`. A
 // limit also bounds the work, which a short but hostile entry could otherwise make enormous.
 pub fn Entry.count(self, limit: Int = Int.max_value()) -> Int fails TooManyForms {
+  claim if @forms() returns forms {
+    if succeeds { result == forms.size and result <= max(limit, 0) } else { forms.size > limit }
+  }
+
   counting.count(@graph, limit)
 }
 

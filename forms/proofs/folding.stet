@@ -71,6 +71,13 @@ pub proof fn exact_key_is_pieces(text: [u8]) {
   key_is_of_pieces(exact, chars_of(text))
 }
 
+pub proof fn exact_key_has_a_piece(text: Str) {
+  claim if text.size > 0 { exact.key_of(text).size > 0 }
+
+  exact_key_is_pieces(text)
+  prove if text.size > 0 { chars_of(text).size > 0 }
+}
+
 pub proof fn chars_are_listed(text: Str) { claim text.chars.remaining() == chars_of(text) }
 
 pub proof fn chars_join(first: Str, rest: [u8]) {
