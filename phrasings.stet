@@ -10,6 +10,8 @@ import ./forms/folding { exact }
 import ./forms/graph { Graph }
 import ./forms/listing
 import ./forms/matching
+import ./forms/readings { readings }
+import ./forms/spacing { form_of }
 import ./syntax/errors
 import ./syntax/notation as declarations
 import ./syntax/parser
@@ -25,6 +27,7 @@ pub type Problem = errors.Problem
 
 // An entry of a glossary, a flash card or an answer key, once it has been parsed.
 pub type Entry { pub readonly parts: List<Part>, graph: Graph }
+  claim builder.is_graph_of(@graph, @parts)
 
 // Parses an entry. Parts are a tree that takes stack to walk, so parentheses may only be nested
 // `max_nesting` deep.
@@ -41,6 +44,16 @@ pub fn Entry.forms(self) -> List<Text> {
   // No two are the same, even if it doesn't matter how their letters were typed.
   claim result.all_distinct(form => exact.key_of(form))
   claim every form in result { not form.is_empty() }
+
+  // They're what the parts stand for, with none made up and none left out.
+  claim every form in result {
+    any reading in readings(@parts) { form_of(reading) == form }
+  }
+
+  claim every reading in readings(@parts) {
+    form_of(reading).size == 0
+      or any form in result { exact.key_of(form) == exact.key_of(form_of(reading)) }
+  }
 
   listing.list(@graph)
 }

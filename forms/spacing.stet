@@ -1,6 +1,10 @@
 // Decides which of an entry's spaces a form keeps, when some of its parts are left out.
 
+part proofs/spacing
+
 import ../syntax/letters
+import ./folding { chars_are_listed, chars_of }
+import ./readings { Symbol, symbols_of }
 
 // Where a form has got to. A space is held back until it's known to lie between two words.
 pub type Spacing =
@@ -12,8 +16,16 @@ pub type Spacing =
 
 // Returns what `text` adds to a form, and the spacing after it.
 pub fn Spacing.write(self, text: Str) -> (Text, Spacing) {
+  claim @draft(symbols_of(chars_of(text))) == Draft { text: result.0.bytes, spacing: result.1 }
+
+  proof chars_are_listed(text)
+  spec var done = List<Symbol>()
   var written = "", spacing = self
   for char in text.chars {
+    invariant done + symbols_of(_rest.chars.remaining()) == symbols_of(chars_of(text))
+    invariant @draft(done) == Draft { text: written.bytes, spacing }
+
+    spec done = done + [:char(char)]
     if char == ' ' {
       if spacing != :no_space_wanted { spacing = :space_held }
       continue
@@ -39,4 +51,30 @@ pub fn Spacing.omit(self) -> Spacing {
 
 fn Spacing.puts_space_before(self, char: Char) -> Bool {
   self == :space_held or (self == :space_held_for_omission and not letters.is_closing_mark(char))
+}
+
+pub spec data Draft { text: List<u8>, spacing: Spacing }
+
+// The form that a reading makes.
+pub spec fn form_of(reading: [Symbol]) -> List<u8> { Spacing.no_space_wanted.draft(reading).text }
+
+// What some symbols add to a form, and the spacing after them.
+pub spec fn Spacing.draft(self, symbols: [Symbol]) -> Draft {
+  last = symbols.last() else return Draft { text: [], spacing: self }
+  before = @draft(symbols[..symbols.size - 1])
+  step = before.spacing.step(last)
+  Draft { text: before.text + step.text, spacing: step.spacing }
+}
+
+spec fn Spacing.step(self, symbol: Symbol) -> Draft {
+  :char(char) = symbol else return Draft { text: [], spacing: @omit() }
+  if char == ' ' {
+    return Draft { text: [], spacing: if self == :no_space_wanted { self } else { :space_held } }
+  }
+
+  is_opening = self != :in_word and letters.is_opening_mark(char)
+  Draft {
+    text: if @puts_space_before(char) { [' '] + utf8_of(Int(char)) } else { utf8_of(Int(char)) },
+    spacing: if is_opening { :after_opening_mark } else { :in_word },
+  }
 }
