@@ -11,7 +11,7 @@ import ./forms/graph { Graph }
 import ./forms/listing
 import ./forms/matching
 import ./forms/readings { readings }
-import ./forms/spacing { form_of }
+import ./forms/spacing { form_of, has_no_stray_space, only_tidies_spaces }
 import ./syntax/errors
 import ./syntax/notation as declarations
 import ./syntax/parser
@@ -43,7 +43,7 @@ pub fn parse(text: Str, notation: Notation = Notation.new(), max_nesting: Size =
 pub fn Entry.forms(self) -> List<Text> {
   // No two are the same, even if it doesn't matter how their letters were typed.
   claim result.all_distinct(form => exact.key_of(form))
-  claim every form in result { not form.is_empty() }
+  claim every form in result { not form.is_empty() and has_no_stray_space(form) }
 
   // They're what the parts stand for, with none made up and none left out.
   claim every form in result {
@@ -53,6 +53,10 @@ pub fn Entry.forms(self) -> List<Text> {
   claim every reading in readings(@parts) {
     form_of(reading).size == 0
       or any form in result { exact.key_of(form) == exact.key_of(form_of(reading)) }
+  }
+
+  prove every reading in readings(@parts) { has_no_stray_space(form_of(reading)) } by {
+    only_tidies_spaces(reading)
   }
 
   listing.list(@graph)

@@ -2,8 +2,8 @@
 
 part proofs/builder
 
+import ../syntax/chars { chars_of }
 import ../syntax/tree { Part }
-import ./folding { chars_of }
 import ./graph { AnyText, Graph, Node }
 import ./readings { Symbol, after_part, after_parts, followed_by, readings, symbols_of }
 import ./spacing { Draft, Spacing, drafts_join, form_of }

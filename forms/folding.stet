@@ -3,6 +3,7 @@
 part proofs/folding
 
 import unicode
+import ../syntax/chars { chars_of }
 import ../syntax/letters
 
 // The order only matters to the Greek iota under ῳ, which is an accent, and in capitals a letter.
@@ -83,12 +84,6 @@ table straighten(char: Char) -> Char {
 // The key of a text of any size.
 pub spec fn Folding.key_of(self, text: [u8]) -> List<Char> {
   chars_of(text).flat_map(char => @char_key(char))
-}
-
-pub spec fn chars_of(text: [u8]) -> List<Char> { utf8_chars(text).map(code => char_of(code)) }
-
-spec fn char_of(code: Int) -> Char {
-  if 0 <= code <= 0x10ffff and Char.of(u32(code)) is some(char) { char } else { '\u{fffd}' }
 }
 
 pub spec fn Folding.char_key(self, char: Char) -> List<Char> {

@@ -3,10 +3,8 @@
 
 part proofs/listing
 
-import ./folding {
-  chars_are_listed, chars_join, chars_of, exact, exact_key_is_pieces, is_ascii, pieces_of,
-  same_chars,
-}
+import ../syntax/chars { chars_are_listed, chars_join, chars_of, same_chars }
+import ./folding { exact, exact_key_is_pieces, is_ascii, pieces_of }
 import ./graph { AnyText, Graph }
 
 pub fn list(graph: Graph) -> List<Text> {

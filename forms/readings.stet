@@ -1,8 +1,8 @@
 // What an entry's parts stand for. This is the definition that the graph is proved against, and
 // none of it is ever run.
 
+import ../syntax/chars { chars_of }
 import ../syntax/tree { Part }
-import ./folding { chars_of }
 
 // A gap is where an optional part was left out.
 pub type Symbol = char(Char) | gap

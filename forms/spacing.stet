@@ -2,8 +2,8 @@
 
 part proofs/spacing
 
+import ../syntax/chars { chars_are_listed, chars_of }
 import ../syntax/letters
-import ./folding { chars_are_listed, chars_of }
 import ./readings { Symbol, symbols_of }
 
 // Where a form has got to. A space is held back until it's known to lie between two words.
@@ -77,4 +77,27 @@ spec fn Spacing.step(self, symbol: Symbol) -> Draft {
     text: if @puts_space_before(char) { [' '] + utf8_of(Int(char)) } else { utf8_of(Int(char)) },
     spacing: if is_opening { :after_opening_mark } else { :in_word },
   }
+}
+
+// Whether no space is at either end of a text, or beside another.
+pub spec fn has_no_stray_space(text: [u8]) -> Bool {
+  every index, byte in text {
+    if byte == ' ' { 0 < index < text.size - 1 and text[index + 1] != ' ' }
+  }
+}
+
+pub spec fn without_spaces(text: [u8]) -> List<u8> { text.filter(byte => byte != ' ') }
+
+// A reading's characters, just as they were written.
+pub spec fn as_written(reading: [Symbol]) -> List<u8> {
+  reading.flat_map(symbol => if symbol is :char(char) { utf8_of(Int(char)) } else { [] })
+}
+
+// Spacing leaves no stray space, and changes nothing but spaces.
+pub proof fn only_tidies_spaces(reading: [Symbol]) {
+  claim has_no_stray_space(form_of(reading))
+  claim without_spaces(form_of(reading)) == without_spaces(as_written(reading))
+
+  draft_is_tidy(reading)
+  draft_keeps_letters(reading)
 }

@@ -77,18 +77,3 @@ pub proof fn exact_key_has_a_piece(text: Str) {
   exact_key_is_pieces(text)
   prove if text.size > 0 { chars_of(text).size > 0 }
 }
-
-pub proof fn chars_are_listed(text: Str) { claim text.chars.remaining() == chars_of(text) }
-
-pub proof fn chars_join(first: Str, rest: [u8]) {
-  claim chars_of(first.bytes + rest) == chars_of(first) + chars_of(rest)
-}
-
-pub proof fn same_chars(a: Str, b: Str) {
-  require chars_of(a) == chars_of(b)
-  claim a == b
-
-  unicode.utf8_round_trips_text(a)
-  unicode.utf8_round_trips_text(b)
-  prove utf8_chars(a) == utf8_chars(b)
-}
