@@ -13,23 +13,29 @@ pub data Ending { items: [Item], slash_at: Size }
 // Whether the items after a slash are an ending. A minus sign or a lone dash doesn't start one.
 pub fn is_ending(items: [Item]) -> Bool {
   [:plain(hyphen), next, ..] = items else return false
-  is_word = next.char() is some(char) and (letters.is_letter(char) or letters.is_apostrophe(char))
+  is_word =
+    next.first_char() is some(char) and (letters.is_letter(char) or letters.is_apostrophe(char))
   letters.is_hyphen(hyphen) and (is_word or next is :group(_))
 }
 
 // A word that starts with a hyphen is a suffix, and the ones after it are too, as in -ise/-ize.
 pub fn takes_endings(word: [Item]) -> Bool {
-  not (word[0].char() is some(first) and letters.is_hyphen(first))
+  not (word[0].first_char() is some(first) and letters.is_hyphen(first))
 }
 
 // Returns the alternatives that a word and its endings make.
 pub fn attach(word: [Item], endings: [Ending]) -> List<List<Part>> fails ParseError {
-  tail_start = word.find_last_where(is_barrier).map(last => last + 1) else 0
+  tail_start = start_of_tail(word)
   tail = word[tail_start..]
+
+  // An ending may replace an exception's last letters, but can't reach back over its slash.
+  spelled = one_char_each(tail)
+  reach = spelled.find_last_where(item => item is :plain('/' | ' ')).map(last => last + 1) else 0
 
   var choices: List<List<Part>> = [to_parts(tail)]
   for ending in endings {
-    choices.push(to_parts(tail[..cut_for(tail, tail_start > 0, ending)] + ending.items))
+    cut = reach + cut_for(spelled[reach..], tail_start > 0 or reach > 0, ending)
+    choices.push(to_parts(spelled[..cut] + ending.items))
   }
 
   if tail_start == 0 {
@@ -39,11 +45,36 @@ pub fn attach(word: [Item], endings: [Ending]) -> List<List<Part>> fails ParseEr
   }
 }
 
-// What an ending can't reach back over. Replacing a slash would split an exception. Alternatives
-// aren't copied for each ending, since nesting those would double the entry's size at every level.
+// The tail is what's copied for each ending. That's all of an exception, so that it stays in one
+// part. Alternatives aren't copied, since nesting those would double the entry's size at each
+// level.
+fn start_of_tail(word: [Item]) -> Size {
+  last = word.find_last_where(is_barrier) else return 0
+  if word[last] is :protected(_) { last } else { last + 1 }
+}
+
+// What an ending can't reach back over.
 fn is_barrier(item: Item) -> Bool {
-  item is :protected('/' | ' ') | :abbreviation(_)
-    or (item is :group(parts) and has_alternatives(parts))
+  match item {
+    :protected(chars) => chars.has('/') or chars.has(' ')
+    :abbreviation(_) => true
+    :group(parts) => has_alternatives(parts)
+    :plain(_) | :space | :slash(_) => false
+  }
+}
+
+// Takes protected characters apart, so that an ending can be compared with them.
+fn one_char_each(items: [Item]) -> List<Item> {
+  var spelled = List<Item>()
+  for item in items {
+    if item is :protected(chars) {
+      for char in chars { spelled.push(:plain(char)) }
+    } else {
+      spelled.push(item)
+    }
+  }
+
+  spelled
 }
 
 fn has_alternatives(parts: [Part]) -> Bool {
@@ -57,11 +88,11 @@ fn has_alternatives(parts: [Part]) -> Bool {
 fn cut_for(tail: [Item], has_head: Bool, ending: Ending) -> Size fails ParseError {
   var indexes = List<Size>()
   for index, item in tail {
-    if item.char() is not none { indexes.push(index) }
+    if item is :plain(_) { indexes.push(index) }
   }
 
   first = if has_head or indexes.first() != 0 { 0 } else { 1 }
-  starts_with_letter = ending.items[0].char() is some(char) and unicode.is_letter(char)
+  starts_with_letter = ending.items[0].first_char() is some(char) and unicode.is_letter(char)
   found = if starts_with_letter {
     attachment.find(base_letters(tail), first, base_letters(ending.items))
   } else {
@@ -82,11 +113,17 @@ fn cut_for(tail: [Item], has_head: Bool, ending: Ending) -> Size fails ParseErro
 }
 
 // Case and accents are ignored, since an ending often changes an accent, as in léger/-ère.
-fn base_letters(items: [Item]) -> List<Char> {
-  items.filter_map(item => item.char().map(letters.base_letter))
-}
+fn base_letters(items: [Item]) -> List<Char> { required_chars(items).map(letters.base_letter) }
 
 // The required letters, for an error message.
-fn spell(items: [Item]) -> Text {
-  items.filter_map(item => item.char().map(char => "{char}")).join("")
+fn spell(items: [Item]) -> Text { Text.from_chars(required_chars(items)) }
+
+fn required_chars(items: [Item]) -> List<Char> {
+  var chars = List<Char>()
+  for item in items {
+    if item is :plain(char) { chars.push(char) }
+    if item is :protected(more) { chars.extend(more) }
+  }
+
+  chars
 }

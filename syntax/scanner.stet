@@ -7,11 +7,12 @@ import ./notation { Notation, expansion_at, protected_ends }
 import ./tree { Part, add_part }
 import ./word_edges { WordEdges }
 
-// What a phrase is made of. A protected character is in an exception or a fraction, and has no
-// special meaning. The parser adds the groups, which are what it found in parentheses.
+// What a phrase is made of. Protected characters are an exception or a fraction, or several that
+// overlap. They have no special meaning, and are one item so that nothing can come between them.
+// The parser adds the groups, which are what it found in parentheses.
 pub type Item =
   | plain(Char)
-  | protected(Char)
+  | protected(List<Char>)
   | space
   | slash(Size)
   | abbreviation(List<Text>)
@@ -20,8 +21,12 @@ pub type Item =
 // The numbers here and in a slash are byte offsets, for error messages.
 pub type Token = open(Size) | close(Size) | item(Item)
 
-pub fn Item.char(self) -> Char? {
-  if self is :plain(char) | :protected(char) { char } else { none }
+pub fn Item.first_char(self) -> Char? {
+  match self {
+    :plain(char) => char
+    :protected(chars) => chars.first()
+    else => none
+  }
 }
 
 // Converts items whose slashes have all been dealt with.
@@ -29,7 +34,8 @@ pub fn to_parts(items: [Item]) -> List<Part> {
   var parts = List<Part>()
   for item in items {
     add_part(edit parts, match item {
-      :plain(char) | :protected(char) => :required("{char}")
+      :plain(char) => :required("{char}")
+      :protected(chars) => :required(Text.from_chars(chars))
       :space => :required(" ")
       :abbreviation([only]) => :required(only)
       :abbreviation(wordings) => :alternatives(wordings.map(wording => [Part.required(wording)]))
@@ -55,8 +61,12 @@ pub fn scan(text: Str, notation: Notation) -> List<Token> fails ParseError {
     if expansion_at(notation, chars, index, ends, edges) is some(expansion) {
       tokens.push(:item(:abbreviation(expansion.wordings)))
       index = expansion.end
+    } else if ends[index] > index {
+      end = end_of_overlaps(ends, index)
+      tokens.push(:item(:protected(chars[index..end])))
+      index = end
     } else {
-      tokens.push(characters[index].token(ends[index] > index))
+      tokens.push(characters[index].token())
       index += 1
     }
   }
@@ -64,8 +74,14 @@ pub fn scan(text: Str, notation: Notation) -> List<Token> fails ParseError {
   tokens
 }
 
-fn Character.token(self, is_protected: Bool) -> Token {
-  if is_protected { return :item(:protected(@char)) }
+// Returns the first place after `start` that no exception or fraction goes across.
+fn end_of_overlaps(ends: [Int], start: Size) -> Size {
+  var end = start + 1
+  while ends[end - 1] > end { end += 1 }
+  end
+}
+
+fn Character.token(self) -> Token {
   match @char {
     '(' => :open(@at)
     ')' => :close(@at)

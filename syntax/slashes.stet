@@ -104,11 +104,11 @@ fn shared_closing(last: [Item], others: [Choice]) -> Size {
 
   letter = last.find_last_where(item => not is_closing_mark(item)) else return 0
   marks = last[letter + 1..]
-  keeps_dot =
-    marks.first() is some(:plain('.')) and ends.any(item => item is :plain('.') | :protected('.'))
+  keeps_dot = marks.first() is some(:plain('.')) and ends.any(item => ends_with_dot(item))
   if keeps_dot { marks.size - 1 } else { marks.size }
 }
 
+fn ends_with_dot(item: Item) -> Bool { item is :plain('.') | :protected([.., '.']) }
 fn is_opening_mark(item: Item) -> Bool { item is :plain(char) and letters.is_opening_mark(char) }
 fn is_closing_mark(item: Item) -> Bool { item is :plain(char) and letters.is_closing_mark(char) }
 

@@ -30,6 +30,15 @@ test "an exception can be an alternative or optional" {
   expect forms("50 (km/h)", ["km/h"]) == ["50", "50 km/h"]
 }
 
+test "an exception is in one part, even if an ending follows it" {
+  var notation = Notation.new()
+  notation.add_exception("km/h")
+  expect parse("km/h/-hr", notation).parts
+    == [:alternatives([[:required("km/h")], [:required("km/hr")]])]
+  expect forms("(5)km/h/-hr", ["km/h"]) == ["km/h", "km/hr", "5km/h", "5km/hr"]
+  expect forms("1/2nd/-ndes") == ["1/2nd", "1/2ndes"]
+}
+
 test "an exception isn't found inside other words" {
   expect forms("him/she", ["m/s"]) == ["him", "she"]
   expect forms("km/hour", ["km/h"]) == ["km", "hour"]
