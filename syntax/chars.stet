@@ -10,6 +10,27 @@ spec fn char_of(code: Int) -> Char {
 
 pub spec fn bytes_of(chars: [Char]) -> List<u8> { chars.flat_map(char => utf8_of(Int(char))) }
 
+// Whether `whole` has `piece` in one stretch.
+pub spec fn includes<T: Exact>(whole: [T], piece: [T]) -> Bool {
+  any start in 0..=whole.size - piece.size { whole[start..start + piece.size] == piece }
+}
+
+pub proof fn still_includes<T: Exact>(before: [T], whole: [T], after: [T], piece: [T]) {
+  require includes(whole, piece)
+  claim includes(before + whole + after, piece)
+
+  start = start_of(whole, piece)
+  prove (before + whole + after)[before.size + start..before.size + start + piece.size] == piece
+}
+
+pub spec fn start_of<T: Exact>(whole: [T], piece: [T]) -> Int {
+  require includes(whole, piece)
+  claim 0 <= result <= whole.size - piece.size and whole[result..result + piece.size] == piece
+
+  range_list(0, whole.size - piece.size + 1).first_where(at => whole[at..at + piece.size] == piece)
+    else 0
+}
+
 pub proof fn chars_are_listed(text: Str) { claim text.chars.remaining() == chars_of(text) }
 
 pub proof fn chars_join(first: Str, rest: [u8]) {

@@ -4,14 +4,18 @@ import unicode
 import ./attachment
 import ./errors { ParseError }
 import ./letters
-import ./scanner { Item, to_parts }
-import ./tree { Part }
+import ./scanner { Item, any_has_whole, to_parts }
+import ./tree { Part, has_whole, part_has_whole }
 
 // What follows an ending's hyphen, and the offset of the slash before it.
 pub data Ending { items: [Item], slash_at: Size }
 
 // Whether the items after a slash are an ending. A minus sign or a lone dash doesn't start one.
 pub fn is_ending(items: [Item]) -> Bool {
+  claim if result {
+    items.size > 1 and items[0] is :plain(first) and letters.is_hyphen(first)
+  }
+
   [:plain(hyphen), next, ..] = items else return false
   is_word =
     next.first_char() is some(char) and (letters.is_letter(char) or letters.is_apostrophe(char))
@@ -25,6 +29,10 @@ pub fn takes_endings(word: [Item]) -> Bool {
 
 // Returns the alternatives that a word and its endings make.
 pub fn attach(word: [Item], endings: [Ending]) -> List<List<Part>> fails ParseError {
+  claim if succeeds {
+    keep_whole(result, word) and every ending in endings { keep_whole(result, ending.items) }
+  }
+
   tail_start = start_of_tail(word)
   tail = word[tail_start..]
 
@@ -33,16 +41,23 @@ pub fn attach(word: [Item], endings: [Ending]) -> List<List<Part>> fails ParseEr
   reach = spelled.find_last_where(item => item is :plain('/' | ' ')).map(last => last + 1) else 0
 
   var choices: List<List<Part>> = [to_parts(tail)]
-  for ending in endings {
+  for done, ending in endings {
+    invariant keep_whole(choices, tail)
+      and every earlier in endings[..done] { keep_whole(choices, earlier.items) }
+
     cut = reach + cut_for(spelled[reach..], tail_start > 0 or reach > 0, ending)
     choices.push(to_parts(spelled[..cut] + ending.items))
   }
 
-  if tail_start == 0 {
-    choices
-  } else {
-    [to_parts(word[..tail_start]) + [Part.alternatives(choices)]]
+  if tail_start == 0 { return choices }
+  joined = to_parts(word[..tail_start]) + [Part.alternatives(choices)]
+  prove every piece: List<Char> {
+    if part_has_whole(joined[joined.size - 1], piece) or any_has_whole(word[..tail_start], piece) {
+      has_whole(joined, piece)
+    }
   }
+
+  [joined]
 }
 
 // The tail is what's copied for each ending. That's all of an exception, so that it stays in one
@@ -126,4 +141,13 @@ fn required_chars(items: [Item]) -> List<Char> {
   }
 
   chars
+}
+
+// Whether all that the items have whole is whole in one of the choices.
+pub spec fn keep_whole(choices: [List<Part>], items: [Item]) -> Bool {
+  every piece: List<Char> {
+    if any_has_whole(items, piece) {
+      any choice in choices { has_whole(choice, piece) }
+    }
+  }
 }

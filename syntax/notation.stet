@@ -1,6 +1,7 @@
 // What the caller has declared about their shorthand, and where it applies in an entry.
 
 import unicode
+import ./chars { chars_of }
 import ./letters
 import ./word_edges { WordEdges }
 
@@ -23,6 +24,9 @@ pub fn Notation.new() -> Notation { Notation { exceptions: [], abbreviations: Ma
 // Declares text that's kept as it's written, such as km/h, 401(k) or Mrs. It's found in either case
 // and after a number, as in 90KM/H, but not as part of a longer word.
 pub fn Notation.add_exception(edit self, text: Str) {
+  claim if normalize(text) returns tidy { is_declared(self, chars_of(tidy)) }
+  claim (old @exceptions).is_prefix_of(@exceptions)
+
   @exceptions.push(normalize(text).char_list().map(unicode.fold_char))
 }
 
@@ -30,6 +34,8 @@ pub fn Notation.add_exception(edit self, text: Str) {
 // abbreviation as a form too, list it among them. Declaring it again adds to its wordings.
 pub fn Notation.add_abbreviation(edit self, abbreviation: Str, wordings: [Text])
     fails BadAbbreviation {
+  claim (old @exceptions).is_prefix_of(@exceptions)
+
   short = normalize(abbreviation)
   long = wordings.map(wording => normalize(wording))
   if short.is_empty() or long.is_empty() or not long.all(wording => can_be_a_form(wording)) {
@@ -55,6 +61,12 @@ pub fn expansion_at(
   ends: [Int],
   edges: WordEdges,
 ) -> Expansion? {
+  claim if result is some(found) {
+    start < found.end <= chars.size
+      and ends[found.end - 1] <= found.end
+      and is_abbreviation(notation, chars[start..found.end])
+  }
+
   end = ends[start]
   if end <= start or (start > 0 and ends[start - 1] > start) or ends[end - 1] > end { return none }
   if not edges.stands_alone(start, end) { return none }
@@ -69,32 +81,22 @@ pub fn expansion_at(
 // earlier. So the character at `index` is inside one if `result[index] > index`.
 pub fn protected_ends(notation: Notation, chars: [Char]) -> List<Int> {
   claim result.size == chars.size
-  claim every slash in 0..chars.size {
-    if is_between_digits(chars, slash) { result[slash] > slash }
-  }
-
   claim every index in 0..chars.size {
-    every start in 0..=index {
-      covers_exceptions_at(notation, chars.map(unicode.fold_char), start, result[index])
-    }
+    every start in 0..=index { covers(notation, chars, start, result[index]) }
   }
 
   folded = chars.map(unicode.fold_char)
   var ends = List<Int>(), end = 0
   for start in 0..chars.size {
     invariant ends.size == start
-    invariant if is_between_digits(chars, start) { end > start }
-    invariant every slash in 0..start {
-      if is_between_digits(chars, slash) { ends[slash] > slash }
-    }
-
-    invariant every earlier in 0..start { covers_exceptions_at(notation, folded, earlier, end) }
+    invariant every earlier in 0..start { covers(notation, chars, earlier, end) }
     invariant every index in 0..start {
-      every earlier in 0..=index { covers_exceptions_at(notation, folded, earlier, ends[index]) }
+      every earlier in 0..=index { covers(notation, chars, earlier, ends[index]) }
     }
 
     if is_fraction_at(chars, start) { end = max(end, start + 3) }
     end = max(end, exception_end(notation, folded, start))
+    prove covers(notation, chars, start, end)
     ends.push(end)
   }
 
@@ -103,7 +105,9 @@ pub fn protected_ends(notation: Notation, chars: [Char]) -> List<Int> {
 
 // Returns where the longest exception at `start` ends, or `start` if there's none.
 fn exception_end(notation: Notation, folded: [Char], start: Size) -> Int {
-  claim covers_exceptions_at(notation, folded, start, result)
+  claim every exception in notation.exceptions {
+    if stands_at(folded, start, exception) { start + exception.size <= result }
+  }
 
   var end: Int = start
   for exception in notation.exceptions {
@@ -113,24 +117,13 @@ fn exception_end(notation: Notation, folded: [Char], start: Size) -> Int {
   end
 }
 
-spec fn is_between_digits(chars: [Char], slash: Int) -> Bool {
-  0 < slash < chars.size - 1
-    and chars[slash] == '/'
-    and letters.is_digit(chars[slash - 1])
-    and letters.is_digit(chars[slash + 1])
-}
-
-spec fn covers_exceptions_at(notation: Notation, folded: [Char], start: Size, end: Int) -> Bool {
-  every exception in notation.exceptions {
-    if is_exception_at(folded, start, exception) returns true { start + exception.size <= end }
-  }
-}
-
 fn is_fraction_at(chars: [Char], start: Size) -> Bool {
   chars[start..] is [above, '/', below, ..] and letters.is_digit(above) and letters.is_digit(below)
 }
 
 fn is_exception_at(folded: [Char], start: Size, exception: [Char]) -> Bool {
+  claim result == stands_at(folded, start, exception)
+
   end = start + exception.size
   end <= folded.size
     and folded[start..end] == exception
@@ -146,3 +139,50 @@ fn is_inside_word(chars: [Char], boundary: Int) -> Bool {
 
 // This has to agree with what the scanner does to an entry.
 fn normalize(text: Str) -> Text { unicode.nfc(unicode.words(text).join(" ")) }
+
+// Whether the characters from `start` to `end` are a slash between two digits, or a declared
+// exception in either case that's not part of a longer word.
+pub spec fn is_protected(notation: Notation, chars: [Char], start: Int, end: Int) -> Bool {
+  0 <= start < end <= chars.size
+    and ((chars[start..end] is [above, '/', below]
+        and letters.is_digit(above)
+        and letters.is_digit(below))
+      or any exception in notation.exceptions {
+        end == start + exception.size and stands_at(chars.map(unicode.fold_char), start, exception)
+      })
+}
+
+// Whether those characters are within a declared abbreviation, which its wordings may replace.
+pub spec fn is_abbreviated(notation: Notation, chars: [Char], start: Int, end: Int) -> Bool {
+  any from in 0..=min(start, chars.size) {
+    any to in max(from, end)..=chars.size { is_abbreviation(notation, chars[from..to]) }
+  }
+}
+
+pub spec fn is_abbreviation(notation: Notation, chars: [Char]) -> Bool {
+  any short, _ in notation.abbreviations { short == chars }
+}
+
+spec fn is_declared(notation: Notation, chars: [Char]) -> Bool {
+  notation.exceptions.has(chars.map(unicode.fold_char))
+}
+
+spec fn stands_at(folded: [Char], start: Int, exception: [Char]) -> Bool {
+  end = start + exception.size
+  0 <= start
+    and end <= folded.size
+    and folded[start..end] == exception
+    and every edge in [start, end] {
+      edge == 0
+        or edge == folded.size
+        or not letters.continues_word(folded[edge - 1])
+        or not letters.continues_word(folded[edge])
+    }
+}
+
+// Whether all that's protected from `start` on has ended by `limit`.
+pub spec fn covers(notation: Notation, chars: [Char], start: Int, limit: Int) -> Bool {
+  every end in 0..=chars.size {
+    if is_protected(notation, chars, start, end) { end <= limit }
+  }
+}

@@ -1,10 +1,13 @@
 // Turns an entry's text into tokens.
 
 import unicode
+import ./chars { chars_of, includes }
 import ./errors { ParseError }
 import ./letters
-import ./notation { Notation, expansion_at, protected_ends }
-import ./tree { Part, add_part }
+import ./notation {
+  Notation, covers, expansion_at, is_abbreviated, is_abbreviation, is_protected, protected_ends,
+}
+import ./tree { Part, add_part, has_whole }
 import ./word_edges { WordEdges }
 
 // What a phrase is made of. Protected characters are an exception or a fraction, or several that
@@ -31,8 +34,16 @@ pub fn Item.first_char(self) -> Char? {
 
 // Converts items whose slashes have all been dealt with.
 pub fn to_parts(items: [Item]) -> List<Part> {
+  claim keeps_whole(result, items)
+
   var parts = List<Part>()
-  for item in items {
+  for done, item in items {
+    invariant keeps_whole(parts, items[..done])
+
+    prove if item is :protected(chars) and Text.from_chars(chars) returns text {
+      chars_of(text) == chars
+    }
+
     add_part(edit parts, match item {
       :plain(char) => :required("{char}")
       :protected(chars) => :required(Text.from_chars(chars))
@@ -51,6 +62,10 @@ pub fn to_parts(items: [Item]) -> List<Part> {
 data Character { char: Char, at: Size }
 
 pub fn scan(text: Str, notation: Notation) -> List<Token> fails ParseError {
+  claim if succeeds {
+    are_kept_up_to(notation, normalized(text), normalized(text).size, result)
+  }
+
   characters = normalize(text)
   chars = characters.map(character => character.char)
   ends = protected_ends(notation, chars)
@@ -58,6 +73,10 @@ pub fn scan(text: Str, notation: Notation) -> List<Token> fails ParseError {
 
   var tokens = List<Token>(), index = 0
   while index < characters.size {
+    invariant 0 <= index <= chars.size and are_kept_up_to(notation, chars, index, tokens)
+
+    spec start = index
+    spec before = tokens
     if expansion_at(notation, chars, index, ends, edges) is some(expansion) {
       tokens.push(:item(:abbreviation(expansion.wordings)))
       index = expansion.end
@@ -69,6 +88,8 @@ pub fn scan(text: Str, notation: Notation) -> List<Token> fails ParseError {
       tokens.push(characters[index].token())
       index += 1
     }
+
+    proof one_more_token(notation, chars, ends, start, index, before, tokens[tokens.size - 1])
   }
 
   tokens
@@ -76,6 +97,8 @@ pub fn scan(text: Str, notation: Notation) -> List<Token> fails ParseError {
 
 // Returns the first place after `start` that no exception or fraction goes across.
 fn end_of_overlaps(ends: [Int], start: Size) -> Size {
+  claim start < result <= ends.size and ends[result - 1] <= result
+
   var end = start + 1
   while ends[end - 1] > end { end += 1 }
   end
@@ -116,4 +139,77 @@ fn add_word(edit characters: List<Character>, word: Str, at: Size) fails ParseEr
   if letters.starts_detached(chars) { fail ParseError { at, problem: :detached_accent } }
 
   for char in chars { characters.push(Character { char, at }) }
+}
+
+// An entry's characters, as the scanner sees them.
+pub spec fn normalized(text: Str) -> List<Char> {
+  if normalize(text) returns characters { return characters.map(character => character.char) }
+  []
+}
+
+// Whether a protected item, or a required part of a group, has all of `piece`.
+pub spec fn Item.has_whole(self, piece: [Char]) -> Bool {
+  match self {
+    :protected(chars) => includes(chars, piece)
+    :group(parts) => has_whole(parts, piece)
+    else => false
+  }
+}
+
+pub spec fn any_has_whole(items: [Item], piece: [Char]) -> Bool {
+  any item in items { item.has_whole(piece) }
+}
+
+pub spec fn token_has_whole(tokens: [Token], piece: [Char]) -> Bool {
+  any token in tokens { token is :item(item) and item.has_whole(piece) }
+}
+
+// Whether the parts have whole all that the items do.
+pub spec fn keeps_whole(parts: [Part], items: [Item]) -> Bool {
+  every piece: List<Char> {
+    if any_has_whole(items, piece) { has_whole(parts, piece) }
+  }
+}
+
+// Whether each exception or fraction that starts before `limit` is in one token.
+pub spec fn are_kept_up_to(notation: Notation, chars: [Char], limit: Int, tokens: [Token]) -> Bool {
+  every start in 0..limit {
+    every end in 0..=chars.size {
+      if is_protected(notation, chars, start, end) {
+        token_has_whole(tokens, chars[start..end]) or is_abbreviated(notation, chars, start, end)
+      }
+    }
+  }
+}
+
+proof fn one_more_token(
+  notation: Notation,
+  chars: [Char],
+  ends: [Int],
+  from: Int,
+  to: Int,
+  tokens: [Token],
+  token: Token,
+) {
+  require 0 <= from < to <= chars.size,
+    ends.size == chars.size,
+    are_kept_up_to(notation, chars, from, tokens)
+  require every start in 0..to { covers(notation, chars, start, ends[to - 1]) }, ends[to - 1] <= to
+  require (to == from + 1 and ends[from] <= from)
+    or (token is :item(:protected(run)) and run == chars[from..to])
+    or is_abbreviation(notation, chars[from..to])
+  claim are_kept_up_to(notation, chars, to, tokens + [token])
+
+  prove every start in from..to {
+    every end in 0..=chars.size {
+      if is_protected(notation, chars, start, end) {
+        token_has_whole([token], chars[start..end]) or is_abbreviated(notation, chars, start, end)
+      }
+    }
+  } by {
+    prove covers(notation, chars, start, ends[to - 1])
+    prove end <= to
+    prove chars[from..to][start - from..end - from] == chars[start..end]
+    prove includes(chars[from..to], chars[start..end])
+  }
 }
