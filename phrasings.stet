@@ -33,6 +33,10 @@ pub type Entry { pub readonly parts: List<Part>, graph: Graph }
 // `max_nesting` deep.
 pub fn parse(text: Str, notation: Notation = Notation.new(), max_nesting: Size = 100) -> Entry
     fails ParseError {
+  claim if succeeds {
+    parser.splits_nothing_protected(result.parts, text, notation)
+  }
+
   parts = parser.parse(text, notation, max_nesting)
   graph = builder.build(parts)
   Entry { parts, graph }

@@ -1,18 +1,36 @@
 // Turns an entry's tokens into parts.
 
 import ./errors { ParseError }
-import ./notation { Notation }
-import ./scanner { Item, Token }
+import ./notation { Notation, is_abbreviated, is_protected }
+import ./scanner { Item, Token, any_has_whole, normalized, token_has_whole }
 import ./slashes
-import ./tree { Part }
+import ./tree { Part, has_whole }
 
 // A parenthesis that's still open, and the items that came before it.
 data Opening { at: Size, before: List<Item> }
 
 pub fn parse(text: Str, notation: Notation, max_nesting: Size) -> List<Part> fails ParseError {
+  claim if succeeds { splits_nothing_protected(result, text, notation) }
+
+  read(scanner.scan(text, notation), max_nesting)
+}
+
+fn read(tokens: [Token], max_nesting: Size) -> List<Part> fails ParseError {
+  claim if succeeds {
+    every piece: List<Char> {
+      if token_has_whole(tokens, piece) { has_whole(result, piece) }
+    }
+  }
+
   var items = List<Item>(), openings = List<Opening>()
-  tokens = scanner.scan(text, notation)
-  for token in tokens {
+  for done, token in tokens {
+    invariant every piece: List<Char> {
+      if token_has_whole(tokens[..done], piece) {
+        any_has_whole(items, piece)
+          or any opening in openings { any_has_whole(opening.before, piece) }
+      }
+    }
+
     match token {
       :item(item) => items.push(item)
       :open(at) => {
@@ -44,3 +62,16 @@ pub fn parse(text: Str, notation: Notation, max_nesting: Size) -> List<Part> fai
 }
 
 fn is_visible(token: Token) -> Bool { token is :item(item) and item is not :space | :slash(_) }
+
+// Whether each exception or fraction in the text is whole in one required part, unless it's within
+// an abbreviation.
+pub spec fn splits_nothing_protected(parts: [Part], text: Str, notation: Notation) -> Bool {
+  chars = normalized(text)
+  every start in 0..chars.size {
+    every end in 0..=chars.size {
+      if is_protected(notation, chars, start, end) {
+        has_whole(parts, chars[start..end]) or is_abbreviated(notation, chars, start, end)
+      }
+    }
+  }
+}
