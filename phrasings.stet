@@ -10,8 +10,9 @@ import ./forms/folding { exact }
 import ./forms/graph { Graph }
 import ./forms/listing
 import ./forms/matching
-import ./forms/readings { readings }
-import ./forms/spacing { form_of, has_no_stray_space, only_tidies_spaces }
+import ./forms/readings { readings, some_reading_includes, symbols_of }
+import ./forms/spacing { are_words, form_of, keeps_words, has_no_stray_space, only_tidies_spaces }
+import ./syntax/chars { bytes_of, includes }
 import ./syntax/errors
 import ./syntax/notation as declarations
 import ./syntax/parser
@@ -126,5 +127,23 @@ pub proof fn ignoring_more_refuses_no_more(
         matching.still_matches(entry.graph, typed, first, second)
       }
     }
+  }
+}
+
+// What's whole in a required part, as `parse` claims of exceptions and fractions, is whole in a
+// form. That form is listed, though perhaps in another spelling that the entry has.
+pub proof fn whole_in_a_form(entry: Entry, piece: [Char]) {
+  require tree.has_whole(entry.parts, piece), are_words(piece)
+  claim if entry.forms() returns forms {
+    any reading in readings(entry.parts) {
+      includes(form_of(reading), bytes_of(piece))
+        and any form in forms { exact.key_of(form) == exact.key_of(form_of(reading)) }
+    }
+  }
+
+  some_reading_includes(entry.parts, piece)
+  if readings(entry.parts).first_where(each => includes(each, symbols_of(piece))) is some(reading) {
+    keeps_words(reading, piece)
+    prove bytes_of(piece).size > 0
   }
 }

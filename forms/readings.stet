@@ -1,8 +1,10 @@
 // What an entry's parts stand for. This is the definition that the graph is proved against, and
 // none of it is ever run.
 
-import ../syntax/chars { chars_of }
-import ../syntax/tree { Part }
+part proofs/readings
+
+import ../syntax/chars { chars_of, includes, start_of, still_includes }
+import ../syntax/tree { Part, has_whole, part_has_whole }
 
 // A gap is where an optional part was left out.
 pub type Symbol = char(Char) | gap
@@ -20,6 +22,7 @@ pub spec fn after_part(starts: [List<Symbol>], part: Part) -> List<List<Symbol>>
   match part {
     :required(text) => followed_by(starts, symbols_of(chars_of(text)))
     :optional(inner) => followed_by(starts, [:gap]) + after_parts(starts, inner, inner.size)
+    :alternatives([]) => starts  // No entry has this.
     :alternatives(choices) => choices.flat_map(choice => after_parts(starts, choice, choice.size))
   }
 }
@@ -29,3 +32,8 @@ pub spec fn followed_by(starts: [List<Symbol>], more: [Symbol]) -> List<List<Sym
 }
 
 pub spec fn symbols_of(chars: [Char]) -> List<Symbol> { chars.map(char => Symbol.char(char)) }
+
+// Whether one of the readings has all of `piece`, with no gap in it.
+pub spec fn any_includes(read: [List<Symbol>], piece: [Char]) -> Bool {
+  any reading in read { includes(reading, symbols_of(piece)) }
+}

@@ -2,7 +2,7 @@
 
 part proofs/spacing
 
-import ../syntax/chars { chars_are_listed, chars_of }
+import ../syntax/chars { bytes_of, chars_are_listed, chars_of, includes, start_of, still_includes }
 import ../syntax/letters
 import ./readings { Symbol, symbols_of }
 
@@ -100,4 +100,11 @@ pub proof fn only_tidies_spaces(reading: [Symbol]) {
 
   draft_is_tidy(reading)
   draft_keeps_letters(reading)
+}
+
+// Whether some characters are words with one space between each two.
+pub spec fn are_words(chars: [Char]) -> Bool {
+  chars.size > 0 and every index, char in chars {
+    if char == ' ' { 0 < index < chars.size - 1 and chars[index + 1] != ' ' }
+  }
 }

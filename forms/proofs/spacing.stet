@@ -33,3 +33,49 @@ proof fn draft_keeps_letters(reading: [Symbol]) {
     prove as_written(reading) == as_written(before) + as_written([last])
   }
 }
+
+// Spacing changes nothing between words that are written together.
+pub proof fn keeps_words(reading: [Symbol], piece: [Char]) {
+  require includes(reading, symbols_of(piece)), are_words(piece)
+  claim includes(form_of(reading), bytes_of(piece))
+
+  at = start_of(reading, symbols_of(piece))
+  before = reading[..at]
+  after = reading[at + piece.size..]
+  prove reading == before + symbols_of(piece) + after
+  drafts_join(:no_space_wanted, before, symbols_of(piece))
+  drafts_join(:no_space_wanted, before + symbols_of(piece), after)
+  draft_includes(Spacing.no_space_wanted.draft(before).spacing, piece)
+  still_includes(
+    form_of(before),
+    Spacing.no_space_wanted.draft(before).spacing.draft(symbols_of(piece)).text,
+    Spacing.no_space_wanted.draft(before + symbols_of(piece)).spacing.draft(after).text,
+    bytes_of(piece),
+  )
+}
+
+proof fn draft_includes(spacing: Spacing, piece: [Char]) {
+  require are_words(piece)
+  claim includes(spacing.draft(symbols_of(piece)).text, bytes_of(piece))
+
+  draft_follows_words(spacing, piece, piece.size)
+  text = spacing.draft(symbols_of(piece)).text
+  prove text[text.size - bytes_of(piece).size..] == bytes_of(piece)
+}
+
+proof fn draft_follows_words(spacing: Spacing, piece: [Char], count: Int) {
+  require are_words(piece), 0 < count <= piece.size
+
+  spec draft = spacing.draft(symbols_of(piece[..count]))
+  spec lead = repeated_byte(' ', Int(spacing.puts_space_before(piece[0])))
+  claim if piece[count - 1] == ' ' {
+    draft.spacing == :space_held and draft.text + [' '] == lead + bytes_of(piece[..count])
+  } else {
+    draft.spacing is :in_word | :after_opening_mark
+      and draft.text == lead + bytes_of(piece[..count])
+  }
+
+  prove symbols_of(piece[..count])[..count - 1] == symbols_of(piece[..count - 1])
+  prove bytes_of(piece[..count]) == bytes_of(piece[..count - 1]) + utf8_of(Int(piece[count - 1]))
+  if count > 1 { draft_follows_words(spacing, piece, count - 1) }
+}
