@@ -12,6 +12,7 @@ import ./forms/listing
 import ./forms/matching
 import ./forms/readings { readings, some_reading_includes, symbols_of }
 import ./forms/spacing { are_words, form_of, keeps_words, has_no_stray_space, only_tidies_spaces }
+import ./syntax/attachment
 import ./syntax/chars { bytes_of, includes }
 import ./syntax/errors
 import ./syntax/notation as declarations
@@ -36,6 +37,12 @@ pub fn parse(text: Str, notation: Notation = Notation.new(), max_nesting: Size =
     fails ParseError {
   claim if succeeds {
     parser.splits_nothing_protected(result.parts, text, notation)
+  }
+
+  // An ending with no clear place is reported.
+  claim if parser.has_unclear_ending(text, notation) { fails }
+  claim if succeeds {
+    every attachment.find(_, _, _) returned found { found is :at(_) }
   }
 
   parts = parser.parse(text, notation, max_nesting)

@@ -45,7 +45,10 @@ pub fn find(word: [Char], first: Size, ending: [Char]) -> Attachment {
 
 // How well an ending fits in place of the word's last letters, or none if it doesn't.
 fn fit(replaced: [Char], ending: [Char]) -> Size? {
+  claim score_of(replaced, ending) == if result is some(score) { Int(score) } else { -1 }
+
   shared = shared_letters(replaced, ending)
+  prove shared == common_size(replaced, ending)
 
   // An ending that's shared in full would only cut the word short, as in horse/-s.
   if shared == 0 or shared == ending.size { return none }
@@ -66,7 +69,7 @@ fn shared_letters(a: [Char], b: [Char]) -> Size {
   count
 }
 
-spec fn is_best_place(word: [Char], first: Int, ending: [Char], place: Int) -> Bool {
+pub spec fn is_best_place(word: [Char], first: Int, ending: [Char], place: Int) -> Bool {
   score_at(word, ending, place) >= 0 and every other in first..word.size {
     other == place or score_at(word, ending, other) < score_at(word, ending, place)
   }
@@ -74,6 +77,19 @@ spec fn is_best_place(word: [Char], first: Int, ending: [Char], place: Int) -> B
 
 // This is -1 where the ending doesn't fit.
 spec fn score_at(word: [Char], ending: [Char], place: Int) -> Int {
-  if 0 <= place < word.size and fit(word[place..], ending) returns some(score) { return score }
-  -1
+  if 0 <= place < word.size { score_of(word[place..], ending) } else { -1 }
+}
+
+// The score as README.md gives it.
+spec fn score_of(replaced: [Char], ending: [Char]) -> Int {
+  shared = common_size(replaced, ending)
+  if shared == 0 or ending.is_prefix_of(replaced) { return -1 }
+  if replaced.size > 3 and replaced.size > ending.size { max(shared - 2, -1) } else { shared }
+}
+
+spec fn common_size(a: [Char], b: [Char]) -> Int {
+  claim 0 <= result <= min(a.size, b.size) and a[..result] == b[..result]
+  claim result == min(a.size, b.size) or a[result] != b[result]
+
+  if a.size > 0 and b.size > 0 and a[0] == b[0] { 1 + common_size(a[1..], b[1..]) } else { 0 }
 }

@@ -1,7 +1,7 @@
 // Reads the hanging endings that can follow a word, as in actor/-tress.
 
 import unicode
-import ./attachment
+import ./attachment { is_best_place }
 import ./errors { ParseError }
 import ./letters
 import ./scanner { Item, any_has_whole, to_parts }
@@ -15,6 +15,8 @@ pub fn is_ending(items: [Item]) -> Bool {
   claim if result {
     items.size > 1 and items[0] is :plain(first) and letters.is_hyphen(first)
   }
+
+  claim if is_plain_ending(items) { result }
 
   [:plain(hyphen), next, ..] = items else return false
   is_word =
@@ -33,6 +35,12 @@ pub fn attach(word: [Item], endings: [Ending]) -> List<List<Part>> fails ParseEr
     keep_whole(result, word) and every ending in endings { keep_whole(result, ending.items) }
   }
 
+  claim if succeeds and are_letters(word) {
+    every ending in endings {
+      if are_letters(ending.items) { has_clear_place(word, ending.items) }
+    }
+  }
+
   tail_start = start_of_tail(word)
   tail = word[tail_start..]
 
@@ -40,10 +48,18 @@ pub fn attach(word: [Item], endings: [Ending]) -> List<List<Part>> fails ParseEr
   spelled = one_char_each(tail)
   reach = spelled.find_last_where(item => item is :plain('/' | ' ')).map(last => last + 1) else 0
 
+  prove if are_letters(word) { tail_start == 0 and spelled == word and reach == 0 }
+
   var choices: List<List<Part>> = [to_parts(tail)]
   for done, ending in endings {
     invariant keep_whole(choices, tail)
       and every earlier in endings[..done] { keep_whole(choices, earlier.items) }
+
+    invariant if are_letters(word) {
+      every earlier in endings[..done] {
+        if are_letters(earlier.items) { has_clear_place(word, earlier.items) }
+      }
+    }
 
     cut = reach + cut_for(spelled[reach..], tail_start > 0 or reach > 0, ending)
     choices.push(to_parts(spelled[..cut] + ending.items))
@@ -80,8 +96,12 @@ fn is_barrier(item: Item) -> Bool {
 
 // Takes protected characters apart, so that an ending can be compared with them.
 fn one_char_each(items: [Item]) -> List<Item> {
+  claim if are_letters(items) { result == items }
+
   var spelled = List<Item>()
-  for item in items {
+  for done, item in items {
+    invariant if are_letters(items) { spelled == items[..done] }
+
     if item is :protected(chars) {
       for char in chars { spelled.push(:plain(char)) }
     } else {
@@ -101,8 +121,14 @@ fn has_alternatives(parts: [Part]) -> Bool {
 // Returns how many of the tail's items stay in front of the ending. Only required letters are
 // compared, and something of the word has to stay, or the ending would be a word of its own.
 fn cut_for(tail: [Item], has_head: Bool, ending: Ending) -> Size fails ParseError {
+  claim if succeeds and not has_head and are_letters(tail) and are_letters(ending.items) {
+    has_clear_place(tail, ending.items)
+  }
+
   var indexes = List<Size>()
   for index, item in tail {
+    invariant if are_letters(tail) and index > 0 { indexes.first() == 0 }
+
     if item is :plain(_) { indexes.push(index) }
   }
 
@@ -128,14 +154,22 @@ fn cut_for(tail: [Item], has_head: Bool, ending: Ending) -> Size fails ParseErro
 }
 
 // Case and accents are ignored, since an ending often changes an accent, as in léger/-ère.
-fn base_letters(items: [Item]) -> List<Char> { required_chars(items).map(letters.base_letter) }
+fn base_letters(items: [Item]) -> List<Char> {
+  claim if are_letters(items) { result == items.map(item => base_of(item)) }
+
+  required_chars(items).map(letters.base_letter)
+}
 
 // The required letters, for an error message.
 fn spell(items: [Item]) -> Text { Text.from_chars(required_chars(items)) }
 
 fn required_chars(items: [Item]) -> List<Char> {
+  claim if are_letters(items) { result.map(char => Item.plain(char)) == items }
+
   var chars = List<Char>()
-  for item in items {
+  for done, item in items {
+    invariant if are_letters(items) { chars.map(char => Item.plain(char)) == items[..done] }
+
     if item is :plain(char) { chars.push(char) }
     if item is :protected(more) { chars.extend(more) }
   }
@@ -150,4 +184,42 @@ pub spec fn keep_whole(choices: [List<Part>], items: [Item]) -> Bool {
       any choice in choices { has_whole(choice, piece) }
     }
   }
+}
+
+// Whether the items are a word, a slash and an ending, in plain letters, and the ending has no
+// clear place on the word.
+pub spec fn is_unclear(items: [Item]) -> Bool {
+  slash = items.find_where(item => item is :slash(_)) else return false
+  are_letters(items[..slash])
+    and is_plain_ending(items[slash + 1..])
+    and not has_clear_place(items[..slash], items[slash + 2..])
+}
+
+pub spec fn is_plain_ending(items: [Item]) -> Bool {
+  items is [:plain(hyphen), ..] and letters.is_hyphen(hyphen) and are_letters(items[1..])
+}
+
+// The first letter has to stay, so the places start at 1.
+pub spec fn has_clear_place(word: [Item], ending: [Item]) -> Bool {
+  any place in 1..word.size {
+    is_best_place(word.map(item => base_of(item)), 1, ending.map(item => base_of(item)), place)
+  }
+}
+
+pub spec fn are_letters(items: [Item]) -> Bool {
+  items.size > 0 and every item in items { item is :plain(char) and is_only_a_letter(char) }
+}
+
+// No letter is any of those other things, but the prover can't look that up in Unicode's tables.
+spec fn is_only_a_letter(char: Char) -> Bool {
+  letters.is_letter(char)
+    and not (char is '/' | ' '
+      or letters.is_hyphen(char)
+      or letters.is_opening_mark(char)
+      or letters.is_closing_mark(char))
+}
+
+spec fn base_of(item: Item) -> Char {
+  if item is :plain(char) and letters.base_letter(char) returns base { return base }
+  ' '
 }

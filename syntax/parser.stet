@@ -1,9 +1,12 @@
 // Turns an entry's tokens into parts.
 
+part proofs/parser
+
+import ./endings { is_unclear }
 import ./errors { ParseError }
 import ./notation { Notation, is_abbreviated, is_protected }
 import ./scanner { Item, Token, any_has_whole, normalized, token_has_whole }
-import ./slashes
+import ./slashes { Span, has_unclear, is_unclear_at }
 import ./tree { Part, has_whole }
 
 // A parenthesis that's still open, and the items that came before it.
@@ -11,6 +14,8 @@ data Opening { at: Size, before: List<Item> }
 
 pub fn parse(text: Str, notation: Notation, max_nesting: Size) -> List<Part> fails ParseError {
   claim if succeeds { splits_nothing_protected(result, text, notation) }
+
+  claim if has_unclear_ending(text, notation) { fails }
 
   read(scanner.scan(text, notation), max_nesting)
 }
@@ -22,6 +27,9 @@ fn read(tokens: [Token], max_nesting: Size) -> List<Part> fails ParseError {
     }
   }
 
+  claim if has_unclear_token(tokens) { fails }
+
+  spec span = first_unclear_token(tokens)
   var items = List<Item>(), openings = List<Opening>()
   for done, token in tokens {
     invariant every piece: List<Char> {
@@ -31,6 +39,10 @@ fn read(tokens: [Token], max_nesting: Size) -> List<Part> fails ParseError {
       }
     }
 
+    invariant if has_unclear_token(tokens) { follows_unclear(tokens, span, done, items, openings) }
+
+    spec items_before = items
+    spec openings_before = openings
     match token {
       :item(item) => items.push(item)
       :open(at) => {
@@ -51,6 +63,12 @@ fn read(tokens: [Token], max_nesting: Size) -> List<Part> fails ParseError {
         items.push(:group(group))
       }
     }
+
+    prove if has_unclear_token(tokens) {
+      follows_unclear(tokens, span, done + 1, items, openings)
+    } by {
+      unclear_is_followed(tokens, span, done, items_before, openings_before, items, openings)
+    }
   }
 
   if openings.last() is some(opening) {
@@ -58,6 +76,10 @@ fn read(tokens: [Token], max_nesting: Size) -> List<Part> fails ParseError {
   }
 
   if not tokens.any(is_visible) { fail ParseError { at: 0, problem: :blank_entry } }
+  prove if has_unclear_token(tokens) { has_unclear(items) } by {
+    unclear_is_at_this_level(tokens, span, tokens.size, items, openings)
+  }
+
   slashes.read_phrases(items)
 }
 
@@ -74,4 +96,28 @@ pub spec fn splits_nothing_protected(parts: [Part], text: Str, notation: Notatio
       }
     }
   }
+}
+
+// Whether the text has a word and an ending with no clear place on it, such as knife/-ves.
+pub spec fn has_unclear_ending(text: Str, notation: Notation) -> Bool {
+  if scanner.scan(text, notation) returns tokens { return has_unclear_token(tokens) }
+  false
+}
+
+spec fn has_unclear_token(tokens: [Token]) -> Bool {
+  any start in 0..tokens.size {
+    any end in 0..=tokens.size { is_unclear_word(tokens, start, end) }
+  }
+}
+
+spec fn is_unclear_word(tokens: [Token], start: Int, end: Int) -> Bool {
+  0 <= start < end <= tokens.size
+    and (start == 0 or tokens[start - 1] is :open(_) | :item(:space))
+    and (end == tokens.size or tokens[end] is :close(_) | :item(:space | :slash(_)))
+    and (every token in tokens[start..end] { token is :item(_) })
+    and is_unclear(items_of(tokens[start..end]))
+}
+
+spec fn items_of(tokens: [Token]) -> List<Item> {
+  tokens.map(token => if token is :item(item) { item } else { Item.space })
 }

@@ -3,7 +3,7 @@
 
 part proofs/slashes
 
-import ./endings { Ending, keep_whole }
+import ./endings { Ending, are_letters, has_clear_place, is_plain_ending, is_unclear, keep_whole }
 import ./errors { ParseError }
 import ./letters
 import ./scanner { Item, any_has_whole, keeps_whole, to_parts }
@@ -12,25 +12,32 @@ import ./tree { Part, add_part, add_parts, has_whole }
 // One side of a slash. `slash_at` is the offset of the slash before it, or after it for the first.
 data Choice { items: [Item], slash_at: Size }
 
+type Reach = words | phrases
+
 // A slash with a space beside it separates whole phrases.
 pub fn read_phrases(items: [Item]) -> List<Part> fails ParseError {
-  claim if succeeds { keeps_whole(result, items) }
+  claim if succeeds { keeps_whole(result, items) and not has_unclear(items) }
 
   closed_up = close_up_endings(items)
   (before, middle, after) = trim_spaces(closed_up)
-  choices = split(middle, index => is_beside_space(middle, index))
+  proof unclear_is_not_trimmed(before, middle, after)
+  choices = split(middle, :phrases)
   if choices.is_empty() { return read_words(closed_up) }
   around(before, read_each(choices), after)
 }
 
 fn read_each(phrases: [Choice]) -> List<List<Part>> fails ParseError {
   claim if succeeds {
-    every phrase in phrases { keep_whole(result, phrase.items) }
+    every phrase in phrases {
+      keep_whole(result, phrase.items) and not has_unclear(phrase.items)
+    }
   }
 
   var read = List<List<Part>>()
   for done, phrase in phrases {
-    invariant every earlier in phrases[..done] { keep_whole(read, earlier.items) }
+    invariant every earlier in phrases[..done] {
+      keep_whole(read, earlier.items) and not has_unclear(earlier.items)
+    }
 
     read.push(read_words(phrase.items))
   }
@@ -41,19 +48,29 @@ fn read_each(phrases: [Choice]) -> List<List<Part>> fails ParseError {
 // An ending is part of a word however it's spaced, so this drops the spaces around its slash.
 fn close_up_endings(items: [Item]) -> List<Item> {
   claim holds_all(result, items)
+  claim if has_unclear(items) { has_unclear(result) }
 
   var kept = List<Item>()
   for index, item in items {
     invariant holds_all(kept, items[..index])
+    invariant if has_unclear(items) { has_unclear(kept + items[index..]) }
 
     if item is :space and kept.last() is some(:slash(_)) and endings.is_ending(items[index + 1..]) {
+      proof unclear_outlasts_space(kept, items[index + 1..])
+      prove kept + items[index..] == kept + [Item.space] + items[index + 1..]
       continue
     }
 
     if kept is [.., :space, :slash(_)] and endings.is_ending(items[index..]) {
+      spec before = kept
+      spec rest = kept[kept.size - 1..] + items[index..]
+      proof unclear_outlasts_space(kept[..kept.size - 2], rest)
+      prove kept + items[index..] == kept[..kept.size - 2] + [Item.space] + rest
       _ = kept.remove(kept.size - 2)
+      prove kept + items[index..] == before[..before.size - 2] + rest
     }
 
+    prove kept + [item] + items[index + 1..] == kept + items[index..]
     kept.push(item)
   }
 
@@ -65,15 +82,19 @@ fn is_beside_space(items: [Item], index: Int) -> Bool {
 }
 
 fn read_words(items: [Item]) -> List<Part> fails ParseError {
-  claim if succeeds { keeps_whole(result, items) }
+  claim if succeeds { keeps_whole(result, items) and not has_unclear(items) }
 
   var parts = List<Part>(), start = 0
   loop {
     invariant 0 <= start <= items.size and keeps_whole(parts, items[..start])
+    invariant if has_unclear(items) { has_unclear(items[start..]) }
 
     end = start + (items[start..].find_where(item => item is :space) else { items.size - start })
     add_parts(edit parts, read_word(items[start..end]))
     prove keeps_whole(parts, items[..end])
+    prove items[start..][..end - start] == items[start..end]
+    proof unclear_is_in_a_later_word(items[start..], end - start)
+    prove if end < items.size { items[start..][end - start + 1..] == items[end + 1..] }
     if end == items.size { return parts }
     add_parts(edit parts, [:required(" ")])
     start = end + 1
@@ -82,19 +103,21 @@ fn read_words(items: [Item]) -> List<Part> fails ParseError {
 
 // Any other slash separates words. They share the punctuation around them, as in "Is it he/she?".
 fn read_word(items: [Item]) -> List<Part> fails ParseError {
-  claim if succeeds { keeps_whole(result, items) }
+  claim if succeeds { keeps_whole(result, items) and not starts_unclear(items) }
 
-  var choices = split(items, _ => true)
+  var choices = split(items, :words)
   if choices.is_empty() { return to_parts(items) }
 
   last = choices.size - 1
   opening = shared_opening(choices[0].items, choices[1..])
   closing = shared_closing(choices[last].items, choices[..last])
   prove share_out(choices, items)
+  prove if starts_unclear(items) { opening == 0 and (last > 1 or closing == 0) }
   choices[0].items = choices[0].items[opening..]
   prove share_out(choices, items)
   choices[last].items = choices[last].items[..choices[last].items.size - closing]
   prove share_out(choices, items)
+  prove if starts_unclear(items) { begin_unclear(choices) }
 
   around(items[..opening], spell_out(choices), items[items.size - closing..])
 }
@@ -105,10 +128,14 @@ fn spell_out(choices: [Choice]) -> List<List<Part>> fails ParseError {
     every choice in choices { keep_whole(result, choice.items) }
   }
 
+  claim if succeeds { not begin_unclear(choices) }
+
   var words = List<List<Part>>(), index = 0
   while index < choices.size {
     invariant 0 <= index <= choices.size
     invariant every earlier in choices[..index] { keep_whole(words, earlier.items) }
+
+    invariant index == 0 or not begin_unclear(choices)
 
     word = choices[index]
     others = choices[index + 1..]
@@ -135,6 +162,8 @@ fn with_endings(word: Choice, others: [Choice]) -> List<List<Part>> fails ParseE
   claim if succeeds {
     keep_whole(result, word.items) and every other in others { keep_whole(result, other.items) }
   }
+
+  claim if succeeds and others.size > 0 { not is_unclear_pair(word.items, others[0].items) }
 
   hanging = others.map(other => Ending { items: other.items[1..], slash_at: other.slash_at })
   prove every index, other in others { holds_all(hanging[index].items, other.items) }
@@ -167,22 +196,45 @@ fn ends_with_dot(item: Item) -> Bool { item is :plain('.') | :protected([.., '.'
 fn is_opening_mark(item: Item) -> Bool { item is :plain(char) and letters.is_opening_mark(char) }
 fn is_closing_mark(item: Item) -> Bool { item is :plain(char) and letters.is_closing_mark(char) }
 
-// Splits `items` at the slashes whose indexes pass `splits_at`. With none, there are no choices.
-fn split(items: [Item], splits_at: fn(Int) -> Bool) -> List<Choice> fails ParseError {
+// Splits `items` at the slashes that separate words, or phrases. With none, there are no choices.
+fn split(items: [Item], reach: Reach) -> List<Choice> fails ParseError {
   claim if succeeds {
     result.is_empty() or (result.size > 1 and share_out(result, items))
   }
 
+  claim if succeeds and reach == :words and starts_unclear(items) { begin_unclear(result) }
+  claim if succeeds and reach == :phrases and has_unclear(items) and not result.is_empty() {
+    any choice in result { has_unclear(choice.items) }
+  }
+
+  spec span = first_unclear(items)
   var choices = List<Choice>(), start = 0, previous: Size? = none
   for index, item in items {
     invariant 0 <= start <= index and choices.is_empty() == (previous is none)
     invariant share_out(choices, items[..start])
+    invariant if reach == :words and starts_unclear(items) {
+      splits_first_word(items, index, start, choices)
+    }
 
-    if item is :slash(at) and splits_at(index) {
+    invariant if reach == :phrases and has_unclear(items) {
+      start <= span.start or any choice in choices { has_unclear(choice.items) }
+    }
+
+    if item is :slash(at) and (reach == :words or is_beside_space(items, index)) {
+      prove if reach == :phrases and has_unclear(items) and start <= span.start <= index {
+        has_unclear(items[start..index])
+      } by {
+        unclear_is_in_one_phrase(items, span.start, span.end, start, index)
+      }
+
       choices.push(Choice.new(items[start..index], previous else at))
       start = index + 1
       previous = at
     }
+  }
+
+  prove if has_unclear(items) and start <= span.start { has_unclear(items[start..]) } by {
+    unclear_is_in_one_phrase(items, span.start, span.end, start, items.size)
   }
 
   if previous is some(at) { choices.push(Choice.new(items[start..], at)) }
@@ -192,7 +244,11 @@ fn split(items: [Item], splits_at: fn(Int) -> Bool) -> List<Choice> fails ParseE
 fn Choice.new(items: [Item], slash_at: Size) -> Choice fails ParseError {
   claim if succeeds { holds_all(result.items, items) }
 
-  (_, middle, _) = trim_spaces(items)
+  claim if succeeds and has_unclear(items) { has_unclear(result.items) }
+  claim if succeeds and not items.has(:space) { result.items == items }
+
+  (before, middle, after) = trim_spaces(items)
+  proof unclear_is_not_trimmed(before, middle, after)
   if middle.is_empty() {
     fail ParseError { at: slash_at, problem: :missing_alternative }
   }
@@ -219,4 +275,18 @@ fn around(before: [Item], take choices: List<List<Part>>, after: [Item]) -> List
   add_part(edit parts, :alternatives(choices))
   add_parts(edit parts, to_parts(after))
   parts
+}
+
+// Whether a word that comes first or after a space has an ending with no clear place.
+pub spec fn has_unclear(items: [Item]) -> Bool {
+  any start in 0..items.size {
+    any end in 0..=items.size { is_unclear_at(items, start, end) }
+  }
+}
+
+pub spec fn is_unclear_at(items: [Item], start: Int, end: Int) -> Bool {
+  0 <= start < end <= items.size
+    and (start == 0 or items[start - 1] is :space)
+    and (end == items.size or items[end] is :space | :slash(_))
+    and is_unclear(items[start..end])
 }

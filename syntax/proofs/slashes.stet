@@ -15,3 +15,149 @@ spec fn share_out(choices: [Choice], items: [Item]) -> Bool {
     }
   }
 }
+
+// The rest follows an unclear ending from the items of a phrase to the choices of its word.
+
+pub spec data Span { start: Int, end: Int }
+
+spec fn first_unclear(items: [Item]) -> Span {
+  opaque
+
+  claim if has_unclear(items) { is_unclear_at(items, result.start, result.end) }
+
+  ends = range_list(0, items.size + 1)
+  start = range_list(0, items.size)
+      .first_where(at => any end in 0..=items.size { is_unclear_at(items, at, end) })
+    else 0
+  Span { start, end: ends.first_where(end => is_unclear_at(items, start, end)) else 0 }
+}
+
+spec fn starts_unclear(items: [Item]) -> Bool {
+  first = next_slash(items, 0)
+  first < items.size
+    and is_unclear_pair(items[..first], items[first + 1..next_slash(items, first + 1)])
+}
+
+spec fn next_slash(items: [Item], from: Int) -> Int {
+  require 0 <= from <= items.size
+  claim from <= result <= items.size and (result == items.size or items[result] is :slash(_))
+  claim every index in from..result { items[index] is not :slash(_) }
+
+  from + (items[from..].find_where(item => item is :slash(_)) else { items.size - from })
+}
+
+spec fn is_unclear_pair(word: [Item], ending: [Item]) -> Bool {
+  are_letters(word) and is_plain_ending(ending) and not has_clear_place(word, ending[1..])
+}
+
+spec fn begin_unclear(choices: [Choice]) -> Bool {
+  choices.size > 1 and is_unclear_pair(choices[0].items, choices[1].items)
+}
+
+// How far `split` has got with the first two choices of a word.
+spec fn splits_first_word(items: [Item], index: Int, start: Int, choices: [Choice]) -> Bool {
+  first = next_slash(items, 0)
+  if first == items.size { return false }
+  if index <= first { return start == 0 and choices.size == 0 }
+  if index > next_slash(items, first + 1) { return begin_unclear(choices) }
+  start == first + 1 and choices.size == 1 and choices[0].items == items[..first]
+}
+
+proof fn unclear_has_no_space(items: [Item], start: Int, end: Int) {
+  require is_unclear_at(items, start, end)
+  claim every index in start..end { items[index] is not :space }
+  claim items[start] is :plain(first)
+    and not letters.is_hyphen(first)
+    and items[end - 1] is :plain(_)
+
+  word = items[start..end]
+  if word.find_where(item => item is :slash(_)) is some(slash) {
+    prove every index in start..start + slash { items[index] == word[..slash][index - start] }
+    prove every index in start + slash + 2..end {
+      items[index] == word[slash + 1..][1..][index - start - slash - 2]
+    }
+  }
+}
+
+proof fn unclear_is_in_slice(items: [Item], start: Int, end: Int, from: Int, to: Int) {
+  require is_unclear_at(items, start, end), 0 <= from <= start, end <= to <= items.size
+  claim is_unclear_at(items[from..to], start - from, end - from) and has_unclear(items[from..to])
+
+  prove items[from..to][start - from..end - from] == items[start..end]
+}
+
+proof fn unclear_is_not_trimmed(before: [Item], middle: [Item], after: [Item]) {
+  require every item in before { item is :space }, every item in after { item is :space }
+  claim if has_unclear(before + middle + after) { has_unclear(middle) }
+
+  items = before + middle + after
+  span = first_unclear(items)
+  if has_unclear(items) {
+    unclear_has_no_space(items, span.start, span.end)
+    unclear_is_in_slice(items, span.start, span.end, before.size, before.size + middle.size)
+    prove items[before.size..before.size + middle.size] == middle
+  }
+}
+
+proof fn unclear_is_in_one_phrase(items: [Item], start: Int, end: Int, from: Int, to: Int) {
+  require is_unclear_at(items, start, end), 0 <= from <= start <= to <= items.size
+  require to == items.size
+    or (items[to] is :slash(_)
+      and (items.get(to - 1) is some(:space) or items.get(to + 1) is some(:space)))
+  claim has_unclear(items[from..to])
+
+  unclear_has_no_space(items, start, end)
+  unclear_is_in_slice(items, start, end, from, to)
+}
+
+// The space is one of those that `close_up_endings` drops.
+proof fn unclear_outlasts_space(before: [Item], after: [Item]) {
+  require after is [:slash(_), ..]
+    or (before is [.., :slash(_)] and after is [:plain(hyphen), ..] and letters.is_hyphen(hyphen))
+  claim if has_unclear(before + [Item.space] + after) { has_unclear(before + after) }
+
+  items = before + [Item.space] + after
+  span = first_unclear(items)
+  if has_unclear(items) {
+    unclear_has_no_space(items, span.start, span.end)
+    prove items[before.size] is :space
+    shift = if span.end <= before.size { 0 } else { 1 }
+    prove (before + after)[span.start - shift..span.end - shift] == items[span.start..span.end]
+    prove is_unclear_at(before + after, span.start - shift, span.end - shift)
+  }
+}
+
+proof fn unclear_is_in_a_later_word(items: [Item], size: Int) {
+  require 0 <= size <= items.size, size == items.size or items[size] is :space
+  require every item in items[..size] { item is not :space }, not starts_unclear(items[..size])
+  claim if has_unclear(items) { size < items.size and has_unclear(items[size + 1..]) }
+
+  span = first_unclear(items)
+  if has_unclear(items) {
+    unclear_has_no_space(items, span.start, span.end)
+    if span.start > size {
+      unclear_is_in_slice(items, span.start, span.end, size + 1, items.size)
+    } else {
+      prove span.start == 0 and span.end <= size
+      unclear_is_in_slice(items, 0, span.end, 0, size)
+      first_word_is_unclear(items[..size], span.end)
+    }
+  }
+}
+
+proof fn first_word_is_unclear(items: [Item], end: Int) {
+  require is_unclear_at(items, 0, end), every item in items { item is not :space }
+  claim starts_unclear(items)
+
+  word = items[..end]
+  if word.find_where(item => item is :slash(_)) is some(slash) {
+    prove next_slash(items, 0) == slash
+    prove every index in slash + 2..end {
+      items[index] == word[slash + 1..][1..][index - slash - 2]
+    }
+
+    prove next_slash(items, slash + 1) == end
+    prove items[..slash] == word[..slash] and items[slash + 1..end] == word[slash + 1..]
+    prove items[slash + 1..end][1..] == word[slash + 2..]
+  }
+}
