@@ -21,6 +21,11 @@ test "a limit is the most that may be counted" {
   expect entry.count(limit: each(0, -1, Int.min_value())) fails TooManyForms { .. }
 }
 
+test "the failure names the limit" {
+  error = TooManyForms { limit: 3 }
+  expect "{error}" == "the entry has more forms than the limit, which is 3"
+}
+
 test "a limit stops an entry whose prefixes can't be counted together" {
   hostile = "(a/b) ".repeat(30) + "a " + "a/b ".repeat(30)
   expect parse(hostile).count(limit: 1000) fails TooManyForms { limit: 1000 }

@@ -1,4 +1,4 @@
-import phrasings { Notation, ParseError, parse }
+import phrasings { Notation, ParseError, Problem, parse }
 
 fn forms(entry: Str) -> List<Text> { parse(entry).forms() }
 
@@ -91,6 +91,16 @@ test "an ending doesn't cut into an exception's slash or an abbreviation" {
   }
 }
 
+test "an ending doesn't reach back over a fraction's slash, or an exception's space" {
+  var notation = Notation.new()
+  notation.add_exception("in situ")
+  expect parse("in situ/-tus", notation).forms() == ["in situ", "in situs"]
+  expect parse(each("in situ/-nside", "ab1/2/-b1x"), notation) fails ParseError {
+    problem: :unattached_ending(_),
+    ..,
+  }
+}
+
 test "other hyphens are just text" {
   expect forms("-ise/-ize/-yze") == ["-ise", "-ize", "-yze"]
   expect forms("5/-5") == ["5", "-5"]
@@ -103,4 +113,70 @@ test "nested endings don't multiply an entry's size" {
   var entry = "a"
   for _ in 0..99 { entry = "x({entry})yz/-zw/-zv" }
   expect parse(entry).parts.size == 1
+}
+
+test "an ending with no clear place is reported wherever it stands" {
+  (word, ending) = each(("knife", "ves"), ("analysis", "ses"))
+  slash = each("/-", " / -", " /-", "/ -", "/–")
+  (before, after) = each(
+    ("a ", " cuts"),
+    ("(a ", ")"),
+    ("¿", "?"),
+    ("fork/", "/spoon"),
+    ("actor/-tress/", ""),
+    ("one thing / ", " / another"),
+    ("(pen)", "(s)"),
+    ("1/2", "."),
+  )
+
+  expect parse("{before}{word}{slash}{ending}{after}") fails ParseError(error)
+    and error.problem is :unattached_ending(_) | :ambiguous_ending(_, _)
+    and error.at == before.size + word.size + Int(slash.starts_with(" "))
+}
+
+test "a later ending is reported too" {
+  expect parse("actor/-tress/-ves") fails ParseError { at: 12, problem: :unattached_ending("ves") }
+}
+
+// The words that an ending could make, from the places that README.md says score best.
+fn best_words(word: Str, ending: Str) -> List<Text> {
+  var best = List<Text>(), best_score = 0
+  for place in 1..word.size {
+    replaced = word[place..]
+    shared = replaced.common_prefix(ending).size
+    if shared == 0 or replaced.starts_with(ending) { continue }
+    score = if replaced.size > 3 and replaced.size > ending.size { shared - 2 } else { shared }
+    if score > best_score { best.clear() }
+    if score >= best_score { best.push(word[..place] + ending) }
+    best_score = max(best_score, score)
+  }
+
+  best
+}
+
+fn words_up_to(size: Size, letters: [Text]) -> List<Text> {
+  if size == 0 { return [] }
+  letters + words_up_to(size - 1, letters).flat_map(word => letters.map(letter => word + letter))
+}
+
+test "every short word and ending agree with a slow model" {
+  set_time_limit(120s)
+  for word in words_up_to(7, ["a", "b"]) {
+    for ending in words_up_to(4, ["a", "b", "c"]) {
+      text = "{word}/-{ending}"
+      best = best_words(word, ending)
+      listed = forms(text) catch error {
+        expected = match best {
+          [] => Problem.unattached_ending(ending)
+          [one, other, ..] => :ambiguous_ending(one, other)
+          [only] => panic("{text} should give {only}")
+        }
+
+        expect (text, error) == (text, ParseError { at: word.size, problem: expected })
+        continue
+      }
+
+      expect (text, listed) == (text, [word] + best) and best.size == 1
+    }
+  }
 }

@@ -1,4 +1,4 @@
-import phrasings { ParseError, parse }
+import phrasings { ParseError, Problem, parse }
 
 test "parentheses make letters or words optional" {
   expect parse("colo(u)r").parts == [:required("colo"), :optional([:required("u")]), :required("r")]
@@ -44,4 +44,19 @@ test "nesting has a limit that the caller can change" {
 test "an error says what's wrong and where" {
   error = ParseError { at: 4, problem: :unclosed_parenthesis }
   expect "{error}" == "a parenthesis is never closed (at byte 4)"
+}
+
+test "each problem has a message of its own" {
+  (problem, message) = each(
+    (Problem.blank_entry, "the entry is blank"),
+    (:unopened_parenthesis, "a parenthesis was never opened"),
+    (:empty_parentheses, "there's nothing between the parentheses"),
+    (:nested_too_deeply(3), "parentheses are nested deeper than max_nesting, which is 3"),
+    (:missing_alternative, "a slash has nothing on one side"),
+    (:ambiguous_ending("ab", "abb"), "an ending could make either ab or abb"),
+    (:detached_accent, "an accent is cut off from its letter"),
+  )
+
+  error = ParseError { at: 2, problem }
+  expect "{error}" == "{message} (at byte 2)"
 }

@@ -207,3 +207,21 @@ test "any text is either refused or has sound forms" (text: Text) {
   _ = entry.count(limit: 1000) catch _ { return }
   expect_sound_forms(entry)
 }
+
+test "whatever is declared as an exception is its own only form, however it's typed" (seed: u32) {
+  var rng = random.new(Int(seed))
+  for _ in 0..50 {
+    text = "x{jumble(edit rng)}/{jumble(edit rng)}x"
+    var notation = Notation.new()
+    notation.add_exception(text)
+    for typed in [text, unicode.nfd(text), text.replace(" ", "\u{a0} "), text.replace("x", "X")] {
+      entry = parse(typed, notation) catch error {
+        expect (typed, error.problem) == (typed, :detached_accent)
+        continue
+      }
+
+      whole = unicode.nfc(unicode.words(typed).join(" "))
+      expect entry.parts == [:required(whole)] and entry.forms() == [whole]
+    }
+  }
+}
