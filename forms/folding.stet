@@ -64,7 +64,10 @@ fn Folding.add_folded(self, edit key: List<Char>, folded: Char) {
 pub fn is_ascii(char: Char) -> Bool { Int(char) < 0x80 }
 
 pub fn decompose(char: Char) -> Pieces {
-  if is_ascii(char) { [char] } else { unicode.nfd("{char}").char_list() }
+  if is_ascii(char) { return [char] }
+  var codes = List<Int>()
+  unicode.push_nfd_codes(edit codes, char)
+  codes.map(code => Char.of(u32(code)) else panic("a character is made of characters"))
 }
 
 fn fold_case(char: Char) -> List<Char> {
@@ -72,6 +75,9 @@ fn fold_case(char: Char) -> List<Char> {
 
   // A quote has no case. The proofs need that, and can't look it up in Unicode's tables.
   if straighten(char) != char { return [char] }
+
+  // This is quicker. In Greek and Cyrillic, no letter that's taken apart folds to more than one.
+  if char is '\u{300}'..='\u{52f}' { return [unicode.fold_char(char)] }
   unicode.fold_full("{char}").char_list()
 }
 
