@@ -35,6 +35,7 @@ pub type Entry { pub readonly parts: List<Part>, graph: Graph }
 // `max_nesting` deep.
 pub fn parse(text: Str, notation: Notation = Notation.new(), max_nesting: Size = 100) -> Entry
     fails ParseError {
+  // Exceptions and fractions are never split.
   claim if succeeds {
     parser.splits_nothing_protected(result.parts, text, notation)
   }
@@ -151,6 +152,5 @@ pub proof fn whole_in_a_form(entry: Entry, piece: [Char]) {
   some_reading_includes(entry.parts, piece)
   if readings(entry.parts).first_where(each => includes(each, symbols_of(piece))) is some(reading) {
     keeps_words(reading, piece)
-    prove bytes_of(piece).size > 0
   }
 }

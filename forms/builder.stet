@@ -26,7 +26,6 @@ pub fn build(parts: [Part]) -> Graph {
 
   var builder = Builder { nodes: [Node { text: "", next: [] }] }
   start = [Tip { id: 0, spacing: :no_space_wanted }]
-  proof starts_empty(builder.nodes, start)
   ends = builder.add_parts(start, parts, proof_only([[]]))
   graph = Graph.new(builder.nodes)
   proof ends_are_forms(graph, ends, parts)
@@ -42,14 +41,10 @@ fn Builder.add_parts(edit self, from: [Tip], parts: [Part], read: Readings) -> L
 
   var tips = copy from
   for done, part in parts {
-    invariant advances(old @nodes, from, @nodes, tips)
+    // The paths to the tips spell the readings of the parts so far.
     invariant spell(@nodes, tips, after_parts(read, parts, done))
-    invariant if are_ends(old @nodes, from) { are_ends(@nodes, tips) }
 
-    spec before = @nodes
-    spec earlier = tips
     tips = @add_part(tips, part, proof_only(after_parts(read, parts, done)))
-    proof advances_twice(old @nodes, from, before, earlier, @nodes, tips)
   }
 
   tips
@@ -66,11 +61,7 @@ fn Builder.add_part(edit self, from: [Tip], part: Part, read: Readings) -> List<
     :alternatives(choices) => @add_choices(from, choices, read)
   }
 
-  spec before = @nodes
-  merged = @extend(ends, :merge, proof_only(after_part(read, part)))
-  proof advances_twice(old @nodes, from, before, ends, @nodes, merged)
-  prove followed_by(after_part(read, part), []) == after_part(read, part)
-  merged
+  @extend(ends, :merge, proof_only(after_part(read, part)))
 }
 
 fn Builder.add_optional(edit self, from: [Tip], inner: [Part], read: Readings) -> List<Tip> {
@@ -79,18 +70,8 @@ fn Builder.add_optional(edit self, from: [Tip], inner: [Part], read: Readings) -
   claim spell(@nodes, result, followed_by(read, [:gap]) + after_parts(read, inner, inner.size))
 
   omitted = @extend(from, :omit, read)
-  spec before = @nodes
   proof still_spell(old @nodes, @nodes, from, read)
   included = @add_parts(from, inner, read)
-  proof still_spell(before, @nodes, omitted, followed_by(read, [:gap]))
-  proof spell_both(
-    @nodes,
-    omitted,
-    followed_by(read, [:gap]),
-    included,
-    after_parts(read, inner, inner.size),
-  )
-  proof advances_beside(old @nodes, from, before, omitted, @nodes, included)
   omitted + included
 }
 
@@ -112,17 +93,8 @@ fn Builder.add_choices(edit self, from: [Tip], choices: [List<Part>], read: Read
 
     invariant spell(@nodes, ends, so_far)
 
-    spec before = @nodes
     proof still_spell(old @nodes, @nodes, from, read)
     tips = @add_parts(from, choice, read)
-    proof still_spell(before, @nodes, ends, so_far)
-    proof spell_both(@nodes, ends, so_far, tips, after_parts(read, choice, choice.size))
-    prove advances(old @nodes, from, @nodes, ends + tips) by {
-      if done > 0 {
-        advances_beside(old @nodes, from, before, ends, @nodes, tips)
-      }
-    }
-
     ends.append(tips)
   }
 
@@ -137,6 +109,7 @@ fn Builder.extend(edit self, tips: [Tip], step: Step, read: Readings) -> List<Ti
 
   var added = List<Tip>()
   for done, tip in tips {
+    // Each tip so far has a link to a new node that continues it, and there are no other new links.
     invariant are_linked(old @nodes, tips[..done], step.symbols(), @nodes, added)
 
     spec before = @nodes
@@ -161,7 +134,6 @@ fn Builder.extend(edit self, tips: [Tip], step: Step, read: Readings) -> List<Ti
       @nodes,
       added,
     )
-    prove tips[..done] + [tip] == tips[..done + 1]
   }
 
   proof linked_tips_spell(old @nodes, tips, step.symbols(), @nodes, added, read)

@@ -38,7 +38,6 @@ pub fn count(graph: Graph, limit: Int) -> Int fails TooManyForms {
   }
 
   nodes = graph.nodes.map(node => KeyedNode { key: exact.key(node.text), next: node.next })
-  prove are_keyed(graph, nodes)
   start = settle(nodes, [(0, 0)])
   spec total = rests(nodes, start.positions).size
   prove every listed: List<Text> {
@@ -50,7 +49,6 @@ pub fn count(graph: Graph, limit: Int) -> Int fails TooManyForms {
   var forms = 0, prefixes = Prefixes()
   prefixes[start.positions] = 1
   while not prefixes.is_empty() {
-    invariant are_under_way(nodes, prefixes) and 0 <= forms <= max(limit, 0)
     invariant forms + forms_ahead(nodes, prefixes.entry_list()) == total
 
     longer = lengthen(nodes, prefixes, forms, limit)
@@ -74,7 +72,6 @@ fn lengthen(nodes: [KeyedNode], prefixes: Prefixes, forms: Int, limit: Int) -> T
 
   var tally = Tally { forms, at_least: forms, prefixes: Prefixes() }
   for positions, ways in prefixes {
-    invariant tally.is_sound(nodes, limit)
     invariant tally.total(nodes) + forms_ahead(nodes, _rest.entry_list()) == total
 
     tally.add_all(nodes, branches(nodes, positions), ways, limit)
@@ -98,12 +95,8 @@ fn Tally.add_all(
   claim if fails { total > limit }
 
   for done, branch in branches {
-    invariant @is_sound(nodes, limit)
     invariant @total(nodes) + ways * branches[done..].sum(each => forms_from(nodes, each)) == total
 
-    prove branches[done..].sum(each => forms_from(nodes, each))
-      == forms_from(nodes, branch) + branches[done + 1..].sum(each => forms_from(nodes, each))
-    prove branches[done + 1..].sum(each => forms_from(nodes, each)) >= 0
     @add(nodes, branch, ways, limit)
   }
 }

@@ -26,11 +26,7 @@ pub fn Folding.key(self, text: Str) -> List<Char> {
   prove chars == chars_of(text)
 
   var key = List<Char>()
-  for done, char in chars {
-    invariant key == chars[..done].flat_map(each => @char_key(each))
-
-    @add_key(edit key, char)
-  }
+  for char in chars { @add_key(edit key, char) }
 
   key
 }

@@ -30,14 +30,11 @@ fn first_for_each_key(texts: [Text]) -> List<Text> {
   }
 
   var firsts = List<Text>(), keys = Set<List<Char>>()
-  for done, text in texts {
-    invariant firsts.all_distinct(first => exact.key_of(first))
+  for text in texts {
     invariant every first in firsts { texts.has(first) and keys.has(exact.key_of(first)) }
     invariant every key in keys {
       any first in firsts { exact.key_of(first) == key }
     }
-
-    invariant every earlier in texts[..done] { keys.has(exact.key_of(earlier)) }
 
     if keys.add(exact.key(text)) { firsts.push(text) }
   }
@@ -50,11 +47,7 @@ fn alphabet(graph: Graph) -> Set<Char> {
   claim every node in graph.nodes { is_made_of(chars_of(node.text), result) }
 
   var chars = Set<Char>()
-  for done, node in graph.nodes {
-    invariant every earlier in graph.nodes[..done] { is_made_of(chars_of(earlier.text), chars) }
-
-    add_chars(edit chars, node.text)
-  }
+  for node in graph.nodes { add_chars(edit chars, node.text) }
 
   chars
 }
@@ -63,7 +56,6 @@ fn add_chars(edit chars: Set<Char>, text: Str) {
   claim is_made_of(chars_of(text), chars)
   claim every char in old chars { chars.has(char) }
 
-  proof chars_are_listed(text)
   for char in text.chars {
     if not is_ascii(char) { chars.add(char) }
   }

@@ -48,7 +48,6 @@ fn fit(replaced: [Char], ending: [Char]) -> Size? {
   claim score_of(replaced, ending) == if result is some(score) { Int(score) } else { -1 }
 
   shared = shared_letters(replaced, ending)
-  prove shared == common_size(replaced, ending)
 
   // An ending that's shared in full would only cut the word short, as in horse/-s.
   if shared == 0 or shared == ending.size { return none }

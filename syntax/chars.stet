@@ -18,9 +18,6 @@ pub spec fn includes<T: Exact>(whole: [T], piece: [T]) -> Bool {
 pub proof fn still_includes<T: Exact>(before: [T], whole: [T], after: [T], piece: [T]) {
   require includes(whole, piece)
   claim includes(before + whole + after, piece)
-
-  start = start_of(whole, piece)
-  prove (before + whole + after)[before.size + start..before.size + start + piece.size] == piece
 }
 
 pub spec fn start_of<T: Exact>(whole: [T], piece: [T]) -> Int {
@@ -43,5 +40,4 @@ pub proof fn same_chars(a: Str, b: Str) {
 
   unicode.utf8_round_trips_text(a)
   unicode.utf8_round_trips_text(b)
-  prove utf8_chars(a) == utf8_chars(b)
 }

@@ -99,9 +99,7 @@ fn one_char_each(items: [Item]) -> List<Item> {
   claim if are_letters(items) { result == items }
 
   var spelled = List<Item>()
-  for done, item in items {
-    invariant if are_letters(items) { spelled == items[..done] }
-
+  for item in items {
     if item is :protected(chars) {
       for char in chars { spelled.push(:plain(char)) }
     } else {
@@ -167,9 +165,7 @@ fn required_chars(items: [Item]) -> List<Char> {
   claim if are_letters(items) { result.map(char => Item.plain(char)) == items }
 
   var chars = List<Char>()
-  for done, item in items {
-    invariant if are_letters(items) { chars.map(char => Item.plain(char)) == items[..done] }
-
+  for item in items {
     if item is :plain(char) { chars.push(char) }
     if item is :protected(more) { chars.extend(more) }
   }

@@ -96,7 +96,6 @@ pub fn protected_ends(notation: Notation, chars: [Char]) -> List<Int> {
 
     if is_fraction_at(chars, start) { end = max(end, start + 3) }
     end = max(end, exception_end(notation, folded, start))
-    prove covers(notation, chars, start, end)
     ends.push(end)
   }
 

@@ -37,9 +37,7 @@ pub fn to_parts(items: [Item]) -> List<Part> {
   claim keeps_whole(result, items)
 
   var parts = List<Part>()
-  for done, item in items {
-    invariant keeps_whole(parts, items[..done])
-
+  for item in items {
     prove if item is :protected(chars) and Text.from_chars(chars) returns text {
       chars_of(text) == chars
     }
@@ -73,8 +71,6 @@ pub fn scan(text: Str, notation: Notation) -> List<Token> fails ParseError {
 
   var tokens = List<Token>(), index = 0
   while index < characters.size {
-    invariant 0 <= index <= chars.size and are_kept_up_to(notation, chars, index, tokens)
-
     spec start = index
     spec before = tokens
     if expansion_at(notation, chars, index, ends, edges) is some(expansion) {
@@ -207,9 +203,6 @@ proof fn one_more_token(
       }
     }
   } by {
-    prove covers(notation, chars, start, ends[to - 1])
-    prove end <= to
-    prove chars[from..to][start - from..end - from] == chars[start..end]
     prove includes(chars[from..to], chars[start..end])
   }
 }

@@ -52,25 +52,18 @@ fn close_up_endings(items: [Item]) -> List<Item> {
 
   var kept = List<Item>()
   for index, item in items {
-    invariant holds_all(kept, items[..index])
     invariant if has_unclear(items) { has_unclear(kept + items[index..]) }
 
     if item is :space and kept.last() is some(:slash(_)) and endings.is_ending(items[index + 1..]) {
-      proof unclear_outlasts_space(kept, items[index + 1..])
-      prove kept + items[index..] == kept + [Item.space] + items[index + 1..]
       continue
     }
 
     if kept is [.., :space, :slash(_)] and endings.is_ending(items[index..]) {
-      spec before = kept
       spec rest = kept[kept.size - 1..] + items[index..]
       proof unclear_outlasts_space(kept[..kept.size - 2], rest)
-      prove kept + items[index..] == kept[..kept.size - 2] + [Item.space] + rest
       _ = kept.remove(kept.size - 2)
-      prove kept + items[index..] == before[..before.size - 2] + rest
     }
 
-    prove kept + [item] + items[index + 1..] == kept + items[index..]
     kept.push(item)
   }
 
@@ -134,7 +127,6 @@ fn spell_out(choices: [Choice]) -> List<List<Part>> fails ParseError {
   while index < choices.size {
     invariant 0 <= index <= choices.size
     invariant every earlier in choices[..index] { keep_whole(words, earlier.items) }
-
     invariant index == 0 or not begin_unclear(choices)
 
     word = choices[index]

@@ -32,15 +32,7 @@ pub fn add_parts(edit parts: List<Part>, take more: List<Part>) {
     if has_whole(old parts, piece) or has_whole(old more, piece) { has_whole(parts, piece) }
   }
 
-  for done, part in take more {
-    invariant every piece: List<Char> {
-      if has_whole(old parts, piece) or has_whole((old more)[..done], piece) {
-        has_whole(parts, piece)
-      }
-    }
-
-    add_part(edit parts, part)
-  }
+  for part in take more { add_part(edit parts, part) }
 }
 
 // Whether one required part, at any depth, has all of `piece`.
@@ -61,9 +53,4 @@ proof fn joined_text_includes(first: Str, second: Str, piece: [Char]) {
   claim includes(chars_of(first.bytes + second.bytes), piece)
 
   chars_join(first, second)
-  if includes(chars_of(first), piece) {
-    still_includes([], chars_of(first), chars_of(second), piece)
-  } else {
-    still_includes(chars_of(first), chars_of(second), [], piece)
-  }
 }

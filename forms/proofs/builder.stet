@@ -81,23 +81,6 @@ spec fn advances(before: [Node], from: [Tip], after: [Node], to: [Tip]) -> Bool 
   }
 }
 
-proof fn advances_twice(a: [Node], from: [Tip], b: [Node], between: [Tip], c: [Node], to: [Tip]) {
-  require advances(a, from, b, between), advances(b, between, c, to)
-  claim advances(a, from, c, to)
-}
-
-proof fn advances_beside(
-  a: [Node],
-  from: [Tip],
-  b: [Node],
-  first: [Tip],
-  c: [Node],
-  second: [Tip],
-) {
-  require advances(a, from, b, first), advances(b, from, c, second)
-  claim advances(a, from, c, first + second)
-}
-
 proof fn still_reaches(before: [Node], after: [Node], id: Int, text: [u8]) {
   require grows(before, after), 0 <= id < before.size
   claim reaches(after, id, text) == reaches(before, id, text)
@@ -122,32 +105,6 @@ proof fn still_spell(before: [Node], after: [Node], tips: [Tip], read: [List<Sym
   } by {
     still_reaches(before, after, tip.id, form_of(reading))
   }
-
-  prove every tip in tips {
-    every text: AnyText {
-      reaches(after, tip.id, text.bytes) == reaches(before, tip.id, text.bytes)
-    }
-  } by {
-    still_reaches(before, after, tip.id, text.bytes)
-  }
-}
-
-proof fn spell_both(
-  nodes: [Node],
-  a: [Tip],
-  read_a: [List<Symbol>],
-  b: [Tip],
-  read_b: [List<Symbol>],
-) {
-  require spell(nodes, a, read_a), spell(nodes, b, read_b)
-  claim spell(nodes, a + b, read_a + read_b)
-}
-
-proof fn starts_empty(nodes: [Node], tips: [Tip]) {
-  require nodes.size > 0, tips == [Tip { id: 0, spacing: :no_space_wanted }]
-  claim spell(nodes, tips, [[]])
-
-  prove is_at(nodes, tips[0], [])
 }
 
 // One step.
@@ -210,26 +167,6 @@ proof fn one_more_link(
   }
 
   claim are_linked(first, tips + [tip], symbols, after, added)
-
-  prove first.size <= next.id < after.size
-  prove every from in 0..after.size {
-    every to in 0..after.size {
-      links(after, from, to) == (links(before, from, to) or (from == tip.id and to == next.id))
-    }
-  }
-
-  prove is_valid(after)
-  prove grows(first, after)
-  prove every from in 0..after.size { not links(before, from, before.size) }
-  prove every each in tips + [tip] {
-    any other in added {
-      links(after, each.id, other.id) and continues(after, each, symbols, other)
-    }
-  }
-
-  prove every other in added {
-    if other.id == next.id { other == next }
-  }
 }
 
 proof fn reading_goes_on(
@@ -251,17 +188,13 @@ proof fn reading_goes_on(
   if added.first_where(
     next => links(after, tip.id, next.id) and continues(after, tip, symbols, next)
   ) is some(next) {
-    prove next.id > tip.id
     reaches_on(after, tip.id, next.id, form_of(reading))
-    prove is_at(after, next, reading + symbols)
   }
 }
 
 proof fn reaches_on(nodes: [Node], from: Int, to: Int, text: [u8]) {
   require reaches(nodes, from, text), links(nodes, from, to), from < to < nodes.size
   claim reaches(nodes, to, text + nodes[to].text.bytes)
-
-  prove (text + nodes[to].text.bytes)[..text.size] == text
 }
 
 // The node before `id` on a path that spells `text`.
@@ -292,19 +225,14 @@ proof fn path_came_from_a_reading(
 
   previous = previous_node(after, next.id, text)
   shorter = AnyText { bytes: text[..text.size - after[next.id].text.size] }
-  prove any tip in tips { tip.id == previous and continues(after, tip, symbols, next) }
   if tips.first_where(tip => tip.id == previous and continues(after, tip, symbols, next))
       is some(tip) {
-    prove reaches(after, tip.id, shorter.bytes)
-    prove has_reading(read, shorter.bytes, tip.spacing)
     if read.find_where(
       reading => Spacing.no_space_wanted.draft(reading)
         == Draft { text: shorter.bytes, spacing: tip.spacing }
     ) is some(index) {
       drafts_join(:no_space_wanted, read[index], symbols)
       prove text == shorter.bytes + after[next.id].text.bytes
-      prove Spacing.no_space_wanted.draft(followed_by(read, symbols)[index])
-        == Draft { text, spacing: next.spacing }
     }
   }
 }
@@ -378,11 +306,7 @@ proof fn reached_is_spelled(graph: Graph, id: Int, text: [u8], rest: [u8]) {
   if id > 0 {
     own = graph.nodes[id].text.bytes
     previous = previous_node(graph.nodes, id, text)
-    earlier = graph.nodes[previous].text.bytes
-    prove (earlier + (own + rest))[earlier.size..] == own + rest
-    prove graph.spells(previous, earlier + (own + rest))
     reached_is_spelled(graph, previous, text[..text.size - own.size], own + rest)
-    prove text[..text.size - own.size] + (own + rest) == text + rest
   }
 }
 
@@ -396,9 +320,7 @@ proof fn spelled_is_reached(graph: Graph, id: Int, text: [u8], rest: [u8]) {
 
   node = graph.nodes[id]
   later = rest[node.text.size..]
-  prove text + node.text.bytes + later == text + rest
   if node.next.first_where(next => next > id and graph.spells(next, later)) is some(next) {
-    reaches_on(graph.nodes, id, next, text + node.text.bytes)
     spelled_is_reached(graph, next, text + node.text.bytes, later)
   }
 }
@@ -425,6 +347,5 @@ proof fn ends_are_forms(graph: Graph, ends: [Tip], parts: [Part]) {
     }
   } by {
     spelled_is_reached(graph, 0, [], text.bytes)
-    prove any end in ends { reaches(graph.nodes, end.id, text.bytes) }
   }
 }

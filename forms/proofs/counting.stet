@@ -77,7 +77,6 @@ proof fn each_rest_is_listed(nodes: [KeyedNode], id: Int, at: Int, rest: [Char])
 
   if 0 <= id < nodes.size and 0 <= at <= nodes[id].key.size and not nodes[id].next.is_empty() {
     own = nodes[id].key[at..]
-    prefixed_has(own, each_rest_after(nodes, id, nodes[id].next), rest)
     if own.is_prefix_of(rest) {
       later = rest[own.size..]
       each_link_is_taken(nodes, id, nodes[id].next, later)
@@ -90,11 +89,6 @@ proof fn each_rest_is_listed(nodes: [KeyedNode], id: Int, at: Int, rest: [Char])
       }
     }
   }
-}
-
-proof fn prefixed_has(prefix: [Char], keys: [List<Char>], key: [Char]) {
-  claim keys.map(each => prefix + each).has(key)
-    == (prefix.is_prefix_of(key) and keys.has(key[prefix.size..]))
 }
 
 spec fn once_each(keys: [List<Char>]) -> List<List<Char>> {
@@ -190,14 +184,6 @@ spec fn is_settled(nodes: [KeyedNode], starts: [Position], progress: Progress) -
   }
 }
 
-proof fn settled_at(nodes: [KeyedNode], starts: [Position], progress: Progress, rest: [Char]) {
-  require is_settled(nodes, starts, progress)
-  claim any_leads_to(nodes, starts, rest) == progress.leads_to(nodes, rest)
-
-  key = AnyKey { chars: rest }
-  prove any_leads_to(nodes, starts, key.chars) == progress.leads_to(nodes, key.chars)
-}
-
 // Whether each rest of `position` is one of `starts`.
 spec fn is_within(nodes: [KeyedNode], position: Position, starts: [Position]) -> Bool {
   every rest: AnyKey {
@@ -227,9 +213,6 @@ proof fn links_stay_within(nodes: [KeyedNode], id: Size, at: Size, starts: [Posi
     is_within(nodes, (id, at), starts)
   claim every next in nodes[id].next { is_within(nodes, (next, 0), starts) }
   claim if nodes[id].next.is_empty() { any_leads_to(nodes, starts, []) }
-
-  nothing = AnyKey { chars: [] }
-  prove if nodes[id].next.is_empty() { leads_to(nodes, id, at, nothing.chars) }
 }
 
 proof fn followed_leads_to(
@@ -279,9 +262,6 @@ proof fn order_is_ignored(nodes: [KeyedNode], starts: [Position], a: Progress, b
     a.is_form == b.is_form,
     is_permutation(a.positions, b.positions)
   claim is_settled(nodes, starts, b)
-
-  prove every position in a.positions { b.positions.has(position) }
-  prove every position in b.positions { a.positions.has(position) }
 }
 
 // Branching.
@@ -300,11 +280,6 @@ proof fn one_more_start(keys: [List<Char>], chars: [Char], char: Char) {
   if keys.size > 0 { one_more_start(keys[1..], chars, char) }
 }
 
-proof fn rest_starts_with_next(nodes: [KeyedNode], positions: [Position], rest: [Char]) {
-  require are_inside(nodes, positions), any_leads_to(nodes, positions, rest)
-  claim rest.size > 0 and any position in positions { nodes[position.0].key[position.1] == rest[0] }
-}
-
 proof fn all_start_with(nodes: [KeyedNode], positions: [Position], chars: [Char]) {
   require are_inside(nodes, positions)
   require every position in positions { chars.has(nodes[position.0].key[position.1]) }
@@ -312,7 +287,6 @@ proof fn all_start_with(nodes: [KeyedNode], positions: [Position], chars: [Char]
 
   prove every rest in rests(nodes, positions) { starts_with_any(rest, chars) } by {
     is_a_rest(nodes, positions, rest)
-    rest_starts_with_next(nodes, positions, rest)
   }
 }
 
@@ -336,16 +310,6 @@ spec fn moves_past(
     }
 }
 
-proof fn leads_on(nodes: [KeyedNode], id: Size, at: Size, char: Char, rest: [Char]) {
-  require id < nodes.size, at < nodes[id].key.size
-  claim leads_to(nodes, id, at, [char] + rest)
-    == (nodes[id].key[at] == char and leads_to(nodes, id, at + 1, rest))
-
-  own = nodes[id].key[at..]
-  prove own.is_prefix_of([char] + rest) == (own[0] == char and own[1..].is_prefix_of(rest))
-  prove if own.size <= rest.size + 1 { ([char] + rest)[own.size..] == rest[own.size - 1..] }
-}
-
 proof fn rest_of_branch(
   nodes: [KeyedNode],
   positions: [Position],
@@ -360,15 +324,9 @@ proof fn rest_of_branch(
   prove every from in positions {
     leads_to(nodes, from.0, from.1, [char] + rest)
       == (nodes[from.0].key[from.1] == char and leads_to(nodes, from.0, from.1 + 1, rest))
-  } by {
-    leads_on(nodes, from.0, from.1, char, rest)
   }
 
-  prove any_leads_to(nodes, positions, [char] + rest) == any_leads_to(nodes, moved, rest)
-
-  settled_at(nodes, moved, branch, rest)
   is_a_rest(nodes, positions, [char] + rest)
-  is_a_rest(nodes, branch.positions, rest)
 }
 
 // A branch's rests, and the empty one if a form ends there.
@@ -394,8 +352,6 @@ proof fn branch_has_its_rests(
   longer = rests(nodes, positions)
   shorter = with_ending(nodes, branch)
   is_a_rest(nodes, branch.positions, [])
-  prove not any_leads_to(nodes, branch.positions, [])
-  prove shorter.all_distinct(rest => rest)
   prove every rest in shorter { longer.has([char] + rest) } by {
     rest_of_branch(nodes, positions, char, moved, branch, rest)
   }
@@ -404,7 +360,6 @@ proof fn branch_has_its_rests(
     if starts_with_any(rest, [char]) { shorter.has(rest[1..]) }
   } by {
     rest_of_branch(nodes, positions, char, moved, branch, rest[1..])
-    prove [char] + rest[1..] == rest
   }
 
   as_many_tails(longer, char, shorter)
@@ -421,8 +376,6 @@ proof fn as_many_tails(keys: [List<Char>], char: Char, tails: [List<Char>]) {
 
   chosen = keys.filter(key => starts_with_any(key, [char]))
   whole = tails.map(tail => [char] + tail)
-  prove every i in 0..tails.size { whole[i][1..] == tails[i] }
-  prove every key in chosen { whole.has(key) } by { prefixed_has([char], tails, key) }
   as_many(chosen, whole)
 }
 
@@ -467,9 +420,6 @@ proof fn rest_is_a_form(
     == (key.size > 0 and any form in forms { exact.key_of(form) == key })
 
   is_a_rest(nodes, start.positions, key)
-  settled_at(nodes, [(0, 0)], start, key)
-  prove any_leads_to(nodes, [(0, 0)], key) == leads_to(nodes, 0, 0, key)
-  prove if key.size == 0 { not any_leads_to(nodes, start.positions, key) }
   leads_as_graph_spells(graph, nodes, 0, key)
   keys_of_listed(graph, forms, key, exact)
 }

@@ -59,8 +59,6 @@ pub proof fn keys_stay_equal(strict: Folding, loose: Folding, a: [u8], b: [u8]) 
 
   key_is_of_pieces(strict, chars_of(a))
   key_is_of_pieces(strict, chars_of(b))
-  key_is_of_pieces(loose, chars_of(a))
-  key_is_of_pieces(loose, chars_of(b))
   pieces_key_follows(strict, loose, chars_of(a).flat_map(char => pieces_of(char)))
   pieces_key_follows(strict, loose, chars_of(b).flat_map(char => pieces_of(char)))
 }
@@ -73,7 +71,4 @@ pub proof fn exact_key_is_pieces(text: [u8]) {
 
 pub proof fn exact_key_has_a_piece(text: Str) {
   claim if text.size > 0 { exact.key_of(text).size > 0 }
-
-  exact_key_is_pieces(text)
-  prove if text.size > 0 { chars_of(text).size > 0 }
 }

@@ -45,13 +45,9 @@ proof fn first_is_no_shorter(alphabet: Set<Char>, a: [Char], b: [Char]) {
   claim pieces_of(a[0]).size >= pieces_of(b[0]).size
 
   size = pieces_of(a[0]).size
-  prove all_pieces(a) == pieces_of(a[0]) + all_pieces(a[1..])
   prove all_pieces(b) == pieces_of(b[0]) + all_pieces(b[1..])
   if size < pieces_of(b[0]).size and a.size > 1 {
     prove all_pieces(a[1..]) == pieces_of(a[1]) + all_pieces(a[2..])
-    prove all_pieces(a)[size] == pieces_of(a[1])[0]
-    prove pieces_of(b[0])[1..][size - 1] == pieces_of(a[1])[0]
-    prove is_in(a[1], alphabet) and is_in(b[0], alphabet)
   }
 }
 
@@ -78,9 +74,7 @@ proof fn keys_are_distinct(graph: Graph, alphabet: Set<Char>, spellings: [Text])
     }
   } by {
     paths_are_made_of(graph, alphabet, 0, a)
-    paths_are_made_of(graph, alphabet, 0, b)
     exact_key_is_pieces(a)
-    exact_key_is_pieces(b)
     reads_one_way(alphabet, chars_of(a), chars_of(b))
     same_chars(a, b)
   }

@@ -85,7 +85,6 @@ proof fn key_has_text(graph: Graph, id: Int, wanted: [Char], folding: Folding) {
   rest = wanted[folding.key_of(node.text).size..]
   if node.next.first_where(next => spells_key(graph, next, rest, folding)) is some(next) {
     key_has_text(graph, next, rest, folding)
-    keys_join(folding, node.text, text_with_key(graph, next, rest, folding))
   }
 }
 

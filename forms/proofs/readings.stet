@@ -39,8 +39,6 @@ proof fn part_includes(starts: [List<Symbol>], part: Part, piece: [Char]) {
       } by {
         parts_include(starts, choice, choice.size, piece)
       }
-
-      prove if choices.size > 0 { after_parts(starts, choices[0], choices[0].size).size > 0 }
     }
   }
 }
@@ -52,12 +50,6 @@ proof fn text_includes(starts: [List<Symbol>], chars: [Char], piece: [Char]) {
   }
 
   if includes(chars, piece) {
-    at = start_of(chars, piece)
-    prove symbols_of(chars)[at..at + piece.size] == symbols_of(piece)
     still_includes(starts[0], symbols_of(chars), [], symbols_of(piece))
-    prove includes(followed_by(starts, symbols_of(chars))[0], symbols_of(piece))
-  } else if starts.find_where(start => includes(start, symbols_of(piece))) is some(index) {
-    still_includes([], starts[index], symbols_of(chars), symbols_of(piece))
-    prove includes(followed_by(starts, symbols_of(chars))[index], symbols_of(piece))
-  }
+  } else if starts.find_where(start => includes(start, symbols_of(piece))) is some(index) {}
 }

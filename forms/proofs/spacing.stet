@@ -14,12 +14,7 @@ proof fn draft_is_tidy(reading: [Symbol]) {
   claim has_no_stray_space(draft.text)
     and (draft.text.size > 0 or draft.spacing == :no_space_wanted)
 
-  if reading.last() is some(last) {
-    draft_is_tidy(reading[..reading.size - 1])
-    if last is :char(char) and char != ' ' {
-      prove utf8_of(Int(char)).size > 0 and not utf8_of(Int(char)).has(' ')
-    }
-  }
+  if reading.last() is some(last) { draft_is_tidy(reading[..reading.size - 1]) }
 }
 
 proof fn draft_keeps_letters(reading: [Symbol]) {
@@ -28,9 +23,6 @@ proof fn draft_keeps_letters(reading: [Symbol]) {
   if reading.last() is some(last) {
     before = reading[..reading.size - 1]
     draft_keeps_letters(before)
-    step = Spacing.no_space_wanted.draft(before).spacing.step(last)
-    prove without_spaces(step.text) == without_spaces(as_written([last]))
-    prove as_written(reading) == as_written(before) + as_written([last])
   }
 }
 
@@ -42,16 +34,8 @@ pub proof fn keeps_words(reading: [Symbol], piece: [Char]) {
   at = start_of(reading, symbols_of(piece))
   before = reading[..at]
   after = reading[at + piece.size..]
-  prove reading == before + symbols_of(piece) + after
-  drafts_join(:no_space_wanted, before, symbols_of(piece))
   drafts_join(:no_space_wanted, before + symbols_of(piece), after)
   draft_includes(Spacing.no_space_wanted.draft(before).spacing, piece)
-  still_includes(
-    form_of(before),
-    Spacing.no_space_wanted.draft(before).spacing.draft(symbols_of(piece)).text,
-    Spacing.no_space_wanted.draft(before + symbols_of(piece)).spacing.draft(after).text,
-    bytes_of(piece),
-  )
 }
 
 proof fn draft_includes(spacing: Spacing, piece: [Char]) {
@@ -59,8 +43,6 @@ proof fn draft_includes(spacing: Spacing, piece: [Char]) {
   claim includes(spacing.draft(symbols_of(piece)).text, bytes_of(piece))
 
   draft_follows_words(spacing, piece, piece.size)
-  text = spacing.draft(symbols_of(piece)).text
-  prove text[text.size - bytes_of(piece).size..] == bytes_of(piece)
 }
 
 proof fn draft_follows_words(spacing: Spacing, piece: [Char], count: Int) {
@@ -75,7 +57,5 @@ proof fn draft_follows_words(spacing: Spacing, piece: [Char], count: Int) {
       and draft.text == lead + bytes_of(piece[..count])
   }
 
-  prove symbols_of(piece[..count])[..count - 1] == symbols_of(piece[..count - 1])
-  prove bytes_of(piece[..count]) == bytes_of(piece[..count - 1]) + utf8_of(Int(piece[count - 1]))
   if count > 1 { draft_follows_words(spacing, piece, count - 1) }
 }

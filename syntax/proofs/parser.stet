@@ -47,14 +47,6 @@ spec fn follows_unclear(
 
 proof fn unclear_stays_finished(items: [Item], item: Item) {
   claim if has_finished_unclear(items) { has_finished_unclear(items + [item]) }
-
-  prove every start in 0..items.size {
-    every end in 0..items.size {
-      if is_unclear_at(items, start, end) { is_unclear_at(items + [item], start, end) }
-    }
-  } by {
-    prove (items + [item])[start..end] == items[start..end]
-  }
 }
 
 proof fn unclear_is_at_this_level(
@@ -68,10 +60,6 @@ proof fn unclear_is_at_this_level(
     follows_unclear(tokens, span, done, items, openings)
   require done == span.end or (done > span.end and openings.is_empty())
   claim has_unclear(items)
-
-  prove if done == span.end {
-    is_unclear_at(items, items.size - (done - span.start), items.size)
-  }
 }
 
 proof fn unclear_is_followed(
@@ -101,16 +89,10 @@ proof fn unclear_is_followed(
   claim follows_unclear(tokens, span, done + 1, next_items, next_openings)
 
   start = items.size - (done - span.start)
-  if span.start <= done < span.end {
-    prove tokens[span.start..span.end][done - span.start] is :item(_)
-    prove next_items[start..] == items_of(tokens[span.start..done + 1])
-  } else if done == span.end {
-    unclear_is_at_this_level(tokens, span, done, items, openings)
+  if span.start <= done < span.end {} else if done == span.end {
     prove next_items[start..items.size] == items[start..]
-    prove is_unclear_at(next_items, start, items.size)
   } else if done > span.end and next_items.size > 0 {
     last = next_items.size - 1
     unclear_stays_finished(next_items[..last], next_items[last])
-    prove next_items[..last] + [next_items[last]] == next_items
   }
 }

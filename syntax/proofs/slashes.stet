@@ -69,21 +69,11 @@ proof fn unclear_has_no_space(items: [Item], start: Int, end: Int) {
   claim items[start] is :plain(first)
     and not letters.is_hyphen(first)
     and items[end - 1] is :plain(_)
-
-  word = items[start..end]
-  if word.find_where(item => item is :slash(_)) is some(slash) {
-    prove every index in start..start + slash { items[index] == word[..slash][index - start] }
-    prove every index in start + slash + 2..end {
-      items[index] == word[slash + 1..][1..][index - start - slash - 2]
-    }
-  }
 }
 
 proof fn unclear_is_in_slice(items: [Item], start: Int, end: Int, from: Int, to: Int) {
   require is_unclear_at(items, start, end), 0 <= from <= start, end <= to <= items.size
   claim is_unclear_at(items[from..to], start - from, end - from) and has_unclear(items[from..to])
-
-  prove items[from..to][start - from..end - from] == items[start..end]
 }
 
 proof fn unclear_is_not_trimmed(before: [Item], middle: [Item], after: [Item]) {
@@ -95,7 +85,6 @@ proof fn unclear_is_not_trimmed(before: [Item], middle: [Item], after: [Item]) {
   if has_unclear(items) {
     unclear_has_no_space(items, span.start, span.end)
     unclear_is_in_slice(items, span.start, span.end, before.size, before.size + middle.size)
-    prove items[before.size..before.size + middle.size] == middle
   }
 }
 
@@ -105,9 +94,6 @@ proof fn unclear_is_in_one_phrase(items: [Item], start: Int, end: Int, from: Int
     or (items[to] is :slash(_)
       and (items.get(to - 1) is some(:space) or items.get(to + 1) is some(:space)))
   claim has_unclear(items[from..to])
-
-  unclear_has_no_space(items, start, end)
-  unclear_is_in_slice(items, start, end, from, to)
 }
 
 // The space is one of those that `close_up_endings` drops.
@@ -119,10 +105,7 @@ proof fn unclear_outlasts_space(before: [Item], after: [Item]) {
   items = before + [Item.space] + after
   span = first_unclear(items)
   if has_unclear(items) {
-    unclear_has_no_space(items, span.start, span.end)
-    prove items[before.size] is :space
     shift = if span.end <= before.size { 0 } else { 1 }
-    prove (before + after)[span.start - shift..span.end - shift] == items[span.start..span.end]
     prove is_unclear_at(before + after, span.start - shift, span.end - shift)
   }
 }
@@ -131,33 +114,4 @@ proof fn unclear_is_in_a_later_word(items: [Item], size: Int) {
   require 0 <= size <= items.size, size == items.size or items[size] is :space
   require every item in items[..size] { item is not :space }, not starts_unclear(items[..size])
   claim if has_unclear(items) { size < items.size and has_unclear(items[size + 1..]) }
-
-  span = first_unclear(items)
-  if has_unclear(items) {
-    unclear_has_no_space(items, span.start, span.end)
-    if span.start > size {
-      unclear_is_in_slice(items, span.start, span.end, size + 1, items.size)
-    } else {
-      prove span.start == 0 and span.end <= size
-      unclear_is_in_slice(items, 0, span.end, 0, size)
-      first_word_is_unclear(items[..size], span.end)
-    }
-  }
-}
-
-proof fn first_word_is_unclear(items: [Item], end: Int) {
-  require is_unclear_at(items, 0, end), every item in items { item is not :space }
-  claim starts_unclear(items)
-
-  word = items[..end]
-  if word.find_where(item => item is :slash(_)) is some(slash) {
-    prove next_slash(items, 0) == slash
-    prove every index in slash + 2..end {
-      items[index] == word[slash + 1..][1..][index - slash - 2]
-    }
-
-    prove next_slash(items, slash + 1) == end
-    prove items[..slash] == word[..slash] and items[slash + 1..end] == word[slash + 1..]
-    prove items[slash + 1..end][1..] == word[slash + 2..]
-  }
 }
