@@ -5,12 +5,13 @@
 - **What does a slash with a space on only one side separate?** Here it's whole phrases, as in `give up/ surrender`.
 - **When is an ending's place clear?** Here the word and the ending have to share letters, and one place has to be the best, as README.md describes. So `Lehrer/-in` and `amigo/-a` are reported and not guessed at. But letters can be shared by chance, and `hero/-es` gives "hes".
 - **Can an ending hang without a slash?** Here it can't. The hyphen is plain text in `actor, -tress` and `actor (-tress)`, since `words in -ing` and `mother(-in-law)` look the same. So is a hanging prefix, as in `pre-/post-war`.
+- **Is the Greek iota under a letter an accent, or a letter in lower case?** Here it's either. `ignore_accents` accepts τω for τῷ, and `ignore_case` accepts ΤΩ͂Ι. With both, either way is accepted, but an answer has to treat all such iotas alike.
 
 ## Rules that must always hold
 1. An answer is accepted exactly when it's one of the listed forms, under the comparison that I chose.
 2. No form is listed twice, however its letters are typed, and none is empty.
 3. The count is the number of forms that would be listed.
-4. My exceptions, and fractions such as 1/2, are never split at their slash.
+4. My exceptions, and fractions such as 1/2, are never split at their slash, in the parts or in the forms.
 5. An ending with no clear place to attach is reported, and never guessed at or dropped.
 6. Leaving out an optional part never leaves a stray space.
 7. An answer that's accepted is still accepted when the comparison ignores more.
@@ -18,14 +19,13 @@
 ## Other rules
 - An entry is put in NFC, and each run of whitespace becomes one space. An accent equals itself however it was typed, even in an exact comparison.
 - A letter that two parts make up, as in `கெ(ா)`, is listed in those two pieces, so that form isn't in NFC. If the entry has the same form in another spelling, only the first is listed.
-- The Greek iota under a letter can be ignored as an accent (τω for τῷ), or as case (ΤΩ͂Ι). When both are ignored, either way is accepted, but an answer has to treat all such iotas alike.
-- An entry is refused if it's blank, has unmatched or empty parentheses, has a slash with nothing on one side, or parts an accent from its letter. `ice( )cream` has an optional space.
+- An entry is refused if it's blank, has unmatched or empty parentheses, has a slash with nothing on one side, or parts an accent from its letter. A vowel sign may be parted from its letter, except for Sinhala's U+0DCF with a mark other than U+0DCA on it. `ice( )cream` has an optional space.
 - Forms come in the order that alternatives were written, with an optional part first left out, and the last choice changing fastest.
 - Punctuation closes up over a part that's left out: `thanks (a lot)!` gives "thanks!".
 - A word is what's between spaces, so a tight slash takes in hyphens and apostrophes: `left/right-handed` gives "left" and "right-handed".
 - Words keep their punctuation when each has its own, as in `yes!/no?` and `Mr./Mrs.`. Phrases never share any.
 - An exception is found in either case, and beside digits, but not inside a longer word. Its parentheses, spaces and dots are plain text too. It has to be spaced as it was declared, and a fraction has no spaces, so `1 / 2` is two alternatives.
-- An abbreviation is expanded only as a whole word in its declared case, and the longest wins. It may take a possessive, as in `sb's`. It's also an exception, and its wordings are plain text.
+- An abbreviation is expanded only as a whole word in its declared case, and the longest wins. It isn't expanded if an accent or the like is on its last letter. It may take a possessive, as in `sb's`. It's also an exception, and its wordings are plain text.
 - An ending belongs to the nearest whole word before it, however its slash is spaced, so `an actor / -tress sings` gives two whole sentences.
 - An ending can't replace the whole word, only shorten it, or reach back over an exception's slash, an abbreviation or alternatives in parentheses. Only required letters are compared, and optional ones after the place are replaced too.
 - After a word that starts with a hyphen, the others are suffixes and not endings, as in `-ise/-ize`.
