@@ -64,6 +64,12 @@ test "vowel signs and voicing marks aren't accents" {
   expect not parse("がき").accepts("かき", forgiving)
 }
 
+test "the stroke that negates a sign isn't an accent" {
+  expect not parse("a ≠ b").accepts("a = b", forgiving)
+  expect not parse("x ∈ A").accepts("x ∉ A", forgiving)
+  expect parse("a ≠ b").accepts("a =\u{338} b", forgiving)
+}
+
 test "an answer is checked without listing the forms" {
   entry = parse("yes/no ".repeat(200))
   expect entry.accepts("no yes ".repeat(100).trim())
