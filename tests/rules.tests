@@ -116,6 +116,23 @@ test "each Latin, Greek or Cyrillic letter is still accepted when more is ignore
   }
 }
 
+test "ignoring accents takes nothing from a character that isn't a letter or an accent" {
+  set_time_limit(120s)
+  for code in 0x80..0x20000 {
+    char = Char.of(u32(code)) else continue
+    if unicode.is_letter(char) or unicode.category(char) is :nonspacing_mark | :modifier_symbol {
+      continue
+    }
+
+    text = "{char}"
+    whole = unicode.nfd(text)
+    if whole.char_count() == 1 { continue }
+    is_accepted =
+      parse("x{text}").accepts("x{whole.first_chars(1)}", Comparison { ignore_accents: true })
+    expect (text, is_accepted) == (text, false)
+  }
+}
+
 test "forms are tidy, distinct and counted, and errors point into the text" {
   set_time_limit(120s)
   var rng = random.new(2), parsed = 0
