@@ -3,8 +3,9 @@
 import unicode
 
 // Whether `c` is one of the combining accents that Latin, Greek and Cyrillic letters take. The
-// marks of other scripts are often vowels, so they don't count.
-pub fn is_accent(c: Char) -> Bool { c is '\u{300}'..='\u{36f}' }
+// marks of other scripts are often vowels, so they don't count. Nor does U+0338, which is the
+// stroke that makes = into ≠.
+pub fn is_accent(c: Char) -> Bool { c is '\u{300}'..='\u{36f}' and c != '\u{338}' }
 
 // Whether `c` has to stay with the letter before it. Unicode sorts such marks when a letter has
 // several, so a form that got them from two parts might not equal itself once it was typed.
