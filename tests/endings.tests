@@ -49,6 +49,14 @@ test "an ending with nowhere to attach is reported" {
   expect parse(entry) fails ParseError { problem: :unattached_ending(_), .. }
 }
 
+test "an ending that would only shorten the word isn't moved to a worse place" {
+  entry = each("achète/-eté", "hablara/-ará", "houses/-se", "hablar/-abla")
+  expect parse(entry) fails ParseError { problem: :unattached_ending(_), .. }
+
+  // Here the ending's letters are further back only by chance.
+  expect forms("cuidado/-da") == ["cuidado", "cuidada"]
+}
+
 test "an ending that fits two places equally well is reported" {
   expect parse("analysis/-ses") fails ParseError {
     at: 8,
