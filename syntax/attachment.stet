@@ -18,6 +18,13 @@ pub fn find(word: [Char], first: Size, ending: [Char]) -> Attachment {
       and not ending.is_prefix_of(word[place..])
   }
 
+  // Whatever the scores are, no other place near the end shares as many letters.
+  claim if result is :at(place) {
+    every other in max(first, word.size - max(ending.size, 3))..word.size {
+      other == place or common_size(word[other..], ending) < common_size(word[place..], ending)
+    }
+  }
+
   var attachment = Attachment.nowhere, best = -1
   for place in first..word.size {
     invariant every earlier in first..place { score_at(word, ending, earlier) <= best }
