@@ -5,7 +5,8 @@ pub type Attachment = at(Size) | nowhere | tied(Size, Size)
 
 // Picks the place that fits best, out of those from `first` on.
 pub fn find(word: [Char], first: Size, ending: [Char]) -> Attachment {
-  // An ending is attached exactly when one place fits better than all the others.
+  // An ending is attached exactly when one place fits better than all the others, and it would do
+  // more there than cut the word short.
   claim every place in first..word.size {
     (result == :at(place)) == is_best_place(word, first, ending, place)
   }
@@ -47,6 +48,12 @@ pub fn find(word: [Char], first: Size, ending: [Char]) -> Attachment {
     }
   }
 
+  // An ending that's shared in full would only cut the word short, as in horse/-s. The next best
+  // place would be a guess.
+  if attachment is :at(place) and shared_letters(word[place..], ending) == ending.size {
+    return :nowhere
+  }
+
   attachment
 }
 
@@ -55,9 +62,7 @@ fn fit(replaced: [Char], ending: [Char]) -> Size? {
   claim score_of(replaced, ending) == if result is some(score) { Int(score) } else { -1 }
 
   shared = shared_letters(replaced, ending)
-
-  // An ending that's shared in full would only cut the word short, as in horse/-s.
-  if shared == 0 or shared == ending.size { return none }
+  if shared == 0 { return none }
 
   // An ending seldom replaces more letters than it has, unless it's as short as in cactus/-ti.
   // Further back, a letter or two in common is often chance, like the a of blanco/-as or the tr of
@@ -76,9 +81,11 @@ fn shared_letters(a: [Char], b: [Char]) -> Size {
 }
 
 pub spec fn is_best_place(word: [Char], first: Int, ending: [Char], place: Int) -> Bool {
-  score_at(word, ending, place) >= 0 and every other in first..word.size {
-    other == place or score_at(word, ending, other) < score_at(word, ending, place)
-  }
+  score_at(word, ending, place) >= 0
+    and not ending.is_prefix_of(word[place..])
+    and every other in first..word.size {
+      other == place or score_at(word, ending, other) < score_at(word, ending, place)
+    }
 }
 
 // This is -1 where the ending doesn't fit.
@@ -89,7 +96,7 @@ spec fn score_at(word: [Char], ending: [Char], place: Int) -> Int {
 // The score as README.md gives it.
 spec fn score_of(replaced: [Char], ending: [Char]) -> Int {
   shared = common_size(replaced, ending)
-  if shared == 0 or ending.is_prefix_of(replaced) { return -1 }
+  if shared == 0 { return -1 }
   if replaced.size > 3 and replaced.size > ending.size { max(shared - 2, -1) } else { shared }
 }
 

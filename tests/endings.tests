@@ -152,14 +152,14 @@ fn best_words(word: Str, ending: Str) -> List<Text> {
   for place in 1..word.size {
     replaced = word[place..]
     shared = replaced.common_prefix(ending).size
-    if shared == 0 or replaced.starts_with(ending) { continue }
+    if shared == 0 { continue }
     score = if replaced.size > 3 and replaced.size > ending.size { shared - 2 } else { shared }
     if score > best_score { best.clear() }
     if score >= best_score { best.push(word[..place] + ending) }
     best_score = max(best_score, score)
   }
 
-  best
+  if best is [only] and word.starts_with(only) { [] } else { best }
 }
 
 fn words_up_to(size: Size, letters: [Text]) -> List<Text> {
