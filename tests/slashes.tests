@@ -46,6 +46,18 @@ test "words keep punctuation that's their own" {
   expect forms("use and/;") == ["use and", "use ;"]
 }
 
+test "words keep their own ellipses and pairs of marks" {
+  expect forms("if.../when...") == ["if...", "when..."]
+  expect forms(`say "hi"/hello`) == [`say "hi"`, "say hello"]
+  expect forms(`say hello/"hi"`) == ["say hello", `say "hi"`]
+  expect forms("hola/¡adiós!") == ["hola", "¡adiós!"]
+}
+
+test "words that have marks of their own still share those around them" {
+  expect forms(`"yes!/no!"`) == [`"yes!"`, `"no!"`]
+  expect forms(`Say "yes"/"no".`) == [`Say "yes".`, `Say "no".`]
+}
+
 test "alternatives that say the same give one form" {
   expect forms("color/colo(u)r / colour") == ["color", "colour"]
   expect forms("café/cafe\u{301}") == ["café"]
