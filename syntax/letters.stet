@@ -28,8 +28,16 @@ pub fn starts_detached(chars: [Char]) -> Bool {
 pub fn is_opening_mark(c: Char) -> Bool { c is '¿' | '¡' or is_quotation_mark(c) }
 
 // Punctuation that goes straight after a word.
-pub fn is_closing_mark(c: Char) -> Bool {
-  c is '.' | ',' | ';' | ':' | '!' | '?' | '…' | '،' | '؟' | '।' or is_quotation_mark(c)
+pub fn is_closing_mark(c: Char) -> Bool { is_stop(c) or is_quotation_mark(c) }
+
+// Punctuation that ends a sentence, or a part of one.
+pub fn is_stop(c: Char) -> Bool {
+  c is '.' | ',' | ';' | ':' | '!' | '?' | '…' | '،' | '؟' | '।'
+}
+
+pub fn are_a_pair(opening: Char, closing: Char) -> Bool {
+  (opening is '¿' | '¡' and closing is '?' | '!')
+    or (is_quotation_mark(opening) and is_quotation_mark(closing))
 }
 
 // Single quotes are left out, since they may be a word's apostrophe.

@@ -6,6 +6,7 @@ part proofs/slashes
 import ./endings { Ending, are_letters, has_clear_place, is_plain_ending, is_unclear, keep_whole }
 import ./errors { ParseError }
 import ./letters
+import ./punctuation { shared_closing, shared_opening }
 import ./scanner { Item, any_has_whole, keeps_whole, to_parts }
 import ./tree { Part, add_part, add_parts, has_whole }
 
@@ -102,8 +103,9 @@ fn read_word(items: [Item]) -> List<Part> fails ParseError {
   if choices.is_empty() { return to_parts(items) }
 
   last = choices.size - 1
-  opening = shared_opening(choices[0].items, choices[1..])
-  closing = shared_closing(choices[last].items, choices[..last])
+  words = choices.map(choice => choice.items)
+  opening = shared_opening(choices[0].items, words[1..])
+  closing = shared_closing(choices[last].items, words[..last], items[..opening])
   prove share_out(choices, items)
   prove if starts_unclear(items) { opening == 0 and (last > 1 or closing == 0) }
   choices[0].items = choices[0].items[opening..]
@@ -161,32 +163,6 @@ fn with_endings(word: Choice, others: [Choice]) -> List<List<Part>> fails ParseE
   prove every index, other in others { holds_all(hanging[index].items, other.items) }
   endings.attach(word.items, hanging)
 }
-
-// How many marks at the start of the first word belong to the others too.
-fn shared_opening(first: [Item], others: [Choice]) -> Size {
-  claim result <= first.size and every item in first[..result] { is_opening_mark(item) }
-
-  if others.any(other => is_opening_mark(other.items[0])) { return 0 }
-  first.find_where(item => not is_opening_mark(item)) else return 0
-}
-
-// How many marks at the end of the last word belong to the others too. None do if another word has
-// its own, as in "yes!/no?". But a dot there ends an abbreviation, and so pairs only with a dot.
-fn shared_closing(last: [Item], others: [Choice]) -> Size {
-  claim result <= last.size and every item in last[last.size - result..] { is_closing_mark(item) }
-
-  ends = others.filter_map(other => other.items.last())
-  if ends.any(item => is_closing_mark(item) and item is not :plain('.')) { return 0 }
-
-  letter = last.find_last_where(item => not is_closing_mark(item)) else return 0
-  marks = last[letter + 1..]
-  keeps_dot = marks.first() is some(:plain('.')) and ends.any(item => ends_with_dot(item))
-  if keeps_dot { marks.size - 1 } else { marks.size }
-}
-
-fn ends_with_dot(item: Item) -> Bool { item is :plain('.') | :protected([.., '.']) }
-fn is_opening_mark(item: Item) -> Bool { item is :plain(char) and letters.is_opening_mark(char) }
-fn is_closing_mark(item: Item) -> Bool { item is :plain(char) and letters.is_closing_mark(char) }
 
 // Splits `items` at the slashes that separate words, or phrases. With none, there are no choices.
 fn split(items: [Item], reach: Reach) -> List<Choice> fails ParseError {
