@@ -25,6 +25,10 @@ test "punctuation closes up to the word that's left" {
   expect forms(`say "go"(,) then`) == [`say "go" then`, `say "go", then`]
 }
 
+test "so do brackets" {
+  expect forms("[(to) go (on)]") == ["[go]", "[go on]", "[to go]", "[to go on]"]
+}
+
 test "a space that was written beside punctuation stays" {
   expect forms("merci (bien) !") == ["merci !", "merci bien !"]
   expect forms("« (le) chat »") == ["« chat »", "« le chat »"]

@@ -39,6 +39,12 @@ test "words share the punctuation around them" {
   expect forms("at 12 p.m./noon?") == ["at 12 p.m.?", "at 12 noon?"]
 }
 
+test "brackets and other scripts' marks are shared too" {
+  expect forms("give [him/her] up") == ["give [him] up", "give [her] up"]
+  expect forms("他/她？") == ["他？", "她？"]
+  expect forms("「はい/いいえ」。") == ["「はい」。", "「いいえ」。"]
+}
+
 test "words keep punctuation that's their own" {
   expect forms("yes!/no?") == ["yes!", "no?"]
   expect forms("¡sí!/¿no?") == ["¡sí!", "¿no?"]
