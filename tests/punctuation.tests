@@ -2,6 +2,7 @@
 // own.
 
 import phrasings { parse }
+import unicode
 
 // In each of these, _ stands for what the marks go around.
 const quotes: List<Text> = ["_", `"_"`, "“_”", "„_“", "«_»", "»_«"]
@@ -31,4 +32,32 @@ test "words in quotes share what ends their sentence" {
 
 test "words that each end in their own way keep that, and share their quotes" {
   expect_each_word_inside(each(quotes), [each(stops), each(stops + ["_."])])
+}
+
+fn chars_with(property: Str) -> List<Char> {
+  ranges = unicode.property_ranges(property) else panic("Unicode has {property}")
+  var chars = List<Char>()
+  for range in ranges.chunks(2) {
+    for code in range[0]..=range[1] { chars.push(Char.of(u32(code)) else continue) }
+  }
+
+  chars
+}
+
+fn expect_marks_close_up(around: Str) {
+  marks = unicode.nfc(around)
+  expect_each_word_inside(marks, ["_", "_"])
+  expect parse(marks.replace("_", "(a) b (c)")).forms()[0] == marks.replace("_", "b")
+}
+
+test "every bracket and stop in Unicode is shared, and closes up over a part that's left out" {
+  for stop in chars_with("Terminal_Punctuation") { expect_marks_close_up("_{stop}") }
+  for close in chars_with("Close_Punctuation") {
+    if close != ')' { expect_marks_close_up("_{close}") }
+  }
+
+  // Unicode counts a low single quote as a bracket, but what closes it may be an apostrophe.
+  for open in chars_with("Open_Punctuation") {
+    if open is not '(' | '‚' { expect_marks_close_up("{open}_") }
+  }
 }
