@@ -25,23 +25,40 @@ pub fn starts_detached(chars: [Char]) -> Bool {
 
 // Punctuation that goes straight before a word. Languages differ in which way their quotation marks
 // face, so each of those counts as both opening and closing.
-pub fn is_opening_mark(c: Char) -> Bool { c is '¿' | '¡' or is_quotation_mark(c) }
+pub fn is_opening_mark(c: Char) -> Bool {
+  c is '¿' | '¡' or is_quotation_mark(c) or is_opening_bracket(c)
+}
 
 // Punctuation that goes straight after a word.
-pub fn is_closing_mark(c: Char) -> Bool { is_stop(c) or is_quotation_mark(c) }
+pub fn is_closing_mark(c: Char) -> Bool {
+  is_stop(c) or is_quotation_mark(c) or is_closing_bracket(c)
+}
 
-// Punctuation that ends a sentence, or a part of one.
+// The first and last code point of each range.
+const stops: List<Int> =
+  unicode.property_ranges("Terminal_Punctuation") else panic("Unicode has it")
+
+// Punctuation that ends a sentence, or a part of one. NFC makes the Greek semicolon a middle dot.
 pub fn is_stop(c: Char) -> Bool {
-  c is '.' | ',' | ';' | ':' | '!' | '?' | '…' | '،' | '؟' | '।'
+  index = stops.partition_point(code => code < Int(c))
+  index % 2 == 1 or stops.get(index) == Int(c) or c is '…' | '·'
 }
 
 pub fn are_a_pair(opening: Char, closing: Char) -> Bool {
   (opening is '¿' | '¡' and closing is '?' | '!')
     or (is_quotation_mark(opening) and is_quotation_mark(closing))
+    or (is_opening_bracket(opening) and is_closing_bracket(closing))
 }
 
 // Single quotes are left out, since they may be a word's apostrophe.
-fn is_quotation_mark(c: Char) -> Bool { c is '"' | '“' | '”' | '„' | '«' | '»' }
+fn is_quotation_mark(c: Char) -> Bool { c is '"' | '“' | '”' | '„' | '«' | '»' | '‹' | '›' }
+
+// Unicode counts the low quotes as brackets.
+fn is_opening_bracket(c: Char) -> Bool {
+  c is not '‚' | '„' and unicode.category(c) is :open_punctuation
+}
+
+fn is_closing_bracket(c: Char) -> Bool { unicode.category(c) is :close_punctuation }
 
 // Whether `c` is a digit of any script, or a raised or lowered one as in ¹/₂.
 pub fn is_digit(c: Char) -> Bool {

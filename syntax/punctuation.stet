@@ -14,13 +14,13 @@ pub fn shared_opening(first: [Item], others: [[Item]]) -> Size {
 }
 
 // How many marks at the end of the last word belong to the others too. One that was opened in that
-// word doesn't, and none do if another word has a closing quote to spare, as in 5"/6". `opening`
+// word doesn't, and none do if another word has a quote or bracket to spare, as in 5"/6". `opening`
 // has the marks that they share at the start.
 pub fn shared_closing(last: [Item], others: [[Item]], opening: [Item]) -> Size {
   claim result <= last.size and every item in last[last.size - result..] { is_closing_mark(item) }
 
   marks = closing_marks(last)
-  if marks.size == last.size or others.any(other => has_spare_quote(other)) { return 0 }
+  if marks.size == last.size or others.any(other => has_spare_closer(other)) { return 0 }
 
   paired = are_paired(last)[last.size - marks.size..]
   rest = marks[paired.find_last_where(is_paired => is_paired).map(index => index + 1) else 0..]
@@ -62,7 +62,7 @@ fn closing_marks(word: [Item]) -> [Item] {
   word[letter + 1..]
 }
 
-fn has_spare_quote(word: [Item]) -> Bool {
+fn has_spare_closer(word: [Item]) -> Bool {
   paired = are_paired(word)
   for index in word.size - closing_marks(word).size..word.size {
     if not is_stop(word[index]) and not paired[index] { return true }

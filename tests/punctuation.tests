@@ -5,8 +5,8 @@ import phrasings { parse }
 import unicode
 
 // In each of these, _ stands for what the marks go around.
-const quotes: List<Text> = ["_", `"_"`, "“_”", "„_“", "«_»", "»_«"]
-const pairs: List<Text> = quotes + ["¿_?", "¡_!"]
+const enclosed: List<Text> = ["_", `"_"`, "“_”", "„_“", "«_»", "»_«", "‹_›", "[_]", "「_」"]
+const pairs: List<Text> = enclosed + ["¿_?", "¡_!"]
 const stops: List<Text> = ["_!", "_?", "_,", "_?!", "_...", "_…", "¿_?", "¡_!"]
 
 fn expect_each_word_inside(outer: Str, marked: [Text]) {
@@ -20,18 +20,18 @@ test "a pair of marks stays on its word, and a pair around all the words goes on
   outer = each(pairs)
   for first in pairs {
     for last in pairs {
-      for middle in quotes { expect_each_word_inside(outer, [first, middle, last]) }
+      for middle in enclosed { expect_each_word_inside(outer, [first, middle, last]) }
       expect_each_word_inside(outer, [first, last])
     }
   }
 }
 
-test "words in quotes share what ends their sentence" {
-  expect_each_word_inside(each(stops + ["_."]), [each(quotes), each(quotes)])
+test "words in quotes or brackets share what ends their sentence" {
+  expect_each_word_inside(each(stops + ["_."]), [each(enclosed), each(enclosed)])
 }
 
 test "words that each end in their own way keep that, and share their quotes" {
-  expect_each_word_inside(each(quotes), [each(stops), each(stops + ["_."])])
+  expect_each_word_inside(each(enclosed), [each(stops), each(stops + ["_."])])
 }
 
 fn chars_with(property: Str) -> List<Char> {
