@@ -35,6 +35,13 @@ test "a space that was written beside punctuation stays" {
   expect forms("the (old) .com") == ["the .com", "the old .com"]
 }
 
+test "a part that's left out doesn't take the space between two other words" {
+  expect forms("« oui »(,) merci") == ["« oui » merci", "« oui », merci"]
+  expect forms(`"yes (please)"(,) he said`)[0] == `"yes" he said`
+  expect forms(`say (the word )"go"`) == [`say "go"`, `say the word "go"`]
+  expect forms("the (old ).com") == ["the .com", "the old .com"]
+}
+
 test "no form is empty or listed twice" {
   expect forms("(a)") == ["a"]
   expect forms("(a) (b)") == ["b", "a", "a b"]
