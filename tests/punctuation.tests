@@ -34,6 +34,26 @@ test "words that each end in their own way keep that, and share their quotes" {
   expect_each_word_inside(each(enclosed), [each(stops), each(stops + ["_."])])
 }
 
+// Each way to write an optional part that goes before a word, or after one.
+const leading: List<Text> = ["", "(x) ", "(x )", "(x/y )", "((x) y )", "(x (y ))", "(...) ", "(…) "]
+const trailing: List<Text> = ["", " (x)", "( x)", "(,)", "(, x)", "(,/;)", "((,) x)"]
+
+test "leaving out every optional part gives the sentence as it would be written without them" {
+  set_time_limit(120s)
+  marks = each(pairs + stops + ["« _ »", "_ !"])
+  for inner_before in leading {
+    for inner_after in trailing {
+      word = marks.replace("_", "{inner_before}b{inner_after}")
+      for before in leading {
+        for after in trailing {
+          text = "a {before}{word}{after} c"
+          expect (text, parse(text).forms()[0]) == (text, "a {marks.replace("_", "b")} c")
+        }
+      }
+    }
+  }
+}
+
 fn chars_with(property: Str) -> List<Char> {
   ranges = unicode.property_ranges(property) else panic("Unicode has {property}")
   var chars = List<Char>()
