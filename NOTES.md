@@ -21,7 +21,7 @@
 - A letter that two parts make up, as in `கெ(ா)`, is listed in those two pieces, so that form isn't in NFC. If the entry has the same form in another spelling, only the first is listed.
 - An entry is refused if it's blank, has unmatched or empty parentheses, has a slash with nothing on one side, or parts an accent from its letter. A vowel sign may be parted from its letter, except for Sinhala's U+0DCF with a mark other than U+0DCA on it. `ice( )cream` has an optional space.
 - Forms come in the order that alternatives were written, with an optional part first left out, and the last choice changing fastest.
-- Punctuation is the stops and brackets of every script, `¿`, `¡` and quotation marks other than ' ‘ ’ and ‚. It closes up over a part that's left out: `thanks (a lot)!` gives "thanks!".
+- Punctuation is the stops and brackets of every script, `¿`, `¡` and quotation marks other than ' ‘ ’ and ‚. It closes up over a part that's left out: `thanks (a lot)!` gives "thanks!". It doesn't if the part ends with its own space, as in `merci (bien )!`.
 - A word is what's between spaces, so a tight slash takes in hyphens and apostrophes: `left/right-handed` gives "left" and "right-handed".
 - Words keep their punctuation when each has its own, as in `yes!/no?`, `if.../when...` and `Mr./Mrs.`. A pair of marks that's around one word stays on it, as in `"hi"/hello`. Phrases never share any.
 - An exception is found in either case, and beside digits, but not inside a longer word. Its parentheses, spaces and dots are plain text too. It has to be spaced as it was declared, and a fraction has no spaces, so `1 / 2` is two alternatives.

@@ -4,6 +4,7 @@ part proofs/builder
 
 import ../syntax/chars { chars_of }
 import ../syntax/tree { Part }
+import ./gaps { Gap, gap_for }
 import ./graph { AnyText, Graph, Node }
 import ./readings { Symbol, after_part, after_parts, followed_by, readings, symbols_of }
 import ./spacing { Draft, Spacing, drafts_join, form_of }
@@ -14,7 +15,7 @@ data Tip { id: Size, spacing: Spacing }
 
 // Merging leaves one tip for each spacing, which keeps the graph from growing faster than the
 // entry.
-type Step = write(Str) | omit | merge
+type Step = write(Str) | omit(Gap) | merge
 
 type Builder { nodes: List<Node> }
 
@@ -67,9 +68,13 @@ fn Builder.add_part(edit self, from: [Tip], part: Part, read: Readings) -> List<
 fn Builder.add_optional(edit self, from: [Tip], inner: [Part], read: Readings) -> List<Tip> {
   proved require is_valid(@nodes), spell(@nodes, from, read)
   claim advances(old @nodes, from, @nodes, result)
-  claim spell(@nodes, result, followed_by(read, [:gap]) + after_parts(read, inner, inner.size))
+  claim spell(
+    @nodes,
+    result,
+    followed_by(read, [:gap(gap_for(inner))]) + after_parts(read, inner, inner.size),
+  )
 
-  omitted = @extend(from, :omit, read)
+  omitted = @extend(from, :omit(gap_for(inner)), read)
   proof still_spell(old @nodes, @nodes, from, read)
   included = @add_parts(from, inner, read)
   omitted + included
@@ -145,7 +150,7 @@ fn Step.apply(self, spacing: Spacing) -> (Text, Spacing) {
 
   match self {
     :write(text) => spacing.write(text)
-    :omit => ("", spacing.omit())
+    :omit(gap) => ("", spacing.omit(gap))
     :merge => ("", spacing)
   }
 }

@@ -5,9 +5,10 @@ part proofs/readings
 
 import ../syntax/chars { chars_of, includes, start_of, still_includes }
 import ../syntax/tree { Part, has_whole, part_has_whole }
+import ./gaps { Gap, gap_for }
 
 // A gap is where an optional part was left out.
-pub type Symbol = char(Char) | gap
+pub type Symbol = char(Char) | gap(Gap)
 
 // Each way to read the parts, with its spaces still as they were written.
 pub spec fn readings(parts: [Part]) -> List<List<Symbol>> { after_parts([[]], parts, parts.size) }
@@ -21,7 +22,8 @@ pub spec fn after_parts(starts: [List<Symbol>], parts: [Part], count: Int) -> Li
 pub spec fn after_part(starts: [List<Symbol>], part: Part) -> List<List<Symbol>> {
   match part {
     :required(text) => followed_by(starts, symbols_of(chars_of(text)))
-    :optional(inner) => followed_by(starts, [:gap]) + after_parts(starts, inner, inner.size)
+    :optional(inner) =>
+      followed_by(starts, [:gap(gap_for(inner))]) + after_parts(starts, inner, inner.size)
     :alternatives([]) => starts  // No entry has this.
     :alternatives(choices) => choices.flat_map(choice => after_parts(starts, choice, choice.size))
   }

@@ -4,6 +4,7 @@ part proofs/spacing
 
 import ../syntax/chars { bytes_of, chars_are_listed, chars_of, includes, start_of, still_includes }
 import ../syntax/letters
+import ./gaps { Gap }
 import ./readings { Symbol, symbols_of }
 
 // Where a form has got to. A space is held back until it's known to lie between two words.
@@ -41,8 +42,10 @@ pub fn Spacing.write(self, text: Str) -> (Text, Spacing) {
 }
 
 // Returns the spacing after an optional part has been left out.
-pub fn Spacing.omit(self) -> Spacing {
+pub fn Spacing.omit(self, gap: Gap) -> Spacing {
   match self {
+    :after_opening_mark if gap == :after_a_word => :in_word
+    :space_held if gap == :before_a_word => :space_held
     :no_space_wanted | :after_opening_mark => :no_space_wanted
     :in_word => :in_word
     :space_held | :space_held_for_omission => :space_held_for_omission
@@ -67,7 +70,11 @@ pub spec fn Spacing.draft(self, symbols: [Symbol]) -> Draft {
 }
 
 spec fn Spacing.step(self, symbol: Symbol) -> Draft {
-  :char(char) = symbol else return Draft { text: [], spacing: @omit() }
+  char = match symbol {
+    :char(char) => char
+    :gap(gap) => return Draft { text: [], spacing: @omit(gap) }
+  }
+
   if char == ' ' {
     return Draft { text: [], spacing: if self == :no_space_wanted { self } else { :space_held } }
   }

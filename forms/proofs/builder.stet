@@ -3,7 +3,7 @@ part of builder
 spec fn Step.symbols(self) -> List<Symbol> {
   match self {
     :write(text) => symbols_of(chars_of(text))
-    :omit => [:gap]
+    :omit(gap) => [:gap(gap)]
     :merge => []
   }
 }

@@ -1,0 +1,46 @@
+// What an optional part shows about its neighbors, which still matters when it's left out. A
+// quotation mark could face either way, but the one in « oui »(,) closes, and in (the )"x" it
+// opens.
+
+import ../syntax/letters
+import ../syntax/tree { Part }
+
+pub type Gap =
+  | after_a_word   // It starts with a space or a stop.
+  | before_a_word  // It ends with a space.
+  | anywhere       // It does neither, or both, as in ( to ).
+
+pub fn gap_for(inner: [Part]) -> Gap {
+  match (follows_a_word(inner), ends_with_space(inner)) {
+    (true, false) => :after_a_word
+    (false, true) => :before_a_word
+    else => :anywhere
+  }
+}
+
+fn follows_a_word(parts: [Part]) -> Bool {
+  if parts.is_empty() { return false }
+  match parts[0] {
+    :required(text) => text.starts_with(" ") or starts_with_stop(text)
+    :optional(inner) => follows_a_word(inner)
+    :alternatives(choices) => choices.all(choice => follows_a_word(choice))
+  }
+}
+
+// An ellipsis stands for words, so it can start a quotation.
+fn starts_with_stop(text: Str) -> Bool {
+  text.chars.first() is some(first)
+    and letters.is_stop(first)
+    and first != '…'
+    and not text.starts_with("...")
+}
+
+// The spaces around alternatives are outside them.
+fn ends_with_space(parts: [Part]) -> Bool {
+  if parts.is_empty() { return false }
+  match parts[parts.size - 1] {
+    :required(text) => text.ends_with(" ")
+    :optional(inner) => ends_with_space(inner)
+    :alternatives(_) => false
+  }
+}
