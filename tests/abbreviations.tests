@@ -39,6 +39,13 @@ test "only a whole word in the same case is an abbreviation" {
   expect forms("(re/un)do") == ["do", "redo", "undo"]
 }
 
+test "a piece of a word isn't an abbreviation, however it's joined to the rest" {
+  expect forms("(re / un)do") == ["do", "redo", "undo"]
+  expect forms("read(ing / s)") == ["read", "reading", "reads"]
+  expect forms("re( )do") == ["redo", "re do"]
+  expect forms("s'asseoir") == ["s'asseoir"]
+}
+
 test "a word with a mark on its last letter isn't an abbreviation, whatever the mark's script" {
   var notation = Notation.new()
   notation.add_abbreviation("x", ["q\u{301}"])
