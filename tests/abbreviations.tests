@@ -46,6 +46,43 @@ test "a piece of a word isn't an abbreviation, however it's joined to the rest" 
   expect forms("s'asseoir") == ["s'asseoir"]
 }
 
+// Whether a word goes on into `rest`, other than by a possessive.
+fn goes_on(rest: Str) -> Bool {
+  if rest.strip_prefix("'s") is some(after) { return goes_on(after) }
+  if rest.strip_prefix("'") is some(after) { return goes_on(after) }
+  rest.size > 0 and rest[0] != ' '
+}
+
+fn is_only_a_whole_word(letter: u8, form: Str) -> Bool {
+  for at in 0..form.size {
+    if form[at] != letter { continue }
+    if form[..at].replace("'", "").bytes.last() is some(before) and before != ' ' { return false }
+    if goes_on(form[at + 1..]) { return false }
+  }
+
+  true
+}
+
+test "in every short entry, an abbreviation is expanded just when it's a whole word in each form" {
+  set_time_limit(120s)
+  var notation = Notation.new()
+  notation.add_abbreviation("x", ["W"])
+  pieces: List<Text> = ["a", "x", " ", "/", " / ", "(", ")", "'", "'s"]
+  var entries: List<Text> = [""]
+  for _ in 0..6 {
+    entries = entries.flat_map(entry => pieces.map(piece => entry + piece))
+    for text in entries {
+      if not text.has('x') { continue }
+      as_written = parse(text).forms() catch _ { continue }
+      expanded = parse(text, notation).forms()
+      expect expanded.filter(form => not is_only_a_whole_word('W', form)).map(_ => text) == []
+      if as_written.all(form => is_only_a_whole_word('x', form)) {
+        expect (text, expanded) == (text, as_written.map(form => form.replace("x", "W")))
+      }
+    }
+  }
+}
+
 test "a word with a mark on its last letter isn't an abbreviation, whatever the mark's script" {
   var notation = Notation.new()
   notation.add_abbreviation("x", ["q\u{301}"])
