@@ -25,7 +25,7 @@
 - A word is what's between spaces, so a tight slash takes in hyphens and apostrophes: `left/right-handed` gives "left" and "right-handed".
 - Words keep their punctuation when each has its own, as in `yes!/no?`, `if.../when...` and `Mr./Mrs.`. A pair of marks that's around one word stays on it, as in `"hi"/hello`. Phrases never share any.
 - An exception is found in either case, and beside digits, but not inside a longer word. Its parentheses, spaces and dots are plain text too. It has to be spaced as it was declared, and a fraction has no spaces, so `1 / 2` is two alternatives.
-- An abbreviation is expanded only as a whole word in its declared case, and the longest wins. It isn't expanded if an accent or the like is on its last letter. It may take a possessive, as in `sb's`. It's also an exception, and its wordings are plain text.
+- An abbreviation is expanded only in its declared case, and where it's a whole word in every form, so not in `km(s)` or `5( )km`. The longest wins, and neither does if two only overlap. It isn't expanded if an accent or the like is on its last letter. It may take a possessive, as in `sb's`, but any other apostrophe before a letter joins it to a longer word. It's also an exception, and its wordings are plain text.
 - An ending belongs to the nearest whole word before it, however its slash is spaced, so `an actor / -tress sings` gives two whole sentences.
 - An ending can't replace the whole word, only shorten it, or reach back over an exception's slash, an abbreviation or alternatives in parentheses. Only required letters are compared, and optional ones after the place are replaced too.
 - After a word that starts with a hyphen, the others are suffixes and not endings, as in `-ise/-ize`.

@@ -67,7 +67,7 @@ pub fn scan(text: Str, notation: Notation) -> List<Token> fails ParseError {
   characters = normalize(text)
   chars = characters.map(character => character.char)
   ends = protected_ends(notation, chars)
-  edges = WordEdges.new(chars)
+  edges = WordEdges.new(chars, ends)
 
   var tokens = List<Token>(), index = 0
   while index < characters.size {

@@ -31,6 +31,14 @@ test "an abbreviation keeps its own slash and dots" {
   expect forms("W/O") == ["W/O"]
 }
 
+test "an exception's slash and parentheses are plain text to an abbreviation beside it" {
+  var notation = glossary()
+  notation.add_exception("w/")
+  notation.add_exception("401(k)")
+  expect parse("go(es w/ sth)", notation).forms() == ["go", "goes w/ something"]
+  expect parse("401(k)s", notation).forms() == ["401(k)s"]
+}
+
 test "only a whole word in the same case is an abbreviation" {
   entry = each("husband", "Sb", "it's", "re-enter", "1990s", "u.s.", "km/h")
   expect forms(entry) == [entry]
