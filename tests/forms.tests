@@ -78,3 +78,9 @@ test "so is one that's put together from an abbreviation's wording" {
 test "many ways to spell the same form cost little" {
   expect forms("(a)".repeat(100)) == List.filled_by(100, n => "a".repeat(n + 1))
 }
+
+test "so do many ways to put the same letters together" {
+  entry = parse("(\u{1161}\u{1100})(\u{1161}\u{ac00}\u{1100})".repeat(20))
+  expect entry.count(limit: 1000) == 60
+  expect entry.forms().size == 60
+}
