@@ -1,6 +1,8 @@
 // An entry's forms, as the paths through a graph. The graph is about as large as the entry, though
 // the number of forms can double with each part.
 
+import ./folding { exact }
+
 // A path starts at node 0, and ends at a node that has no `next`. It spells its nodes' texts.
 pub data Node { text: Text, next: List<Size> }
 
@@ -43,6 +45,9 @@ fn Graph.spell_from(self, id: Size, spelled_from: Map<Int, List<Text>>) -> List<
   proved require id < @nodes.size
   proved require every from, texts in spelled_from { @is_spelled_from(from, texts) }
   claim @is_spelled_from(id, result)
+
+  // No node's list has a form twice, so none is longer than the entry's own.
+  claim result.all_distinct(text => exact.key_of(text))
 
   node = @nodes[id]
   if node.next.is_empty() { return [node.text] }
