@@ -4,22 +4,99 @@
 part proofs/listing
 
 import ../syntax/chars { chars_are_listed, chars_join, chars_of, same_chars }
-import ./folding { exact, exact_key_is_pieces, is_ascii, pieces_of }
+import ./folding {
+  exact, exact_key_has_a_piece, exact_key_is_pieces, is_ascii, keys_join, pieces_of,
+}
 import ./graph { AnyText, Graph }
 
+// Forms come in the order of the graph's links.
 pub fn list(graph: Graph) -> List<Text> {
   claim are_forms_of(graph, result)
 
-  spellings = graph.spellings()
-
-  // This check is for speed. It spares nearly every entry from making a key for each form.
+  // This check is for speed. It spares nearly every entry from making a key for each text.
   chars = alphabet(graph)
-  if has_one_spelling_for_each_key(chars) {
-    proof keys_are_distinct(graph, chars, spellings)
-    return spellings
+  is_spelled_one_way = has_one_spelling_for_each_key(chars)
+  last_readers = graph.first_links()
+
+  // Duplicates are dropped at every node, since there can be far more paths than forms.
+  var listed_from = Map<Int, List<Text>>()
+  for id, node in reverse graph.nodes {
+    // No node's list has a form twice, so none is longer than the entry's own.
+    invariant every from, texts in listed_from {
+      texts.all_distinct(text => exact.key_of(text)) and are_spelled_from(graph, from, texts)
+    }
+
+    spellings = spell_from(graph, id, listed_from)
+    texts = if is_spelled_one_way {
+      proof keys_are_distinct(graph, chars, id, spellings)
+      spellings
+    } else {
+      first_for_each_key(spellings)
+    }
+
+    for next in node.next {
+      if last_readers[next] == id { _ = listed_from.swap_remove(next) }
+    }
+
+    listed_from[id] = texts
   }
 
-  first_for_each_key(spellings)
+  prove every text: AnyText {
+    if text.bytes.size > 0 and graph.spells(0, text.bytes) { exact.key_of(text.bytes).size > 0 }
+  } by {
+    spelling_has_a_key(graph, 0, text.bytes)
+  }
+
+  var forms = listed_from.swap_remove(0) else panic("no node reads the first")
+  forms.retain(text => not text.is_empty())
+  forms
+}
+
+// Lists what the paths from a node spell, given that for the nodes that it links to.
+fn spell_from(graph: Graph, id: Size, listed_from: Map<Int, List<Text>>) -> List<Text> {
+  proved require id < graph.nodes.size
+  proved require every from, texts in listed_from { are_spelled_from(graph, from, texts) }
+  claim result.all_distinct(text => text) and are_spelled_from(graph, id, result)
+
+  node = graph.nodes[id]
+  if node.next.is_empty() { return [node.text] }
+
+  var texts = Set<Text>()
+  for done, next in node.next {
+    invariant every text in texts { graph.spells(id, text) }
+    invariant every earlier in node.next[..done] {
+      every text: AnyText {
+        if graph.spells_through(id, earlier, text.bytes) {
+          any listed in texts { exact.key_of(listed) == exact.key_of(text.bytes) }
+        }
+      }
+    }
+
+    rests = listed_from.get(next) else panic("a list is kept until its last reader")
+    add_prefixed(edit texts, node.text, rests)
+    prove every text: AnyText {
+      if graph.spells_through(id, next, text.bytes) {
+        any listed in texts { exact.key_of(listed) == exact.key_of(text.bytes) }
+      }
+    } by {
+      has_key_with_prefix(texts, node.text, rests, AnyText { bytes: text.bytes[node.text.size..] })
+    }
+  }
+
+  texts.into_list()
+}
+
+fn add_prefixed(edit texts: Set<Text>, prefix: Str, rests: [Text]) {
+  claim every text in texts {
+    (old texts).has(text) or any rest in rests { text == prefix + rest }
+  }
+
+  claim every text in old texts { texts.has(text) }
+  claim every rest in rests {
+    any text in texts { text == prefix + rest }
+  }
+
+  for rest in rests { texts.put(prefix + rest) }
 }
 
 fn first_for_each_key(texts: [Text]) -> List<Text> {
@@ -98,4 +175,13 @@ pub spec fn are_forms_of(graph: Graph, forms: [Text]) -> Bool {
         any form in forms { exact.key_of(form) == exact.key_of(text.bytes) }
       }
     }
+}
+
+// Whether `texts` has what the paths from the node `id` spell, in one spelling or another.
+spec fn are_spelled_from(graph: Graph, id: Int, texts: [Text]) -> Bool {
+  (every text in texts { graph.spells(id, text) }) and every text: AnyText {
+    if graph.spells(id, text.bytes) {
+      any listed in texts { exact.key_of(listed) == exact.key_of(text.bytes) }
+    }
+  }
 }

@@ -65,17 +65,48 @@ proof fn paths_are_made_of(graph: Graph, alphabet: Set<Char>, id: Int, text: [u8
   }
 }
 
-proof fn keys_are_distinct(graph: Graph, alphabet: Set<Char>, spellings: [Text]) {
+proof fn keys_are_distinct(graph: Graph, alphabet: Set<Char>, id: Int, spellings: [Text]) {
   require every node in graph.nodes { is_made_of(chars_of(node.text), alphabet) }
-  require is_unambiguous(alphabet), every text in spellings { graph.spells(0, text) }
+  require is_unambiguous(alphabet), every text in spellings { graph.spells(id, text) }
   claim every a in spellings {
     every b in spellings {
       if exact.key_of(a) == exact.key_of(b) { a == b }
     }
   } by {
-    paths_are_made_of(graph, alphabet, 0, a)
+    paths_are_made_of(graph, alphabet, id, a)
     exact_key_is_pieces(a)
     reads_one_way(alphabet, chars_of(a), chars_of(b))
     same_chars(a, b)
+  }
+}
+
+proof fn has_key_with_prefix(texts: Set<Text>, prefix: Str, rests: [Text], wanted: AnyText) {
+  require any rest in rests { exact.key_of(rest) == exact.key_of(wanted.bytes) }
+  require every rest in rests {
+    any text in texts { text == prefix + rest }
+  }
+
+  claim any text in texts {
+    exact.key_of(text) == exact.key_of(prefix.bytes + wanted.bytes)
+  }
+
+  keys_join(exact, prefix, wanted.bytes)
+  if rests.first_where(rest => exact.key_of(rest) == exact.key_of(wanted.bytes)) is some(rest) {
+    keys_join(exact, prefix, rest)
+  }
+}
+
+proof fn spelling_has_a_key(graph: Graph, id: Int, text: [u8]) {
+  require graph.spells(id, text), text.size > 0
+  claim exact.key_of(text).size > 0
+  decreases graph.nodes.size - id
+
+  node = graph.nodes[id]
+  rest = text[node.text.size..]
+  exact_key_has_a_piece(node.text)
+  keys_join(exact, node.text, rest)
+  if node.text.is_empty()
+      and node.next.first_where(next => next > id and graph.spells(next, rest)) is some(next) {
+    spelling_has_a_key(graph, next, rest)
   }
 }
