@@ -232,7 +232,6 @@ proof fn path_came_from_a_reading(
         == Draft { text: shorter.bytes, spacing: tip.spacing }
     ) is some(index) {
       drafts_join(:no_space_wanted, read[index], symbols)
-      prove text == shorter.bytes + after[next.id].text.bytes
     }
   }
 }

@@ -90,7 +90,6 @@ proof fn has_key_with_prefix(texts: Set<Text>, prefix: Str, rests: [Text], wante
     exact.key_of(text) == exact.key_of(prefix.bytes + wanted.bytes)
   }
 
-  keys_join(exact, prefix, wanted.bytes)
   if rests.first_where(rest => exact.key_of(rest) == exact.key_of(wanted.bytes)) is some(rest) {
     keys_join(exact, prefix, rest)
   }
