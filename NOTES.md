@@ -3,8 +3,13 @@
 ## Open questions about the spec
 - **Is an abbreviation one of its own forms?** Here it isn't: `sb` gives just the wordings that the caller lists for it, and the caller can list `sb` among them.
 - **What does a slash with a space on only one side separate?** Here it's whole phrases, as in `give up/ surrender`.
-- **When is an ending's place clear?** Here the word and the ending have to share letters, and one place has to be the best, as README.md describes. So `Lehrer/-in` and `amigo/-a` are reported and not guessed at. But letters can be shared by chance, and `hero/-es` gives "hes".
-- **Can an ending hang without a slash?** Here it can't. The hyphen is plain text in `actor, -tress` and `actor (-tress)`, since `words in -ing` and `mother(-in-law)` look the same. So is a hanging prefix, as in `pre-/post-war`.
+- **When is an ending's place clear?** Here the word and the ending have to share letters, and one place has to be the best, as README.md describes. So `Lehrer/-in` and `amigo/-a` are reported and not guessed at. But an ending that's only meant to be added can share a letter by chance, and then gives a wrong word with no warning: `hero/-es` gives "hes", `Journalist/-in` gives "Journalin", and `bon/-ne` gives "bone". Asking for two shared letters would report those, but also `woman/-men` and `city/-ties`.
+- **Can an ending hang without a slash?** Here it can't. The hyphen is plain text in `actor, -tress` and `actor (-tress)`, since `words in -ing` and `mother(-in-law)` look the same. So is a hanging prefix, as in `pre-/post-war`, and so are `actor/(-tress)` and `Haus/-¨er`.
+- **Is a hyphen after a spaced slash always an ending?** Here the slash then joins just the words beside it, so `-er ending / -ir ending` gives "-er endir ending", and `ends in -er / -est` gives "ends in -est".
+- **Does an apostrophe end a word, for an exception?** Here it does, so that `s/he's` and `l'A/R` stay whole. But with s/he declared, `she's/he's` is then one form too.
+- **Is a word's last dot its own, or the sentence's?** Here a dot on the last word is shared, so `USA/U.S.` gives "USA." unless U.S. is an exception. A lone dot on an earlier word is an abbreviation's, so `Go./Stop!` gives "Go.!".
+- **Are single quotes punctuation, and are （ ） and ／ shorthand?** Here they aren't. A single quote may be an apostrophe, so `'yes/no'` gives "'yes" and "no'", and `'(to) go'` gives "' go'".
+- **How far should ignoring accents and case go?** Here they follow Unicode, a character at a time. So и is accepted for й, but not l for ł, nor i for İ. Nor is J̣̌ for ǰ̣, whose two marks come in another order in capitals.
 - **Is the Greek iota under a letter an accent, or a letter in lower case?** Here it's either. `ignore_accents` accepts τω for τῷ, and `ignore_case` accepts ΤΩ͂Ι. With both, either way is accepted, but an answer has to treat all such iotas alike.
 
 ## Rules that must always hold

@@ -93,6 +93,8 @@ test "an ending doesn't cut into an exception's slash or an abbreviation" {
   notation.add_exception("km/h")
   notation.add_abbreviation("sth", ["something"])
   expect parse("km/h/-hr", notation).forms() == ["km/h", "km/hr"]
+  notation.add_exception("m/hour")
+  expect parse("m/hour/-heure", notation).forms() == ["m/hour", "m/heure"]
   expect parse(each("km/h/-miles", "sth/-things"), notation) fails ParseError {
     problem: :unattached_ending(_),
     ..,
