@@ -1,4 +1,4 @@
-import phrasings { Comparison, parse }
+import phrasings { Comparison, ParseError, parse }
 
 const forgiving = Comparison {
   ignore_case: true,
@@ -25,6 +25,31 @@ test "each option forgives just its own kind of difference" (comparison: Compari
   expect entry.accepts("l'ete", comparison) == comparison.ignore_accents
   expect entry.accepts(" l'été \u{a0}dernier\n", comparison) == comparison.ignore_extra_spaces
   expect entry.accepts("l’été", comparison) == comparison.ignore_quote_style
+}
+
+test "a letter's stroke counts as an accent" (comparison: Comparison) {
+  for (entry, answer) in [
+    ("mały", "maly"),
+    ("maly", "mały"),
+    ("smørrebrød", "smorrebrod"),
+    ("Đà Nẵng", "Da Nang"),
+    ("ǿ", "o"),
+    ("ılık", "ilik"),
+  ] {
+    expect (entry, parse(entry).accepts(answer, comparison)) == (entry, comparison.ignore_accents)
+  }
+
+  ignores_both = comparison.ignore_accents and comparison.ignore_case
+  expect parse("Łódź").accepts("lodz", comparison) == ignores_both
+  expect parse("ılık").accepts("ILIK", comparison) == ignores_both
+  expect parse("İstanbul").accepts("istanbul", comparison) == ignores_both
+  expect not parse("cœur").accepts("coeur", comparison)
+}
+
+test "a stroke still tells forms apart, and the letters that an ending shares" {
+  expect parse("łaska/laska").forms() == ["łaska", "laska"] and parse("łaska/laska").count() == 2
+  expect parse("mały/-ła").forms() == ["mały", "mała"]
+  expect parse("mały/-la") fails ParseError { at: 5, problem: :unattached_ending("la") }
 }
 
 test "it doesn't matter how an accent was typed" {
