@@ -4,7 +4,7 @@ import phrasings { Comparison, Entry, Notation, parse }
 import random
 import unicode
 
-const characters = "a|A|é|e\u{301}|\u{323}|ß|ss|ς|한|’|'|1|-|.|!|\"|¿"
+const characters = "a|A|é|e\u{301}|\u{323}|ß|ss|ς|ł|l|한|’|'|1|-|.|!|\"|¿"
 const shorthand = "tor|/-tress|/-ssa|km/h|sb|w/o|3/4|(a)|(s)|( )| | |\t|/|/| / |(|)"
 const pieces: List<Text> = "{characters}|{shorthand}".split('|').map(piece => "{piece}")
 
@@ -26,7 +26,10 @@ fn comparable(text: Str, comparison: Comparison) -> Text {
   var out = unicode.nfd(text)
   if comparison.ignore_extra_spaces { out = unicode.words(out).join(" ") }
   if comparison.ignore_case { out = unicode.fold_full(out) }
-  if comparison.ignore_accents { out = out.replace("\u{301}", "").replace("\u{323}", "") }
+  if comparison.ignore_accents {
+    out = out.replace("\u{301}", "").replace("\u{323}", "").replace("ł", "l").replace("Ł", "L")
+  }
+
   if comparison.ignore_quote_style { out = out.replace("’", "'") }
   out
 }
@@ -41,6 +44,7 @@ fn near_misses(form: Str) -> List<Text> {
     " {form}",
     "{form}a",
     form.replace("é", "e"),
+    form.replace("ł", "l"),
     form.replace("'", "’"),
   ]
 }
