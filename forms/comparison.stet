@@ -7,7 +7,7 @@ import ./folding { Folding, exact }
 // same whether it was typed as one character or two.
 pub data Comparison {
   ignore_case: Bool = false,
-  ignore_accents: Bool = false,       // Those of Latin, Greek and Cyrillic letters.
+  ignore_accents: Bool = false,       // Those of Latin, Greek and Cyrillic, and strokes as in ł.
   ignore_extra_spaces: Bool = false,  // Any whitespace is then one space, or none at either end.
   ignore_quote_style: Bool = false,   // Phones type ’ and “ for ' and ".
 }

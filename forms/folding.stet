@@ -35,6 +35,8 @@ fn Folding.add_key(self, edit key: List<Char>, char: Char) {
   claim key == old key + @char_key(char)
 
   if is_ascii(char) {
+    // Without this step, the proof takes half a minute.
+    prove @piece_key(char) == [if @folds_case { char.lower_ascii() } else { char }]
     key.push(if @folds_case { char.lower_ascii() } else { char })
     return
   }
@@ -46,15 +48,17 @@ fn Folding.add_piece(self, edit key: List<Char>, piece: Char) {
   claim key == old key + @piece_key(piece)
 
   if @accents == :dropped_before_case and letters.is_accent(piece) { return }
-  if not @folds_case { return @add_folded(edit key, piece) }
-  for folded in fold_case(piece) { @add_folded(edit key, folded) }
+  bare = if @accents == :dropped_before_case { without_stroke(piece) } else { piece }
+  if not @folds_case { return @add_folded(edit key, bare) }
+  for folded in fold_case(bare) { @add_folded(edit key, folded) }
 }
 
 fn Folding.add_folded(self, edit key: List<Char>, folded: Char) {
   claim key == old key + @folded_key(folded)
 
   if @accents == :dropped_after_case and letters.is_accent(folded) { return }
-  key.push(if @straightens_quotes { straighten(folded) } else { folded })
+  bare = if @accents == :dropped_after_case { without_stroke(folded) } else { folded }
+  key.push(if @straightens_quotes { straighten(bare) } else { bare })
 }
 
 pub fn is_ascii(char: Char) -> Bool { Int(char) < 0x80 }
@@ -75,6 +79,22 @@ fn fold_case(char: Char) -> List<Char> {
   // This is quicker. In Greek and Cyrillic, no letter that's taken apart folds to more than one.
   if char is '\u{300}'..='\u{52f}' { return [unicode.fold_char(char)] }
   unicode.fold_full("{char}").char_list()
+}
+
+// Unicode doesn't take these apart, but they count as letters with accents. So does the dotless i.
+table without_stroke(char: Char) -> Char {
+  'ł'  => 'l'
+  'Ł'  => 'L'
+  'ø'  => 'o'
+  'Ø'  => 'O'
+  'đ'  => 'd'
+  'Đ'  => 'D'
+  'ħ'  => 'h'
+  'Ħ'  => 'H'
+  'ŧ'  => 't'
+  'Ŧ'  => 'T'
+  'ı'  => 'i'
+  else => char
 }
 
 table straighten(char: Char) -> Char {
@@ -101,8 +121,9 @@ pub spec fn pieces_of(char: Char) -> List<Char> {
 
 spec fn Folding.piece_key(self, piece: Char) -> List<Char> {
   if @accents == :dropped_before_case and letters.is_accent(piece) { return [] }
-  if not @folds_case { return @folded_key(piece) }
-  without_case(piece).flat_map(folded => @folded_key(folded))
+  bare = if @accents == :dropped_before_case { without_stroke(piece) } else { piece }
+  if not @folds_case { return @folded_key(bare) }
+  without_case(bare).flat_map(folded => @folded_key(folded))
 }
 
 spec fn without_case(char: Char) -> List<Char> {
@@ -113,7 +134,8 @@ spec fn without_case(char: Char) -> List<Char> {
 
 spec fn Folding.folded_key(self, folded: Char) -> List<Char> {
   if @accents == :dropped_after_case and letters.is_accent(folded) { return [] }
-  [if @straightens_quotes { straighten(folded) } else { folded }]
+  bare = if @accents == :dropped_after_case { without_stroke(folded) } else { folded }
+  [if @straightens_quotes { straighten(bare) } else { bare }]
 }
 
 // Whether this takes all the steps that `strict` does, and any others after them.

@@ -32,7 +32,8 @@ proof fn piece_key_follows(strict: Folding, loose: Folding, piece: Char) {
   require loose.goes_beyond(strict)
   claim loose.piece_key(piece) == remaining(strict, loose).pieces_key(strict.piece_key(piece))
 
-  if strict.folds_case { folded_key_follows(strict, loose, without_case(piece)) }
+  bare = if strict.accents == :dropped_before_case { without_stroke(piece) } else { piece }
+  if strict.folds_case { folded_key_follows(strict, loose, without_case(bare)) }
 }
 
 proof fn pieces_key_follows(strict: Folding, loose: Folding, pieces: [Char]) {
