@@ -49,6 +49,20 @@ test "an ending with nowhere to attach is reported" {
   expect parse(entry) fails ParseError { problem: :unattached_ending(_), .. }
 }
 
+test "an ending with an umlaut of its own, or in parentheses, is reported" {
+  (entry, at, ending) = each(
+    ("Haus/-¨er", 4, "¨er"),
+    ("Haus/¨-er", 4, "¨er"),
+    ("Vater/–¨", 5, "¨"),
+    ("actor/(-tress)", 5, "tress"),
+    ("actor / (-tress)", 6, "tress"),
+    ("actor/(-tress/-trix)", 5, "tress"),
+  )
+
+  expect parse(entry) fails ParseError(error)
+    and error == ParseError { at, problem: :unattached_ending(ending) }
+}
+
 test "an ending that would only shorten the word isn't moved to a worse place" {
   entry = each("achète/-eté", "hablara/-ará", "houses/-se", "hablar/-abla")
   expect parse(entry) fails ParseError { problem: :unattached_ending(_), .. }
@@ -113,6 +127,8 @@ test "an ending doesn't reach back over a fraction's slash, or an exception's sp
 
 test "other hyphens are just text" {
   expect forms("-ise/-ize/-yze") == ["-ise", "-ize", "-yze"]
+  expect forms("-ise/(-ize)") == ["-ise", "-ize"]
+  expect forms("5/(-5)") == ["5", "-5"]
   expect forms("5/-5") == ["5", "-5"]
   expect forms("+/-") == ["+", "-"]
   expect forms("words in -ing") == ["words in -ing"]
