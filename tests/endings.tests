@@ -160,6 +160,32 @@ test "an ending with no clear place is reported wherever it stands" {
     and error.at == before.size + word.size + Int(slash.starts_with(" "))
 }
 
+// Where the ending -z is reported, if it is. It shares no letter with the words of these tests.
+fn reported_at(text: Str) -> Size? {
+  _ = parse(text) catch error {
+    return if error.problem is :unattached_ending("z" | "¨z") { error.at } else { none }
+  }
+
+  none
+}
+
+test "however an ending is written, it's reported just where a plain one would be" {
+  set_time_limit(120s)
+  (ending, word) = each(("-¨z", "y"), ("¨-z", "y"), ("(-z)", "(y)"))
+  slash = each("/", " / ")
+  for before in words_up_to(5, ["ab", "-bc", "-5", " ", "/", " / ", "(", ")"]) {
+    after = " w" + ")".repeat(max(before.count("(") - before.count(")"), 0))
+    text = before + slash + ending + after
+    expect (text, reported_at(text)) == (text, reported_at(before + slash + "-z" + after))
+    if reported_at(text) is not none { continue }
+
+    // Anywhere else it's a word like any other.
+    as_a_word = forms(before + slash + word + after) catch _ { continue }
+    spelled = ending.trim_prefix("(").trim_suffix(")")
+    expect (text, forms(text)) == (text, as_a_word.map(form => form.replace("y", spelled)))
+  }
+}
+
 test "a later ending is reported too" {
   expect parse("actor/-tress/-ves") fails ParseError { at: 12, problem: :unattached_ending("ves") }
 }
