@@ -4,7 +4,7 @@ import unicode
 import ./attachment { is_best_place }
 import ./errors { ParseError }
 import ./letters
-import ./scanner { Item, any_has_whole, to_parts }
+import ./scanner { Item, any_has_whole, first_word, to_parts }
 import ./tree { Part, has_whole, part_has_whole }
 
 // What follows an ending's hyphen, and the offset of the slash before it.
@@ -22,6 +22,27 @@ pub fn is_ending(items: [Item]) -> Bool {
   is_word =
     next.first_char() is some(char) and (letters.is_letter(char) or letters.is_apostrophe(char))
   letters.is_hyphen(hyphen) and (is_word or next is :group(_))
+}
+
+// If the word after a slash is an ending that can never be attached, returns it without its hyphen.
+// That's one with an umlaut for the word's stem, as in Haus/-¨er, or one in parentheses.
+pub fn unattachable(word: [Item]) -> Text? {
+  if word is [:group(group), ..] { return group.ending }
+  [:plain(first), next, ..] = word else return none
+  second = try next.first_char()
+  if letters.is_hyphen(first) and second == '¨' { return spell(word[1..]) }
+  if first == '¨' and letters.is_hyphen(second) {
+    return "¨" + spell(word[1..])[second.utf8_size()..]
+  }
+
+  none
+}
+
+// If the items in some parentheses start like an ending, returns it without its hyphen.
+pub fn in_parentheses(items: [Item]) -> Text? {
+  [:plain(hyphen), next, ..] = items else return none
+  if not (letters.is_hyphen(hyphen) and letters.is_letter(try next.first_char())) { return none }
+  spell(first_word(items[1..]))
 }
 
 // A word that starts with a hyphen is a suffix, and the ones after it are too, as in -ise/-ize.
@@ -89,7 +110,7 @@ fn is_barrier(item: Item) -> Bool {
   match item {
     :protected(chars) => chars.has('/') or chars.has(' ')
     :abbreviation(_) => true
-    :group(parts) => has_alternatives(parts)
+    :group(group) => has_alternatives(group.parts)
     :plain(_) | :space | :slash(_) => false
   }
 }
@@ -189,6 +210,13 @@ pub spec fn is_unclear(items: [Item]) -> Bool {
   are_letters(items[..slash])
     and is_plain_ending(items[slash + 1..])
     and not has_clear_place(items[..slash], items[slash + 2..])
+}
+
+// Every ending starts in one of these ways, and no word of plain letters does.
+pub spec fn may_hang(items: [Item]) -> Bool {
+  items is [:group(_), ..]
+    or (items is [:plain(first), ..] and letters.is_hyphen(first))
+    or (items is [_, next, ..] and next.first_char() is some(second) and letters.is_hyphen(second))
 }
 
 pub spec fn is_plain_ending(items: [Item]) -> Bool {

@@ -5,7 +5,7 @@ part proofs/parser
 import ./endings { is_unclear }
 import ./errors { ParseError }
 import ./notation { Notation, is_abbreviated, is_protected }
-import ./scanner { Item, Token, any_has_whole, normalized, token_has_whole }
+import ./scanner { Group, Item, Token, any_has_whole, normalized, token_has_whole }
 import ./slashes { Span, has_unclear, is_unclear_at }
 import ./tree { Part, has_whole }
 
@@ -58,7 +58,7 @@ fn read(tokens: [Token], max_nesting: Size) -> List<Part> fails ParseError {
           fail ParseError { at: opening.at, problem: :empty_parentheses }
         }
 
-        group = slashes.read_phrases(items)
+        group = Group { parts: slashes.read_phrases(items), ending: endings.in_parentheses(items) }
         items = take opening.before
         items.push(:group(group))
       }
@@ -83,7 +83,7 @@ fn read(tokens: [Token], max_nesting: Size) -> List<Part> fails ParseError {
   slashes.read_phrases(items)
 }
 
-fn is_visible(token: Token) -> Bool { token is :item(item) and item is not :space | :slash(_) }
+fn is_visible(token: Token) -> Bool { token is :item(item) and not item.is_separator() }
 
 // Whether each exception or fraction in the text is whole in one required part, unless it's within
 // an abbreviation.

@@ -19,7 +19,11 @@ pub type Item =
   | space
   | slash(Size)
   | abbreviation(List<Text>)
-  | group(List<Part>)
+  | group(Group)
+
+// If a group starts like an ending, as (-tress) does, `ending` has the letters after its hyphen.
+// The parts can't show that, since an abbreviation's wording may start with a hyphen too.
+pub data Group { parts: List<Part>, ending: Text? }
 
 // The numbers here and in a slash are byte offsets, for error messages.
 pub type Token = open(Size) | close(Size) | item(Item)
@@ -30,6 +34,12 @@ pub fn Item.first_char(self) -> Char? {
     :protected(chars) => chars.first()
     else => none
   }
+}
+
+pub fn Item.is_separator(self) -> Bool { self is :space | :slash(_) }
+
+pub fn first_word(items: [Item]) -> [Item] {
+  items[..items.find_where(item => item.is_separator()) else items.size]
 }
 
 // Converts items whose slashes have all been dealt with.
@@ -48,7 +58,7 @@ pub fn to_parts(items: [Item]) -> List<Part> {
       :space => :required(" ")
       :abbreviation([only]) => :required(only)
       :abbreviation(wordings) => :alternatives(wordings.map(wording => [Part.required(wording)]))
-      :group(inner) => :optional(inner)
+      :group(group) => :optional(group.parts)
       :slash(_) => panic("a slash was left in a word")
     })
   }
@@ -147,7 +157,7 @@ pub spec fn normalized(text: Str) -> List<Char> {
 pub spec fn Item.has_whole(self, piece: [Char]) -> Bool {
   match self {
     :protected(chars) => includes(chars, piece)
-    :group(parts) => has_whole(parts, piece)
+    :group(group) => has_whole(group.parts, piece)
     else => false
   }
 }

@@ -5,6 +5,7 @@ part proofs/slashes
 
 import ./endings { Ending, are_letters, has_clear_place, is_plain_ending, is_unclear, keep_whole }
 import ./errors { ParseError }
+import ./hyphens
 import ./letters
 import ./punctuation { shared_closing, shared_opening }
 import ./scanner { Item, any_has_whole, keeps_whole, to_parts }
@@ -51,15 +52,14 @@ fn close_up_endings(items: [Item]) -> List<Item> {
   claim holds_all(result, items)
   claim if has_unclear(items) { has_unclear(result) }
 
+  hanging = hyphens.find_hanging(items)
   var kept = List<Item>()
   for index, item in items {
     invariant if has_unclear(items) { has_unclear(kept + items[index..]) }
 
-    if item is :space and kept.last() is some(:slash(_)) and endings.is_ending(items[index + 1..]) {
-      continue
-    }
+    if item is :space and kept.last() is some(:slash(_)) and hanging.has(index + 1) { continue }
 
-    if kept is [.., :space, :slash(_)] and endings.is_ending(items[index..]) {
+    if kept is [.., :space, :slash(_)] and hanging.has(index) {
       spec rest = kept[kept.size - 1..] + items[index..]
       proof unclear_outlasts_space(kept[..kept.size - 2], rest)
       _ = kept.remove(kept.size - 2)
@@ -133,7 +133,8 @@ fn spell_out(choices: [Choice]) -> List<List<Part>> fails ParseError {
 
     word = choices[index]
     others = choices[index + 1..]
-    count = if endings.takes_endings(word.items) {
+    takes_endings = endings.takes_endings(word.items)
+    count = if takes_endings {
       others.find_where(other => not endings.is_ending(other.items)) else others.size
     } else {
       0
@@ -143,6 +144,12 @@ fn spell_out(choices: [Choice]) -> List<List<Part>> fails ParseError {
       words.push(to_parts(word.items))
     } else {
       words.append(with_endings(word, others[..count]))
+    }
+
+    if takes_endings
+        and others.get(count) is some(next)
+        and endings.unattachable(next.items) is some(ending) {
+      fail ParseError { at: next.slash_at, problem: :unattached_ending(ending) }
     }
 
     index += 1 + count

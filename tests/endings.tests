@@ -128,11 +128,20 @@ test "an ending doesn't reach back over a fraction's slash, or an exception's sp
 test "other hyphens are just text" {
   expect forms("-ise/-ize/-yze") == ["-ise", "-ize", "-yze"]
   expect forms("-ise/(-ize)") == ["-ise", "-ize"]
+  expect forms(`"-ise/(-ize)"`) == [`"-ise"`, `""`, `"-ize"`]
   expect forms("5/(-5)") == ["5", "-5"]
   expect forms("5/-5") == ["5", "-5"]
   expect forms("+/-") == ["+", "-"]
   expect forms("words in -ing") == ["words in -ing"]
   expect forms("mother(-in-law)") == ["mother", "mother-in-law"]
+}
+
+test "a hyphen in an exception or a wording doesn't start an ending" {
+  var notation = Notation.new()
+  notation.add_exception("-tress")
+  notation.add_abbreviation("pl", ["-s"])
+  expect parse(each("actor/-tress", "actor/(-tress)"), notation).forms() == ["actor", "-tress"]
+  expect parse(each("cat/pl", "cat/(pl)"), notation).forms() == ["cat", "-s"]
 }
 
 test "nested endings don't multiply an entry's size" {

@@ -98,8 +98,7 @@ proof fn unclear_is_in_one_phrase(items: [Item], start: Int, end: Int, from: Int
 
 // The space is one of those that `close_up_endings` drops.
 proof fn unclear_outlasts_space(before: [Item], after: [Item]) {
-  require after is [:slash(_), ..]
-    or (before is [.., :slash(_)] and after is [:plain(hyphen), ..] and letters.is_hyphen(hyphen))
+  require after is [:slash(_), ..] or (before is [.., :slash(_)] and endings.may_hang(after))
   claim if has_unclear(before + [Item.space] + after) { has_unclear(before + after) }
 
   items = before + [Item.space] + after
