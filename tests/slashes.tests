@@ -25,6 +25,27 @@ test "a slash with a space beside it reaches whole phrases" {
   expect forms("Stop{slash}Go on!") == ["Stop", "Go on!"]
 }
 
+test "after a phrase with a suffix, a spaced slash separates phrases whatever follows it" {
+  slash = each(" / ", "/ ", " /")
+  (first, second) = each(
+    ("-er ending", "-ir ending"),
+    ("-er verbs", "-ir verbs"),
+    ("the -er ending", "-ir ending"),
+    ("ends in -er", "-est"),
+    ("–er verbs", "-¨er nouns"),
+  )
+
+  expect forms(first + slash + second) == [first, second]
+}
+
+test "a suffix reaches no further than its phrase, and doesn't change a tight slash" {
+  expect forms("ends in -er/-est") == ["ends in -er", "ends in -est"]
+  expect forms("-er actor/-tress") == ["-er actor", "-er actress"]
+  expect forms("-er verbs / actor / -tress") == ["-er verbs", "actor", "actress"]
+  expect forms("-er (actor / -tress)") == ["-er", "-er actor", "-er actress"]
+  expect forms("big / -gger / -ggest") == ["big", "bigger", "biggest"]
+}
+
 test "a slash stays inside its parentheses" {
   expect forms("(a/the) cat") == ["cat", "a cat", "the cat"]
   expect forms("wait (for me / a bit) here") == ["wait here", "wait for me here", "wait a bit here"]
