@@ -40,9 +40,14 @@ pub fn unattachable(word: [Item]) -> Text? {
 
 // If the items in some parentheses start like an ending, returns it without its hyphen.
 pub fn in_parentheses(items: [Item]) -> Text? {
-  [:plain(hyphen), next, ..] = items else return none
-  if not (letters.is_hyphen(hyphen) and letters.is_letter(try next.first_char())) { return none }
+  if items is not [:plain(_), ..] or not starts_with_hyphen_and_letter(items) { return none }
   spell(first_word(items[1..]))
+}
+
+pub fn starts_with_hyphen_and_letter(items: [Item]) -> Bool {
+  one_char_each(items.first_items(2)) is [:plain(hyphen), :plain(next), ..]
+    and letters.is_hyphen(hyphen)
+    and letters.is_letter(next)
 }
 
 // A word that starts with a hyphen is a suffix, and the ones after it are too, as in -ise/-ize.

@@ -1,15 +1,20 @@
-// Tells which of the words after a spaced slash hang on the word before it, as in actor / -tress.
-// Like the slashes, it reads one level of parentheses at a time.
+// Tells the words that hang on the one before, as in actor / -tress, from suffixes, as in
+// -er verbs / -ir verbs. Like the slashes, it reads one level of parentheses at a time.
 
 import ./endings
 import ./punctuation { shared_opening }
 import ./scanner { Item, first_word }
 
-// Returns the index of the first item of each such word.
-pub fn find_hanging(items: [Item]) -> Set<Size> {
-  claim every index in result { index < items.size and endings.may_hang(items[index..]) }
+// `hanging` has the index of the first item of each word that a spaced slash joins to the one
+// before. `has_later_suffix` leaves out a suffix that comes first, since in parentheses that's the
+// rest of a word, as in mother(-in-law).
+pub data Hyphens { hanging: Set<Size>, has_later_suffix: Bool }
 
-  var hanging = Set<Size>(), takes_endings = false
+pub fn read(items: [Item]) -> Hyphens {
+  claim every index in result.hanging { index < items.size and endings.may_hang(items[index..]) }
+
+  var hanging = Set<Size>(), has_later_suffix = false
+  var takes_endings = false, phrase_has_suffix = false
   for index, item in items {
     before = items[..index]
     if item.is_separator() or before is not [] | [.., :space | :slash(_)] { continue }
@@ -18,14 +23,22 @@ pub fn find_hanging(items: [Item]) -> Set<Size> {
     looks_like_ending =
       endings.is_ending(word) or (takes_endings and endings.unattachable(word) is not none)
     is_spaced = before is [.., :space, :slash(_)] | [.., :slash(_), :space]
-    is_joined = if is_spaced { looks_like_ending } else { before is [.., :slash(_)] }
-    if is_spaced and is_joined { hanging.add(index) }
-    if is_joined and takes_endings and looks_like_ending { continue }
+    hangs = is_spaced and looks_like_ending and not phrase_has_suffix
+    if hangs { hanging.add(index) } else if is_spaced { phrase_has_suffix = false }
 
-    // It's a whole word. The marks that it will share, as in "-ise/-ize", aren't part of it.
-    shared = if is_joined { 0 } else { shared_opening(word, []) }
-    takes_endings = endings.takes_endings(word[shared..])
+    is_joined = if is_spaced { hangs } else { before is [.., :slash(_)] }
+    is_ending = is_joined and takes_endings and looks_like_ending
+    if not is_ending {
+      // The marks that the word will share, as in "-ise/-ize", aren't part of it.
+      shared = if is_joined { 0 } else { shared_opening(word, []) }
+      takes_endings = endings.takes_endings(word[shared..])
+    }
+
+    is_suffix = not is_ending and endings.starts_with_hyphen_and_letter(word)
+    holds_suffix = word.any(each => each is :group(group) and group.has_suffix)
+    if is_suffix or holds_suffix { phrase_has_suffix = true }
+    if (is_suffix and index > 0) or holds_suffix { has_later_suffix = true }
   }
 
-  hanging
+  Hyphens { hanging, has_later_suffix }
 }

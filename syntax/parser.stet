@@ -4,6 +4,7 @@ part proofs/parser
 
 import ./endings { is_unclear }
 import ./errors { ParseError }
+import ./hyphens
 import ./notation { Notation, is_abbreviated, is_protected }
 import ./scanner { Group, Item, Token, any_has_whole, normalized, token_has_whole }
 import ./slashes { Span, has_unclear, is_unclear_at }
@@ -58,7 +59,12 @@ fn read(tokens: [Token], max_nesting: Size) -> List<Part> fails ParseError {
           fail ParseError { at: opening.at, problem: :empty_parentheses }
         }
 
-        group = Group { parts: slashes.read_phrases(items), ending: endings.in_parentheses(items) }
+        group = Group {
+          parts: slashes.read_phrases(items),
+          ending: endings.in_parentheses(items),
+          has_suffix: hyphens.read(items).has_later_suffix,
+        }
+
         items = take opening.before
         items.push(:group(group))
       }

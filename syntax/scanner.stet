@@ -21,9 +21,12 @@ pub type Item =
   | abbreviation(List<Text>)
   | group(Group)
 
-// If a group starts like an ending, as (-tress) does, `ending` has the letters after its hyphen.
-// The parts can't show that, since an abbreviation's wording may start with a hyphen too.
-pub data Group { parts: List<Part>, ending: Text? }
+// The parts alone can't tell an entry's hyphens from those of an abbreviation's wordings.
+pub data Group {
+  parts: List<Part>,
+  ending: Text?,     // The letters after the hyphen, if it starts like an ending, as (-tress) does.
+  has_suffix: Bool,  // As (in -er) has.
+}
 
 // The numbers here and in a slash are byte offsets, for error messages.
 pub type Token = open(Size) | close(Size) | item(Item)

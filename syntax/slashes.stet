@@ -47,12 +47,12 @@ fn read_each(phrases: [Choice]) -> List<List<Part>> fails ParseError {
   read
 }
 
-// An ending is part of a word however it's spaced, so this drops the spaces around its slash.
+// An ending is part of a word even if its slash is spaced, so this drops those spaces.
 fn close_up_endings(items: [Item]) -> List<Item> {
   claim holds_all(result, items)
   claim if has_unclear(items) { has_unclear(result) }
 
-  hanging = hyphens.find_hanging(items)
+  hanging = hyphens.read(items).hanging
   var kept = List<Item>()
   for index, item in items {
     invariant if has_unclear(items) { has_unclear(kept + items[index..]) }

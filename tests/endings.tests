@@ -195,6 +195,19 @@ test "however an ending is written, it's reported just where a plain one would b
   }
 }
 
+// What follows the last spaced slash that no ending could follow.
+fn last_phrase(text: Str) -> Str {
+  for at in reverse 0..text.size {
+    if text[at] != '/' { continue }
+    rest = text[at + 1..].trim()
+    if (text.get(at - 1) == ' ' or text.get(at + 1) == ' ') and not rest.starts_with("-b") {
+      return rest
+    }
+  }
+
+  text
+}
+
 fn forms_if_parsed(entry: Str) -> Set<Text>? {
   Set.of(forms(entry) catch _ { return none })
 }
@@ -209,7 +222,7 @@ test "in every short entry, a spaced slash separates phrases after a suffix, or 
 
     // An ending loses its hyphen, so a word that still starts with one is a suffix.
     text = "{phrase} / {next}"
-    if listed.any(form => " {form}".contains(" -b")) {
+    if forms(last_phrase(phrase)).any(form => " {form}".contains(" -b")) {
       expect (text, forms_if_parsed(text)) == (text, Set.of(listed + forms(next)))
     } else if next is "-bd ab" | "-z" {
       expect (text, forms_if_parsed(text)) == (text, forms_if_parsed("{phrase}/{next}"))

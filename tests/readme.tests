@@ -14,6 +14,7 @@ test "the README's table of shorthand is right" {
     ("50 km/h/mph", "50 km/h, 50 mph"),
     ("ask sb", "ask somebody, ask someone"),
     ("actor/-tress", "actor, actress"),
+    ("-er verbs / -ir verbs", "-er verbs, -ir verbs"),
   )
 
   expect parse(entry, notation).forms().join(", ") == forms

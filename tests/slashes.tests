@@ -1,4 +1,4 @@
-import phrasings { ParseError, parse }
+import phrasings { Notation, ParseError, parse }
 
 fn forms(entry: Str) -> List<Text> { parse(entry).forms() }
 
@@ -44,6 +44,19 @@ test "a suffix reaches no further than its phrase, and doesn't change a tight sl
   expect forms("-er verbs / actor / -tress") == ["-er verbs", "actor", "actress"]
   expect forms("-er (actor / -tress)") == ["-er", "-er actor", "-er actress"]
   expect forms("big / -gger / -ggest") == ["big", "bigger", "biggest"]
+}
+
+test "a suffix counts in parentheses and as an exception, but a word's other hyphens don't" {
+  expect forms("verbs (in -er) / -ir verbs") == ["verbs", "verbs in -er", "-ir verbs"]
+  expect forms("verbs ((in -er)) / -ir verbs") == ["verbs", "verbs in -er", "-ir verbs"]
+  expect forms("(-er verbs / -ir verbs)") == ["-er verbs", "-ir verbs"]
+  expect forms(`"-er/-ir" verbs / -re verbs`) == [`"-er" verbs`, `"-ir" verbs`, "-re verbs"]
+  expect forms("ex-actor / -tress") == ["ex-actor", "ex-actress"]
+  expect forms("a(-ha) actor / -tress") == ["a actor", "a actress", "a-ha actor", "a-ha actress"]
+
+  var notation = Notation.new()
+  notation.add_exception("-er")
+  expect parse("-er verbs / -ir verbs", notation).forms() == ["-er verbs", "-ir verbs"]
 }
 
 test "a slash stays inside its parentheses" {
