@@ -44,6 +44,13 @@ test "an exception isn't found inside other words" {
   expect forms("km/hour", ["km/h"]) == ["km", "hour"]
 }
 
+test "no exception starts at the s of a word's 's" {
+  expect forms("she's/he's here", ["s/he", "A/R"]) == ["she's here", "he's here"]
+  expect forms("IT’S/HE’S", ["s/he", "A/R"]) == ["IT’S", "HE’S"]
+  entry = each("s/he's here", "l'A/R", "say 's/he' twice")
+  expect forms(entry, ["s/he", "A/R"]) == [entry]
+}
+
 test "exceptions that overlap all hold" {
   expect forms("a/b/c", ["a/b", "b/c"]) == ["a/b/c"]
   expect forms("m/s/s", ["m/s", "m/s/s"]) == ["m/s/s"]
