@@ -51,6 +51,36 @@ test "no exception starts at the s of a word's 's" {
   expect forms(entry, ["s/he", "A/R"]) == [entry]
 }
 
+test "whatever word an 's closes, an exception that would start at its s changes nothing" {
+  word = each("it", "É", "кот", "1990", "Jr.", "dog(s)", "(etc.)", "a/b", "o'clock", "'tis")
+  possessive = each("'s", "’s", "'S", "’S")
+  rest = each("/he", "/he's", " / he", " w/o", "!/he", "./he")
+  text = word + possessive + rest
+  expect forms(text, ["s{rest}"]) == forms(text) and forms(text).size > 1
+}
+
+test "any other apostrophe leaves an exception whole" {
+  apostrophe = each("'", "’")
+  (before, exception) = each(
+    ("_", "s/he"),
+    ("say _", "s/he"),
+    (`"_`, "s/he"),
+    ("say –_", "s/he"),
+    ("..._", "s/he"),
+    ("彼は_", "s/he"),
+    ("l_", "a/r"),
+    ("d_", "sec/min"),
+    ("l_", "S.A./N.V."),
+    ("l_", "s-t/u"),
+    ("l_", "s1/s2"),
+    ("", "men_s/women_s"),
+    ("men", "_s/he"),
+  )
+
+  text = (before + exception).replace("_", apostrophe)
+  expect forms(text, [exception.replace("_", apostrophe)]) == [text]
+}
+
 test "exceptions that overlap all hold" {
   expect forms("a/b/c", ["a/b", "b/c"]) == ["a/b/c"]
   expect forms("m/s/s", ["m/s", "m/s/s"]) == ["m/s/s"]
