@@ -5,7 +5,6 @@
 - **What does a slash with a space on only one side separate?** Here it's whole phrases, as in `give up/ surrender`.
 - **When is an ending's place clear?** Here the word and the ending have to share letters, and one place has to be the best, as README.md describes. So `Lehrer/-in` and `amigo/-a` are reported and not guessed at. But an ending that's only meant to be added can share a letter by chance, and then gives a wrong word with no warning: `hero/-es` gives "hes", `Journalist/-in` gives "Journalin", and `bon/-ne` gives "bone". Asking for two shared letters would report those, but also `woman/-men` and `city/-ties`.
 - **Can an ending hang without a slash?** Here it can't. The hyphen is plain text in `actor, -tress` and `actor (-tress)`, since `words in -ing` and `mother(-in-law)` look the same. So is a hanging prefix, as in `pre-/post-war`.
-- **Does an apostrophe end a word, for an exception?** Here it does, so that `s/he's` and `l'A/R` stay whole. But with s/he declared, `she's/he's` is then one form too.
 - **Is a word's last dot its own, or the sentence's?** Here a dot on the last word is shared, so `USA/U.S.` gives "USA." unless U.S. is an exception. A lone dot on an earlier word is an abbreviation's, so `Go./Stop!` gives "Go.!".
 - **Are single quotes punctuation, and are （ ） and ／ shorthand?** Here they aren't. A single quote may be an apostrophe, so `'yes/no'` gives "'yes" and "no'", and `'(to) go'` gives "' go'".
 - **How far should ignoring accents and case go?** Here they follow Unicode, a character at a time. So и is accepted for й, but not i for İ. Nor is J̣̌ for ǰ̣, whose two marks come in another order in capitals.
@@ -30,6 +29,7 @@
 - A word is what's between spaces, so a tight slash takes in hyphens and apostrophes: `left/right-handed` gives "left" and "right-handed".
 - Words keep their punctuation when each has its own, as in `yes!/no?`, `if.../when...` and `Mr./Mrs.`. A pair of marks that's around one word stays on it, as in `"hi"/hello`. Phrases never share any.
 - An exception is found in either case, and beside digits, but not inside a longer word. Its parentheses, spaces and dots are plain text too. It has to be spaced as it was declared, and a fraction has no spaces, so `1 / 2` is two alternatives.
+- No exception starts at the s of an 's or ’s that closes a word, in either case. That's one with a letter or a digit before it, and no letter, digit or hyphen after it, looking past dots and parentheses. Any other apostrophe ends a word, so `s/he's`, `'s/he'` and `l'A/R` stay whole.
 - An abbreviation is expanded only in its declared case, and where it's a whole word in every form, so not in `km(s)` or `5( )km`. The longest wins, and neither does if two only overlap. It isn't expanded if an accent or the like is on its last letter. It may take a possessive, as in `sb's`, but any other apostrophe before a letter joins it to a longer word. It's also an exception, and its wordings are plain text.
 - An ending belongs to the nearest whole word before it, even if its slash is spaced, so `an actor / -tress sings` gives two whole sentences.
 - Wherever an ending could stand, one that starts with `-¨`, with `¨-`, or with `(`, a hyphen and a letter is reported as having no place to attach, as in `Haus/-¨er` and `actor/(-tress)`. An ending never starts inside an exception or an abbreviation's wording.

@@ -22,7 +22,7 @@ pub data Expansion { end: Size, wordings: List<Text> }
 pub fn Notation.new() -> Notation { Notation { exceptions: [], abbreviations: Map() } }
 
 // Declares text that's kept as it's written, such as km/h, 401(k) or Mrs. It's found in either case
-// and after a number, as in 90KM/H, but not as part of a longer word.
+// and after a number, as in 90KM/H, but not as part of a longer word, or from the s of a word's 's.
 pub fn Notation.add_exception(edit self, text: Str) {
   claim if normalize(text) returns tidy { is_declared(self, chars_of(tidy)) }
   claim (old @exceptions).is_prefix_of(@exceptions)
@@ -128,7 +128,25 @@ fn is_exception_at(folded: [Char], start: Size, exception: [Char]) -> Bool {
     and folded[start..end] == exception
     and not is_inside_word(folded, start)
     and not is_inside_word(folded, end)
+    and not closes_word(folded, start)
 }
+
+// Whether `index` is at the s of an 's that closes a word, as in she's, but not in 's/he' or l'sec.
+// A word goes on past its dots and parentheses, as in Jr.'s, dog(s)'s and l'S.A.
+fn closes_word(folded: [Char], index: Size) -> Bool {
+  claim result == is_closing_s(folded, index)
+
+  if index == 0 or folded.get(index) != 's' or not letters.is_apostrophe(folded[index - 1]) {
+    return false
+  }
+
+  before = folded[..index - 1].last_where(char => char is not '.' | '(' | ')') else return false
+  after = folded[index + 1..].first_where(char => char is not '.' | '(' | ')')
+  is_letter_or_digit(before)
+    and not (after is some(next) and (is_letter_or_digit(next) or letters.is_hyphen(next)))
+}
+
+fn is_letter_or_digit(char: Char) -> Bool { letters.continues_word(char) or letters.is_digit(char) }
 
 fn is_inside_word(chars: [Char], boundary: Int) -> Bool {
   0 < boundary < chars.size
@@ -140,7 +158,7 @@ fn is_inside_word(chars: [Char], boundary: Int) -> Bool {
 fn normalize(text: Str) -> Text { unicode.nfc(unicode.words(text).join(" ")) }
 
 // Whether the characters from `start` to `end` are a slash between two digits, or a declared
-// exception in either case that's not part of a longer word.
+// exception in either case that's not part of a longer word, and doesn't start in a word's 's.
 pub spec fn is_protected(notation: Notation, chars: [Char], start: Int, end: Int) -> Bool {
   0 <= start < end <= chars.size
     and ((chars[start..end] is [above, '/', below]
@@ -171,12 +189,32 @@ spec fn stands_at(folded: [Char], start: Int, exception: [Char]) -> Bool {
   0 <= start
     and end <= folded.size
     and folded[start..end] == exception
+    and not is_closing_s(folded, start)
     and every edge in [start, end] {
       edge == 0
         or edge == folded.size
         or not letters.continues_word(folded[edge - 1])
         or not letters.continues_word(folded[edge])
     }
+}
+
+spec fn is_closing_s(folded: [Char], index: Int) -> Bool {
+  0 < index < folded.size
+    and folded[index] == 's'
+    and letters.is_apostrophe(folded[index - 1])
+    and (any before in 0..index - 1 {
+      are_neighbors(folded, before, index - 1) and is_letter_or_digit(folded[before])
+    })
+    and not any after in index + 1..folded.size {
+      are_neighbors(folded, index, after)
+        and (is_letter_or_digit(folded[after]) or letters.is_hyphen(folded[after]))
+    }
+}
+
+// Whether two characters would be side by side in a text with no dots or parentheses.
+spec fn are_neighbors(chars: [Char], left: Int, right: Int) -> Bool {
+  0 <= left < right < chars.size
+    and every index in left..=right { (chars[index] is '.' | '(' | ')') == (left < index < right) }
 }
 
 // Whether all that's protected from `start` on has ended by `limit`.
