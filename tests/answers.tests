@@ -65,6 +65,23 @@ test "ignoring case follows Unicode, across parts" {
   expect parse("οδό(ς)").accepts("ΟΔΟΣ", forgiving)
 }
 
+test "a letter's capital is accepted, though its marks come in another order" (
+  comparison: Comparison,
+) {
+  for (one, other) in [
+    ("\u{1f0}\u{323}", "J\u{323}\u{30c}"),
+    ("\u{1f0}\u{323}", "J\u{30c}\u{323}"),
+    ("\u{1ff6}\u{323}", "\u{3a9}\u{323}\u{342}"),
+    ("\u{1fb7}", "\u{391}\u{342}\u{345}"),
+  ] {
+    expect parse(one).accepts(other, comparison) == comparison.ignore_case
+    expect parse(other).accepts(one, comparison) == comparison.ignore_case
+  }
+
+  expect parse("\u{1f0}\u{323}").accepts("J\u{30c}", comparison)
+    == (comparison.ignore_case and comparison.ignore_accents)
+}
+
 test "an iota under a letter can be left out as an accent, or written beside it as in capitals" (
   comparison: Comparison,
 ) {
