@@ -4,7 +4,7 @@ import phrasings { Comparison, Entry, Notation, parse }
 import random
 import unicode
 
-const characters = "a|A|é|e\u{301}|\u{323}|ß|ss|ς|ł|l|한|’|'|1|-|.|!|\"|¿"
+const characters = "a|A|é|e\u{301}|\u{323}|ß|ss|ς|ł|l|ǰ|한|’|'|1|-|.|!|\"|¿"
 const shorthand = "tor|/-tress|/-ssa|km/h|sb|w/o|3/4|(a)|(s)|( )| | |\t|/|/| / |(|)"
 const pieces: List<Text> = "{characters}|{shorthand}".split('|').map(piece => "{piece}")
 
@@ -27,7 +27,8 @@ fn comparable(text: Str, comparison: Comparison) -> Text {
   if comparison.ignore_extra_spaces { out = unicode.words(out).join(" ") }
   if comparison.ignore_case { out = unicode.fold_full(out) }
   if comparison.ignore_accents {
-    out = out.replace("\u{301}", "").replace("\u{323}", "").replace("ł", "l").replace("Ł", "L")
+    out = out.replace("\u{301}", "").replace("\u{30c}", "").replace("\u{323}", "")
+    out = out.replace("ł", "l").replace("Ł", "L")
   }
 
   if comparison.ignore_quote_style { out = out.replace("’", "'") }
@@ -116,6 +117,37 @@ test "each Latin, Greek or Cyrillic letter is still accepted when more is ignore
     ] {
       expect (text, entry.accepts(answer, comparison)) == (text, true)
       expect_still_accepted(entry, answer, comparison)
+    }
+  }
+}
+
+// Unicode sorts each of these into a different place, apart from the last two.
+const marks = "\u{334}|\u{e38}|\u{327}|\u{323}|\u{345}|\u{301}|\u{342}"
+
+test "with any more marks on a letter, ignoring case agrees with Unicode's caseless match" {
+  set_time_limit(120s)
+  caseless = Comparison { ignore_case: true }
+  (start, end) = each((0x41, 0x530), (0x1e00, 0x2000))
+  for code in start..end {
+    letter = Char.of(u32(code)) else continue
+    if not unicode.is_letter(letter) { continue }
+    pieces_of_letter = unicode.nfd("{letter}")
+    base = pieces_of_letter.first_chars(1)
+    own = pieces_of_letter[base.size..]
+    for mark in marks.split('|') {
+      spellings = ["{base}", unicode.upper(base), unicode.lower(base)].flat_map(cased => [
+        "{cased}{own}{mark}",
+        "{cased}{mark}{own}",
+        "{cased}{own}",
+      ])
+      for text in ["{letter}{mark}", unicode.upper("{letter}{mark}")] {
+        entry = parse("(x){text}(x)")
+        for answer in spellings {
+          is_same = comparable(text, caseless) == comparable(answer, caseless)
+          expect (text, answer, entry.accepts(answer, caseless)) == (text, answer, is_same)
+          expect_still_accepted(entry, answer, caseless)
+        }
+      }
     }
   }
 }
