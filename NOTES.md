@@ -7,7 +7,7 @@
 - **Can an ending hang without a slash?** Here it can't. The hyphen is plain text in `actor, -tress` and `actor (-tress)`, since `words in -ing` and `mother(-in-law)` look the same. So is a hanging prefix, as in `pre-/post-war`.
 - **Is a word's last dot its own, or the sentence's?** Here a dot on the last word is shared, so `USA/U.S.` gives "USA." unless U.S. is an exception. A lone dot on an earlier word is an abbreviation's, so `Go./Stop!` gives "Go.!".
 - **Are single quotes punctuation, and are （ ） and ／ shorthand?** Here they aren't. A single quote may be an apostrophe, so `'yes/no'` gives "'yes" and "no'", and `'(to) go'` gives "' go'".
-- **How far should ignoring accents and case go?** Here they follow Unicode, a character at a time. So и is accepted for й, but not i for İ. Nor is J̣̌ for ǰ̣, whose two marks come in another order in capitals.
+- **How far should ignoring accents and case go?** Here they follow Unicode, a character at a time. So и is accepted for й, but not i for İ.
 - **Is the Greek iota under a letter an accent, or a letter in lower case?** Here it's either. `ignore_accents` accepts τω for τῷ, and `ignore_case` accepts ΤΩ͂Ι. With both, either way is accepted, but an answer has to treat all such iotas alike.
 
 ## Rules that must always hold
@@ -21,6 +21,7 @@
 
 ## Other rules
 - An entry is put in NFC, and each run of whitespace becomes one space. An accent equals itself however it was typed, even in an exact comparison.
+- `ignore_case` accepts a letter's capitals whatever order their marks come in, so J̣̌ for ǰ̣.
 - `ignore_accents` also counts ł, ø, đ, ħ and ŧ as l, o, d, h and t, their capitals likewise, and the dotless ı as i. No other letter changes, so æ, œ, ð and þ stay. To an ending, all of these are letters of their own.
 - A letter that two parts make up, as in `கெ(ா)`, is listed in those two pieces, so that form isn't in NFC. If the entry has the same form in another spelling, only the first is listed.
 - An entry is refused if it's blank, has unmatched or empty parentheses, has a slash with nothing on one side, or parts an accent from its letter. A vowel sign may be parted from its letter, except for Sinhala's U+0DCF with a mark other than U+0DCA on it. `ice( )cream` has an optional space.

@@ -3,8 +3,9 @@
 part proofs/folding
 
 import unicode
-import ../syntax/chars { chars_of }
+import ../syntax/chars { chars_are_listed, chars_of }
 import ../syntax/letters
+import ./marks
 
 // The order only matters to the Greek iota under ῳ, which is an accent, and in capitals a letter.
 pub type Accents = kept | dropped_before_case | dropped_after_case
@@ -17,35 +18,63 @@ pub const exact = Folding { folds_case: false, accents: :kept, straightens_quote
 // A letter and its marks, or a Hangul syllable's consonants and vowel.
 pub type Pieces = List<Char> where it.size > 0
 
-// A key is made one character at a time, so that a form's key is the keys of its pieces, one after
-// another.
+// A key is made one piece at a time, so that a form's key is the keys of its parts, one after
+// another. `exact` only compares texts that are in NFC, whose marks are already in one order.
 pub fn Folding.key(self, text: Str) -> List<Char> {
   claim result == @key_of(text)
 
-  chars = text.char_list()
-  prove chars == chars_of(text)
+  pieces = take_apart(text)
+  if self == exact {
+    proof exact_key_is_pieces(text)
+    return pieces
+  }
 
+  ordered = marks.put_in_order(pieces)
   var key = List<Char>()
-  for char in chars { @add_key(edit key, char) }
+  for done, piece in ordered {
+    invariant key == @pieces_key(ordered[..done])
+
+    @add_piece(edit key, piece)
+  }
 
   key
 }
 
-fn Folding.add_key(self, edit key: List<Char>, char: Char) {
-  claim key == old key + @char_key(char)
+// Whether two texts' keys can be made one after the other. If the first is empty, what's before it
+// may be a mark.
+pub fn can_be_keyed_apart(first: Str, next: Str) -> Bool {
+  claim if result { parts_no_marks(first, next) }
 
-  if is_ascii(char) {
-    // Without this step, the proof takes half a minute.
-    prove @piece_key(char) == [if @folds_case { char.lower_ascii() } else { char }]
-    key.push(if @folds_case { char.lower_ascii() } else { char })
-    return
+  proof chars_are_listed(next)
+  char = next.chars.first() else return true
+  prove all_pieces(chars_of(next))[0] == pieces_of(char)[0]
+  if is_ascii(char) or not letters.needs_a_letter(decompose(char)[0]) { return true }
+  take_apart(first) is [.., last] and not letters.needs_a_letter(last)
+}
+
+fn take_apart(text: Str) -> List<Char> {
+  claim result == all_pieces(chars_of(text))
+
+  chars = text.char_list()
+  prove chars == chars_of(text)
+
+  var pieces = List<Char>()
+  for char in chars {
+    if is_ascii(char) { pieces.push(char) } else { pieces.extend(decompose(char)) }
   }
 
-  for piece in decompose(char) { @add_piece(edit key, piece) }
+  pieces
 }
 
 fn Folding.add_piece(self, edit key: List<Char>, piece: Char) {
   claim key == old key + @piece_key(piece)
+
+  if is_ascii(piece) {
+    // Without this step, the proof takes half a minute.
+    prove @piece_key(piece) == [if @folds_case { piece.lower_ascii() } else { piece }]
+    key.push(if @folds_case { piece.lower_ascii() } else { piece })
+    return
+  }
 
   if @accents == :dropped_before_case and letters.is_accent(piece) { return }
   bare = if @accents == :dropped_before_case { without_stroke(piece) } else { piece }
@@ -105,12 +134,15 @@ table straighten(char: Char) -> Char {
 
 // The key of a text of any size.
 pub spec fn Folding.key_of(self, text: [u8]) -> List<Char> {
-  chars_of(text).flat_map(char => @char_key(char))
+  pieces = all_pieces(chars_of(text))
+  @pieces_key(if self == exact { pieces } else { marks.in_order(pieces) })
 }
 
-pub spec fn Folding.char_key(self, char: Char) -> List<Char> {
-  pieces_of(char).flat_map(piece => @piece_key(piece))
+spec fn Folding.pieces_key(self, pieces: [Char]) -> List<Char> {
+  pieces.flat_map(piece => @piece_key(piece))
 }
+
+pub spec fn all_pieces(chars: [Char]) -> List<Char> { chars.flat_map(char => pieces_of(char)) }
 
 pub spec fn pieces_of(char: Char) -> List<Char> {
   claim result.size > 0
@@ -149,6 +181,22 @@ pub spec fn Folding.goes_beyond(self, strict: Folding) -> Bool {
     }
 }
 
+// Whether a cut between the two texts is sure not to come between two marks.
+pub spec fn parts_no_marks(first: [u8], next: [u8]) -> Bool {
+  (all_pieces(chars_of(first)) is [.., last] and not marks.is_mark(last))
+    or not starts_with_mark(next)
+}
+
+pub spec fn starts_with_mark(text: [u8]) -> Bool {
+  all_pieces(chars_of(text)) is [first, ..] and marks.is_mark(first)
+}
+
 pub proof fn keys_join(folding: Folding, first: Str, rest: [u8]) {
+  require folding == exact or parts_no_marks(first, rest)
   claim folding.key_of(first.bytes + rest) == folding.key_of(first) + folding.key_of(rest)
+
+  pieces_join(first, rest)
+  if folding != exact {
+    marks.orders_join(all_pieces(chars_of(first)), all_pieces(chars_of(rest)))
+  }
 }

@@ -5,7 +5,7 @@ part proofs/listing
 
 import ../syntax/chars { chars_are_listed, chars_join, chars_of, same_chars }
 import ./folding {
-  exact, exact_key_has_a_piece, exact_key_is_pieces, is_ascii, keys_join, pieces_of,
+  all_pieces, exact, exact_key_has_a_piece, exact_key_is_pieces, is_ascii, keys_join, pieces_of,
 }
 import ./graph { AnyText, Graph }
 

@@ -107,7 +107,14 @@ pub fn attach(word: [Item], endings: [Ending]) -> List<List<Part>> fails ParseEr
 // level.
 fn start_of_tail(word: [Item]) -> Size {
   last = word.find_last_where(is_barrier) else return 0
-  if word[last] is :protected(_) { last } else { last + 1 }
+  if word[last] is not :protected(_) { return last + 1 }
+
+  // An exception may start with a mark, which has to stay with its letter.
+  word[..last + 1].find_last_where(item => not starts_with_mark(item)) else 0
+}
+
+fn starts_with_mark(item: Item) -> Bool {
+  item.first_char() is some(first) and letters.needs_a_letter(first)
 }
 
 // What an ending can't reach back over.

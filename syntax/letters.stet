@@ -10,7 +10,7 @@ pub fn is_accent(c: Char) -> Bool { c is '\u{300}'..='\u{36f}' and c != '\u{338}
 // Whether `c` has to stay with the letter before it. Unicode sorts such marks when a letter has
 // several, so a form that got them from two parts might not equal itself once it was typed.
 pub fn needs_a_letter(c: Char) -> Bool {
-  if Int(c) < 0x300 { return false }
+  if Int(c) < 0x300 or unicode.is_letter(c) { return false }  // This is for speed.
 
   // U+0345 is sorted last, so any other mark that takes part in the sorting moves ahead of it.
   is_accent(c) or not unicode.nfd("\u{345}{c}").starts_with("\u{345}")

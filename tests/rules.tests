@@ -235,6 +235,25 @@ test "every letter that Unicode puts together is accepted and listed once, where
   expect parsed > 500
 }
 
+test "no entry has a letter's marks in two parts, whatever is declared" {
+  set_time_limit(120s)
+  var notation = Notation.new()
+  notation.add_exception("\u{e38}/a")
+  notation.add_abbreviation("x", ["ǰ", "b"])
+  caseless = Comparison { ignore_case: true }
+  some_pieces: List<Text> = ["ǰ", "\u{323}", "\u{e38}", "/a", "/-ab", "x", `"`, "(", ")", " "]
+  var entries: List<Text> = [""]
+  for _ in 0..5 {
+    entries = entries.flat_map(entry => some_pieces.map(piece => entry + piece))
+    for text in entries {
+      entry = parse(text, notation) catch _ { continue }
+      for form in entry.forms() {
+        expect (text, entry.accepts(unicode.upper(unicode.nfd(form)), caseless)) == (text, true)
+      }
+    }
+  }
+}
+
 test "whatever is around an exception or a fraction, it's never split" {
   set_time_limit(120s)
   var rng = random.new(3), notation = glossary()

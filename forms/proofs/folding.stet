@@ -9,10 +9,6 @@ spec fn remaining(strict: Folding, loose: Folding) -> Folding {
   }
 }
 
-spec fn Folding.pieces_key(self, pieces: [Char]) -> List<Char> {
-  pieces.flat_map(piece => @piece_key(piece))
-}
-
 spec fn Folding.all_folded_key(self, folded: [Char]) -> List<Char> {
   folded.flat_map(each => @folded_key(each))
 }
@@ -46,30 +42,34 @@ proof fn pieces_key_follows(strict: Folding, loose: Folding, pieces: [Char]) {
   }
 }
 
-proof fn key_is_of_pieces(folding: Folding, chars: [Char]) {
-  claim chars.flat_map(char => folding.char_key(char))
-    == folding.pieces_key(chars.flat_map(char => pieces_of(char)))
-
-  if chars.size > 0 { key_is_of_pieces(folding, chars[1..]) }
-}
-
 // Texts that have the same key still do under a looser folding.
 pub proof fn keys_stay_equal(strict: Folding, loose: Folding, a: [u8], b: [u8]) {
   require loose.goes_beyond(strict), strict.key_of(a) == strict.key_of(b)
   claim loose.key_of(a) == loose.key_of(b)
 
-  key_is_of_pieces(strict, chars_of(a))
-  key_is_of_pieces(strict, chars_of(b))
-  pieces_key_follows(strict, loose, chars_of(a).flat_map(char => pieces_of(char)))
-  pieces_key_follows(strict, loose, chars_of(b).flat_map(char => pieces_of(char)))
+  exact_key_is_pieces(a)
+  exact_key_is_pieces(b)
+  pieces_key_follows(strict, loose, marks.in_order(all_pieces(chars_of(a))))
+  pieces_key_follows(strict, loose, marks.in_order(all_pieces(chars_of(b))))
 }
 
 pub proof fn exact_key_is_pieces(text: [u8]) {
-  claim exact.key_of(text) == chars_of(text).flat_map(char => pieces_of(char))
+  claim exact.key_of(text) == all_pieces(chars_of(text))
 
-  key_is_of_pieces(exact, chars_of(text))
+  exact_keeps_pieces(all_pieces(chars_of(text)))
+}
+
+proof fn exact_keeps_pieces(pieces: [Char]) {
+  claim exact.pieces_key(pieces) == pieces
+
+  if pieces.size > 0 { exact_keeps_pieces(pieces[1..]) }
 }
 
 pub proof fn exact_key_has_a_piece(text: Str) {
   claim if text.size > 0 { exact.key_of(text).size > 0 }
+}
+
+pub proof fn pieces_join(first: Str, rest: [u8]) {
+  claim all_pieces(chars_of(first.bytes + rest))
+    == all_pieces(chars_of(first)) + all_pieces(chars_of(rest))
 }

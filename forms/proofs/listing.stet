@@ -18,8 +18,6 @@ spec fn is_unambiguous(alphabet: Set<Char>) -> Bool {
   }
 }
 
-spec fn all_pieces(chars: [Char]) -> List<Char> { chars.flat_map(char => pieces_of(char)) }
-
 proof fn reads_one_way(alphabet: Set<Char>, a: [Char], b: [Char]) {
   require is_unambiguous(alphabet), is_made_of(a, alphabet), is_made_of(b, alphabet)
   require all_pieces(a) == all_pieces(b)

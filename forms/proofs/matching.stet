@@ -57,7 +57,31 @@ proof fn text_has_key(graph: Graph, id: Int, text: [u8], folding: Folding) {
   rest = text[node.text.size..]
   if node.next.first_where(next => next > id and graph.spells(next, rest)) is some(next) {
     text_has_key(graph, next, rest, folding)
-    keys_join(folding, node.text, rest)
+    keys_join_at_link(graph, id, next, rest, folding)
+  }
+}
+
+proof fn keys_join_at_link(graph: Graph, id: Int, next: Int, rest: [u8], folding: Folding) {
+  require 0 <= id < graph.nodes.size, graph.nodes[id].next.has(next), graph.spells(next, rest)
+
+  spec text = graph.nodes[id].text
+  claim folding.key_of(text.bytes + rest) == folding.key_of(text) + folding.key_of(rest)
+
+  if not starts_with_mark(graph.nodes[next].text) { no_mark_follows(graph, next, rest) }
+  keys_join(folding, text, rest)
+}
+
+proof fn no_mark_follows(graph: Graph, id: Int, text: [u8]) {
+  require graph.spells(id, text), not starts_with_mark(graph.nodes[id].text)
+  claim not starts_with_mark(text)
+  decreases graph.nodes.size - id
+
+  node = graph.nodes[id]
+  rest = text[node.text.size..]
+  pieces_join(node.text, rest)
+  if node.next.first_where(next => next > id and graph.spells(next, rest)) is some(next)
+      and not starts_with_mark(graph.nodes[next].text) {
+    no_mark_follows(graph, next, rest)
   }
 }
 
@@ -85,6 +109,7 @@ proof fn key_has_text(graph: Graph, id: Int, wanted: [Char], folding: Folding) {
   rest = wanted[folding.key_of(node.text).size..]
   if node.next.first_where(next => spells_key(graph, next, rest, folding)) is some(next) {
     key_has_text(graph, next, rest, folding)
+    keys_join_at_link(graph, id, next, text_with_key(graph, next, rest, folding), folding)
   }
 }
 
