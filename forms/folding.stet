@@ -31,6 +31,7 @@ pub fn Folding.key(self, text: Str) -> List<Char> {
 
   ordered = marks.put_in_order(pieces)
   var key = List<Char>()
+  key.reserve(ordered.size)
   for done, piece in ordered {
     invariant key == @pieces_key(ordered[..done])
 

@@ -6,8 +6,14 @@ import unicode
 import ../syntax/letters
 
 // `pieces` are characters that have been taken apart.
-pub fn put_in_order(pieces: [Char]) -> List<Char> {
-  claim result == in_order(pieces)
+pub fn put_in_order(take pieces: List<Char>) -> List<Char> {
+  claim result == in_order(old pieces)
+
+  // This check is for speed. Few texts have two marks on a letter.
+  if not has_two_marks_together(pieces) {
+    proof lone_marks_are_in_order(pieces)
+    return pieces
+  }
 
   var ordered = List<Char>(), start = 0
   for index, piece in pieces {
@@ -24,6 +30,12 @@ pub fn put_in_order(pieces: [Char]) -> List<Char> {
 
   add_marks(edit ordered, pieces[start..])
   ordered
+}
+
+fn has_two_marks_together(pieces: [Char]) -> Bool {
+  any index in 1..pieces.size {
+    letters.needs_a_letter(pieces[index]) and letters.needs_a_letter(pieces[index - 1])
+  }
 }
 
 fn add_marks(edit ordered: List<Char>, marks: [Char]) {
@@ -64,6 +76,21 @@ pub proof fn orders_join(first: [Char], rest: [Char]) {
   } else if rest is [next, ..] and not is_mark(next) {
     order_splits_at(first, next, rest[1..])
     order_splits_at([], next, rest[1..])
+  }
+}
+
+proof fn lone_marks_are_in_order(pieces: [Char]) {
+  require every index in 1..pieces.size {
+    not (is_mark(pieces[index]) and is_mark(pieces[index - 1]))
+  }
+
+  claim in_order(pieces) == pieces
+  decreases pieces.size
+
+  prove if pieces.size > 1 { not (is_mark(pieces[1]) and is_mark(pieces[0])) }
+
+  if pieces.find_where(piece => not is_mark(piece)) is some(base) {
+    lone_marks_are_in_order(pieces[base + 1..])
   }
 }
 

@@ -45,8 +45,9 @@ pub fn in_parentheses(items: [Item]) -> Text? {
 }
 
 pub fn starts_with_hyphen_and_letter(items: [Item]) -> Bool {
-  one_char_each(items.first_items(2)) is [:plain(hyphen), :plain(next), ..]
-    and letters.is_hyphen(hyphen)
+  items.first()?.first_char() is some(first)
+    and letters.is_hyphen(first)
+    and one_char_each(items.first_items(2)) is [_, :plain(next), ..]
     and letters.is_letter(next)
 }
 

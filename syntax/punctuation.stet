@@ -10,6 +10,7 @@ pub fn shared_opening(first: [Item], others: [[Item]]) -> Size {
 
   if others.any(other => is_opening_mark(other[0]) and not are_paired(other)[0]) { return 0 }
   marks = first.find_where(item => not is_opening_mark(item)) else return 0
+  if marks == 0 { return 0 }
   are_paired(first)[..marks].find(true) else marks
 }
 
