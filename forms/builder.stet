@@ -4,7 +4,7 @@ part proofs/builder
 
 import ../syntax/chars { chars_of }
 import ../syntax/tree { Part }
-import ./gaps { Gap, gap_for }
+import ./gaps { Gap, gap_for, gap_of }
 import ./graph { AnyText, Graph, Node }
 import ./readings { Symbol, after_part, after_parts, followed_by, readings, symbols_of }
 import ./spacing { Draft, Spacing, drafts_join, form_of }
@@ -71,7 +71,7 @@ fn Builder.add_optional(edit self, from: [Tip], inner: [Part], read: Readings) -
   claim spell(
     @nodes,
     result,
-    followed_by(read, [:gap(gap_for(inner))]) + after_parts(read, inner, inner.size),
+    followed_by(read, [:gap(gap_of(inner))]) + after_parts(read, inner, inner.size),
   )
 
   omitted = @extend(from, :omit(gap_for(inner)), read)

@@ -5,7 +5,7 @@ part proofs/readings
 
 import ../syntax/chars { chars_of, includes, start_of, still_includes }
 import ../syntax/tree { Part, has_whole, part_has_whole }
-import ./gaps { Gap, gap_for }
+import ./gaps { Gap, gap_of }
 
 // A gap is where an optional part was left out.
 pub type Symbol = char(Char) | gap(Gap)
@@ -23,7 +23,7 @@ pub spec fn after_part(starts: [List<Symbol>], part: Part) -> List<List<Symbol>>
   match part {
     :required(text) => followed_by(starts, symbols_of(chars_of(text)))
     :optional(inner) =>
-      followed_by(starts, [:gap(gap_for(inner))]) + after_parts(starts, inner, inner.size)
+      followed_by(starts, [:gap(gap_of(inner))]) + after_parts(starts, inner, inner.size)
     :alternatives([]) => starts  // No entry has this.
     :alternatives(choices) => choices.flat_map(choice => after_parts(starts, choice, choice.size))
   }
