@@ -54,6 +54,13 @@ test "a piece of a word isn't an abbreviation, however it's joined to the rest" 
   expect forms("s'asseoir") == ["s'asseoir"]
 }
 
+test "a curly apostrophe joins an abbreviation to a word, or gives it a possessive" {
+  expect forms("sb’d go") == ["sb’d go"]
+  expect forms("sb’s hat") == ["somebody’s hat", "someone’s hat"]
+  entry = each("s’asseoir", "it’s")
+  expect forms(entry) == [entry]
+}
+
 // Whether a word goes on into `rest`, other than by a possessive.
 fn goes_on(rest: Str) -> Bool {
   if rest.strip_prefix("'s") is some(after) { return goes_on(after) }

@@ -34,6 +34,7 @@ test "a place near the end wins, unless one further back shares much more" {
 
 test "an ending with nowhere to attach is reported" {
   expect parse("Lehrer/-in") fails ParseError { at: 6, problem: :unattached_ending("in") }
+  expect parse("dog/-’s") fails ParseError { at: 3, problem: :unattached_ending("’s") }
   entry = each(
     "knife/-ves",
     "blanco/-as",

@@ -86,6 +86,20 @@ test "words keep punctuation that's their own" {
   expect forms("use and/;") == ["use and", "use ;"]
 }
 
+test "one word's own stop keeps the last word's from being shared" {
+  expect forms("yes!/maybe/no?") == ["yes!", "maybe", "no?"]
+  expect forms("maybe/yes!/no?") == ["maybe", "yes!", "no?"]
+  expect forms("Mr./Miss/Mrs.") == ["Mr.", "Miss", "Mrs."]
+  expect forms("Miss/Mr./Mrs.") == ["Miss", "Mr.", "Mrs."]
+}
+
+test "a closing mark isn't shared if another word has one to spare" {
+  expect forms(`a 5"/6" nail`) == [`a 5" nail`, `a 6" nail`]
+  expect forms(`5"/long/6"`) == [`5"`, "long", `6"`]
+  expect forms(`long/5"/6"`) == ["long", `5"`, `6"`]
+  expect forms("a]/b]") == ["a]", "b]"]
+}
+
 test "words keep their own ellipses and pairs of marks" {
   expect forms("if.../when...") == ["if...", "when..."]
   expect forms(`say "hi"/hello`) == [`say "hi"`, "say hello"]
