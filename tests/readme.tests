@@ -19,3 +19,34 @@ test "the README's table of shorthand is right" {
 
   expect parse(entry, notation).forms().join(", ") == forms
 }
+
+test "the README's limits are real, and its ways around them work" {
+  (entry, forms) = each(
+    ("hero/-es", "hero | hes"),
+    ("hero(es)", "hero | heroes"),
+    ("Journalist/-in", "Journalist | Journalin"),
+    ("Journalist(in)", "Journalist | Journalistin"),
+    ("USA/U.S.", "USA. | U.S."),
+    ("USA / U.S.", "USA | U.S."),
+    ("Go./Stop!", "Go.! | Stop!"),
+    ("Go. / Stop!", "Go. | Stop!"),
+    ("'yes/no'", "'yes | no'"),
+    ("'yes'/'no'", "'yes' | 'no'"),
+    ("'(to) go'", "' go' | 'to go'"),
+    ("'(to )go'", "'go' | 'to go'"),
+    ("pre-/post-war", "pre- | post-war"),
+    ("pre-war/post-war", "pre-war | post-war"),
+  )
+
+  expect parse(entry).forms().join(" | ") == forms
+}
+
+test "so do the ways that declare an exception" {
+  var notation = Notation.new()
+  notation.add_exception("U.S.")
+  notation.add_exception("S/N")
+  expect parse("USA/U.S.", notation).forms() == ["USA", "U.S."]
+  expect parse("l'S/N", notation).forms() == ["l'S", "N"]
+  notation.add_exception("l'S/N")
+  expect parse("l'S/N", notation).forms() == ["l'S/N"]
+}
