@@ -48,7 +48,6 @@ pub fn can_be_keyed_apart(first: Str, next: Str) -> Bool {
 
   proof chars_are_listed(next)
   char = next.chars.first() else return true
-  prove all_pieces(chars_of(next))[0] == pieces_of(char)[0]
   if is_ascii(char) or not letters.needs_a_letter(decompose(char)[0]) { return true }
   take_apart(first) is [.., last] and not letters.needs_a_letter(last)
 }
@@ -71,8 +70,6 @@ fn Folding.add_piece(self, edit key: List<Char>, piece: Char) {
   claim key == old key + @piece_key(piece)
 
   if is_ascii(piece) {
-    // Without this step, the proof takes half a minute.
-    prove @piece_key(piece) == [if @folds_case { piece.lower_ascii() } else { piece }]
     key.push(if @folds_case { piece.lower_ascii() } else { piece })
     return
   }

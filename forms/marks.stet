@@ -75,7 +75,6 @@ pub proof fn orders_join(first: [Char], rest: [Char]) {
     order_splits_at(first[..first.size - 1], last, [])
   } else if rest is [next, ..] and not is_mark(next) {
     order_splits_at(first, next, rest[1..])
-    order_splits_at([], next, rest[1..])
   }
 }
 
@@ -101,6 +100,5 @@ proof fn order_splits_at(before: [Char], base: Char, after: [Char]) {
 
   if before.find_where(piece => not is_mark(piece)) is some(first) {
     order_splits_at(before[first + 1..], base, after)
-    prove (before + [base] + after)[first + 1..] == before[first + 1..] + [base] + after
   }
 }

@@ -431,7 +431,6 @@ proof fn a_rest_for_each_form(graph: Graph, nodes: [KeyedNode], start: Progress,
 
   keys = forms.map(form => exact.key_of(form))
   prove every form in forms { rests(nodes, start.positions).has(exact.key_of(form)) } by {
-    folding.exact_key_has_a_piece(form)
     rest_is_a_form(graph, nodes, start, forms, exact.key_of(form))
   }
 

@@ -47,6 +47,7 @@ pub proof fn keys_stay_equal(strict: Folding, loose: Folding, a: [u8], b: [u8]) 
   require loose.goes_beyond(strict), strict.key_of(a) == strict.key_of(b)
   claim loose.key_of(a) == loose.key_of(b)
 
+  // Unless it's exact, the strict folding has the marks in the same order as the loose one.
   exact_key_is_pieces(a)
   exact_key_is_pieces(b)
   pieces_key_follows(strict, loose, marks.in_order(all_pieces(chars_of(a))))
@@ -55,14 +56,6 @@ pub proof fn keys_stay_equal(strict: Folding, loose: Folding, a: [u8], b: [u8]) 
 
 pub proof fn exact_key_is_pieces(text: [u8]) {
   claim exact.key_of(text) == all_pieces(chars_of(text))
-
-  exact_keeps_pieces(all_pieces(chars_of(text)))
-}
-
-proof fn exact_keeps_pieces(pieces: [Char]) {
-  claim exact.pieces_key(pieces) == pieces
-
-  if pieces.size > 0 { exact_keeps_pieces(pieces[1..]) }
 }
 
 pub proof fn exact_key_has_a_piece(text: Str) {
