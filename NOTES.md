@@ -1,8 +1,8 @@
 # Notes
 
 ## Open questions about the spec
-- **Is a word a suffix if a parenthesis or a quote comes before its hyphen?** Here it isn't, since it doesn't start with the hyphen. So `(-er) ending / -ir ending` and `"-er" ending / -ir ending` still read -ir as an ending, and `-ise/(-ize)/(-yze)` reports its last word, as `-ise/(-ize)/-yze` does.
-- **Should an ending with both an umlaut and parentheses be reported?** Here it isn't, since no letter follows its hyphen. So `Haus/(-¨er)` lists "-¨er".
+- **What are the choices of a word that has an ending and another alternative?** Here they're all that its tight slashes join, since a word is what's between spaces. So `el/la amigo/-a/colega` is refused for having three, and `der/die/das Lehrer/-in/Kind` has three forms. The other reading would leave colega free.
+- **Is a digit or a mark a letter that an ending can be added to?** Here it isn't, so `MP3/-s` and `etc./-s` are reported even with `s: → s` declared.
 
 ## Rules that must always hold
 1. An answer is accepted exactly when it's one of the listed forms, under the comparison that I chose.
@@ -12,6 +12,8 @@
 5. An ending with no clear place to attach is reported, and never guessed at or dropped.
 6. Leaving out an optional part never leaves a stray space.
 7. An answer that's accepted is still accepted when the comparison ignores more.
+8. A declared ending attaches just as one of my declarations says, or is reported, whatever order I declared them in.
+9. No form mixes the choices of words that agree.
 
 ## Other rules
 - An entry is put in NFC, and each run of whitespace becomes one space. An accent equals itself however it was typed, even in an exact comparison.
@@ -20,7 +22,7 @@
 - The Greek iota under a letter is both an accent and a letter in lower case. `ignore_accents` accepts τω for τῷ, and `ignore_case` accepts ΤΩ͂Ι. With both, either way is accepted, but an answer has to treat all such iotas alike.
 - A letter that two parts make up, as in `கெ(ா)`, is listed in those two pieces, so that form isn't in NFC. If the entry has the same form in another spelling, only the first is listed.
 - An entry is refused if it's blank, has unmatched or empty parentheses, has a slash with nothing on one side, or parts an accent from its letter. A vowel sign may be parted from its letter, except for Sinhala's U+0DCF with a mark other than U+0DCA on it. `ice( )cream` has an optional space.
-- Forms come in the order that alternatives were written, with an optional part first left out, and the last choice changing fastest.
+- Forms come in the order that alternatives were written, with an optional part first left out, and the last choice changing fastest. The choice that a phrase's words agree on changes slowest, wherever they stand.
 - Punctuation is the stops and brackets of every script, `¿`, `¡` and quotation marks other than ' ‘ ’ and ‚. It closes up over a part that's left out: `thanks (a lot)!` gives "thanks!". It doesn't if the part ends with its own space, as in `merci (bien )!`.
 - The fullwidth （ ） and ／ aren't shorthand.
 - A slash with a space on only one side separates whole phrases, as in `give up/ surrender`.
@@ -29,10 +31,17 @@
 - An exception is found in either case, and beside digits, but not inside a longer word. Its parentheses, spaces and dots are plain text too. It has to be spaced as it was declared, and a fraction has no spaces, so `1 / 2` is two alternatives.
 - No exception starts at the s of an 's or ’s that closes a word, in either case. That's one with a letter or a digit before it, and no letter, digit or hyphen after it, looking past dots and parentheses. Any other apostrophe ends a word, so `s/he's`, `'s/he'` and `l'A/R` stay whole.
 - An abbreviation is expanded only in its declared case, and where it's a whole word in every form, so not in `km(s)` or `5( )km`. The longest wins, and neither does if two only overlap. It isn't expanded if an accent or the like is on its last letter. It may take a possessive, as in `sb's`, but any other apostrophe before a letter joins it to a longer word. It's also an exception, and its wordings are plain text. It isn't one of its own forms unless the caller lists it among them.
-- An ending has to share a letter with its word, and one is enough. So `Lehrer/-in` and `amigo/-a` are reported, `woman/-men` attaches, and so does `hero/-es`, at the e.
+- An undeclared ending has to share a letter with its word, and one is enough. So `Lehrer/-in` and `amigo/-a` are reported, `woman/-men` attaches, and so does `hero/-es`, at the e. With shared letters off, every undeclared ending is reported.
 - An ending only hangs after a slash. The hyphen is plain text in `actor, -tress` and `actor (-tress)`, and so is that of a hanging prefix, as in `pre-/post-war`.
 - An ending belongs to the nearest whole word before it, even if its slash is spaced, so `an actor / -tress sings` gives two whole sentences.
-- Wherever an ending could stand, one that starts with `-¨`, with `¨-`, or with `(`, a hyphen and a letter is reported as having no place to attach, as in `Haus/-¨er` and `actor/(-tress)`. An ending never starts inside an exception or an abbreviation's wording.
-- An ending can't replace the whole word, only shorten it, or reach back over an exception's slash, an abbreviation or alternatives in parentheses. Only required letters are compared, and optional ones after the place are replaced too.
+- Wherever an ending could stand, an undeclared one that starts with `-¨` or `¨-` is reported as having no place to attach, as in `Haus/-¨er`. So is one in parentheses, declared or not, as in `actor/(-tress)`, `Haus/(-¨er)` and `Haus/(¨-er)`. An ending never starts inside an exception or an abbreviation's wording.
+- An undeclared ending can't replace the whole word, or only shorten it. No ending can reach back over an exception's slash, an abbreviation or alternatives in parentheses. Only required letters are compared, and optional ones after the place are replaced too.
+- A written ending runs to its first parenthesis or punctuation outside an exception, and the rest follows the new letters. `-¨er` and `¨-er` are both the ending ¨er, unless the hyphen is an exception's. A declared one needn't start with a letter, as in `Lehrer/-*in`.
+- If an ending is declared, shared letters play no part. Of its declarations that fit the word, the one with the most last letters wins, and if none fits, it's reported. One that just adds fits only a word that ends in a required letter, outside any abbreviation. A word's own punctuation is compared like a letter, so `amigo!/-a!` is reported.
+- Endings, last letters and the words of sets match in either case, a letter at a time as exceptions do, so SS isn't ß. Accents count, however they're typed.
+- The new letters are all capitals if the written ending has a capital and no small letter. Otherwise they're as declared, but start with a capital if the replaced letters did.
+- A set is found where tight slashes join just its words, in order, apart from the punctuation that they share. An abbreviation counts as it's written. Its phrase is the whole entry, cut only where a slash outside all parentheses separates phrases.
+- In a phrase with a set, all sets and all words with an ending choose together, at any depth. Other slashes and optional parts stay free. If one has more or fewer choices than the phrase's first set, parsing fails at the first slash of the leftmost such word. Any other problem in the entry is reported first.
+- Declaring an ending or a set fails, and changes nothing, if a text has whitespace, a slash or a parenthesis, starts with a hyphen or a combining accent, or is empty, which only last letters may be. It also fails for a set of fewer than two words, and where the same ending and last letters, in either case, already become something else, even if that differs only in case.
 - After a word that starts with a hyphen, the others are suffixes and not endings, as in `-ise/-ize`.
-- A suffix is a word that starts with a hyphen and a letter, and isn't itself an ending. If the phrase before a spaced slash has one, even among the words in its parentheses, that slash separates whole phrases whatever follows it. So `ends in -er / -est` gives "ends in -er" and "-est", and `ends in -er/-est` gives "ends in -est".
+- A suffix is a word that starts with a hyphen and a letter, and isn't itself an ending, so `(-er)` and `"-er"` aren't suffixes. If the phrase before a spaced slash has one, even among the words in its parentheses, that slash separates whole phrases whatever follows it. So `ends in -er / -est` gives "ends in -er" and "-est", and `ends in -er/-est` gives "ends in -est".
