@@ -27,7 +27,10 @@ pub fn is_ending(items: [Item]) -> Bool {
 // If the word after a slash is an ending that can never be attached, returns it without its hyphen.
 // That's one with an umlaut for the word's stem, as in Haus/-¨er, or one in parentheses.
 pub fn unattachable(word: [Item]) -> Text? {
-  if word is [:group(group), ..] { return group.ending }
+  if word is [:group(group), ..] { group.ending } else { with_umlaut(word) }
+}
+
+fn with_umlaut(word: [Item]) -> Text? {
   [:plain(first), next, ..] = word else return none
   second = try next.first_char()
   if letters.is_hyphen(first) and second == '¨' { return spell(word[1..]) }
@@ -40,8 +43,9 @@ pub fn unattachable(word: [Item]) -> Text? {
 
 // If the items in some parentheses start like an ending, returns it without its hyphen.
 pub fn in_parentheses(items: [Item]) -> Text? {
-  if items is not [:plain(_), ..] or not starts_with_hyphen_and_letter(items) { return none }
-  spell(first_word(items[1..]))
+  word = first_word(items)
+  if word is [:plain(_), ..] and starts_with_hyphen_and_letter(word) { return spell(word[1..]) }
+  with_umlaut(word)
 }
 
 pub fn starts_with_hyphen_and_letter(items: [Item]) -> Bool {

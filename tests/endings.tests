@@ -58,6 +58,8 @@ test "an ending with an umlaut of its own, or in parentheses, is reported" {
     ("actor/(-tress)", 5, "tress"),
     ("actor / (-tress)", 6, "tress"),
     ("actor/(-tress/-trix)", 5, "tress"),
+    ("Haus/(-¨er)", 4, "¨er"),
+    ("Haus/(¨-er)", 4, "¨er"),
   )
 
   expect parse(entry) fails ParseError(error)
@@ -181,7 +183,8 @@ fn reported_at(text: Str) -> Size? {
 
 test "however an ending is written, it's reported just where a plain one would be" {
   set_time_limit(120s)
-  (ending, word) = each(("-¨z", "y"), ("¨-z", "y"), ("(-z)", "(y)"))
+  (ending, word) =
+    each(("-¨z", "y"), ("¨-z", "y"), ("(-z)", "(y)"), ("(-¨z)", "(y)"), ("(¨-z)", "(y)"))
   slash = each("/", " / ")
   for before in words_up_to(5, ["ab", "-bc", "-5", " ", "/", " / ", "(", ")"]) {
     after = " w" + ")".repeat(max(before.count("(") - before.count(")"), 0))
