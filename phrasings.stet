@@ -21,6 +21,7 @@ import ./syntax/tree
 
 pub type Notation = declarations.Notation
 pub type BadAbbreviation = declarations.BadAbbreviation
+pub type BadEnding = declarations.BadEnding
 pub type Comparison = comparing.Comparison
 pub type TooManyForms = counting.TooManyForms
 pub type Part = tree.Part

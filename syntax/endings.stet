@@ -2,8 +2,10 @@
 
 import unicode
 import ./attachment { is_best_place }
+import ./declared { Declarations }
 import ./errors { ParseError }
 import ./letters
+import ./notation { Notation, declarations_for }
 import ./scanner { Item, any_has_whole, first_word, to_parts }
 import ./tree { Part, has_whole, part_has_whole }
 
@@ -61,7 +63,8 @@ pub fn takes_endings(word: [Item]) -> Bool {
 }
 
 // Returns the alternatives that a word and its endings make.
-pub fn attach(word: [Item], endings: [Ending]) -> List<List<Part>> fails ParseError {
+pub fn attach(word: [Item], endings: [Ending], notation: Notation) -> List<List<Part>>
+    fails ParseError {
   claim if succeeds {
     keep_whole(result, word) and every ending in endings { keep_whole(result, ending.items) }
   }
@@ -92,8 +95,13 @@ pub fn attach(word: [Item], endings: [Ending]) -> List<List<Part>> fails ParseEr
       }
     }
 
-    cut = reach + cut_for(spelled[reach..], tail_start > 0 or reach > 0, ending)
-    choices.push(to_parts(spelled[..cut] + ending.items))
+    (written, _) = cut_ending(ending.items)
+    if declarations_for(notation, required_chars(written)) is some(declarations) {
+      choices.push(to_parts(spelled[..reach] + as_declared(spelled[reach..], ending, declarations)))
+    } else {
+      cut = reach + cut_for(spelled[reach..], tail_start > 0 or reach > 0, ending)
+      choices.push(to_parts(spelled[..cut] + ending.items))
+    }
   }
 
   if tail_start == 0 { return choices }
@@ -154,12 +162,36 @@ fn has_alternatives(parts: [Part]) -> Bool {
   )
 }
 
-// Returns how many of the tail's items stay in front of the ending. Only required letters are
-// compared, and something of the word has to stay, or the ending would be a word of its own.
-fn cut_for(tail: [Item], has_head: Bool, ending: Ending) -> Size fails ParseError {
-  claim if succeeds and not has_head and are_letters(tail) and are_letters(ending.items) {
-    has_clear_place(tail, ending.items)
-  }
+// Cuts what follows a hyphen into the written ending and the rest.
+fn cut_ending(items: [Item]) -> ([Item], [Item]) {
+  end = items.find_where(item => item is :group(_) or is_punctuation(item)) else items.size
+  (items[..end], items[end..])
+}
+
+fn is_punctuation(item: Item) -> Bool {
+  item is :plain(char) and (letters.is_opening_mark(char) or letters.is_closing_mark(char))
+}
+
+// Returns what a declared ending makes of the tail. Only required letters are compared.
+fn as_declared(tail: [Item], ending: Ending, declarations: Declarations) -> List<Item>
+    fails ParseError {
+  word = required_chars(tail)
+  can_add = tail is [.., :plain(last)] and letters.is_letter(last)
+  fit = declared.find(declarations, word.map(unicode.fold_char), can_add)
+    else fail unattached(ending)
+
+  (written, rest) = cut_ending(ending.items)
+  new_letters = declared.with_capitals(fit.new_letters, required_chars(written), word[fit.place..])
+  cut = if fit.place == word.size { tail.size } else { required_indexes(tail)[fit.place] }
+  tail[..cut] + new_letters.char_list().map(char => Item.plain(char)) + rest
+}
+
+fn unattached(ending: Ending) -> ParseError {
+  ParseError { at: ending.slash_at, problem: :unattached_ending(spell(ending.items)) }
+}
+
+fn required_indexes(tail: [Item]) -> List<Size> {
+  claim if are_letters(tail) { result.first() == 0 }
 
   var indexes = List<Size>()
   for index, item in tail {
@@ -168,6 +200,17 @@ fn cut_for(tail: [Item], has_head: Bool, ending: Ending) -> Size fails ParseErro
     if item is :plain(_) { indexes.push(index) }
   }
 
+  indexes
+}
+
+// Returns how many of the tail's items stay in front of the ending. Only required letters are
+// compared, and something of the word has to stay, or the ending would be a word of its own.
+fn cut_for(tail: [Item], has_head: Bool, ending: Ending) -> Size fails ParseError {
+  claim if succeeds and not has_head and are_letters(tail) and are_letters(ending.items) {
+    has_clear_place(tail, ending.items)
+  }
+
+  indexes = required_indexes(tail)
   first = if has_head or indexes.first() != 0 { 0 } else { 1 }
   starts_with_letter = ending.items[0].first_char() is some(char) and unicode.is_letter(char)
   found = if starts_with_letter {
@@ -178,10 +221,7 @@ fn cut_for(tail: [Item], has_head: Bool, ending: Ending) -> Size fails ParseErro
 
   match found {
     :at(place) => indexes[place]
-    :nowhere => fail ParseError {
-      at: ending.slash_at,
-      problem: :unattached_ending(spell(ending.items)),
-    }
+    :nowhere => fail unattached(ending)
     :tied(one, other) => {
       readings = [one, other].map(place => spell(tail[..indexes[place]] + ending.items))
       fail ParseError { at: ending.slash_at, problem: :ambiguous_ending(readings[0], readings[1]) }

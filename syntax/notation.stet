@@ -2,11 +2,16 @@
 
 import unicode
 import ./chars { chars_of }
+import ./declared { Declarations }
 import ./letters
 import ./word_edges { WordEdges }
 
 // What's declared is kept in the form that it's compared in.
-pub type Notation { exceptions: List<List<Char>>, abbreviations: Map<List<Char>, List<Text>> }
+pub type Notation {
+  exceptions: List<List<Char>>,
+  abbreviations: Map<List<Char>, List<Text>>,
+  endings: Map<List<Char>, Declarations>,
+}
 
 pub data BadAbbreviation { abbreviation: Text }
 
@@ -16,10 +21,23 @@ BadAbbreviation is Shown {
   }
 }
 
+pub data BadEnding { ending: Text }
+
+BadEnding is Shown {
+  fn text(self) -> Text {
+    "the ending \"{@ending}\" already does something else to those last letters, is empty, has no new letters, or was given a text that {unfit_for_a_word}"
+  }
+}
+
+const unfit_for_a_word =
+  "has a space, slash or parenthesis or starts with a hyphen or a bare accent"
+
 // An abbreviation that was found in an entry, which goes on up to `end`.
 pub data Expansion { end: Size, wordings: List<Text> }
 
-pub fn Notation.new() -> Notation { Notation { exceptions: [], abbreviations: Map() } }
+pub fn Notation.new() -> Notation {
+  Notation { exceptions: [], abbreviations: Map(), endings: Map() }
+}
 
 // Declares text that's kept as it's written, such as km/h, 401(k) or Mrs. It's found in either case
 // and after a number, as in 90KM/H, but not as part of a longer word, or from the s of a word's 's.
@@ -50,6 +68,44 @@ pub fn Notation.add_abbreviation(edit self, abbreviation: Str, wordings: [Text])
 
 fn can_be_a_form(wording: Str) -> Bool {
   not wording.is_empty() and not letters.starts_detached(wording.char_list())
+}
+
+// Declares that an ending, given without its hyphen, turns a word's last letters into new ones. So
+// "a", "o" and "a" make amiga of amigo/-a. With no last letters, the new ones are just added.
+pub fn Notation.add_ending(edit self, ending: Str, last_letters: Str, new_letters: Str)
+    fails BadEnding {
+  claim @exceptions == old @exceptions
+  claim if fails { identical(self, old self) }
+
+  is_well_formed = can_be_in_a_word(ending)
+    and can_be_in_a_word(new_letters)
+    and (last_letters.is_empty() or can_be_in_a_word(last_letters))
+  if not is_well_formed { fail BadEnding { ending } }
+
+  key = key_of(ending)
+  last = key_of(last_letters)
+  new = unicode.nfc(new_letters)
+  if @endings.get(key) is some(known) and known.get(last) is some(other) and other != new {
+    fail BadEnding { ending }
+  }
+
+  @endings.get_or_insert(key, Map())[last] = new
+}
+
+fn can_be_in_a_word(text: Str) -> Bool {
+  chars = unicode.nfc(text).char_list()
+  chars is [first, ..]
+    and not letters.is_hyphen(first)
+    and not letters.starts_detached(chars)
+    and not chars.any(char => char is '/' | '(' | ')' or char.is_space())
+}
+
+fn key_of(text: Str) -> List<Char> { unicode.nfc(text).char_list().map(unicode.fold_char) }
+
+// Returns what's declared for an ending, in either case.
+pub fn declarations_for(notation: Notation, ending: [Char]) -> read Declarations? {
+  if notation.endings.is_empty() { return none }  // This is for speed.
+  notation.endings.get(ending.map(unicode.fold_char))
 }
 
 // Returns the abbreviation that's a whole word at `start`, unless it's just a piece of a longer

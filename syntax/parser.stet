@@ -18,10 +18,10 @@ pub fn parse(text: Str, notation: Notation, max_nesting: Size) -> List<Part> fai
 
   claim if has_unclear_ending(text, notation) { fails }
 
-  read(scanner.scan(text, notation), max_nesting)
+  read(scanner.scan(text, notation), notation, max_nesting)
 }
 
-fn read(tokens: [Token], max_nesting: Size) -> List<Part> fails ParseError {
+fn read(tokens: [Token], notation: Notation, max_nesting: Size) -> List<Part> fails ParseError {
   claim if succeeds {
     every piece: List<Char> {
       if token_has_whole(tokens, piece) { has_whole(result, piece) }
@@ -60,7 +60,7 @@ fn read(tokens: [Token], max_nesting: Size) -> List<Part> fails ParseError {
         }
 
         group = Group {
-          parts: slashes.read_phrases(items),
+          parts: slashes.read_phrases(items, notation),
           ending: endings.in_parentheses(items),
           has_suffix: hyphens.read(items).has_later_suffix,
         }
@@ -86,7 +86,7 @@ fn read(tokens: [Token], max_nesting: Size) -> List<Part> fails ParseError {
     unclear_is_at_this_level(tokens, span, tokens.size, items, openings)
   }
 
-  slashes.read_phrases(items)
+  slashes.read_phrases(items, notation)
 }
 
 fn is_visible(token: Token) -> Bool { token is :item(item) and not item.is_separator() }

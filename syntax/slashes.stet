@@ -7,6 +7,7 @@ import ./endings { Ending, are_letters, has_clear_place, is_plain_ending, is_unc
 import ./errors { ParseError }
 import ./hyphens
 import ./letters
+import ./notation { Notation }
 import ./punctuation { shared_closing, shared_opening }
 import ./scanner { Item, any_has_whole, keeps_whole, to_parts }
 import ./tree { Part, add_part, add_parts, has_whole }
@@ -17,18 +18,18 @@ data Choice { items: [Item], slash_at: Size }
 type Reach = words | phrases
 
 // A slash with a space beside it separates whole phrases.
-pub fn read_phrases(items: [Item]) -> List<Part> fails ParseError {
+pub fn read_phrases(items: [Item], notation: Notation) -> List<Part> fails ParseError {
   claim if succeeds { keeps_whole(result, items) and not has_unclear(items) }
 
   closed_up = close_up_endings(items)
   (before, middle, after) = trim_spaces(closed_up)
   proof unclear_is_not_trimmed(before, middle, after)
   choices = split(middle, :phrases)
-  if choices.is_empty() { return read_words(closed_up) }
-  around(before, read_each(choices), after)
+  if choices.is_empty() { return read_words(closed_up, notation) }
+  around(before, read_each(choices, notation), after)
 }
 
-fn read_each(phrases: [Choice]) -> List<List<Part>> fails ParseError {
+fn read_each(phrases: [Choice], notation: Notation) -> List<List<Part>> fails ParseError {
   claim if succeeds {
     every phrase in phrases {
       keep_whole(result, phrase.items) and not has_unclear(phrase.items)
@@ -41,7 +42,7 @@ fn read_each(phrases: [Choice]) -> List<List<Part>> fails ParseError {
       keep_whole(read, earlier.items) and not has_unclear(earlier.items)
     }
 
-    read.push(read_words(phrase.items))
+    read.push(read_words(phrase.items, notation))
   }
 
   read
@@ -75,7 +76,7 @@ fn is_beside_space(items: [Item], index: Int) -> Bool {
   items.get(index - 1) is some(:space) or items.get(index + 1) is some(:space)
 }
 
-fn read_words(items: [Item]) -> List<Part> fails ParseError {
+fn read_words(items: [Item], notation: Notation) -> List<Part> fails ParseError {
   claim if succeeds { keeps_whole(result, items) and not has_unclear(items) }
 
   var parts = List<Part>(), start = 0
@@ -84,7 +85,7 @@ fn read_words(items: [Item]) -> List<Part> fails ParseError {
     invariant if has_unclear(items) { has_unclear(items[start..]) }
 
     end = start + (items[start..].find_where(item => item is :space) else { items.size - start })
-    add_parts(edit parts, read_word(items[start..end]))
+    add_parts(edit parts, read_word(items[start..end], notation))
     prove keeps_whole(parts, items[..end])
     prove items[start..][..end - start] == items[start..end]
     proof unclear_is_in_a_later_word(items[start..], end - start)
@@ -96,7 +97,7 @@ fn read_words(items: [Item]) -> List<Part> fails ParseError {
 }
 
 // Any other slash separates words. They share the punctuation around them, as in "Is it he/she?".
-fn read_word(items: [Item]) -> List<Part> fails ParseError {
+fn read_word(items: [Item], notation: Notation) -> List<Part> fails ParseError {
   claim if succeeds { keeps_whole(result, items) and not starts_unclear(items) }
 
   var choices = split(items, :words)
@@ -114,11 +115,11 @@ fn read_word(items: [Item]) -> List<Part> fails ParseError {
   prove share_out(choices, items)
   prove if starts_unclear(items) { begin_unclear(choices) }
 
-  around(items[..opening], spell_out(choices), items[items.size - closing..])
+  around(items[..opening], spell_out(choices, notation), items[items.size - closing..])
 }
 
 // Converts a word's choices to parts. Each ending goes on the nearest whole word before it.
-fn spell_out(choices: [Choice]) -> List<List<Part>> fails ParseError {
+fn spell_out(choices: [Choice], notation: Notation) -> List<List<Part>> fails ParseError {
   claim if succeeds {
     every choice in choices { keep_whole(result, choice.items) }
   }
@@ -143,7 +144,7 @@ fn spell_out(choices: [Choice]) -> List<List<Part>> fails ParseError {
     if count == 0 {
       words.push(to_parts(word.items))
     } else {
-      words.append(with_endings(word, others[..count]))
+      words.append(with_endings(word, others[..count], notation))
     }
 
     if takes_endings
@@ -158,7 +159,8 @@ fn spell_out(choices: [Choice]) -> List<List<Part>> fails ParseError {
   words
 }
 
-fn with_endings(word: Choice, others: [Choice]) -> List<List<Part>> fails ParseError {
+fn with_endings(word: Choice, others: [Choice], notation: Notation) -> List<List<Part>>
+    fails ParseError {
   proved require every other in others { other.items is [:plain(_), ..] }
   claim if succeeds {
     keep_whole(result, word.items) and every other in others { keep_whole(result, other.items) }
@@ -168,7 +170,7 @@ fn with_endings(word: Choice, others: [Choice]) -> List<List<Part>> fails ParseE
 
   hanging = others.map(other => Ending { items: other.items[1..], slash_at: other.slash_at })
   prove every index, other in others { holds_all(hanging[index].items, other.items) }
-  endings.attach(word.items, hanging)
+  endings.attach(word.items, hanging, notation)
 }
 
 // Splits `items` at the slashes that separate words, or phrases. With none, there are no choices.

@@ -1,0 +1,126 @@
+import phrasings { BadEnding, Notation, ParseError, parse }
+import ./glossary { endings, glossary }
+
+fn forms(entry: Str, notation: Notation = glossary()) -> List<Text> {
+  parse(entry, notation).forms()
+}
+
+test "the declaration with the most last letters wins, in whatever order they were made" {
+  notation = glossary(each(endings, endings.reversed()))
+  (word, ending, expected) = each(
+    ("Journalist", "/-in", "Journalistin"),
+    ("Kollege", "/-in", "Kollegin"),
+    ("Zahnarzt", "/-in", "Zahnärztin"),
+    ("Arzt", "/-in", "Ärztin"),
+    ("profesor", "/-a", "profesora"),
+    ("alemán", "/-a", "alemana"),
+    ("city", "/-ies", "cities"),
+    ("LEHRER", "/-IN", "LEHRERIN"),
+    ("CD", "/-s", "CDs"),
+  )
+
+  expect forms(word + ending, notation) == [word, expected]
+}
+
+test "what follows a written ending follows the new letters" {
+  expect forms("Lehrer/-in(nen)") == ["Lehrer", "Lehrerin", "Lehrerinnen"]
+  expect forms("¡bienvenido/-a!") == ["¡bienvenido!", "¡bienvenida!"]
+  expect forms("Arzt/-in!/Mensch!") == ["Arzt", "Ärztin!", "Mensch!"]
+  expect forms("-o/-a") == ["-o", "-a"]
+}
+
+test "only required letters are compared, and optional ones after the place are replaced" {
+  expect forms("amigo(s)/-a(s)") == ["amigo", "amigos", "amiga", "amigas"]
+  expect forms("colo(u)r/-s") == ["color", "colour", "colors", "colours"]
+  expect forms("colo(u)r/-a") == ["color", "colour", "colora"]
+  expect forms("(Zahn)arzt/-in") == ["arzt", "Zahnarzt", "ärztin", "Zahnärztin"]
+}
+
+test "a declared ending is reported if no declaration fits, whatever letters it shares" {
+  (entry, at, ending) = each(
+    ("aleman/-a", 6, "a"),
+    ("program(me)/-s", 11, "s"),
+    ("sb/-s", 2, "s"),
+    ("Lehrer/(-in)", 6, "in"),
+    ("movie/-ies", 5, "ies"),
+    ("MP3/-s", 3, "s"),
+    ("etc./-s", 4, "s"),
+    ("amigo!/-a!", 6, "a!"),
+    ("amigo/-a/-ies", 8, "ies"),
+  )
+
+  expect forms(entry) fails ParseError(error)
+    and error == ParseError { at, problem: :unattached_ending(ending) }
+}
+
+test "no declaration reaches back over an exception's slash, an abbreviation or alternatives" {
+  notation = glossary([("x", "h", "hr"), ("x", "mh", "y"), ("z", "mh", "y"), ("z", "b's", "y")])
+  expect forms("km/h/-x", notation) == ["km/h", "km/hr"]
+  expect forms("m(a/b)h/-x", notation) == ["mh", "mhr", "mah", "mahr", "mbh", "mbhr"]
+  expect forms(each("km/h/-z", "m(a/b)h/-z", "mh(a/b)/-z", "sb's/-z"), notation) fails ParseError {
+    problem: :unattached_ending("z"),
+    ..,
+  }
+}
+
+test "accents count however they're typed, and case doesn't" {
+  notation = glossary([each(("É", "ÁN", "é"), ("e\u{301}", "a\u{301}n", "e\u{301}"))])
+  expect forms(each("xán/-é", "xa\u{301}n/-e\u{301}"), notation) == ["xán", "xé"]
+  expect forms(each("xan/-é", "xán/-e"), notation) fails ParseError { .. }
+}
+
+test "the new letters take their capitals from the written ending, or else the replaced letters" {
+  notation =
+    glossary(endings + [("e", "s", "ße"), ("j", "a", "ǆa"), ("k", "ǆ", "ǰo"), ("m", "", "Mc")])
+  (entry, expected) = each(
+    ("Arzt/-IN", "ÄRZTIN"),
+    ("ARZT/-in", "Ärztin"),
+    ("arzt/-In", "ärztin"),
+    ("zahnArzt/-In", "zahnÄrztin"),
+    ("Lehrer/-IN(nen)", "LehrerIN"),
+    ("Fus/-E", "FuSSE"),
+    ("A/-j", "ǅa"),
+    ("ǅ/-k", "J̌o"),
+    ("x/-m", "xMc"),
+  )
+
+  expect forms(entry, notation)[1] == expected
+}
+
+test "an ending is still the declared one if it's an exception or an abbreviation too" {
+  var notation = glossary()
+  notation.add_exception("in")
+  notation.add_abbreviation("a", ["year"])
+  expect forms("Arzt/-in amigo/-a", notation)[3] == "Ärztin amiga"
+}
+
+test "undeclared endings attach as before" {
+  expect forms("actor/-tress") == ["actor", "actress"]
+  expect forms("Journalist/-innen") == ["Journalist", "Journalinnen"]
+}
+
+test "a declaration may be repeated, but not contradicted" {
+  var notation = glossary()
+  notation.add_ending("a", "o", "a")
+  notation.add_ending("A", "A\u{301}N", "ana")
+  notation.add_ending("in", "arzt", "a\u{308}rztin")
+  expect notation.add_ending("A", "O", each("e", "A")) fails BadEnding { ending: "A" }
+  expect forms("amigo/-a", notation) == ["amigo", "amiga"]
+}
+
+test "a bad declaration fails, and changes nothing" {
+  var notation = glossary()
+  bad = each("e a", " e", "e\u{a0}", "e/a", "e(a", "a)", "-in", "–in", "\u{301}a", "\u{e38}")
+  expect notation.add_ending(bad, "", "in") fails BadEnding { .. }
+  expect notation.add_ending("e", bad, "e") fails BadEnding { .. }
+  expect notation.add_ending("e", "o", bad) fails BadEnding { .. }
+  expect notation.add_ending("", "o", "e") fails BadEnding { .. }
+  expect notation.add_ending("e", "o", "") fails BadEnding { .. }
+
+  // Shared letters would play no part if -e had been declared.
+  expect forms("tea/-e(n)x", notation) == ["tea", "tex", "tenx"]
+}
+
+test "a vowel sign isn't an accent, so it can be declared" {
+  expect forms("लड़का/-ी", glossary([("ी", "ा", "ी")])) == ["लड़का", "लड़की"]
+}
