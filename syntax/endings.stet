@@ -6,11 +6,11 @@ import ./declared { Declarations }
 import ./errors { ParseError }
 import ./letters
 import ./notation { Notation, declarations_for }
-import ./scanner { Item, any_has_whole, first_word, to_parts }
+import ./scanner { Item, any_has_whole, first_word, to_parts, written_chars }
 import ./tree { Part, has_whole, part_has_whole }
 
-// What follows an ending's hyphen, and the offset of the slash before it.
-pub data Ending { items: [Item], slash_at: Size }
+// An ending's items without its hyphen, and the offset of the slash before it.
+pub data Ending { items: List<Item>, slash_at: Size }
 
 // Whether the items after a slash are an ending. A minus sign or a lone dash doesn't start one.
 pub fn is_ending(items: [Item]) -> Bool {
@@ -26,8 +26,28 @@ pub fn is_ending(items: [Item]) -> Bool {
   letters.is_hyphen(hyphen) and (is_word or next is :group(_))
 }
 
-// If the word after a slash is an ending that can never be attached, returns it without its hyphen.
-// That's one with an umlaut for the word's stem, as in Haus/-¨er, or one in parentheses.
+// Whether a word is written as a declared ending. That needn't start with a letter.
+pub fn is_declared(word: [Item], notation: Notation) -> Bool {
+  has_hyphen(word) and declarations_of(without_hyphen(word), notation) is not none
+}
+
+fn has_hyphen(word: [Item]) -> Bool {
+  (word is [:plain(first), ..] and letters.is_hyphen(first))
+    or (word is [:plain('¨'), :plain(second), ..] and letters.is_hyphen(second))
+}
+
+// The hyphen comes first, or after an umlaut as in ¨-er.
+pub fn without_hyphen(word: [Item]) -> List<Item> {
+  if word[0] is :plain('¨') { word[..1] + word[2..] } else { word[1..] }
+}
+
+// Returns the declarations for an ending that's lost its hyphen.
+fn declarations_of(items: [Item], notation: Notation) -> read Declarations? {
+  declarations_for(notation, written_chars(cut_ending(items).0))
+}
+
+// If the word after a slash is an ending that shared letters can never attach, returns it without
+// its hyphen. That's one with an umlaut for the word's stem, as in Haus/-¨er, or in parentheses.
 pub fn unattachable(word: [Item]) -> Text? {
   if word is [:group(group), ..] { group.ending } else { with_umlaut(word) }
 }
@@ -44,9 +64,10 @@ fn with_umlaut(word: [Item]) -> Text? {
 }
 
 // If the items in some parentheses start like an ending, returns it without its hyphen.
-pub fn in_parentheses(items: [Item]) -> Text? {
+pub fn in_parentheses(items: [Item], notation: Notation) -> Text? {
   word = first_word(items)
   if word is [:plain(_), ..] and starts_with_hyphen_and_letter(word) { return spell(word[1..]) }
+  if is_declared(word, notation) { return spell(without_hyphen(word)) }
   with_umlaut(word)
 }
 
@@ -95,8 +116,7 @@ pub fn attach(word: [Item], endings: [Ending], notation: Notation) -> List<List<
       }
     }
 
-    (written, _) = cut_ending(ending.items)
-    if declarations_for(notation, required_chars(written)) is some(declarations) {
+    if declarations_of(ending.items, notation) is some(declarations) {
       choices.push(to_parts(spelled[..reach] + as_declared(spelled[reach..], ending, declarations)))
     } else {
       cut = reach + cut_for(spelled[reach..], tail_start > 0 or reach > 0, ending)
@@ -134,7 +154,7 @@ fn starts_with_mark(item: Item) -> Bool {
 fn is_barrier(item: Item) -> Bool {
   match item {
     :protected(chars) => chars.has('/') or chars.has(' ')
-    :abbreviation(_) => true
+    :abbreviation(_, _) => true
     :group(group) => has_alternatives(group.parts)
     :plain(_) | :space | :slash(_) => false
   }
@@ -162,7 +182,7 @@ fn has_alternatives(parts: [Part]) -> Bool {
   )
 }
 
-// Cuts what follows a hyphen into the written ending and the rest.
+// Cuts an ending's items into the written ending and the rest.
 fn cut_ending(items: [Item]) -> ([Item], [Item]) {
   end = items.find_where(item => item is :group(_) or is_punctuation(item)) else items.size
   (items[..end], items[end..])
@@ -181,7 +201,7 @@ fn as_declared(tail: [Item], ending: Ending, declarations: Declarations) -> List
     else fail unattached(ending)
 
   (written, rest) = cut_ending(ending.items)
-  new_letters = declared.with_capitals(fit.new_letters, required_chars(written), word[fit.place..])
+  new_letters = declared.with_capitals(fit.new_letters, written_chars(written), word[fit.place..])
   cut = if fit.place == word.size { tail.size } else { required_indexes(tail)[fit.place] }
   tail[..cut] + new_letters.char_list().map(char => Item.plain(char)) + rest
 }

@@ -2,6 +2,7 @@
 // -er verbs / -ir verbs. Like the slashes, it reads one level of parentheses at a time.
 
 import ./endings
+import ./notation { Notation }
 import ./punctuation { shared_opening }
 import ./scanner { Item, first_word }
 
@@ -10,7 +11,7 @@ import ./scanner { Item, first_word }
 // rest of a word, as in mother(-in-law).
 pub data Hyphens { hanging: Set<Size>, has_later_suffix: Bool }
 
-pub fn read(items: [Item]) -> Hyphens {
+pub fn read(items: [Item], notation: Notation) -> Hyphens {
   claim every index in result.hanging { index < items.size and endings.may_hang(items[index..]) }
 
   var hanging = Set<Size>(), has_later_suffix = false
@@ -20,8 +21,9 @@ pub fn read(items: [Item]) -> Hyphens {
     if item.is_separator() or before is not [] | [.., :space | :slash(_)] { continue }
 
     word = first_word(items[index..])
-    looks_like_ending =
-      endings.is_ending(word) or (takes_endings and endings.unattachable(word) is not none)
+    looks_like_ending = endings.is_ending(word)
+      or (takes_endings
+        and (endings.unattachable(word) is not none or endings.is_declared(word, notation)))
     is_spaced = before is [.., :space, :slash(_)] | [.., :slash(_), :space]
     hangs = is_spaced and looks_like_ending and not phrase_has_suffix
     if hangs { hanging.add(index) } else if is_spaced { phrase_has_suffix = false }

@@ -61,8 +61,8 @@ fn read(tokens: [Token], notation: Notation, max_nesting: Size) -> List<Part> fa
 
         group = Group {
           parts: slashes.read_phrases(items, notation),
-          ending: endings.in_parentheses(items),
-          has_suffix: hyphens.read(items).has_later_suffix,
+          ending: endings.in_parentheses(items, notation),
+          has_suffix: hyphens.read(items, notation).has_later_suffix,
         }
 
         items = take opening.before

@@ -18,7 +18,7 @@ pub type Item =
   | protected(List<Char>)
   | space
   | slash(Size)
-  | abbreviation(List<Text>)
+  | abbreviation(List<Char>, List<Text>)  // As it was written, and its wordings.
   | group(Group)
 
 // The parts alone can't tell an entry's hyphens from those of an abbreviation's wordings.
@@ -45,6 +45,20 @@ pub fn first_word(items: [Item]) -> [Item] {
   items[..items.find_where(item => item.is_separator()) else items.size]
 }
 
+// The characters that were written, outside parentheses and apart from spaces and slashes.
+pub fn written_chars(items: [Item]) -> List<Char> {
+  var chars = List<Char>()
+  for item in items {
+    match item {
+      :plain(char) => chars.push(char)
+      :protected(more) | :abbreviation(more, _) => chars.extend(more)
+      :space | :slash(_) | :group(_) => {}
+    }
+  }
+
+  chars
+}
+
 // Converts items whose slashes have all been dealt with.
 pub fn to_parts(items: [Item]) -> List<Part> {
   claim keeps_whole(result, items)
@@ -59,8 +73,8 @@ pub fn to_parts(items: [Item]) -> List<Part> {
       :plain(char) => :required("{char}")
       :protected(chars) => :required(Text.from_chars(chars))
       :space => :required(" ")
-      :abbreviation([only]) => :required(only)
-      :abbreviation(wordings) => :alternatives(wordings.map(wording => [Part.required(wording)]))
+      :abbreviation(_, [only]) => :required(only)
+      :abbreviation(_, wordings) => :alternatives(wordings.map(wording => [Part.required(wording)]))
       :group(group) => :optional(group.parts)
       :slash(_) => panic("a slash was left in a word")
     })
@@ -87,7 +101,7 @@ pub fn scan(text: Str, notation: Notation) -> List<Token> fails ParseError {
     spec start = index
     spec before = tokens
     if expansion_at(notation, chars, index, ends, edges) is some(expansion) {
-      tokens.push(:item(:abbreviation(expansion.wordings)))
+      tokens.push(:item(:abbreviation(chars[index..expansion.end], expansion.wordings)))
       index = expansion.end
     } else if ends[index] > index {
       end = end_of_overlaps(ends, index)

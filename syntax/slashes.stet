@@ -21,7 +21,7 @@ type Reach = words | phrases
 pub fn read_phrases(items: [Item], notation: Notation) -> List<Part> fails ParseError {
   claim if succeeds { keeps_whole(result, items) and not has_unclear(items) }
 
-  closed_up = close_up_endings(items)
+  closed_up = close_up_endings(items, notation)
   (before, middle, after) = trim_spaces(closed_up)
   proof unclear_is_not_trimmed(before, middle, after)
   choices = split(middle, :phrases)
@@ -49,11 +49,11 @@ fn read_each(phrases: [Choice], notation: Notation) -> List<List<Part>> fails Pa
 }
 
 // An ending is part of a word even if its slash is spaced, so this drops those spaces.
-fn close_up_endings(items: [Item]) -> List<Item> {
+fn close_up_endings(items: [Item], notation: Notation) -> List<Item> {
   claim holds_all(result, items)
   claim if has_unclear(items) { has_unclear(result) }
 
-  hanging = hyphens.read(items).hanging
+  hanging = hyphens.read(items, notation).hanging
   var kept = List<Item>()
   for index, item in items {
     invariant if has_unclear(items) { has_unclear(kept + items[index..]) }
@@ -136,7 +136,7 @@ fn spell_out(choices: [Choice], notation: Notation) -> List<List<Part>> fails Pa
     others = choices[index + 1..]
     takes_endings = endings.takes_endings(word.items)
     count = if takes_endings {
-      others.find_where(other => not endings.is_ending(other.items)) else others.size
+      others.find_where(other => not can_attach(other.items, notation)) else others.size
     } else {
       0
     }
@@ -159,6 +159,10 @@ fn spell_out(choices: [Choice], notation: Notation) -> List<List<Part>> fails Pa
   words
 }
 
+fn can_attach(word: [Item], notation: Notation) -> Bool {
+  endings.is_ending(word) or endings.is_declared(word, notation)
+}
+
 fn with_endings(word: Choice, others: [Choice], notation: Notation) -> List<List<Part>>
     fails ParseError {
   proved require every other in others { other.items is [:plain(_), ..] }
@@ -168,7 +172,11 @@ fn with_endings(word: Choice, others: [Choice], notation: Notation) -> List<List
 
   claim if succeeds and others.size > 0 { not is_unclear_pair(word.items, others[0].items) }
 
-  hanging = others.map(other => Ending { items: other.items[1..], slash_at: other.slash_at })
+  hanging = others.map(other => Ending {
+    items: endings.without_hyphen(other.items),
+    slash_at: other.slash_at,
+  })
+
   prove every index, other in others { holds_all(hanging[index].items, other.items) }
   endings.attach(word.items, hanging, notation)
 }

@@ -15,6 +15,10 @@ test "the declaration with the most last letters wins, in whatever order they we
     ("profesor", "/-a", "profesora"),
     ("alemán", "/-a", "alemana"),
     ("city", "/-ies", "cities"),
+    ("Haus", "/-¨er", "Häuser"),
+    ("Haus", "/¨-er", "Häuser"),
+    ("Rathaus", " / -¨er", "Rathäuser"),
+    ("Rathaus", " / ¨-er", "Rathäuser"),
     ("LEHRER", "/-IN", "LEHRERIN"),
     ("CD", "/-s", "CDs"),
   )
@@ -39,9 +43,13 @@ test "only required letters are compared, and optional ones after the place are 
 test "a declared ending is reported if no declaration fits, whatever letters it shares" {
   (entry, at, ending) = each(
     ("aleman/-a", 6, "a"),
+    ("Buch/-¨er", 4, "¨er"),
+    ("Buch/¨-er", 4, "¨er"),
     ("program(me)/-s", 11, "s"),
     ("sb/-s", 2, "s"),
     ("Lehrer/(-in)", 6, "in"),
+    ("Haus/(-¨er)", 4, "¨er"),
+    ("Haus/(¨-er)", 4, "¨er"),
     ("movie/-ies", 5, "ies"),
     ("MP3/-s", 3, "s"),
     ("etc./-s", 4, "s"),
@@ -91,7 +99,33 @@ test "an ending is still the declared one if it's an exception or an abbreviatio
   var notation = glossary()
   notation.add_exception("in")
   notation.add_abbreviation("a", ["year"])
-  expect forms("Arzt/-in amigo/-a", notation)[3] == "Ärztin amiga"
+  notation.add_abbreviation("er", ["he"])
+  expect forms("Arzt/-in amigo/-a Haus/-¨er", notation)[7] == "Ärztin amiga Häuser"
+}
+
+test "a hyphen that's an exception's doesn't make a declared ending" {
+  var notation = glossary()
+  notation.add_exception("-s")
+  notation.add_exception("-er")
+  expect forms("cat/-s", notation) == ["cat", "-s"]
+  expect forms("Haus/¨-er", notation) fails ParseError { at: 4, problem: :unattached_ending(_) }
+}
+
+test "a declared ending needn't start with a letter, and is still reported in parentheses" {
+  (ending, expected) = each(("*in", "x*in"), ("'s", "x's"), ("2", "x2"), ("¨", "x¨"))
+  notation = glossary([(ending, "", ending)])
+  slash = each("/", " / ")
+  expect forms("a x{slash}-{ending}!", notation) == ["a x!", "a {expected}!"]
+  expect forms("x{slash}(-{ending})", notation) fails ParseError(error)
+    and error.problem == :unattached_ending(ending)
+}
+
+test "an ending with an umlaut goes with other endings, and is a suffix's neighbor as before" {
+  expect forms("Haus/¨-er(n) / -s") == ["Haus", "Häuser", "Häusern", "Hauss"]
+  expect forms("Haus/-s/-¨er/Heim/-s") == ["Haus", "Hauss", "Häuser", "Heim", "Heims"]
+  expect forms("-e/-¨er") == ["-e", "-¨er"]
+  expect forms("-e nouns / -¨er nouns") == ["-e nouns", "-¨er nouns"]
+  expect forms("Baum/-¨e") fails ParseError { at: 4, problem: :unattached_ending("¨e") }
 }
 
 test "undeclared endings attach as before" {
