@@ -118,9 +118,11 @@ pub fn attach(word: [Item], endings: [Ending], notation: Notation) -> List<List<
 
     if declarations_of(ending.items, notation) is some(declarations) {
       choices.push(to_parts(spelled[..reach] + as_declared(spelled[reach..], ending, declarations)))
-    } else {
+    } else if notation.uses_shared_letters {
       cut = reach + cut_for(spelled[reach..], tail_start > 0 or reach > 0, ending)
       choices.push(to_parts(spelled[..cut] + ending.items))
+    } else {
+      fail unattached(ending)
     }
   }
 

@@ -11,6 +11,7 @@ pub type Notation {
   exceptions: List<List<Char>>,
   abbreviations: Map<List<Char>, List<Text>>,
   endings: Map<List<Char>, Declarations>,
+  pub readonly uses_shared_letters: Bool = true,
 }
 
 pub data BadAbbreviation { abbreviation: Text }
@@ -91,6 +92,10 @@ pub fn Notation.add_ending(edit self, ending: Str, last_letters: Str, new_letter
 
   @endings.get_or_insert(key, Map())[last] = new
 }
+
+// Says whether an undeclared ending attaches by the letters that it shares with its word, as it
+// does at first. If not, it's reported.
+pub fn Notation.use_shared_letters(edit self, is_on: Bool) { @uses_shared_letters = is_on }
 
 fn can_be_in_a_word(text: Str) -> Bool {
   chars = unicode.nfc(text).char_list()

@@ -133,6 +133,23 @@ test "undeclared endings attach as before" {
   expect forms("Journalist/-innen") == ["Journalist", "Journalinnen"]
 }
 
+test "with shared letters off, only declared endings attach" {
+  var notation = glossary()
+  notation.use_shared_letters(false)
+  expect forms("cat/-s", notation) == ["cat", "cats"]
+  expect forms("-ise/-ize", notation) == ["-ise", "-ize"]
+  (entry, at, ending) = each(
+    ("actor/-tress", 5, "tress"),
+    ("Journalist/-innen", 10, "innen"),
+    ("analysis/-ses", 8, "ses"),
+  )
+  expect forms(entry, notation) fails ParseError(error)
+    and error == ParseError { at, problem: :unattached_ending(ending) }
+
+  notation.use_shared_letters(true)
+  expect forms("actor/-tress", notation) == ["actor", "actress"]
+}
+
 test "a declaration may be repeated, but not contradicted" {
   var notation = glossary()
   notation.add_ending("a", "o", "a")
