@@ -6,8 +6,7 @@ import ./declared { Declarations }
 import ./errors { ParseError }
 import ./letters
 import ./notation { Notation, declarations_for }
-import ./scanner { Item, any_has_whole, first_word, to_parts, written_chars }
-import ./tree { Part, has_whole, part_has_whole }
+import ./scanner { Item, Stem, any_has_whole, first_word, written_chars }
 
 // An ending's items without its hyphen, and the offset of the slash before it.
 pub data Ending { items: List<Item>, slash_at: Size }
@@ -84,10 +83,9 @@ pub fn takes_endings(word: [Item]) -> Bool {
 }
 
 // Returns the alternatives that a word and its endings make.
-pub fn attach(word: [Item], endings: [Ending], notation: Notation) -> List<List<Part>>
-    fails ParseError {
+pub fn attach(word: [Item], endings: [Ending], notation: Notation) -> Stem fails ParseError {
   claim if succeeds {
-    keep_whole(result, word) and every ending in endings { keep_whole(result, ending.items) }
+    keeps_whole(result, word) and every ending in endings { keeps_whole(result, ending.items) }
   }
 
   claim if succeeds and are_letters(word) {
@@ -105,10 +103,10 @@ pub fn attach(word: [Item], endings: [Ending], notation: Notation) -> List<List<
 
   prove if are_letters(word) { tail_start == 0 and spelled == word and reach == 0 }
 
-  var choices: List<List<Part>> = [to_parts(tail)]
+  var stem = Stem { head: word[..tail_start], tails: [tail] }
   for done, ending in endings {
-    invariant keep_whole(choices, tail)
-      and every earlier in endings[..done] { keep_whole(choices, earlier.items) }
+    invariant keeps_whole(stem, word)
+      and every earlier in endings[..done] { keeps_whole(stem, earlier.items) }
 
     invariant if are_letters(word) {
       every earlier in endings[..done] {
@@ -117,24 +115,16 @@ pub fn attach(word: [Item], endings: [Ending], notation: Notation) -> List<List<
     }
 
     if declarations_of(ending.items, notation) is some(declarations) {
-      choices.push(to_parts(spelled[..reach] + as_declared(spelled[reach..], ending, declarations)))
+      stem.tails.push(spelled[..reach] + as_declared(spelled[reach..], ending, declarations))
     } else if notation.uses_shared_letters {
       cut = reach + cut_for(spelled[reach..], tail_start > 0 or reach > 0, ending)
-      choices.push(to_parts(spelled[..cut] + ending.items))
+      stem.tails.push(spelled[..cut] + ending.items)
     } else {
       fail unattached(ending)
     }
   }
 
-  if tail_start == 0 { return choices }
-  joined = to_parts(word[..tail_start]) + [Part.alternatives(choices)]
-  prove every piece: List<Char> {
-    if part_has_whole(joined[joined.size - 1], piece) or any_has_whole(word[..tail_start], piece) {
-      has_whole(joined, piece)
-    }
-  }
-
-  [joined]
+  stem
 }
 
 // The tail is what's copied for each ending. That's all of an exception, so that it stays in one
@@ -157,7 +147,8 @@ fn is_barrier(item: Item) -> Bool {
   match item {
     :protected(chars) => chars.has('/') or chars.has(' ')
     :abbreviation(_, _) => true
-    :group(group) => has_alternatives(group.parts)
+    :group(group) => has_alternatives(group.items)
+    :phrases(_) | :word(_) => true
     :plain(_) | :space | :slash(_) => false
   }
 }
@@ -178,10 +169,13 @@ fn one_char_each(items: [Item]) -> List<Item> {
   spelled
 }
 
-fn has_alternatives(parts: [Part]) -> Bool {
-  parts.any(
-    part => part is :alternatives(_) or (part is :optional(inner) and has_alternatives(inner))
-  )
+fn has_alternatives(items: [Item]) -> Bool {
+  items.any(item => match item {
+    :phrases(_) | :word(_) => true
+    :abbreviation(_, wordings) => wordings.size > 1
+    :group(group) => has_alternatives(group.items)
+    :plain(_) | :protected(_) | :space | :slash(_) => false
+  })
 }
 
 // Cuts an ending's items into the written ending and the rest.
@@ -273,12 +267,10 @@ fn required_chars(items: [Item]) -> List<Char> {
   chars
 }
 
-// Whether all that the items have whole is whole in one of the choices.
-pub spec fn keep_whole(choices: [List<Part>], items: [Item]) -> Bool {
+// Whether the stem has whole all that the items do.
+pub spec fn keeps_whole(stem: Stem, items: [Item]) -> Bool {
   every piece: List<Char> {
-    if any_has_whole(items, piece) {
-      any choice in choices { has_whole(choice, piece) }
-    }
+    if any_has_whole(items, piece) { stem.has_whole(piece) }
   }
 }
 

@@ -2,6 +2,7 @@
 
 part proofs/parser
 
+import ./assembly
 import ./endings { is_unclear }
 import ./errors { ParseError }
 import ./hyphens
@@ -18,13 +19,13 @@ pub fn parse(text: Str, notation: Notation, max_nesting: Size) -> List<Part> fai
 
   claim if has_unclear_ending(text, notation) { fails }
 
-  read(scanner.scan(text, notation), notation, max_nesting)
+  assembly.to_parts(read(scanner.scan(text, notation), notation, max_nesting))
 }
 
-fn read(tokens: [Token], notation: Notation, max_nesting: Size) -> List<Part> fails ParseError {
+fn read(tokens: [Token], notation: Notation, max_nesting: Size) -> List<Item> fails ParseError {
   claim if succeeds {
     every piece: List<Char> {
-      if token_has_whole(tokens, piece) { has_whole(result, piece) }
+      if token_has_whole(tokens, piece) { any_has_whole(result, piece) }
     }
   }
 
@@ -60,7 +61,7 @@ fn read(tokens: [Token], notation: Notation, max_nesting: Size) -> List<Part> fa
         }
 
         group = Group {
-          parts: slashes.read_phrases(items, notation),
+          items: Frozen.of(slashes.read_phrases(items, notation)),
           ending: endings.in_parentheses(items, notation),
           has_suffix: hyphens.read(items, notation).has_later_suffix,
         }

@@ -1,18 +1,18 @@
 // Turns an entry's text into tokens.
 
 import unicode
-import ./chars { chars_of, includes }
+import ./chars { includes }
 import ./errors { ParseError }
 import ./letters
 import ./notation {
   Notation, covers, expansion_at, is_abbreviated, is_abbreviation, is_protected, protected_ends,
 }
-import ./tree { Part, add_part, has_whole }
 import ./word_edges { WordEdges }
 
 // What a phrase is made of. Protected characters are an exception or a fraction, or several that
 // overlap. They have no special meaning, and are one item so that nothing can come between them.
-// The parser adds the groups, which are what it found in parentheses.
+// The parser adds the groups, which are what it found in parentheses, and puts phrases and words in
+// place of the slashes.
 pub type Item =
   | plain(Char)
   | protected(List<Char>)
@@ -20,13 +20,21 @@ pub type Item =
   | slash(Size)
   | abbreviation(List<Char>, List<Text>)  // As it was written, and its wordings.
   | group(Group)
+  | phrases(List<List<Item>>)
+  | word(Word)
 
-// The parts alone can't tell an entry's hyphens from those of an abbreviation's wordings.
+// The items are shared, since a group is copied once for each pair of parentheses around it.
 pub data Group {
-  parts: List<Part>,
+  items: Frozen<List<Item>>,
   ending: Text?,     // The letters after the hyphen, if it starts like an ending, as (-tress) does.
   has_suffix: Bool,  // As (in -er) has.
 }
+
+// The choices that tight slashes join.
+pub data Word { stems: List<Stem> }
+
+// A whole word and its endings. Each tail makes one choice, and they all start with the head.
+pub data Stem { head: List<Item>, tails: List<List<Item>> }
 
 // The numbers here and in a slash are byte offsets, for error messages.
 pub type Token = open(Size) | close(Size) | item(Item)
@@ -52,35 +60,11 @@ pub fn written_chars(items: [Item]) -> List<Char> {
     match item {
       :plain(char) => chars.push(char)
       :protected(more) | :abbreviation(more, _) => chars.extend(more)
-      :space | :slash(_) | :group(_) => {}
+      :space | :slash(_) | :group(_) | :phrases(_) | :word(_) => {}
     }
   }
 
   chars
-}
-
-// Converts items whose slashes have all been dealt with.
-pub fn to_parts(items: [Item]) -> List<Part> {
-  claim keeps_whole(result, items)
-
-  var parts = List<Part>()
-  for item in items {
-    prove if item is :protected(chars) and Text.from_chars(chars) returns text {
-      chars_of(text) == chars
-    }
-
-    add_part(edit parts, match item {
-      :plain(char) => :required("{char}")
-      :protected(chars) => :required(Text.from_chars(chars))
-      :space => :required(" ")
-      :abbreviation(_, [only]) => :required(only)
-      :abbreviation(_, wordings) => :alternatives(wordings.map(wording => [Part.required(wording)]))
-      :group(group) => :optional(group.parts)
-      :slash(_) => panic("a slash was left in a word")
-    })
-  }
-
-  parts
 }
 
 // `at` is a byte offset in the text that was given. For a letter, it's that of the word.
@@ -170,13 +154,19 @@ pub spec fn normalized(text: Str) -> List<Char> {
   []
 }
 
-// Whether a protected item, or a required part of a group, has all of `piece`.
+// Whether a protected item, at any depth, has all of `piece`.
 pub spec fn Item.has_whole(self, piece: [Char]) -> Bool {
   match self {
     :protected(chars) => includes(chars, piece)
-    :group(group) => has_whole(group.parts, piece)
+    :group(group) => any_has_whole(group.items, piece)
+    :phrases(phrases) => any phrase in phrases { any_has_whole(phrase, piece) }
+    :word(word) => any stem in word.stems { stem.has_whole(piece) }
     else => false
   }
+}
+
+pub spec fn Stem.has_whole(self, piece: [Char]) -> Bool {
+  any_has_whole(@head, piece) or any tail in @tails { any_has_whole(tail, piece) }
 }
 
 pub spec fn any_has_whole(items: [Item], piece: [Char]) -> Bool {
@@ -187,10 +177,10 @@ pub spec fn token_has_whole(tokens: [Token], piece: [Char]) -> Bool {
   any token in tokens { token is :item(item) and item.has_whole(piece) }
 }
 
-// Whether the parts have whole all that the items do.
-pub spec fn keeps_whole(parts: [Part], items: [Item]) -> Bool {
+// Whether `kept` has whole all that `items` do.
+pub spec fn holds_all(kept: [Item], items: [Item]) -> Bool {
   every piece: List<Char> {
-    if any_has_whole(items, piece) { has_whole(parts, piece) }
+    if any_has_whole(items, piece) { any_has_whole(kept, piece) }
   }
 }
 

@@ -3,14 +3,13 @@
 
 part proofs/slashes
 
-import ./endings { Ending, are_letters, has_clear_place, is_plain_ending, is_unclear, keep_whole }
+import ./endings { Ending, are_letters, has_clear_place, is_plain_ending, is_unclear, keeps_whole }
 import ./errors { ParseError }
 import ./hyphens
 import ./letters
 import ./notation { Notation }
 import ./punctuation { shared_closing, shared_opening }
-import ./scanner { Item, any_has_whole, keeps_whole, to_parts }
-import ./tree { Part, add_part, add_parts, has_whole }
+import ./scanner { Item, Stem, Word, any_has_whole, holds_all }
 
 // One side of a slash. `slash_at` is the offset of the slash before it, or after it for the first.
 data Choice { items: [Item], slash_at: Size }
@@ -18,28 +17,28 @@ data Choice { items: [Item], slash_at: Size }
 type Reach = words | phrases
 
 // A slash with a space beside it separates whole phrases.
-pub fn read_phrases(items: [Item], notation: Notation) -> List<Part> fails ParseError {
-  claim if succeeds { keeps_whole(result, items) and not has_unclear(items) }
+pub fn read_phrases(items: [Item], notation: Notation) -> List<Item> fails ParseError {
+  claim if succeeds { holds_all(result, items) and not has_unclear(items) }
 
   closed_up = close_up_endings(items, notation)
   (before, middle, after) = trim_spaces(closed_up)
   proof unclear_is_not_trimmed(before, middle, after)
   choices = split(middle, :phrases)
   if choices.is_empty() { return read_words(closed_up, notation) }
-  around(before, read_each(choices, notation), after)
+  around(before, :phrases(read_each(choices, notation)), after)
 }
 
-fn read_each(phrases: [Choice], notation: Notation) -> List<List<Part>> fails ParseError {
+fn read_each(phrases: [Choice], notation: Notation) -> List<List<Item>> fails ParseError {
   claim if succeeds {
     every phrase in phrases {
-      keep_whole(result, phrase.items) and not has_unclear(phrase.items)
+      phrases_keep_whole(result, phrase.items) and not has_unclear(phrase.items)
     }
   }
 
-  var read = List<List<Part>>()
+  var read = List<List<Item>>()
   for done, phrase in phrases {
     invariant every earlier in phrases[..done] {
-      keep_whole(read, earlier.items) and not has_unclear(earlier.items)
+      phrases_keep_whole(read, earlier.items) and not has_unclear(earlier.items)
     }
 
     read.push(read_words(phrase.items, notation))
@@ -76,32 +75,32 @@ fn is_beside_space(items: [Item], index: Int) -> Bool {
   items.get(index - 1) is some(:space) or items.get(index + 1) is some(:space)
 }
 
-fn read_words(items: [Item], notation: Notation) -> List<Part> fails ParseError {
-  claim if succeeds { keeps_whole(result, items) and not has_unclear(items) }
+fn read_words(items: [Item], notation: Notation) -> List<Item> fails ParseError {
+  claim if succeeds { holds_all(result, items) and not has_unclear(items) }
 
-  var parts = List<Part>(), start = 0
+  var read = List<Item>(), start = 0
   loop {
-    invariant 0 <= start <= items.size and keeps_whole(parts, items[..start])
+    invariant 0 <= start <= items.size and holds_all(read, items[..start])
     invariant if has_unclear(items) { has_unclear(items[start..]) }
 
     end = start + (items[start..].find_where(item => item is :space) else { items.size - start })
-    add_parts(edit parts, read_word(items[start..end], notation))
-    prove keeps_whole(parts, items[..end])
+    read.append(read_word(items[start..end], notation))
+    prove holds_all(read, items[..end])
     prove items[start..][..end - start] == items[start..end]
     proof unclear_is_in_a_later_word(items[start..], end - start)
     prove if end < items.size { items[start..][end - start + 1..] == items[end + 1..] }
-    if end == items.size { return parts }
-    add_parts(edit parts, [:required(" ")])
+    if end == items.size { return read }
+    read.push(:space)
     start = end + 1
   }
 }
 
 // Any other slash separates words. They share the punctuation around them, as in "Is it he/she?".
-fn read_word(items: [Item], notation: Notation) -> List<Part> fails ParseError {
-  claim if succeeds { keeps_whole(result, items) and not starts_unclear(items) }
+fn read_word(items: [Item], notation: Notation) -> List<Item> fails ParseError {
+  claim if succeeds { holds_all(result, items) and not starts_unclear(items) }
 
   var choices = split(items, :words)
-  if choices.is_empty() { return to_parts(items) }
+  if choices.is_empty() { return items }
 
   last = choices.size - 1
   words = choices.map(choice => choice.items)
@@ -115,21 +114,22 @@ fn read_word(items: [Item], notation: Notation) -> List<Part> fails ParseError {
   prove share_out(choices, items)
   prove if starts_unclear(items) { begin_unclear(choices) }
 
-  around(items[..opening], spell_out(choices, notation), items[items.size - closing..])
+  word = Word { stems: spell_out(choices, notation) }
+  around(items[..opening], :word(word), items[items.size - closing..])
 }
 
-// Converts a word's choices to parts. Each ending goes on the nearest whole word before it.
-fn spell_out(choices: [Choice], notation: Notation) -> List<List<Part>> fails ParseError {
+// Each ending goes on the nearest whole word before it.
+fn spell_out(choices: [Choice], notation: Notation) -> List<Stem> fails ParseError {
   claim if succeeds {
-    every choice in choices { keep_whole(result, choice.items) }
+    every choice in choices { stems_keep_whole(result, choice.items) }
   }
 
   claim if succeeds { not begin_unclear(choices) }
 
-  var words = List<List<Part>>(), index = 0
+  var stems = List<Stem>(), index = 0
   while index < choices.size {
     invariant 0 <= index <= choices.size
-    invariant every earlier in choices[..index] { keep_whole(words, earlier.items) }
+    invariant every earlier in choices[..index] { stems_keep_whole(stems, earlier.items) }
     invariant index == 0 or not begin_unclear(choices)
 
     word = choices[index]
@@ -142,9 +142,9 @@ fn spell_out(choices: [Choice], notation: Notation) -> List<List<Part>> fails Pa
     }
 
     if count == 0 {
-      words.push(to_parts(word.items))
+      stems.push(Stem { head: [], tails: [word.items] })
     } else {
-      words.append(with_endings(word, others[..count], notation))
+      stems.push(with_endings(word, others[..count], notation))
     }
 
     if takes_endings
@@ -156,18 +156,17 @@ fn spell_out(choices: [Choice], notation: Notation) -> List<List<Part>> fails Pa
     index += 1 + count
   }
 
-  words
+  stems
 }
 
 fn can_attach(word: [Item], notation: Notation) -> Bool {
   endings.is_ending(word) or endings.is_declared(word, notation)
 }
 
-fn with_endings(word: Choice, others: [Choice], notation: Notation) -> List<List<Part>>
-    fails ParseError {
+fn with_endings(word: Choice, others: [Choice], notation: Notation) -> Stem fails ParseError {
   proved require every other in others { other.items is [:plain(_), ..] }
   claim if succeeds {
-    keep_whole(result, word.items) and every other in others { keep_whole(result, other.items) }
+    keeps_whole(result, word.items) and every other in others { keeps_whole(result, other.items) }
   }
 
   claim if succeeds and others.size > 0 { not is_unclear_pair(word.items, others[0].items) }
@@ -251,15 +250,13 @@ fn trim_spaces(items: [Item]) -> ([Item], [Item], [Item]) {
   (items[..start], items[start..end], items[end..])
 }
 
-fn around(before: [Item], take choices: List<List<Part>>, after: [Item]) -> List<Part> {
-  claim every piece: List<Char> {
-    if any choice in old choices { has_whole(choice, piece) } { has_whole(result, piece) }
-  }
+fn around(before: [Item], take item: Item, after: [Item]) -> List<Item> {
+  claim holds_all(result, [old item])
 
-  var parts = to_parts(before)
-  add_part(edit parts, :alternatives(choices))
-  add_parts(edit parts, to_parts(after))
-  parts
+  var items = copy before
+  items.push(item)
+  items.extend(after)
+  items
 }
 
 // Whether a word that comes first or after a space has an ending with no clear place.

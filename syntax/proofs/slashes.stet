@@ -1,9 +1,19 @@
 part of slashes
 
-// Whether `kept` has whole all that `items` do.
-spec fn holds_all(kept: [Item], items: [Item]) -> Bool {
+// Whether all that the items have whole is whole in one of the phrases.
+spec fn phrases_keep_whole(phrases: [List<Item>], items: [Item]) -> Bool {
   every piece: List<Char> {
-    if any_has_whole(items, piece) { any_has_whole(kept, piece) }
+    if any_has_whole(items, piece) {
+      any phrase in phrases { any_has_whole(phrase, piece) }
+    }
+  }
+}
+
+spec fn stems_keep_whole(stems: [Stem], items: [Item]) -> Bool {
+  every piece: List<Char> {
+    if any_has_whole(items, piece) {
+      any stem in stems { stem.has_whole(piece) }
+    }
   }
 }
 
