@@ -22,6 +22,7 @@ import ./syntax/tree
 pub type Notation = declarations.Notation
 pub type BadAbbreviation = declarations.BadAbbreviation
 pub type BadEnding = declarations.BadEnding
+pub type BadAgreement = declarations.BadAgreement
 pub type Comparison = comparing.Comparison
 pub type TooManyForms = counting.TooManyForms
 pub type Part = tree.Part
@@ -53,7 +54,8 @@ pub fn parse(text: Str, notation: Notation = Notation.new(), max_nesting: Size =
 }
 
 // Lists the phrases that the entry stands for. Alternatives come in the order they were written, an
-// optional part is first left out and then put in, and the last choice changes fastest.
+// optional part is first left out and then put in, and the last choice changes fastest. The choice
+// that a phrase's words agree on changes slowest.
 pub fn Entry.forms(self) -> List<Text> {
   // No two are the same, even if it doesn't matter how their letters were typed.
   claim result.all_distinct(form => exact.key_of(form))

@@ -1,14 +1,20 @@
 // Turns items into parts, once their slashes have all been dealt with.
 
 import ./chars { chars_of }
-import ./scanner { Item, Word, any_has_whole }
-import ./tree { Part, add_part, has_whole }
+import ./scanner { Item, Stem, Word, any_has_whole }
+import ./tree { Part, add_part, add_parts, has_whole }
 
-pub fn to_parts(items: [Item]) -> List<Part> {
-  claim keeps_whole(result, items)
+// If `agreed` is given, each word that isn't free is only its choice with that index.
+pub fn to_parts(items: [Item], agreed: Size?) -> List<Part> {
+  claim if agreed is none { keeps_whole(result, items) }
 
   var parts = List<Part>()
   for item in items {
+    if item is :word(word) and word.role != :free and agreed is some(index) {
+      add_parts(edit parts, choice_at(word.stems, index))
+      continue
+    }
+
     prove if item is :protected(chars) and Text.from_chars(chars) returns text {
       chars_of(text) == chars
     }
@@ -19,9 +25,9 @@ pub fn to_parts(items: [Item]) -> List<Part> {
       :space => :required(" ")
       :abbreviation(_, [only]) => :required(only)
       :abbreviation(_, wordings) => :alternatives(wordings.map(wording => [Part.required(wording)]))
-      :group(group) => :optional(to_parts(group.items))
-      :phrases(phrases) => :alternatives(each_to_parts(phrases))
-      :word(word) => :alternatives(choices_of(word))
+      :group(group) => :optional(to_parts(group.items, agreed))
+      :phrases(phrases) => :alternatives(each_to_parts(phrases, agreed))
+      :word(word) => :alternatives(choices_of(word, agreed))
       :slash(_) => panic("a slash was left in a word")
     })
   }
@@ -29,24 +35,34 @@ pub fn to_parts(items: [Item]) -> List<Part> {
   parts
 }
 
-fn each_to_parts(choices: [List<Item>]) -> List<List<Part>> {
-  choices.map(choice => to_parts(choice))
+fn each_to_parts(choices: [List<Item>], agreed: Size?) -> List<List<Part>> {
+  choices.map(choice => to_parts(choice, agreed))
 }
 
-fn choices_of(word: Word) -> List<List<Part>> {
+fn choices_of(word: Word, agreed: Size?) -> List<List<Part>> {
   var choices = List<List<Part>>()
   for stem in word.stems {
-    tails = each_to_parts(stem.tails)
+    tails = each_to_parts(stem.tails, agreed)
     if stem.head.is_empty() {
       choices.append(tails)
     } else {
-      var joined = to_parts(stem.head)
+      var joined = to_parts(stem.head, agreed)
       joined.push(:alternatives(tails))
       choices.push(joined)
     }
   }
 
   choices
+}
+
+fn choice_at(stems: [Stem], index: Size) -> List<Part> {
+  var left = index
+  for stem in stems {
+    if left < stem.tails.size { return to_parts(stem.head + stem.tails[left], index) }
+    left -= stem.tails.size
+  }
+
+  panic("words that agree have the same number of choices")
 }
 
 // Whether the parts have whole all that the items do.

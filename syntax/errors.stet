@@ -13,6 +13,8 @@ pub type Problem =
   | unattached_ending(Text)       // The ending, without its hyphen.
   | ambiguous_ending(Text, Text)  // Two of the words that it could make.
   | detached_accent
+  // How many a word has, and how many the set that it agrees with has.
+  | unequal_choices(Size, Size)
 
 ParseError is Shown {
   fn text(self) -> Text { "{describe(@problem)} (at byte {@at})" }
@@ -29,5 +31,7 @@ fn describe(problem: Problem) -> Text {
     :unattached_ending(ending) => "no shared letters show where the ending -{ending} attaches"
     :ambiguous_ending(one, other) => "an ending could make either {one} or {other}"
     :detached_accent => "an accent is cut off from its letter"
+    :unequal_choices(found, wanted) =>
+      "a word has {found} choices, but agrees with a set of {wanted}"
   }
 }

@@ -11,6 +11,7 @@ pub type Notation {
   exceptions: List<List<Char>>,
   abbreviations: Map<List<Char>, List<Text>>,
   endings: Map<List<Char>, Declarations>,
+  sets: Set<List<List<Char>>>,
   pub readonly uses_shared_letters: Bool = true,
 }
 
@@ -30,6 +31,14 @@ BadEnding is Shown {
   }
 }
 
+pub data BadAgreement { words: List<Text> }
+
+BadAgreement is Shown {
+  fn text(self) -> Text {
+    "the set \"{@words.join(", ")}\" has fewer than two words, or one that's empty, {unfit_for_a_word}"
+  }
+}
+
 const unfit_for_a_word =
   "has a space, slash or parenthesis or starts with a hyphen or a bare accent"
 
@@ -37,7 +46,7 @@ const unfit_for_a_word =
 pub data Expansion { end: Size, wordings: List<Text> }
 
 pub fn Notation.new() -> Notation {
-  Notation { exceptions: [], abbreviations: Map(), endings: Map() }
+  Notation { exceptions: [], abbreviations: Map(), endings: Map(), sets: Set() }
 }
 
 // Declares text that's kept as it's written, such as km/h, 401(k) or Mrs. It's found in either case
@@ -97,6 +106,16 @@ pub fn Notation.add_ending(edit self, ending: Str, last_letters: Str, new_letter
 // does at first. If not, it's reported.
 pub fn Notation.use_shared_letters(edit self, is_on: Bool) { @uses_shared_letters = is_on }
 
+// Declares an ordered set of words, such as el and la. In a phrase that has el/la, the sets and the
+// words with an ending all choose together, so el/la amigo/-a is only el amigo and la amiga.
+pub fn Notation.add_agreement(edit self, words: [Text]) fails BadAgreement {
+  claim @exceptions == old @exceptions
+  claim if fails { identical(self, old self) }
+
+  if words.size < 2 or not words.all(word => can_be_in_a_word(word)) { fail BadAgreement { words } }
+  @sets.add(words.map(word => key_of(word)))
+}
+
 fn can_be_in_a_word(text: Str) -> Bool {
   chars = unicode.nfc(text).char_list()
   chars is [first, ..]
@@ -111,6 +130,13 @@ fn key_of(text: Str) -> List<Char> { unicode.nfc(text).char_list().map(unicode.f
 pub fn declarations_for(notation: Notation, ending: [Char]) -> read Declarations? {
   if notation.endings.is_empty() { return none }  // This is for speed.
   notation.endings.get(ending.map(unicode.fold_char))
+}
+
+pub fn has_sets(notation: Notation) -> Bool { not notation.sets.is_empty() }
+
+// Whether some words are a declared set, in either case.
+pub fn is_set(notation: Notation, words: [List<Char>]) -> Bool {
+  notation.sets.has(words.map(word => word.map(unicode.fold_char)))
 }
 
 // Returns the abbreviation that's a whole word at `start`, unless it's just a piece of a longer

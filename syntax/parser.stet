@@ -2,7 +2,7 @@
 
 part proofs/parser
 
-import ./assembly
+import ./agreement
 import ./endings { is_unclear }
 import ./errors { ParseError }
 import ./hyphens
@@ -19,7 +19,7 @@ pub fn parse(text: Str, notation: Notation, max_nesting: Size) -> List<Part> fai
 
   claim if has_unclear_ending(text, notation) { fails }
 
-  assembly.to_parts(read(scanner.scan(text, notation), notation, max_nesting))
+  agreement.to_parts(read(scanner.scan(text, notation), notation, max_nesting))
 }
 
 fn read(tokens: [Token], notation: Notation, max_nesting: Size) -> List<Item> fails ParseError {

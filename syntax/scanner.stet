@@ -30,8 +30,13 @@ pub data Group {
   has_suffix: Bool,  // As (in -er) has.
 }
 
-// The choices that tight slashes join.
-pub data Word { stems: List<Stem> }
+// The choices that tight slashes join, and the offset of the first of those slashes.
+pub data Word { stems: List<Stem>, slash_at: Size, role: Role }
+
+// In a phrase with a set, all the words that aren't free choose together.
+pub type Role = free | set | has_ending
+
+pub fn Word.choice_count(self) -> Int { @stems.sum(stem => stem.tails.size) }
 
 // A whole word and its endings. Each tail makes one choice, and they all start with the head.
 pub data Stem { head: List<Item>, tails: List<List<Item>> }

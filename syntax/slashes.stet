@@ -7,9 +7,9 @@ import ./endings { Ending, are_letters, has_clear_place, is_plain_ending, is_unc
 import ./errors { ParseError }
 import ./hyphens
 import ./letters
-import ./notation { Notation }
+import ./notation { Notation, has_sets, is_set }
 import ./punctuation { shared_closing, shared_opening }
-import ./scanner { Item, Stem, Word, any_has_whole, holds_all }
+import ./scanner { Item, Role, Stem, Word, any_has_whole, holds_all, written_chars }
 
 // One side of a slash. `slash_at` is the offset of the slash before it, or after it for the first.
 data Choice { items: [Item], slash_at: Size }
@@ -114,8 +114,23 @@ fn read_word(items: [Item], notation: Notation) -> List<Item> fails ParseError {
   prove share_out(choices, items)
   prove if starts_unclear(items) { begin_unclear(choices) }
 
-  word = Word { stems: spell_out(choices, notation) }
+  stems = spell_out(choices, notation)
+  role: Role = if stems.size < choices.size {
+    :has_ending
+  } else if are_a_set(choices, notation) {
+    :set
+  } else {
+    :free
+  }
+
+  word = Word { stems, slash_at: choices[0].slash_at, role }
   around(items[..opening], :word(word), items[items.size - closing..])
+}
+
+fn are_a_set(choices: [Choice], notation: Notation) -> Bool {
+  has_sets(notation)  // This is for speed.
+    and not choices.any(choice => choice.items.any(item => item is :group(_)))
+    and is_set(notation, choices.map(choice => written_chars(choice.items)))
 }
 
 // Each ending goes on the nearest whole word before it.

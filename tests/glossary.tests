@@ -18,6 +18,9 @@ pub fn glossary(declarations: [(Text, Text, Text)] = endings) -> Notation {
   var notation = Notation.new()
   notation.add_exception("km/h")
   notation.add_abbreviation("sb", ["somebody"])
+  notation.add_agreement(["der", "die"])
+  notation.add_agreement(["el", "la"])
+  notation.add_agreement(["un", "une"])
   for (ending, last_letters, new_letters) in declarations {
     notation.add_ending(ending, last_letters, new_letters)
   }
