@@ -1,4 +1,5 @@
 import phrasings { BadEnding, Notation, ParseError, parse }
+import random
 import ./glossary { endings, glossary }
 
 fn forms(entry: Str, notation: Notation = glossary()) -> List<Text> {
@@ -174,4 +175,58 @@ test "a bad declaration fails, and changes nothing" {
 
 test "a vowel sign isn't an accent, so it can be declared" {
   expect forms("लड़का/-ी", glossary([("ी", "ा", "ी")])) == ["लड़का", "लड़की"]
+}
+
+// The word that an ending makes, by the words of NOTES.md. Each of the word's pieces is a required
+// letter or an optional one, and `rules` has what some last letters become.
+fn model_word(word: [Text], written: Str, rules: [(Text, Text)]) -> Text? {
+  for place in 0..=word.size {
+    // The place is at a required letter, or just after one that ends the word.
+    if word[min(place, word.size - 1)].starts_with("(") { continue }
+    replaced = word[place..].filter(piece => not piece.starts_with("(")).join("")
+    (_, new) = rules.first_where(((last, _)) => last.equals_no_case_ascii(replaced)) else continue
+    stem = word[..place].join("")
+    if written == written.upper_ascii() { return stem + new.upper_ascii() }
+    if replaced.starts_with("A") { return stem + new[..1].upper_ascii() + new[1..] }
+    return stem + new
+  }
+
+  none
+}
+
+fn words_of(size: Size) -> List<List<Text>> {
+  if size == 0 { return [[]] }
+  pieces: List<Text> = ["a", "A", "b", "(a)"]
+  words_of(size - 1).flat_map(word => pieces.map(piece => word + [piece]))
+}
+
+test "every short word agrees with a slow model, whatever is declared in whatever order" {
+  set_time_limit(120s)
+  var rules: List<(Text, Text)> = [
+    ("", "pq"),
+    ("a", "qR"),
+    ("b", "Rs"),
+    ("aA", "st"),
+    ("Ab", "tu"),
+    ("ba", "uv"),
+    ("bab", "vw"),
+  ]
+  var rng = random.new(5)
+  for round in 0..60 {
+    rng.shuffle(edit rules)
+    chosen = rules[..1 + round % rules.size]
+    notation = glossary(chosen.map(((last, new)) => ("ab", last, new)))
+    for word in [1, 2, 3, 4].flat_map(size => words_of(size)) {
+      for written in ["ab", "Ab", "AB"] {
+        whole = word.join("")
+        text = "{whole}/-{written}(z)"
+        if model_word(word, written, chosen) is some(made) {
+          expect (text, forms(text, notation)) == (text, forms("{whole}/{made}(z)"))
+        } else {
+          expect forms(text, notation) fails ParseError(error)
+            and error == ParseError { at: whole.size, problem: :unattached_ending(written) }
+        }
+      }
+    }
+  }
 }

@@ -8,9 +8,9 @@ const characters = "a|A|é|e\u{301}|\u{323}|ß|ss|ς|ł|l|ǰ|한|’|'|1|-|.|!|\
 const shorthand = "tor|/-tress|/-ssa|km/h|sb|w/o|3/4|(a)|(s)|( )| | |\t|/|/| / |(|)"
 const pieces: List<Text> = "{characters}|{shorthand}".split('|').map(piece => "{piece}")
 
-fn jumble(edit rng: random.Rng) -> Text {
+fn jumble(edit rng: random.Rng, from: [Text] = pieces) -> Text {
   size = 1 + rng.below(8)
-  List.filled_by(size, _ => pieces[rng.below(pieces.size)]).join("")
+  List.filled_by(size, _ => from[rng.below(from.size)]).join("")
 }
 
 fn glossary() -> Notation {
@@ -294,6 +294,51 @@ test "whatever is declared as an exception is its own only form, however it's ty
 
       whole = unicode.nfc(unicode.words(typed).join(" "))
       expect entry.parts == [:required(whole)] and entry.forms() == [whole]
+    }
+  }
+}
+
+const declared_shorthand = "el/la |(el/la)|el/la |o/-a|/-a|/-A|/-s|/-s|/¨-a|/-가|/-a(|km/h|7/8"
+
+// These endings replace the last letters of exceptions, and make letters that join or take marks.
+fn with_declarations() -> Notation {
+  var notation = glossary()
+  notation.add_agreement(["el", "la"])
+  for last in ["", "o", "h", "é", "ß", "ǰ", "ss", "한"] {
+    notation.add_ending("a", last, "ǰ\u{323}")
+  }
+
+  notation.add_ending("s", "", "\u{11a8}")
+  notation.add_ending("¨a", "a", "ä!")
+  notation.add_ending("가", "mh", "z")
+  notation.add_ending("가", "78", "z")
+  notation
+}
+
+test "the rules hold with endings and sets declared" (comparison: Comparison, seed: u32) {
+  var rng = random.new(Int(seed))
+  notation = with_declarations()
+  declared = declared_shorthand.split('|').map(piece => "{piece}")
+  from = pieces + declared + declared
+  for _ in 0..50 {
+    text = jumble(edit rng, from)
+    entry = parse(text, notation) catch error {
+      expect error.at < text.size and text.is_boundary(error.at)
+      continue
+    }
+
+    expect_sound_forms(entry)
+    forms = entry.forms()
+    for form in forms {
+      expect form.count("7") == form.count("7/8") and form.count("8") == form.count("7/8")
+    }
+
+    for answer in near_misses(forms[rng.below(forms.size)]) {
+      if entry.accepts(answer) {
+        expect forms.any(form => unicode.nfd(form) == unicode.nfd(answer))
+      }
+
+      expect_still_accepted(entry, answer, comparison)
     }
   }
 }
