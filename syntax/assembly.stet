@@ -1,35 +1,34 @@
 // Turns items into parts, once their slashes have all been dealt with.
 
 import ./chars { chars_of }
-import ./scanner { Item, Stem, Word, any_has_whole }
-import ./tree { Part, add_part, add_parts, has_whole }
+import ./scanner { Item, Word, any_has_whole }
+import ./tree { Part, add_char, add_part, add_parts, has_whole }
 
 // If `agreed` is given, each word that isn't free is only its choice with that index.
+// allow(may-not-terminate): each call is given items from inside one of its caller's items.
 pub fn to_parts(items: [Item], agreed: Size?) -> List<Part> {
   claim if agreed is none { keeps_whole(result, items) }
 
   var parts = List<Part>()
   for item in items {
-    if item is :word(word) and word.role != :free and agreed is some(index) {
-      add_parts(edit parts, choice_at(word.stems, index))
-      continue
-    }
-
     prove if item is :protected(chars) and Text.from_chars(chars) returns text {
       chars_of(text) == chars
     }
 
-    add_part(edit parts, match item {
-      :plain(char) => :required("{char}")
-      :protected(chars) => :required(Text.from_chars(chars))
-      :space => :required(" ")
-      :abbreviation(_, [only]) => :required(only)
-      :abbreviation(_, wordings) => :alternatives(wordings.map(wording => [Part.required(wording)]))
-      :group(group) => :optional(to_parts(group.items, agreed))
-      :phrases(phrases) => :alternatives(each_to_parts(phrases, agreed))
-      :word(word) => :alternatives(choices_of(word, agreed))
+    match item {
+      :plain(char) => add_char(edit parts, char)
+      :protected(chars) => add_part(edit parts, :required(Text.from_chars(chars)))
+      :space => add_char(edit parts, ' ')
+      :abbreviation(_, [only]) => add_part(edit parts, :required(only))
+      :abbreviation(_, wordings) =>
+        parts.push(:alternatives(wordings.map(wording => [Part.required(wording)])))
+      :group(group) => parts.push(:optional(to_parts(group.items, agreed)))
+      :phrases(phrases) => parts.push(:alternatives(each_to_parts(phrases, agreed)))
+      :word(word) if word.role != :free and agreed is some(index) =>
+        add_parts(edit parts, to_parts(word.choice(index), agreed))
+      :word(word) => parts.push(:alternatives(choices_of(word, agreed)))
       :slash(_) => panic("a slash was left in a word")
-    })
+    }
   }
 
   parts
@@ -53,16 +52,6 @@ fn choices_of(word: Word, agreed: Size?) -> List<List<Part>> {
   }
 
   choices
-}
-
-fn choice_at(stems: [Stem], index: Size) -> List<Part> {
-  var left = index
-  for stem in stems {
-    if left < stem.tails.size { return to_parts(stem.head + stem.tails[left], index) }
-    left -= stem.tails.size
-  }
-
-  panic("words that agree have the same number of choices")
 }
 
 // Whether the parts have whole all that the items do.

@@ -5,7 +5,7 @@ import ./attachment { is_best_place }
 import ./declared { Declarations }
 import ./errors { ParseError }
 import ./letters
-import ./notation { Notation, declarations_for }
+import ./notation { Notation, declarations_for, has_endings }
 import ./scanner { Item, Stem, any_has_whole, first_word, written_chars }
 
 // An ending's items without its hyphen, and the offset of the slash before it.
@@ -42,6 +42,7 @@ pub fn without_hyphen(word: [Item]) -> List<Item> {
 
 // Returns the declarations for an ending that's lost its hyphen.
 fn declarations_of(items: [Item], notation: Notation) -> read Declarations? {
+  if not has_endings(notation) { return none }  // This is for speed.
   declarations_for(notation, written_chars(cut_ending(items).0))
 }
 
@@ -239,7 +240,7 @@ fn cut_for(tail: [Item], has_head: Bool, ending: Ending) -> Size fails ParseErro
     :at(place) => indexes[place]
     :nowhere => fail unattached(ending)
     :tied(one, other) => {
-      readings = [one, other].map(place => spell(tail[..indexes[place]] + ending.items))
+      readings = [one, other].map(place => spell(tail[..indexes[place]] + ending.items[..]))
       fail ParseError { at: ending.slash_at, problem: :ambiguous_ending(readings[0], readings[1]) }
     }
   }

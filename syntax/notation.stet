@@ -126,9 +126,10 @@ fn can_be_in_a_word(text: Str) -> Bool {
 
 fn key_of(text: Str) -> List<Char> { unicode.nfc(text).char_list().map(unicode.fold_char) }
 
+pub fn has_endings(notation: Notation) -> Bool { not notation.endings.is_empty() }
+
 // Returns what's declared for an ending, in either case.
 pub fn declarations_for(notation: Notation, ending: [Char]) -> read Declarations? {
-  if notation.endings.is_empty() { return none }  // This is for speed.
   notation.endings.get(ending.map(unicode.fold_char))
 }
 

@@ -3,10 +3,11 @@
 part proofs/parser
 
 import ./agreement
+import ./assembly
 import ./endings { is_unclear }
 import ./errors { ParseError }
 import ./hyphens
-import ./notation { Notation, is_abbreviated, is_protected }
+import ./notation { Notation, has_sets, is_abbreviated, is_protected }
 import ./scanner { Group, Item, Token, any_has_whole, normalized, token_has_whole }
 import ./slashes { Span, has_unclear, is_unclear_at }
 import ./tree { Part, has_whole }
@@ -19,7 +20,8 @@ pub fn parse(text: Str, notation: Notation, max_nesting: Size) -> List<Part> fai
 
   claim if has_unclear_ending(text, notation) { fails }
 
-  agreement.to_parts(read(scanner.scan(text, notation), notation, max_nesting))
+  items = read(scanner.scan(text, notation), notation, max_nesting)
+  if has_sets(notation) { agreement.to_parts(items) } else { assembly.to_parts(items, none) }
 }
 
 fn read(tokens: [Token], notation: Notation, max_nesting: Size) -> List<Item> fails ParseError {

@@ -38,6 +38,16 @@ pub type Role = free | set | has_ending
 
 pub fn Word.choice_count(self) -> Int { @stems.sum(stem => stem.tails.size) }
 
+pub fn Word.choice(self, index: Size) -> List<Item> {
+  var left = index
+  for stem in @stems {
+    if left < stem.tails.size { return stem.head[..] + stem.tails[left][..] }
+    left -= stem.tails.size
+  }
+
+  panic("words that agree have the same number of choices")
+}
+
 // A whole word and its endings. Each tail makes one choice, and they all start with the head.
 pub data Stem { head: List<Item>, tails: List<List<Item>> }
 

@@ -27,6 +27,19 @@ pub fn add_part(edit parts: List<Part>, take part: Part) {
   }
 }
 
+// This is `add_part` for one required character, which seldom needs a text of its own.
+pub fn add_char(edit parts: List<Part>, char: Char) {
+  claim every piece: List<Char> {
+    if has_whole(old parts, piece) { has_whole(parts, piece) }
+  }
+
+  if edit parts.last() is some(:required(before)) {
+    before.push_char(char)
+  } else {
+    parts.push(:required("{char}"))
+  }
+}
+
 pub fn add_parts(edit parts: List<Part>, take more: List<Part>) {
   claim every piece: List<Char> {
     if has_whole(old parts, piece) or has_whole(old more, piece) { has_whole(parts, piece) }
