@@ -14,6 +14,7 @@ import ./forms/readings { readings, some_reading_includes, symbols_of }
 import ./forms/spacing { are_words, form_of, keeps_words, has_no_stray_space, only_tidies_spaces }
 import ./syntax/attachment
 import ./syntax/chars { bytes_of, includes }
+import ./syntax/declared
 import ./syntax/errors
 import ./syntax/notation as declarations
 import ./syntax/parser
@@ -38,7 +39,7 @@ pub type Entry { pub readonly parts: List<Part>, graph: Graph }
 pub fn parse(text: Str, notation: Notation = Notation.new(), max_nesting: Size = 100) -> Entry
     fails ParseError {
   // Exceptions and fractions are never split.
-  claim if succeeds {
+  claim if succeeds and not parser.nests_agreement(text, notation, max_nesting) {
     parser.splits_nothing_protected(result.parts, text, notation)
   }
 
@@ -46,6 +47,10 @@ pub fn parse(text: Str, notation: Notation = Notation.new(), max_nesting: Size =
   claim if parser.has_unclear_ending(text, notation) { fails }
   claim if succeeds {
     every attachment.find(_, _, _) returned found { found is :at(_) }
+  }
+
+  claim if succeeds {
+    every declared.find(_, _, _) returned found { found is not none }
   }
 
   parts = parser.parse(text, notation, max_nesting)

@@ -1,18 +1,50 @@
 // Turns items into parts, once their slashes have all been dealt with.
 
-import ./chars { chars_of }
-import ./scanner { Item, Word, any_has_whole }
+part proofs/assembly
+
+import ./chars { chars_of, includes }
+import ./scanner { Item, Stem, Word, any_has_whole, choice_of }
 import ./tree { Part, add_char, add_part, add_parts, has_whole }
+
+// Lets each word choose for itself.
+pub fn to_free_parts(items: [Item]) -> List<Part> {
+  claim every piece: List<Char> {
+    if any_has_whole(items, piece) { has_whole(result, piece) }
+  } by {
+    all_is_kept(items, piece, none)
+  }
+
+  to_parts(items, none)
+}
 
 // If `agreed` is given, each word that isn't free is only its choice with that index.
 // allow(may-not-terminate): each call is given items from inside one of its caller's items.
 pub fn to_parts(items: [Item], agreed: Size?) -> List<Part> {
-  claim if agreed is none { keeps_whole(result, items) }
+  claim every piece: List<Char> {
+    if any_keeps(items, piece, agreed) { has_whole(result, piece) }
+  }
 
   var parts = List<Part>()
-  for item in items {
+  for done, item in items {
+    invariant every piece: List<Char> {
+      if any_keeps(items[..done], piece, agreed) { has_whole(parts, piece) }
+    }
+
     prove if item is :protected(chars) and Text.from_chars(chars) returns text {
       chars_of(text) == chars
+    }
+
+    prove every piece: List<Char> {
+      if item is :word(word)
+          and word.role != :free
+          and agreed is some(index)
+          and keeps(item, piece, agreed) {
+        any_keeps(choice_of(word.stems, index), piece, agreed)
+      }
+    } by {
+      if item is :word(word) and agreed is some(index) {
+        all_is_kept(choice_of(word.stems, index), piece, agreed)
+      }
     }
 
     match item {
@@ -35,12 +67,30 @@ pub fn to_parts(items: [Item], agreed: Size?) -> List<Part> {
 }
 
 fn each_to_parts(choices: [List<Item>], agreed: Size?) -> List<List<Part>> {
+  claim every piece: List<Char> {
+    if any choice in choices { any_keeps(choice, piece, agreed) } {
+      any parts in result { has_whole(parts, piece) }
+    }
+  }
+
   choices.map(choice => to_parts(choice, agreed))
 }
 
 fn choices_of(word: Word, agreed: Size?) -> List<List<Part>> {
+  claim every piece: List<Char> {
+    if any stem in word.stems { stem_keeps(stem, piece, agreed) } {
+      any parts in result { has_whole(parts, piece) }
+    }
+  }
+
   var choices = List<List<Part>>()
-  for stem in word.stems {
+  for done, stem in word.stems {
+    invariant every piece: List<Char> {
+      if any earlier in word.stems[..done] { stem_keeps(earlier, piece, agreed) } {
+        any parts in choices { has_whole(parts, piece) }
+      }
+    }
+
     tails = each_to_parts(stem.tails, agreed)
     if stem.head.is_empty() {
       choices.append(tails)
@@ -52,11 +102,4 @@ fn choices_of(word: Word, agreed: Size?) -> List<List<Part>> {
   }
 
   choices
-}
-
-// Whether the parts have whole all that the items do.
-pub spec fn keeps_whole(parts: [Part], items: [Item]) -> Bool {
-  every piece: List<Char> {
-    if any_has_whole(items, piece) { has_whole(parts, piece) }
-  }
 }

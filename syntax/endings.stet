@@ -2,11 +2,13 @@
 
 import unicode
 import ./attachment { is_best_place }
-import ./declared { Declarations }
+import ./declared { Declarations, fits_at }
 import ./errors { ParseError }
 import ./letters
-import ./notation { Notation, declarations_for, has_endings }
-import ./scanner { Item, Stem, any_has_whole, first_word, written_chars }
+import ./notation {
+  Notation, all_in_an_ending, declarations_for, declared_for, has_endings, is_in_an_ending,
+}
+import ./scanner { Item, Stem, any_has_whole, first_word, holds_all, written_chars }
 
 // An ending's items without its hyphen, and the offset of the slash before it.
 pub data Ending { items: List<Item>, slash_at: Size }
@@ -30,20 +32,42 @@ pub fn is_declared(word: [Item], notation: Notation) -> Bool {
   has_hyphen(word) and declarations_of(without_hyphen(word), notation) is not none
 }
 
-fn has_hyphen(word: [Item]) -> Bool {
+pub fn has_hyphen(word: [Item]) -> Bool {
   (word is [:plain(first), ..] and letters.is_hyphen(first))
     or (word is [:plain('¨'), :plain(second), ..] and letters.is_hyphen(second))
 }
 
 // The hyphen comes first, or after an umlaut as in ¨-er.
 pub fn without_hyphen(word: [Item]) -> List<Item> {
+  require has_hyphen(word)
+  claim holds_all(result, word)
+
   if word[0] is :plain('¨') { word[..1] + word[2..] } else { word[1..] }
 }
 
 // Returns the declarations for an ending that's lost its hyphen.
 fn declarations_of(items: [Item], notation: Notation) -> read Declarations? {
+  claim if are_letters(items) { identical(result, declared_for(notation, letters_of(items))) }
+  claim if result is not none {
+    every piece: List<Char> {
+      if any_has_whole(cut_ending(items).0, piece) { is_in_an_ending(notation, piece) }
+    }
+  }
+
   if not has_endings(notation) { return none }  // This is for speed.
-  declarations_for(notation, written_chars(cut_ending(items).0))
+  (written, _) = cut_ending(items)
+  chars = written_chars(written)
+  prove every piece: List<Char> {
+    if declared_for(notation, chars) is not none and any_has_whole(written, piece) {
+      is_in_an_ending(notation, piece)
+    }
+  } by {
+    if written.first_where(item => item.has_whole(piece)) is some(:protected(run)) {
+      all_in_an_ending(notation, chars, run, piece)
+    }
+  }
+
+  declarations_for(notation, chars)
 }
 
 // If the word after a slash is an ending that shared letters can never attach, returns it without
@@ -83,15 +107,16 @@ pub fn takes_endings(word: [Item]) -> Bool {
   not (word[0].first_char() is some(first) and letters.is_hyphen(first))
 }
 
-// Returns the alternatives that a word and its endings make.
+// Returns the choices that a word and its endings make.
 pub fn attach(word: [Item], endings: [Ending], notation: Notation) -> Stem fails ParseError {
   claim if succeeds {
-    keeps_whole(result, word) and every ending in endings { keeps_whole(result, ending.items) }
+    keeps_whole(result, word, notation)
+      and every ending in endings { keeps_whole(result, ending.items, notation) }
   }
 
   claim if succeeds and are_letters(word) {
     every ending in endings {
-      if are_letters(ending.items) { has_clear_place(word, ending.items) }
+      if are_letters(ending.items) { has_clear_place(word, ending.items, notation) }
     }
   }
 
@@ -106,12 +131,12 @@ pub fn attach(word: [Item], endings: [Ending], notation: Notation) -> Stem fails
 
   var stem = Stem { head: word[..tail_start], tails: [tail] }
   for done, ending in endings {
-    invariant keeps_whole(stem, word)
-      and every earlier in endings[..done] { keeps_whole(stem, earlier.items) }
+    invariant keeps_whole(stem, word, notation)
+      and every earlier in endings[..done] { keeps_whole(stem, earlier.items, notation) }
 
     invariant if are_letters(word) {
       every earlier in endings[..done] {
-        if are_letters(earlier.items) { has_clear_place(word, earlier.items) }
+        if are_letters(earlier.items) { has_clear_place(word, earlier.items, notation) }
       }
     }
 
@@ -181,21 +206,33 @@ fn has_alternatives(items: [Item]) -> Bool {
 
 // Cuts an ending's items into the written ending and the rest.
 fn cut_ending(items: [Item]) -> ([Item], [Item]) {
-  end = items.find_where(item => item is :group(_) or is_punctuation(item)) else items.size
+  end = items.find_where(item => ends_the_ending(item)) else items.size
   (items[..end], items[end..])
 }
 
-fn is_punctuation(item: Item) -> Bool {
-  item is :plain(char) and (letters.is_opening_mark(char) or letters.is_closing_mark(char))
+fn ends_the_ending(item: Item) -> Bool {
+  if item is :plain(char) {
+    return letters.is_opening_mark(char) or letters.is_closing_mark(char)
+  }
+
+  item is not :protected(_) | :abbreviation(_, _)
 }
 
 // Returns what a declared ending makes of the tail. Only required letters are compared.
 fn as_declared(tail: [Item], ending: Ending, declarations: Declarations) -> List<Item>
     fails ParseError {
+  claim if succeeds { holds_all(result, cut_ending(ending.items).1) }
+  claim if succeeds and are_letters(tail) { has_fit(tail, declarations) }
+  claim if succeeds {
+    every declared.find(_, _, _) returned found { found is not none }
+  }
+
   word = required_chars(tail)
   can_add = tail is [.., :plain(last)] and letters.is_letter(last)
+  prove if are_letters(tail) { word == letters_of(tail) }
   fit = declared.find(declarations, word.map(unicode.fold_char), can_add)
     else fail unattached(ending)
+  prove fits_at(declarations, word.map(unicode.fold_char), true, fit.place)
 
   (written, rest) = cut_ending(ending.items)
   new_letters = declared.with_capitals(fit.new_letters, written_chars(written), word[fit.place..])
@@ -224,7 +261,7 @@ fn required_indexes(tail: [Item]) -> List<Size> {
 // compared, and something of the word has to stay, or the ending would be a word of its own.
 fn cut_for(tail: [Item], has_head: Bool, ending: Ending) -> Size fails ParseError {
   claim if succeeds and not has_head and are_letters(tail) and are_letters(ending.items) {
-    has_clear_place(tail, ending.items)
+    has_best_place(tail, ending.items)
   }
 
   indexes = required_indexes(tail)
@@ -268,20 +305,24 @@ fn required_chars(items: [Item]) -> List<Char> {
   chars
 }
 
-// Whether the stem has whole all that the items do.
-pub spec fn keeps_whole(stem: Stem, items: [Item]) -> Bool {
+// Whether the items have a piece whole, and no declared ending could replace it.
+pub spec fn must_stay(items: [Item], piece: [Char], notation: Notation) -> Bool {
+  any_has_whole(items, piece) and not is_in_an_ending(notation, piece)
+}
+
+pub spec fn keeps_whole(stem: Stem, items: [Item], notation: Notation) -> Bool {
   every piece: List<Char> {
-    if any_has_whole(items, piece) { stem.has_whole(piece) }
+    if must_stay(items, piece, notation) { stem.has_whole(piece) }
   }
 }
 
 // Whether the items are a word, a slash and an ending, in plain letters, and the ending has no
 // clear place on the word.
-pub spec fn is_unclear(items: [Item]) -> Bool {
+pub spec fn is_unclear(items: [Item], notation: Notation) -> Bool {
   slash = items.find_where(item => item is :slash(_)) else return false
   are_letters(items[..slash])
     and is_plain_ending(items[slash + 1..])
-    and not has_clear_place(items[..slash], items[slash + 2..])
+    and not has_clear_place(items[..slash], items[slash + 2..], notation)
 }
 
 // Every ending starts in one of these ways, and no word of plain letters does.
@@ -295,8 +336,22 @@ pub spec fn is_plain_ending(items: [Item]) -> Bool {
   items is [:plain(hyphen), ..] and letters.is_hyphen(hyphen) and are_letters(items[1..])
 }
 
+pub spec fn has_clear_place(word: [Item], ending: [Item], notation: Notation) -> Bool {
+  if declared_for(notation, letters_of(ending)) is some(declarations) {
+    return has_fit(word, declarations)
+  }
+
+  notation.uses_shared_letters and has_best_place(word, ending)
+}
+
+spec fn has_fit(word: [Item], declarations: Declarations) -> Bool {
+  any place in 0..=word.size {
+    fits_at(declarations, letters_of(word).map(unicode.fold_char), true, place)
+  }
+}
+
 // The first letter has to stay, so the places start at 1.
-pub spec fn has_clear_place(word: [Item], ending: [Item]) -> Bool {
+spec fn has_best_place(word: [Item], ending: [Item]) -> Bool {
   any place in 1..word.size {
     is_best_place(word.map(item => base_of(item)), 1, ending.map(item => base_of(item)), place)
   }
@@ -313,6 +368,10 @@ spec fn is_only_a_letter(char: Char) -> Bool {
       or letters.is_hyphen(char)
       or letters.is_opening_mark(char)
       or letters.is_closing_mark(char))
+}
+
+spec fn letters_of(items: [Item]) -> List<Char> {
+  items.map(item => if item is :plain(char) { char } else { ' ' })
 }
 
 spec fn base_of(item: Item) -> Char {

@@ -1,7 +1,7 @@
 // What the caller has declared about their shorthand, and where it applies in an entry.
 
 import unicode
-import ./chars { chars_of }
+import ./chars { chars_of, includes, start_of }
 import ./declared { Declarations }
 import ./letters
 import ./word_edges { WordEdges }
@@ -14,6 +14,7 @@ pub type Notation {
   sets: Set<List<List<Char>>>,
   pub readonly uses_shared_letters: Bool = true,
 }
+  claim every ending, _ in @endings { not ending.has('/') }
 
 pub data BadAbbreviation { abbreviation: Text }
 
@@ -87,6 +88,22 @@ pub fn Notation.add_ending(edit self, ending: Str, last_letters: Str, new_letter
   claim @exceptions == old @exceptions
   claim if fails { identical(self, old self) }
 
+  // It adds just this declaration and overwrites none, so the order of the calls doesn't matter.
+  claim if succeeds
+      and key_of(ending) returns key
+      and key_of(last_letters) returns last
+      and unicode.nfc(new_letters) returns new {
+    new_letters_for(self, key, last) == new
+      and (new_letters_for(old self, key, last) else new) == new
+      and every other: List<Char> {
+        every other_last: List<Char> {
+          (other == key and other_last == last)
+            or new_letters_for(self, other, other_last)
+              == new_letters_for(old self, other, other_last)
+        }
+      }
+  }
+
   is_well_formed = can_be_in_a_word(ending)
     and can_be_in_a_word(new_letters)
     and (last_letters.is_empty() or can_be_in_a_word(last_letters))
@@ -121,7 +138,7 @@ fn can_be_in_a_word(text: Str) -> Bool {
   chars is [first, ..]
     and not letters.is_hyphen(first)
     and not letters.starts_detached(chars)
-    and not chars.any(char => char is '/' | '(' | ')' or char.is_space())
+    and not key_of(text).any(char => char is '/' | '(' | ')' or char.is_space())
 }
 
 fn key_of(text: Str) -> List<Char> { unicode.nfc(text).char_list().map(unicode.fold_char) }
@@ -130,6 +147,8 @@ pub fn has_endings(notation: Notation) -> Bool { not notation.endings.is_empty()
 
 // Returns what's declared for an ending, in either case.
 pub fn declarations_for(notation: Notation, ending: [Char]) -> read Declarations? {
+  claim identical(result, declared_for(notation, ending))
+
   notation.endings.get(ending.map(unicode.fold_char))
 }
 
@@ -266,6 +285,35 @@ pub spec fn is_abbreviated(notation: Notation, chars: [Char], start: Int, end: I
 
 pub spec fn is_abbreviation(notation: Notation, chars: [Char]) -> Bool {
   any short, _ in notation.abbreviations { short == chars }
+}
+
+// Whether some characters have no slash, and are within a declared ending in either case. Its new
+// letters may replace them.
+pub spec fn is_in_an_ending(notation: Notation, chars: [Char]) -> Bool {
+  not chars.has('/')
+    and any ending, _ in notation.endings { includes(ending, chars.map(unicode.fold_char)) }
+}
+
+pub spec fn declared_for(notation: Notation, ending: [Char]) -> Declarations? {
+  notation.endings.get(ending.map(unicode.fold_char))
+}
+
+pub proof fn all_in_an_ending(notation: Notation, ending: [Char], run: [Char], piece: [Char]) {
+  require declared_for(notation, ending) is not none, includes(ending, run), includes(run, piece)
+  claim is_in_an_ending(notation, piece)
+
+  key = ending.map(unicode.fold_char)
+  start = start_of(ending, run) + start_of(run, piece)
+  prove ending[start..start + piece.size] == piece
+  prove key[start..start + piece.size] == piece.map(unicode.fold_char)
+  prove includes(key, piece.map(unicode.fold_char))
+  prove unicode.fold_char('/') == '/'
+  prove not key.has('/')
+  prove not piece.has('/')
+}
+
+spec fn new_letters_for(notation: Notation, ending: [Char], last_letters: [Char]) -> Text? {
+  (try notation.endings.get(ending)).get(last_letters)
 }
 
 spec fn is_declared(notation: Notation, chars: [Char]) -> Bool {

@@ -7,7 +7,7 @@ import ./assembly
 import ./endings { is_unclear }
 import ./errors { ParseError }
 import ./hyphens
-import ./notation { Notation, has_sets, is_abbreviated, is_protected }
+import ./notation { Notation, has_sets, is_abbreviated, is_in_an_ending, is_protected }
 import ./scanner { Group, Item, Token, any_has_whole, normalized, token_has_whole }
 import ./slashes { Span, has_unclear, is_unclear_at }
 import ./tree { Part, has_whole }
@@ -16,34 +16,40 @@ import ./tree { Part, has_whole }
 data Opening { at: Size, before: List<Item> }
 
 pub fn parse(text: Str, notation: Notation, max_nesting: Size) -> List<Part> fails ParseError {
-  claim if succeeds { splits_nothing_protected(result, text, notation) }
+  claim if succeeds and not nests_agreement(text, notation, max_nesting) {
+    splits_nothing_protected(result, text, notation)
+  }
 
   claim if has_unclear_ending(text, notation) { fails }
 
   items = read(scanner.scan(text, notation), notation, max_nesting)
-  if has_sets(notation) { agreement.to_parts(items) } else { assembly.to_parts(items, none) }
+  if has_sets(notation) { agreement.to_parts(items) } else { assembly.to_free_parts(items) }
 }
 
 fn read(tokens: [Token], notation: Notation, max_nesting: Size) -> List<Item> fails ParseError {
   claim if succeeds {
     every piece: List<Char> {
-      if token_has_whole(tokens, piece) { any_has_whole(result, piece) }
+      if token_has_whole(tokens, piece) and not is_in_an_ending(notation, piece) {
+        any_has_whole(result, piece)
+      }
     }
   }
 
-  claim if has_unclear_token(tokens) { fails }
+  claim if has_unclear_token(tokens, notation) { fails }
 
-  spec span = first_unclear_token(tokens)
+  spec span = first_unclear_token(tokens, notation)
   var items = List<Item>(), openings = List<Opening>()
   for done, token in tokens {
     invariant every piece: List<Char> {
-      if token_has_whole(tokens[..done], piece) {
+      if token_has_whole(tokens[..done], piece) and not is_in_an_ending(notation, piece) {
         any_has_whole(items, piece)
           or any opening in openings { any_has_whole(opening.before, piece) }
       }
     }
 
-    invariant if has_unclear_token(tokens) { follows_unclear(tokens, span, done, items, openings) }
+    invariant if has_unclear_token(tokens, notation) {
+      follows_unclear(tokens, span, done, items, openings, notation)
+    }
 
     spec items_before = items
     spec openings_before = openings
@@ -73,10 +79,12 @@ fn read(tokens: [Token], notation: Notation, max_nesting: Size) -> List<Item> fa
       }
     }
 
-    prove if has_unclear_token(tokens) {
-      follows_unclear(tokens, span, done + 1, items, openings)
+    prove if has_unclear_token(tokens, notation) {
+      follows_unclear(tokens, span, done + 1, items, openings, notation)
     } by {
-      unclear_is_followed(tokens, span, done, items_before, openings_before, items, openings)
+      unclear_is_followed(
+        tokens, span, done, items_before, openings_before, items, openings, notation,
+      )
     }
   }
 
@@ -85,8 +93,8 @@ fn read(tokens: [Token], notation: Notation, max_nesting: Size) -> List<Item> fa
   }
 
   if not tokens.any(is_visible) { fail ParseError { at: 0, problem: :blank_entry } }
-  prove if has_unclear_token(tokens) { has_unclear(items) } by {
-    unclear_is_at_this_level(tokens, span, tokens.size, items, openings)
+  prove if has_unclear_token(tokens, notation) { has_unclear(items, notation) } by {
+    unclear_is_at_this_level(tokens, span, tokens.size, items, openings, notation)
   }
 
   slashes.read_phrases(items, notation)
@@ -95,36 +103,48 @@ fn read(tokens: [Token], notation: Notation, max_nesting: Size) -> List<Item> fa
 fn is_visible(token: Token) -> Bool { token is :item(item) and not item.is_separator() }
 
 // Whether each exception or fraction in the text is whole in one required part, unless it's within
-// an abbreviation.
+// an abbreviation or a declared ending.
 pub spec fn splits_nothing_protected(parts: [Part], text: Str, notation: Notation) -> Bool {
   chars = normalized(text)
   every start in 0..chars.size {
     every end in 0..=chars.size {
       if is_protected(notation, chars, start, end) {
-        has_whole(parts, chars[start..end]) or is_abbreviated(notation, chars, start, end)
+        has_whole(parts, chars[start..end])
+          or is_abbreviated(notation, chars, start, end)
+          or is_in_an_ending(notation, chars[start..end])
       }
     }
   }
 }
 
-// Whether the text has a word and an ending with no clear place on it, such as knife/-ves.
-pub spec fn has_unclear_ending(text: Str, notation: Notation) -> Bool {
-  if scanner.scan(text, notation) returns tokens { return has_unclear_token(tokens) }
+// Whether sets are declared, and a set or a word with an ending is inside another.
+pub spec fn nests_agreement(text: Str, notation: Notation, max_nesting: Size) -> Bool {
+  if scanner.scan(text, notation) returns tokens
+      and read(tokens, notation, max_nesting) returns items {
+    return has_sets(notation) and not agreement.are_flat(items)
+  }
+
   false
 }
 
-spec fn has_unclear_token(tokens: [Token]) -> Bool {
+// Whether the text has a word and an ending with no clear place on it, such as knife/-ves.
+pub spec fn has_unclear_ending(text: Str, notation: Notation) -> Bool {
+  if scanner.scan(text, notation) returns tokens { return has_unclear_token(tokens, notation) }
+  false
+}
+
+spec fn has_unclear_token(tokens: [Token], notation: Notation) -> Bool {
   any start in 0..tokens.size {
-    any end in 0..=tokens.size { is_unclear_word(tokens, start, end) }
+    any end in 0..=tokens.size { is_unclear_word(tokens, start, end, notation) }
   }
 }
 
-spec fn is_unclear_word(tokens: [Token], start: Int, end: Int) -> Bool {
+spec fn is_unclear_word(tokens: [Token], start: Int, end: Int, notation: Notation) -> Bool {
   0 <= start < end <= tokens.size
     and (start == 0 or tokens[start - 1] is :open(_) | :item(:space))
     and (end == tokens.size or tokens[end] is :close(_) | :item(:space | :slash(_)))
     and (every token in tokens[start..end] { token is :item(_) })
-    and is_unclear(items_of(tokens[start..end]))
+    and is_unclear(items_of(tokens[start..end]), notation)
 }
 
 spec fn items_of(tokens: [Token]) -> List<Item> {

@@ -39,8 +39,12 @@ pub type Role = free | set | has_ending
 pub fn Word.choice_count(self) -> Int { @stems.sum(stem => stem.tails.size) }
 
 pub fn Word.choice(self, index: Size) -> List<Item> {
+  claim result == choice_of(@stems, index)
+
   var left = index
-  for stem in @stems {
+  for done, stem in @stems {
+    invariant choice_of(@stems[done..], left) == choice_of(@stems, index)
+
     if left < stem.tails.size { return stem.head[..] + stem.tails[left][..] }
     left -= stem.tails.size
   }
@@ -49,7 +53,7 @@ pub fn Word.choice(self, index: Size) -> List<Item> {
 }
 
 // A whole word and its endings. Each tail makes one choice, and they all start with the head.
-pub data Stem { head: List<Item>, tails: List<List<Item>> }
+pub data Stem { head: List<Item>, tails: List<List<Item>> } where not tails.is_empty()
 
 // The numbers here and in a slash are byte offsets, for error messages.
 pub type Token = open(Size) | close(Size) | item(Item)
@@ -70,6 +74,14 @@ pub fn first_word(items: [Item]) -> [Item] {
 
 // The characters that were written, outside parentheses and apart from spaces and slashes.
 pub fn written_chars(items: [Item]) -> List<Char> {
+  claim if every item in items { item is :plain(_) } {
+    result.map(char => Item.plain(char)) == items
+  }
+
+  claim every item in items {
+    if item is :protected(run) { includes(result, run) }
+  }
+
   var chars = List<Char>()
   for item in items {
     match item {
@@ -167,6 +179,13 @@ fn add_word(edit characters: List<Character>, word: Str, at: Size) fails ParseEr
 pub spec fn normalized(text: Str) -> List<Char> {
   if normalize(text) returns characters { return characters.map(character => character.char) }
   []
+}
+
+pub spec fn choice_of(stems: [Stem], index: Int) -> List<Item> {
+  first = stems.first() else return []
+  if index < 0 { return [] }
+  if index < first.tails.size { return first.head + first.tails[index] }
+  choice_of(stems[1..], index - first.tails.size)
 }
 
 // Whether a protected item, at any depth, has all of `piece`.

@@ -18,12 +18,14 @@ type Reach = words | phrases
 
 // A slash with a space beside it separates whole phrases.
 pub fn read_phrases(items: [Item], notation: Notation) -> List<Item> fails ParseError {
-  claim if succeeds { holds_all(result, items) and not has_unclear(items) }
+  claim if succeeds {
+    keeps_all(result, items, notation) and not has_unclear(items, notation)
+  }
 
   closed_up = close_up_endings(items, notation)
   (before, middle, after) = trim_spaces(closed_up)
-  proof unclear_is_not_trimmed(before, middle, after)
-  choices = split(middle, :phrases)
+  proof unclear_is_not_trimmed(before, middle, after, notation)
+  choices = split(middle, :phrases, proof_only(notation))
   if choices.is_empty() { return read_words(closed_up, notation) }
   around(before, :phrases(read_each(choices, notation)), after)
 }
@@ -31,14 +33,14 @@ pub fn read_phrases(items: [Item], notation: Notation) -> List<Item> fails Parse
 fn read_each(phrases: [Choice], notation: Notation) -> List<List<Item>> fails ParseError {
   claim if succeeds {
     every phrase in phrases {
-      phrases_keep_whole(result, phrase.items) and not has_unclear(phrase.items)
+      phrases_keep_whole(result, phrase.items, notation) and not has_unclear(phrase.items, notation)
     }
   }
 
   var read = List<List<Item>>()
   for done, phrase in phrases {
     invariant every earlier in phrases[..done] {
-      phrases_keep_whole(read, earlier.items) and not has_unclear(earlier.items)
+      phrases_keep_whole(read, earlier.items, notation) and not has_unclear(earlier.items, notation)
     }
 
     read.push(read_words(phrase.items, notation))
@@ -50,18 +52,18 @@ fn read_each(phrases: [Choice], notation: Notation) -> List<List<Item>> fails Pa
 // An ending is part of a word even if its slash is spaced, so this drops those spaces.
 fn close_up_endings(items: [Item], notation: Notation) -> List<Item> {
   claim holds_all(result, items)
-  claim if has_unclear(items) { has_unclear(result) }
+  claim if has_unclear(items, notation) { has_unclear(result, notation) }
 
   hanging = hyphens.read(items, notation).hanging
   var kept = List<Item>()
   for index, item in items {
-    invariant if has_unclear(items) { has_unclear(kept + items[index..]) }
+    invariant if has_unclear(items, notation) { has_unclear(kept + items[index..], notation) }
 
     if item is :space and kept.last() is some(:slash(_)) and hanging.has(index + 1) { continue }
 
     if kept is [.., :space, :slash(_)] and hanging.has(index) {
       spec rest = kept[kept.size - 1..] + items[index..]
-      proof unclear_outlasts_space(kept[..kept.size - 2], rest)
+      proof unclear_outlasts_space(kept[..kept.size - 2], rest, notation)
       _ = kept.remove(kept.size - 2)
     }
 
@@ -76,18 +78,20 @@ fn is_beside_space(items: [Item], index: Int) -> Bool {
 }
 
 fn read_words(items: [Item], notation: Notation) -> List<Item> fails ParseError {
-  claim if succeeds { holds_all(result, items) and not has_unclear(items) }
+  claim if succeeds {
+    keeps_all(result, items, notation) and not has_unclear(items, notation)
+  }
 
   var read = List<Item>(), start = 0
   loop {
-    invariant 0 <= start <= items.size and holds_all(read, items[..start])
-    invariant if has_unclear(items) { has_unclear(items[start..]) }
+    invariant 0 <= start <= items.size and keeps_all(read, items[..start], notation)
+    invariant if has_unclear(items, notation) { has_unclear(items[start..], notation) }
 
     end = start + (items[start..].find_where(item => item is :space) else { items.size - start })
     read.append(read_word(items[start..end], notation))
-    prove holds_all(read, items[..end])
+    prove keeps_all(read, items[..end], notation)
     prove items[start..][..end - start] == items[start..end]
-    proof unclear_is_in_a_later_word(items[start..], end - start)
+    proof unclear_is_in_a_later_word(items[start..], end - start, notation)
     prove if end < items.size { items[start..][end - start + 1..] == items[end + 1..] }
     if end == items.size { return read }
     read.push(:space)
@@ -97,9 +101,11 @@ fn read_words(items: [Item], notation: Notation) -> List<Item> fails ParseError 
 
 // Any other slash separates words. They share the punctuation around them, as in "Is it he/she?".
 fn read_word(items: [Item], notation: Notation) -> List<Item> fails ParseError {
-  claim if succeeds { holds_all(result, items) and not starts_unclear(items) }
+  claim if succeeds {
+    keeps_all(result, items, notation) and not starts_unclear(items, notation)
+  }
 
-  var choices = split(items, :words)
+  var choices = split(items, :words, proof_only(notation))
   if choices.is_empty() { return items }
 
   last = choices.size - 1
@@ -107,12 +113,24 @@ fn read_word(items: [Item], notation: Notation) -> List<Item> fails ParseError {
   opening = shared_opening(choices[0].items, words[1..])
   closing = shared_closing(choices[last].items, words[..last], items[..opening])
   prove share_out(choices, items)
-  prove if starts_unclear(items) { opening == 0 and (last > 1 or closing == 0) }
+  prove if starts_unclear(items, notation) {
+    are_letters(choices[0].items) and is_plain_ending(choices[1].items)
+  }
+
+  prove if starts_unclear(items, notation) {
+    choices[0].items[0] is :plain(first) and not letters.is_opening_mark(first)
+  }
+
+  prove if starts_unclear(items, notation) {
+    choices[1].items.last() is some(:plain(end)) and not letters.is_closing_mark(end)
+  }
+
+  prove if starts_unclear(items, notation) { opening == 0 and (last > 1 or closing == 0) }
   choices[0].items = choices[0].items[opening..]
   prove share_out(choices, items)
   choices[last].items = choices[last].items[..choices[last].items.size - closing]
   prove share_out(choices, items)
-  prove if starts_unclear(items) { begin_unclear(choices) }
+  prove if starts_unclear(items, notation) { begin_unclear(choices, notation) }
 
   stems = spell_out(choices, notation)
   role: Role = if stems.size < choices.size {
@@ -136,16 +154,16 @@ fn are_a_set(choices: [Choice], notation: Notation) -> Bool {
 // Each ending goes on the nearest whole word before it.
 fn spell_out(choices: [Choice], notation: Notation) -> List<Stem> fails ParseError {
   claim if succeeds {
-    every choice in choices { stems_keep_whole(result, choice.items) }
+    every choice in choices { stems_keep_whole(result, choice.items, notation) }
   }
 
-  claim if succeeds { not begin_unclear(choices) }
+  claim if succeeds { not begin_unclear(choices, notation) }
 
   var stems = List<Stem>(), index = 0
   while index < choices.size {
     invariant 0 <= index <= choices.size
-    invariant every earlier in choices[..index] { stems_keep_whole(stems, earlier.items) }
-    invariant index == 0 or not begin_unclear(choices)
+    invariant every earlier in choices[..index] { stems_keep_whole(stems, earlier.items, notation) }
+    invariant index == 0 or not begin_unclear(choices, notation)
 
     word = choices[index]
     others = choices[index + 1..]
@@ -179,12 +197,15 @@ fn can_attach(word: [Item], notation: Notation) -> Bool {
 }
 
 fn with_endings(word: Choice, others: [Choice], notation: Notation) -> Stem fails ParseError {
-  proved require every other in others { other.items is [:plain(_), ..] }
+  proved require every other in others { endings.has_hyphen(other.items) }
   claim if succeeds {
-    keeps_whole(result, word.items) and every other in others { keeps_whole(result, other.items) }
+    keeps_whole(result, word.items, notation)
+      and every other in others { keeps_whole(result, other.items, notation) }
   }
 
-  claim if succeeds and others.size > 0 { not is_unclear_pair(word.items, others[0].items) }
+  claim if succeeds and others.size > 0 {
+    not is_unclear_pair(word.items, others[0].items, notation)
+  }
 
   hanging = others.map(other => Ending {
     items: endings.without_hyphen(other.items),
@@ -196,58 +217,68 @@ fn with_endings(word: Choice, others: [Choice], notation: Notation) -> Stem fail
 }
 
 // Splits `items` at the slashes that separate words, or phrases. With none, there are no choices.
-fn split(items: [Item], reach: Reach) -> List<Choice> fails ParseError {
+fn split(items: [Item], reach: Reach, notation: ProofOnly<Notation>) -> List<Choice>
+    fails ParseError {
   claim if succeeds {
     result.is_empty() or (result.size > 1 and share_out(result, items))
   }
 
-  claim if succeeds and reach == :words and starts_unclear(items) { begin_unclear(result) }
-  claim if succeeds and reach == :phrases and has_unclear(items) and not result.is_empty() {
-    any choice in result { has_unclear(choice.items) }
+  claim if succeeds and reach == :words and starts_unclear(items, notation) {
+    begin_unclear(result, notation)
   }
 
-  spec span = first_unclear(items)
+  claim if succeeds
+      and reach == :phrases
+      and has_unclear(items, notation)
+      and not result.is_empty() {
+    any choice in result { has_unclear(choice.items, notation) }
+  }
+
+  spec span = first_unclear(items, notation)
   var choices = List<Choice>(), start = 0, previous: Size? = none
   for index, item in items {
     invariant 0 <= start <= index and choices.is_empty() == (previous is none)
     invariant share_out(choices, items[..start])
-    invariant if reach == :words and starts_unclear(items) {
-      splits_first_word(items, index, start, choices)
+    invariant if reach == :words and starts_unclear(items, notation) {
+      splits_first_word(items, index, start, choices, notation)
     }
 
-    invariant if reach == :phrases and has_unclear(items) {
-      start <= span.start or any choice in choices { has_unclear(choice.items) }
+    invariant if reach == :phrases and has_unclear(items, notation) {
+      start <= span.start or any choice in choices { has_unclear(choice.items, notation) }
     }
 
     if item is :slash(at) and (reach == :words or is_beside_space(items, index)) {
-      prove if reach == :phrases and has_unclear(items) and start <= span.start <= index {
-        has_unclear(items[start..index])
+      prove if reach == :phrases and has_unclear(items, notation) and start <= span.start <= index {
+        has_unclear(items[start..index], notation)
       } by {
-        unclear_is_in_one_phrase(items, span.start, span.end, start, index)
+        unclear_is_in_one_phrase(items, span.start, span.end, start, index, notation)
       }
 
-      choices.push(Choice.new(items[start..index], previous else at))
+      choices.push(Choice.new(items[start..index], previous else at, notation))
       start = index + 1
       previous = at
     }
   }
 
-  prove if has_unclear(items) and start <= span.start { has_unclear(items[start..]) } by {
-    unclear_is_in_one_phrase(items, span.start, span.end, start, items.size)
+  prove if has_unclear(items, notation) and start <= span.start {
+    has_unclear(items[start..], notation)
+  } by {
+    unclear_is_in_one_phrase(items, span.start, span.end, start, items.size, notation)
   }
 
-  if previous is some(at) { choices.push(Choice.new(items[start..], at)) }
+  if previous is some(at) { choices.push(Choice.new(items[start..], at, notation)) }
   choices
 }
 
-fn Choice.new(items: [Item], slash_at: Size) -> Choice fails ParseError {
+fn Choice.new(items: [Item], slash_at: Size, notation: ProofOnly<Notation>) -> Choice
+    fails ParseError {
   claim if succeeds { holds_all(result.items, items) }
 
-  claim if succeeds and has_unclear(items) { has_unclear(result.items) }
+  claim if succeeds and has_unclear(items, notation) { has_unclear(result.items, notation) }
   claim if succeeds and not items.has(:space) { result.items == items }
 
   (before, middle, after) = trim_spaces(items)
-  proof unclear_is_not_trimmed(before, middle, after)
+  proof unclear_is_not_trimmed(before, middle, after, notation)
   if middle.is_empty() {
     fail ParseError { at: slash_at, problem: :missing_alternative }
   }
@@ -275,15 +306,15 @@ fn around(before: [Item], take item: Item, after: [Item]) -> List<Item> {
 }
 
 // Whether a word that comes first or after a space has an ending with no clear place.
-pub spec fn has_unclear(items: [Item]) -> Bool {
+pub spec fn has_unclear(items: [Item], notation: Notation) -> Bool {
   any start in 0..items.size {
-    any end in 0..=items.size { is_unclear_at(items, start, end) }
+    any end in 0..=items.size { is_unclear_at(items, start, end, notation) }
   }
 }
 
-pub spec fn is_unclear_at(items: [Item], start: Int, end: Int) -> Bool {
+pub spec fn is_unclear_at(items: [Item], start: Int, end: Int, notation: Notation) -> Bool {
   0 <= start < end <= items.size
     and (start == 0 or items[start - 1] is :space)
     and (end == items.size or items[end] is :space | :slash(_))
-    and is_unclear(items[start..end])
+    and is_unclear(items[start..end], notation)
 }

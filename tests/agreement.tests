@@ -86,6 +86,11 @@ test "a word's choices are all that its tight slashes join" {
     == "der Kind | die x | die ax | die bx | das xs | das axs | das bxs"
 }
 
+test "a word inside one choice of another agrees too, so its other choices are in no form" {
+  expect forms("el/la amigo/-a( un/une)") == "el amigo | la amiga | la amiga une"
+  expect forms("el/la amigo/-a( km/h/-s)") == "el amigo | la amiga | la amiga km/hs"
+}
+
 test "the leftmost word with another number of choices than the first set is reported" {
   var notation = glossary()
   notation.add_agreement(["der", "die", "das"])

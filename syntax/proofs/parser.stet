@@ -2,25 +2,28 @@
 
 part of parser
 
-spec fn first_unclear_token(tokens: [Token]) -> Span {
+spec fn first_unclear_token(tokens: [Token], notation: Notation) -> Span {
   opaque
 
-  claim if has_unclear_token(tokens) { is_unclear_word(tokens, result.start, result.end) }
+  claim if has_unclear_token(tokens, notation) {
+    is_unclear_word(tokens, result.start, result.end, notation)
+  }
 
   start = range_list(0, tokens.size)
-      .first_where(at => any end in 0..=tokens.size { is_unclear_word(tokens, at, end) })
+      .first_where(at => any end in 0..=tokens.size { is_unclear_word(tokens, at, end, notation) })
     else 0
   Span {
     start,
-    end: range_list(0, tokens.size + 1).first_where(end => is_unclear_word(tokens, start, end))
+    end: range_list(0, tokens.size + 1)
+        .first_where(end => is_unclear_word(tokens, start, end, notation))
       else 0,
   }
 }
 
 // Whether the items have an unclear ending that they would still have with more items after them.
-spec fn has_finished_unclear(items: [Item]) -> Bool {
+spec fn has_finished_unclear(items: [Item], notation: Notation) -> Bool {
   any start in 0..items.size {
-    any end in 0..items.size { is_unclear_at(items, start, end) }
+    any end in 0..items.size { is_unclear_at(items, start, end, notation) }
   }
 }
 
@@ -31,12 +34,13 @@ spec fn follows_unclear(
   done: Int,
   items: [Item],
   openings: [Opening],
+  notation: Notation,
 ) -> Bool {
   if not 0 <= span.start <= span.end <= tokens.size { return false }
   if done < span.start { return true }
   if done > span.end {
-    return has_finished_unclear(items)
-      or any opening in openings { has_finished_unclear(opening.before) }
+    return has_finished_unclear(items, notation)
+      or any opening in openings { has_finished_unclear(opening.before, notation) }
   }
 
   start = items.size - (done - span.start)
@@ -45,8 +49,8 @@ spec fn follows_unclear(
     and items[start..] == items_of(tokens[span.start..done])
 }
 
-proof fn unclear_stays_finished(items: [Item], item: Item) {
-  claim if has_finished_unclear(items) { has_finished_unclear(items + [item]) }
+proof fn unclear_stays_finished(items: [Item], item: Item, notation: Notation) {
+  claim if has_finished_unclear(items, notation) { has_finished_unclear(items + [item], notation) }
 }
 
 proof fn unclear_is_at_this_level(
@@ -55,11 +59,12 @@ proof fn unclear_is_at_this_level(
   done: Int,
   items: [Item],
   openings: [Opening],
+  notation: Notation,
 ) {
-  require is_unclear_word(tokens, span.start, span.end),
-    follows_unclear(tokens, span, done, items, openings)
+  require is_unclear_word(tokens, span.start, span.end, notation),
+    follows_unclear(tokens, span, done, items, openings, notation)
   require done == span.end or (done > span.end and openings.is_empty())
-  claim has_unclear(items)
+  claim has_unclear(items, notation)
 }
 
 proof fn unclear_is_followed(
@@ -70,29 +75,30 @@ proof fn unclear_is_followed(
   openings: [Opening],
   next_items: [Item],
   next_openings: [Opening],
+  notation: Notation,
 ) {
-  require is_unclear_word(tokens, span.start, span.end), 0 <= done < tokens.size
-  require follows_unclear(tokens, span, done, items, openings)
+  require is_unclear_word(tokens, span.start, span.end, notation), 0 <= done < tokens.size
+  require follows_unclear(tokens, span, done, items, openings, notation)
   require match tokens[done] {
     :item(item) => next_items == items + [item] and next_openings == openings
     :open(_) => next_items.is_empty()
       and next_openings.size == openings.size + 1
       and next_openings[..openings.size] == openings
       and next_openings[openings.size].before == items
-    :close(_) => not has_unclear(items)
+    :close(_) => not has_unclear(items, notation)
       and openings.size > 0
       and next_openings == openings[..openings.size - 1]
       and next_items.size > 0
       and next_items[..next_items.size - 1] == openings[openings.size - 1].before
   }
 
-  claim follows_unclear(tokens, span, done + 1, next_items, next_openings)
+  claim follows_unclear(tokens, span, done + 1, next_items, next_openings, notation)
 
   start = items.size - (done - span.start)
   if span.start <= done < span.end {} else if done == span.end {
     prove next_items[start..items.size] == items[start..]
   } else if done > span.end and next_items.size > 0 {
     last = next_items.size - 1
-    unclear_stays_finished(next_items[..last], next_items[last])
+    unclear_stays_finished(next_items[..last], next_items[last], notation)
   }
 }

@@ -1,17 +1,23 @@
 part of slashes
 
-// Whether all that the items have whole is whole in one of the phrases.
-spec fn phrases_keep_whole(phrases: [List<Item>], items: [Item]) -> Bool {
+// These say that all that the items have whole stays whole, unless a declared ending replaces it.
+spec fn keeps_all(kept: [Item], items: [Item], notation: Notation) -> Bool {
   every piece: List<Char> {
-    if any_has_whole(items, piece) {
+    if endings.must_stay(items, piece, notation) { any_has_whole(kept, piece) }
+  }
+}
+
+spec fn phrases_keep_whole(phrases: [List<Item>], items: [Item], notation: Notation) -> Bool {
+  every piece: List<Char> {
+    if endings.must_stay(items, piece, notation) {
       any phrase in phrases { any_has_whole(phrase, piece) }
     }
   }
 }
 
-spec fn stems_keep_whole(stems: [Stem], items: [Item]) -> Bool {
+spec fn stems_keep_whole(stems: [Stem], items: [Item], notation: Notation) -> Bool {
   every piece: List<Char> {
-    if any_has_whole(items, piece) {
+    if endings.must_stay(items, piece, notation) {
       any stem in stems { stem.has_whole(piece) }
     }
   }
@@ -30,22 +36,22 @@ spec fn share_out(choices: [Choice], items: [Item]) -> Bool {
 
 pub spec data Span { start: Int, end: Int }
 
-spec fn first_unclear(items: [Item]) -> Span {
+spec fn first_unclear(items: [Item], notation: Notation) -> Span {
   opaque
 
-  claim if has_unclear(items) { is_unclear_at(items, result.start, result.end) }
+  claim if has_unclear(items, notation) { is_unclear_at(items, result.start, result.end, notation) }
 
   ends = range_list(0, items.size + 1)
   start = range_list(0, items.size)
-      .first_where(at => any end in 0..=items.size { is_unclear_at(items, at, end) })
+      .first_where(at => any end in 0..=items.size { is_unclear_at(items, at, end, notation) })
     else 0
-  Span { start, end: ends.first_where(end => is_unclear_at(items, start, end)) else 0 }
+  Span { start, end: ends.first_where(end => is_unclear_at(items, start, end, notation)) else 0 }
 }
 
-spec fn starts_unclear(items: [Item]) -> Bool {
+spec fn starts_unclear(items: [Item], notation: Notation) -> Bool {
   first = next_slash(items, 0)
   first < items.size
-    and is_unclear_pair(items[..first], items[first + 1..next_slash(items, first + 1)])
+    and is_unclear_pair(items[..first], items[first + 1..next_slash(items, first + 1)], notation)
 }
 
 spec fn next_slash(items: [Item], from: Int) -> Int {
@@ -56,71 +62,104 @@ spec fn next_slash(items: [Item], from: Int) -> Int {
   from + (items[from..].find_where(item => item is :slash(_)) else { items.size - from })
 }
 
-spec fn is_unclear_pair(word: [Item], ending: [Item]) -> Bool {
-  are_letters(word) and is_plain_ending(ending) and not has_clear_place(word, ending[1..])
+spec fn is_unclear_pair(word: [Item], ending: [Item], notation: Notation) -> Bool {
+  are_letters(word) and is_plain_ending(ending) and not has_clear_place(word, ending[1..], notation)
 }
 
-spec fn begin_unclear(choices: [Choice]) -> Bool {
-  choices.size > 1 and is_unclear_pair(choices[0].items, choices[1].items)
+spec fn begin_unclear(choices: [Choice], notation: Notation) -> Bool {
+  choices.size > 1 and is_unclear_pair(choices[0].items, choices[1].items, notation)
 }
 
 // How far `split` has got with the first two choices of a word.
-spec fn splits_first_word(items: [Item], index: Int, start: Int, choices: [Choice]) -> Bool {
+spec fn splits_first_word(
+  items: [Item],
+  index: Int,
+  start: Int,
+  choices: [Choice],
+  notation: Notation,
+) -> Bool {
   first = next_slash(items, 0)
   if first == items.size { return false }
   if index <= first { return start == 0 and choices.size == 0 }
-  if index > next_slash(items, first + 1) { return begin_unclear(choices) }
+  if index > next_slash(items, first + 1) { return begin_unclear(choices, notation) }
   start == first + 1 and choices.size == 1 and choices[0].items == items[..first]
 }
 
-proof fn unclear_has_no_space(items: [Item], start: Int, end: Int) {
-  require is_unclear_at(items, start, end)
+proof fn unclear_has_no_space(items: [Item], start: Int, end: Int, notation: Notation) {
+  require is_unclear_at(items, start, end, notation)
   claim every index in start..end { items[index] is not :space }
   claim items[start] is :plain(first)
     and not letters.is_hyphen(first)
     and items[end - 1] is :plain(_)
 }
 
-proof fn unclear_is_in_slice(items: [Item], start: Int, end: Int, from: Int, to: Int) {
-  require is_unclear_at(items, start, end), 0 <= from <= start, end <= to <= items.size
-  claim is_unclear_at(items[from..to], start - from, end - from) and has_unclear(items[from..to])
+proof fn unclear_is_in_slice(
+  items: [Item],
+  start: Int,
+  end: Int,
+  from: Int,
+  to: Int,
+  notation: Notation,
+) {
+  require is_unclear_at(items, start, end, notation), 0 <= from <= start, end <= to <= items.size
+  claim is_unclear_at(items[from..to], start - from, end - from, notation)
+    and has_unclear(items[from..to], notation)
 }
 
-proof fn unclear_is_not_trimmed(before: [Item], middle: [Item], after: [Item]) {
+proof fn unclear_is_not_trimmed(before: [Item], middle: [Item], after: [Item], notation: Notation) {
   require every item in before { item is :space }, every item in after { item is :space }
-  claim if has_unclear(before + middle + after) { has_unclear(middle) }
+  claim if has_unclear(before + middle + after, notation) { has_unclear(middle, notation) }
 
   items = before + middle + after
-  span = first_unclear(items)
-  if has_unclear(items) {
-    unclear_has_no_space(items, span.start, span.end)
-    unclear_is_in_slice(items, span.start, span.end, before.size, before.size + middle.size)
+  span = first_unclear(items, notation)
+  if has_unclear(items, notation) {
+    unclear_has_no_space(items, span.start, span.end, notation)
+    unclear_is_in_slice(
+      items,
+      span.start,
+      span.end,
+      before.size,
+      before.size + middle.size,
+      notation,
+    )
   }
 }
 
-proof fn unclear_is_in_one_phrase(items: [Item], start: Int, end: Int, from: Int, to: Int) {
-  require is_unclear_at(items, start, end), 0 <= from <= start <= to <= items.size
+proof fn unclear_is_in_one_phrase(
+  items: [Item],
+  start: Int,
+  end: Int,
+  from: Int,
+  to: Int,
+  notation: Notation,
+) {
+  require is_unclear_at(items, start, end, notation), 0 <= from <= start <= to <= items.size
   require to == items.size
     or (items[to] is :slash(_)
       and (items.get(to - 1) is some(:space) or items.get(to + 1) is some(:space)))
-  claim has_unclear(items[from..to])
+  claim has_unclear(items[from..to], notation)
 }
 
 // The space is one of those that `close_up_endings` drops.
-proof fn unclear_outlasts_space(before: [Item], after: [Item]) {
+proof fn unclear_outlasts_space(before: [Item], after: [Item], notation: Notation) {
   require after is [:slash(_), ..] or (before is [.., :slash(_)] and endings.may_hang(after))
-  claim if has_unclear(before + [Item.space] + after) { has_unclear(before + after) }
+  claim if has_unclear(before + [Item.space] + after, notation) {
+    has_unclear(before + after, notation)
+  }
 
   items = before + [Item.space] + after
-  span = first_unclear(items)
-  if has_unclear(items) {
+  span = first_unclear(items, notation)
+  if has_unclear(items, notation) {
     shift = if span.end <= before.size { 0 } else { 1 }
-    prove is_unclear_at(before + after, span.start - shift, span.end - shift)
+    prove is_unclear_at(before + after, span.start - shift, span.end - shift, notation)
   }
 }
 
-proof fn unclear_is_in_a_later_word(items: [Item], size: Int) {
+proof fn unclear_is_in_a_later_word(items: [Item], size: Int, notation: Notation) {
   require 0 <= size <= items.size, size == items.size or items[size] is :space
-  require every item in items[..size] { item is not :space }, not starts_unclear(items[..size])
-  claim if has_unclear(items) { size < items.size and has_unclear(items[size + 1..]) }
+  require every item in items[..size] { item is not :space },
+    not starts_unclear(items[..size], notation)
+  claim if has_unclear(items, notation) {
+    size < items.size and has_unclear(items[size + 1..], notation)
+  }
 }
