@@ -32,14 +32,12 @@ fn phrase_to_parts(items: [Item]) -> List<Part> fails ParseError {
 
   var members = List<Member>()
   add_members(edit members, items)
-  spec unsorted = members
   members.sort_by(member => member.slash_at)
   set = members.first_where(member => member.is_set) else return assembly.to_free_parts(items)
   if members.first_where(member => member.choices != set.choices) is some(odd) {
     fail ParseError { at: odd.slash_at, problem: :unequal_choices(odd.choices, set.choices) }
   }
 
-  prove all_have(unsorted, set.choices)
   prove every piece: List<Char> {
     if any_has_whole(items, piece) and are_flat(items) {
       any index in 0..set.choices { any_keeps(items, piece, index) }

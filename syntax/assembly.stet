@@ -25,11 +25,7 @@ pub fn to_parts(items: [Item], agreed: Size?) -> List<Part> {
   }
 
   var parts = List<Part>()
-  for done, item in items {
-    invariant every piece: List<Char> {
-      if any_keeps(items[..done], piece, agreed) { has_whole(parts, piece) }
-    }
-
+  for item in items {
     prove if item is :protected(chars) and Text.from_chars(chars) returns text {
       chars_of(text) == chars
     }
@@ -84,13 +80,7 @@ fn choices_of(word: Word, agreed: Size?) -> List<List<Part>> {
   }
 
   var choices = List<List<Part>>()
-  for done, stem in word.stems {
-    invariant every piece: List<Char> {
-      if any earlier in word.stems[..done] { stem_keeps(earlier, piece, agreed) } {
-        any parts in choices { has_whole(parts, piece) }
-      }
-    }
-
+  for stem in word.stems {
     tails = each_to_parts(stem.tails, agreed)
     if stem.head.is_empty() {
       choices.append(tails)

@@ -23,11 +23,6 @@ pub fn find(declarations: Declarations, word: [Char], can_add: Bool) -> Fit? {
 
   var best: Fit? = none
   for last_letters, new_letters in declarations {
-    invariant if best is some(fit) {
-      fits_at(declarations, word, can_add, fit.place)
-        and declarations.get(word[fit.place..]) == fit.new_letters
-    }
-
     invariant every at in 0..=word.size {
       if fits_at(declarations, word, can_add, at) and not _rest.has(word[at..]) {
         best is some(fit) and fit.place <= at

@@ -249,8 +249,6 @@ fn required_indexes(tail: [Item]) -> List<Size> {
 
   var indexes = List<Size>()
   for index, item in tail {
-    invariant if are_letters(tail) and index > 0 { indexes.first() == 0 }
-
     if item is :plain(_) { indexes.push(index) }
   }
 

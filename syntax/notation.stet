@@ -304,12 +304,7 @@ pub proof fn all_in_an_ending(notation: Notation, ending: [Char], run: [Char], p
 
   key = ending.map(unicode.fold_char)
   start = start_of(ending, run) + start_of(run, piece)
-  prove ending[start..start + piece.size] == piece
   prove key[start..start + piece.size] == piece.map(unicode.fold_char)
-  prove includes(key, piece.map(unicode.fold_char))
-  prove unicode.fold_char('/') == '/'
-  prove not key.has('/')
-  prove not piece.has('/')
 }
 
 spec fn new_letters_for(notation: Notation, ending: [Char], last_letters: [Char]) -> Text? {

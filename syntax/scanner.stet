@@ -42,9 +42,7 @@ pub fn Word.choice(self, index: Size) -> List<Item> {
   claim result == choice_of(@stems, index)
 
   var left = index
-  for done, stem in @stems {
-    invariant choice_of(@stems[done..], left) == choice_of(@stems, index)
-
+  for stem in @stems {
     if left < stem.tails.size { return stem.head[..] + stem.tails[left][..] }
     left -= stem.tails.size
   }

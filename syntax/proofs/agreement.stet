@@ -72,9 +72,6 @@ proof fn some_choice_keeps(items: [Item], piece: [Char], size: Size) {
       }
 
       prove any index in 0..size { stem_keeps(stem, piece, index) }
-      prove every index in 0..size {
-        if stem_keeps(stem, piece, index) { keeps(item, piece, index) }
-      }
     }
     else => prove keeps(item, piece, 0)
   }

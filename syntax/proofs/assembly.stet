@@ -60,21 +60,5 @@ proof fn item_is_kept(item: Item, piece: [Char], agreed: Size?) {
     keeps(item, piece, agreed)
   }
 
-  match item {
-    :group(group) => all_is_kept(group.items, piece, agreed)
-    :phrases(phrases) => {
-      if phrases.first_where(each => any_has_whole(each, piece)) is some(phrase) {
-        all_is_kept(phrase, piece, agreed)
-      }
-    }
-    :word(word) => {
-      if word.stems.first_where(each => each.has_whole(piece)) is some(stem) {
-        all_is_kept(stem.head, piece, agreed)
-        if stem.tails.first_where(each => any_has_whole(each, piece)) is some(tail) {
-          all_is_kept(tail, piece, agreed)
-        }
-      }
-    }
-    else => {}
-  }
+  if item is :group(group) { all_is_kept(group.items, piece, agreed) }
 }
