@@ -1,4 +1,4 @@
-import phrasings { Notation, parse }
+import phrasings { Notation, ParseError, parse }
 
 test "the README's table of shorthand is right" {
   var notation = Notation.new()
@@ -49,4 +49,31 @@ test "so do the ways that declare an exception" {
   expect parse("l'S/N", notation).forms() == ["l'S", "N"]
   notation.add_exception("l'S/N")
   expect parse("l'S/N", notation).forms() == ["l'S/N"]
+}
+
+test "the README's declarations do what it says" {
+  var notation = Notation.new()
+  notation.add_ending("a", "o", "a")
+  notation.add_ending("in", "", "in")
+  notation.add_ending("in", "arzt", "ärztin")
+  notation.add_ending("¨er", "aus", "äuser")
+  notation.use_shared_letters(false)
+  notation.add_agreement(["el", "la"])
+  (entry, forms) = each(
+    ("Lehrer/-in", "Lehrer, Lehrerin"),
+    ("Arzt/-in", "Arzt, Ärztin"),
+    ("Haus/-¨er", "Haus, Häuser"),
+    ("Haus/¨-er", "Haus, Häuser"),
+    (
+      "el/la amigo/-a de Ana/Eva",
+      "el amigo de Ana, el amigo de Eva, la amiga de Ana, la amiga de Eva",
+    ),
+  )
+
+  expect parse(entry, notation).forms().join(", ") == forms
+  expect parse("hero/-es", notation) fails ParseError { problem: :unattached_ending(_), .. }
+  expect parse("el/la amigo/-a/colega", notation) fails ParseError {
+    problem: :unequal_choices(3, 2),
+    ..,
+  }
 }
