@@ -1,8 +1,8 @@
 # Notes
 
 ## Open questions about the spec
-- **What are the choices of a word that has an ending and another alternative?** Here they're all that its tight slashes join, since a word is what's between spaces. So `el/la amigo/-a/colega` is refused for having three, and `der/die/das Lehrer/-in/Kind` has three forms. The other reading would leave colega free.
-- **Is a digit or a mark a letter that an ending can be added to?** Here it isn't, so `MP3/-s` and `etc./-s` are reported even with `s: → s` declared.
+- **Is a declared set still a set if one of its words is spelled like a bare ending,** that is, a declared one without its hyphen? Here it is, and its words stay whole. Read as a word and an ending, the `o/a` of `o/a amigo/a` would be no set, and "o amiga" would break rule 9. So with the set er, sie, es and the ending es, `er/sie/es` gives "es" and not "siees".
+- **How far does "what follows a suffix" go?** Here it's only the next word, which is whole and so takes endings, as it does with a hyphen. So with bare endings on, `-o/amigo/a` gives "amiga", and `-o/a/os` is reported, since os doesn't fit "a". The other reading would leave all of them whole.
 
 ## Rules that must always hold
 1. An answer is accepted exactly when it's one of the listed forms, under the comparison that I chose.
@@ -14,6 +14,8 @@
 7. An answer that's accepted is still accepted when the comparison ignores more.
 8. A declared ending attaches just as one of my declarations says, or is reported, whatever order I declared them in.
 9. No form mixes the choices of words that agree.
+10. An ending without its hyphen attaches just as one of my declarations says, or is reported.
+11. With bare endings off, as they are at first, nothing without a hyphen is an ending.
 
 ## Other rules
 - An entry is put in NFC, and each run of whitespace becomes one space. An accent equals itself however it was typed, even in an exact comparison.
@@ -34,13 +36,16 @@
 - An undeclared ending has to share a letter with its word, and one is enough. So `Lehrer/-in` and `amigo/-a` are reported, `woman/-men` attaches, and so does `hero/-es`, at the e. With shared letters off, every undeclared ending is reported.
 - An ending only hangs after a slash. The hyphen is plain text in `actor, -tress` and `actor (-tress)`, and so is that of a hanging prefix, as in `pre-/post-war`.
 - An ending belongs to the nearest whole word before it, even if its slash is spaced, so `an actor / -tress sings` gives two whole sentences.
-- Wherever an ending could stand, an undeclared one that starts with `-¨` or `¨-` is reported as having no place to attach, as in `Haus/-¨er`. So is one in parentheses, declared or not, as in `actor/(-tress)`, `Haus/(-¨er)` and `Haus/(¨-er)`. An ending never starts inside an exception or an abbreviation's wording.
+- Wherever an ending could stand, an undeclared one that starts with `-¨` or `¨-` is reported as having no place to attach, as in `Haus/-¨er`. So is one in parentheses, declared or not, as in `actor/(-tress)`, `Haus/(-¨er)` and `Haus/(¨-er)`. A hyphen in an exception never starts an ending, and nothing in an abbreviation's wording does.
 - An undeclared ending can't replace the whole word, or only shorten it. No ending can reach back over an exception's slash, an abbreviation or alternatives in parentheses. Only required letters are compared, and optional ones after the place are replaced too.
 - A written ending runs to its first parenthesis or punctuation outside an exception, and the rest follows the new letters. `-¨er` and `¨-er` are both the ending ¨er, unless the hyphen is an exception's. A declared one needn't start with a letter, as in `Lehrer/-*in`.
-- If an ending is declared, shared letters play no part. Of its declarations that fit the word, the one with the most last letters wins, and if none fits, it's reported. One that just adds fits only a word that ends in a required letter, outside any abbreviation. A word's own punctuation is compared like a letter, so `amigo!/-a!` is reported.
+- If an ending is declared, shared letters play no part. Of its declarations that fit the word, the one with the most last letters wins, and if none fits, it's reported. One that just adds fits only a word that ends in a required letter, outside any abbreviation. A word's own punctuation is compared like a letter, so `amigo!/-a!` is reported. A digit or a mark isn't a letter to add to, so `MP3/-s` and `etc./-s` are reported.
+- With bare endings on, what follows a tight slash is an ending if its written ending is declared, and then works as it does with a hyphen. That holds inside parentheses, as in `(amigo/a)`, and if it's an exception or an abbreviation too. It's a whole word if it's undeclared, follows a spaced slash or a word that starts with a hyphen, starts with a parenthesis as in `Lehrer/(in)`, or is a word of a set that's found there.
+- An unattached ending's message is "the ending -a has no clear place to attach (at byte 6)", with a hyphen even if it was written without one. The byte is its slash's.
 - Endings, last letters and the words of sets match in either case, a letter at a time as exceptions do, so SS isn't ß. Accents count, however they're typed.
 - The new letters are all capitals if the written ending has a capital and no small letter. Otherwise they're as declared, but start with a capital if the replaced letters did.
 - A set is found where tight slashes join just its words, in order, apart from the punctuation that they share. An abbreviation counts as it's written. Its phrase is the whole entry, cut only where a slash outside all parentheses separates phrases.
+- A word's choices are all that its tight slashes join. So `el/la amigo/-a/colega` is refused for having three, and `der/die/das Lehrer/-in/Kind` has three forms.
 - In a phrase with a set, all sets and all words with an ending choose together, at any depth. Other slashes and optional parts stay free. If one has more or fewer choices than the phrase's first set, parsing fails at the first slash of the leftmost such word. Any other problem in the entry is reported first.
 - Declaring an ending or a set fails, and changes nothing, if a text has whitespace, a slash or a parenthesis, starts with a hyphen or a combining accent, or is empty, which only last letters may be. It also fails for a set of fewer than two words, and where the same ending and last letters, in either case, already become something else, even if that differs only in case.
 - After a word that starts with a hyphen, the others are suffixes and not endings, as in `-ise/-ize`.
