@@ -28,7 +28,7 @@ fn describe(problem: Problem) -> Text {
     :empty_parentheses => "there's nothing between the parentheses"
     :nested_too_deeply(limit) => "parentheses are nested deeper than max_nesting, which is {limit}"
     :missing_alternative => "a slash has nothing on one side"
-    :unattached_ending(ending) => "no shared letters show where the ending -{ending} attaches"
+    :unattached_ending(ending) => "the ending -{ending} has no clear place to attach"
     :ambiguous_ending(one, other) => "an ending could make either {one} or {other}"
     :detached_accent => "an accent is cut off from its letter"
     :unequal_choices(found, wanted) =>

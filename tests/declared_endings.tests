@@ -62,6 +62,13 @@ test "a declared ending is reported if no declaration fits, whatever letters it 
     and error == ParseError { at, problem: :unattached_ending(ending) }
 }
 
+test "an unattached ending has the same message, whether or not it's declared" {
+  expect forms("aleman/-a") fails ParseError(declared)
+    and "{declared}" == "the ending -a has no clear place to attach (at byte 6)"
+  expect parse("knife/-ves") fails ParseError(undeclared)
+    and "{undeclared}" == "the ending -ves has no clear place to attach (at byte 5)"
+}
+
 test "no declaration reaches back over an exception's slash, an abbreviation or alternatives" {
   notation = glossary([("x", "h", "hr"), ("x", "mh", "y"), ("z", "mh", "y"), ("z", "b's", "y")])
   expect forms("km/h/-x", notation) == ["km/h", "km/hr"]
