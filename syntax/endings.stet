@@ -32,13 +32,34 @@ pub fn is_declared(word: [Item], notation: Notation) -> Bool {
   has_hyphen(word) and declarations_of(without_hyphen(word), notation) is not none
 }
 
-pub fn has_hyphen(word: [Item]) -> Bool {
+// Whether a word is a declared ending that has no hyphen, as in amigo/a. The hyphen of ¨-er counts
+// even if it's an exception's.
+pub fn is_bare(word: [Item], notation: Notation) -> Bool {
+  declarations_of(word, notation) is not none and with_umlaut(word) is none
+}
+
+// Returns an ending's items, whether or not it was written with a hyphen.
+pub fn items_of(word: [Item]) -> List<Item> {
+  claim holds_all(result, word)
+
+  if has_hyphen(word) { return without_hyphen(word) }
+
+  // With no hyphen to join it to, the scanner may have taken it for an abbreviation.
+  (written, rest) = cut_ending(word)
+  written.map(item => unexpanded(item)) + rest
+}
+
+fn unexpanded(item: Item) -> Item {
+  if item is :abbreviation(chars, _) { :protected(chars) } else { item }
+}
+
+fn has_hyphen(word: [Item]) -> Bool {
   (word is [:plain(first), ..] and letters.is_hyphen(first))
     or (word is [:plain('¨'), :plain(second), ..] and letters.is_hyphen(second))
 }
 
 // The hyphen comes first, or after an umlaut as in ¨-er.
-pub fn without_hyphen(word: [Item]) -> List<Item> {
+fn without_hyphen(word: [Item]) -> List<Item> {
   require has_hyphen(word)
   claim holds_all(result, word)
 

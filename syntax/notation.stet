@@ -13,6 +13,7 @@ pub type Notation {
   endings: Map<List<Char>, Declarations>,
   sets: Set<List<List<Char>>>,
   pub readonly uses_shared_letters: Bool = true,
+  pub readonly uses_bare_endings: Bool = false,
 }
   claim every ending, _ in @endings { not ending.has('/') }
 
@@ -122,6 +123,10 @@ pub fn Notation.add_ending(edit self, ending: Str, last_letters: Str, new_letter
 // Says whether an undeclared ending attaches by the letters that it shares with its word, as it
 // does at first. If not, it's reported.
 pub fn Notation.use_shared_letters(edit self, is_on: Bool) { @uses_shared_letters = is_on }
+
+// Says whether a declared ending may go without its hyphen after a tight slash, as in amigo/a. At
+// first it may not, since a real word can be spelled like an ending, as in give up/in.
+pub fn Notation.use_bare_endings(edit self, is_on: Bool) { @uses_bare_endings = is_on }
 
 // Declares an ordered set of words, such as el and la. In a phrase that has el/la, the sets and the
 // words with an ending all choose together, so el/la amigo/-a is only el amigo and la amiga.

@@ -193,11 +193,12 @@ fn spell_out(choices: [Choice], notation: Notation) -> List<Stem> fails ParseErr
 }
 
 fn can_attach(word: [Item], notation: Notation) -> Bool {
-  endings.is_ending(word) or endings.is_declared(word, notation)
+  endings.is_ending(word)
+    or endings.is_declared(word, notation)
+    or (notation.uses_bare_endings and endings.is_bare(word, notation))
 }
 
 fn with_endings(word: Choice, others: [Choice], notation: Notation) -> Stem fails ParseError {
-  proved require every other in others { endings.has_hyphen(other.items) }
   claim if succeeds {
     keeps_whole(result, word.items, notation)
       and every other in others { keeps_whole(result, other.items, notation) }
@@ -207,10 +208,8 @@ fn with_endings(word: Choice, others: [Choice], notation: Notation) -> Stem fail
     not is_unclear_pair(word.items, others[0].items, notation)
   }
 
-  hanging = others.map(other => Ending {
-    items: endings.without_hyphen(other.items),
-    slash_at: other.slash_at,
-  })
+  hanging =
+    others.map(other => Ending { items: endings.items_of(other.items), slash_at: other.slash_at })
 
   prove every index, other in others { holds_all(hanging[index].items, other.items) }
   endings.attach(word.items, hanging, notation)

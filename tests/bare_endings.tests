@@ -1,0 +1,148 @@
+import phrasings { Notation, ParseError, parse }
+
+const endings: List<(Text, Text, Text)> = [
+  ("in", "", "in"),
+  ("in", "arzt", "ärztin"),
+  ("a", "o", "a"),
+  ("a", "or", "ora"),
+  ("os", "o", "os"),
+  ("as", "o", "as"),
+  ("¨er", "aus", "äuser"),
+]
+
+fn with_endings(take notation: Notation = Notation.new()) -> Notation {
+  for (ending, last_letters, new_letters) in endings {
+    notation.add_ending(ending, last_letters, new_letters)
+  }
+
+  notation
+}
+
+fn switched_on(take notation: Notation = with_endings()) -> Notation {
+  notation.use_bare_endings(true)
+  notation
+}
+
+fn forms(entry: Str, notation: Notation = switched_on()) -> Text {
+  parse(entry, notation).forms().join(" | ")
+}
+
+test "a declared ending attaches without its hyphen, whenever the switch was set" {
+  var notation = each(switched_on(), with_endings(switched_on(Notation.new())))
+  notation.use_shared_letters(each(true, false))
+  (word, ending, expected) = each(
+    ("Lehrer", "in", "Lehrerin"),
+    ("Arzt", "in", "Ärztin"),
+    ("LEHRER", "IN", "LEHRERIN"),
+    ("amigo", "a", "amiga"),
+    ("profesor", "a", "profesora"),
+    ("Haus", "¨er", "Häuser"),
+  )
+
+  expect forms("{word}/{ending}", notation) == "{word} | {expected}"
+}
+
+test "the count and the answers follow" {
+  entry = parse("amigo/a", switched_on())
+  expect entry.count() == 2 and entry.accepts("amiga") and not entry.accepts("a")
+}
+
+test "a bare ending goes with parentheses, punctuation and other choices" {
+  (entry, expected) = each(
+    ("Lehrer/in(nen)", "Lehrer | Lehrerin | Lehrerinnen"),
+    ("amigo(s)/a(s)", "amigo | amigos | amiga | amigas"),
+    ("¡Bienvenido/a!", "¡Bienvenido! | ¡Bienvenida!"),
+    ("Estimado/a cliente:", "Estimado cliente: | Estimada cliente:"),
+    ("amigo/a/os/as", "amigo | amiga | amigos | amigas"),
+    ("amigo/-a/os", "amigo | amiga | amigos"),
+    ("amigo/a/colega", "amigo | amiga | colega"),
+    ("amigo / -a/os", "amigo | amiga | amigos"),
+    ("amigo/a / -os", "amigo | amiga | amigos"),
+    ("mi (amigo/a)", "mi | mi amigo | mi amiga"),
+    ("-o/amigo/a", "-o | amigo | amiga"),
+  )
+
+  expect forms(entry) == expected
+}
+
+test "a bare ending that no declaration fits is reported at its slash" {
+  (entry, at, ending) = each(
+    ("aleman/a", 6, "a"),
+    ("aleman/-a", 6, "a"),
+    ("ir de/a Madrid", 5, "a"),
+    ("amigo/a/¨er", 7, "¨er"),
+    ("casa/as", 4, "as"),
+    ("MP3/in", 3, "in"),
+    ("-o/a/os", 4, "os"),
+  )
+
+  expect forms(entry) fails ParseError(error)
+    and error == ParseError { at, problem: :unattached_ending(ending) }
+    and "{error}" == "the ending -{ending} has no clear place to attach (at byte {at})"
+}
+
+test "what's undeclared, in parentheses, or after a spaced slash or a suffix is a whole word" {
+  (entry, expected) = each(
+    ("Lehrer/innen", "Lehrer | innen"),
+    ("actor/tress", "actor | tress"),
+    ("Lehrer / in", "Lehrer | in"),
+    ("Lehrer/ in", "Lehrer | in"),
+    ("Lehrer /in", "Lehrer | in"),
+    ("Lehrer/(in)", "Lehrer | in"),
+    ("-o/a", "-o | a"),
+    (`"-o/a"`, `"-o" | "a"`),
+    ("amigo/a / os", "amigo | amiga | os"),
+    ("out/in-law", "out | in-law"),
+  )
+
+  expect forms(entry) == expected
+}
+
+test "a real word that's spelled like an ending is taken for one, unless the switch is off" {
+  expect forms("give up/in") == "give up | give upin"
+  expect forms("give up / give in") == "give up | give in"
+
+  var switched_off = switched_on()
+  switched_off.use_bare_endings(false)
+  notation = each(with_endings(), switched_off)
+  expect forms("give up/in", notation) == "give up | give in"
+  expect forms("amigo/a", notation) == "amigo | a"
+}
+
+test "a bare ending may be an exception or an abbreviation, but not just a piece of one" {
+  var notation = switched_on()
+  for exception in ["in", "in.", "a/c", "km/in"] { notation.add_exception(exception) }
+  notation.add_abbreviation("a", ["year"])
+  notation.add_abbreviation("f", ["in"])
+  (entry, expected) = each(
+    ("Arzt/in", "Arzt | Ärztin"),
+    ("amigo/a", "amigo | amiga"),
+    ("cm/in.", "cm | in."),
+    ("radio/a/c", "radio | a/c"),
+    ("km/in", "km/in"),
+    ("Lehrer/f", "Lehrer | in"),
+  )
+
+  expect forms(entry, notation) == expected
+  expect forms("aleman/a", notation) fails ParseError { at: 6, problem: :unattached_ending("a") }
+}
+
+test "the hyphen after an umlaut is never a bare ending's own" {
+  var notation = switched_on(Notation.new())
+  notation.add_ending("¨-er", "aus", "äuser")
+  if each(false, true) { notation.add_exception("-er") }
+  expect forms(each("Haus/¨-er", "Haus / ¨-er"), notation) fails ParseError {
+    problem: :unattached_ending("¨er"),
+    ..,
+  }
+}
+
+test "a word with a bare ending agrees with a set" {
+  var notation = switched_on()
+  notation.add_agreement(["el", "la"])
+  expect forms("el/la amigo/a simpático/-a", notation) == "el amigo simpático | la amiga simpática"
+  expect forms("el/la amigo/a/colega", notation) fails ParseError {
+    at: 11,
+    problem: :unequal_choices(3, 2),
+  }
+}
