@@ -159,6 +159,9 @@ fn spell_out(choices: [Choice], notation: Notation) -> List<Stem> fails ParseErr
 
   claim if succeeds { not begin_unclear(choices, notation) }
 
+  // A set's words stay whole, or it would be no set, and o/a amigo/a would mix its choices.
+  allows_bare = notation.uses_bare_endings and not are_a_set(choices, notation)
+
   var stems = List<Stem>(), index = 0
   while index < choices.size {
     invariant 0 <= index <= choices.size
@@ -169,7 +172,8 @@ fn spell_out(choices: [Choice], notation: Notation) -> List<Stem> fails ParseErr
     others = choices[index + 1..]
     takes_endings = endings.takes_endings(word.items)
     count = if takes_endings {
-      others.find_where(other => not can_attach(other.items, notation)) else others.size
+      others.find_where(other => not can_attach(other.items, allows_bare, notation))
+        else others.size
     } else {
       0
     }
@@ -192,10 +196,10 @@ fn spell_out(choices: [Choice], notation: Notation) -> List<Stem> fails ParseErr
   stems
 }
 
-fn can_attach(word: [Item], notation: Notation) -> Bool {
+fn can_attach(word: [Item], allows_bare: Bool, notation: Notation) -> Bool {
   endings.is_ending(word)
     or endings.is_declared(word, notation)
-    or (notation.uses_bare_endings and endings.is_bare(word, notation))
+    or (allows_bare and endings.is_bare(word, notation))
 }
 
 fn with_endings(word: Choice, others: [Choice], notation: Notation) -> Stem fails ParseError {

@@ -146,3 +146,22 @@ test "a word with a bare ending agrees with a set" {
     problem: :unequal_choices(3, 2),
   }
 }
+
+test "a set's words stay whole and still agree, even if they're spelled like endings" {
+  var notation = switched_on()
+  notation.add_ending("es", "", "es")
+  notation.add_ending("as", "gos", "gas")
+  notation.add_agreement(["o", "a"])
+  notation.add_agreement(["os", "as"])
+  notation.add_agreement(["er", "sie", "es"])
+  (entry, expected) = each(
+    ("o/a amigo/a", "o amigo | a amiga"),
+    ("¿O/A amigo/-a?", "¿O amigo? | ¿A amiga?"),
+    ("os/as amigos/-as", "os amigos | as amigas"),
+    ("er/sie/es", "er | sie | es"),
+    ("sie/es", "sie | siees"),
+    ("o/a/os", "o | a | os"),
+  )
+
+  expect forms(entry, notation) == expected
+}
