@@ -165,3 +165,48 @@ test "a set's words stay whole and still agree, even if they're spelled like end
 
   expect forms(entry, notation) == expected
 }
+
+// Puts in each hyphen that the switch lets an entry leave out. These entries have no suffixes.
+fn with_hyphens(entry: Str) -> Text {
+  var out = ""
+  for at in 0..entry.size {
+    out.add(entry[at..at + 1])
+    if entry[at] != '/' or entry.get(at - 1) == ' ' { continue }
+    rest = entry[at + 1..]
+    written = rest[..rest.find_in(word_ends) else rest.size].lower_ascii()
+    if endings.any(((ending, _, _)) => ending == written) { out.add("-") }
+  }
+
+  out
+}
+
+const word_ends = ascii_set(" /()!")
+
+// Hyphens move the offsets, so an error's is given without them.
+fn outcome(entry: Str, notation: Notation) -> Text {
+  parsed = parse(entry, notation) catch error {
+    return "{error.problem} at {entry[..error.at].replace("-", "").size}"
+  }
+
+  "{parsed.parts}"
+}
+
+test "every short entry is read as it would be with its hyphens put in and the switch off" {
+  set_time_limit(120s)
+  var off = with_endings()
+  off.add_agreement(["el", "la"])
+  on = switched_on(off)
+  pieces: List<Text> = ["bo", "s", "/a", "/IN", "/-a", "/", " ", "(", ")", "!", "el/la "]
+  var entries: List<Text> = ["bo", "(bO"], attached = 0
+  for _ in 0..5 {
+    entries = entries.flat_map(entry => pieces.map(piece => entry + piece))
+    for text in entries {
+      hyphenated = with_hyphens(text)
+      expected = outcome(hyphenated, off)
+      expect (text, outcome(text, on)) == (text, expected)
+      if hyphenated != text and expected.starts_with("[") { attached += 1 }
+    }
+  }
+
+  expect attached > 5000
+}

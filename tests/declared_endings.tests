@@ -218,15 +218,17 @@ test "every short word agrees with a slow model, whatever is declared in whateve
     ("ba", "uv"),
     ("bab", "vw"),
   ]
+  slash = each("/-", "/")
   var rng = random.new(5)
   for round in 0..60 {
     rng.shuffle(edit rules)
     chosen = rules[..1 + round % rules.size]
-    notation = glossary(chosen.map(((last, new)) => ("ab", last, new)))
+    var notation = glossary(chosen.map(((last, new)) => ("ab", last, new)))
+    notation.use_bare_endings(slash == "/")
     for word in [1, 2, 3, 4].flat_map(size => words_of(size)) {
       for written in ["ab", "Ab", "AB"] {
         whole = word.join("")
-        text = "{whole}/-{written}(z)"
+        text = "{whole}{slash}{written}(z)"
         if model_word(word, written, chosen) is some(made) {
           expect (text, forms(text, notation)) == (text, forms("{whole}/{made}(z)"))
         } else {

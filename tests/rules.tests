@@ -315,11 +315,17 @@ fn with_declarations() -> Notation {
   notation
 }
 
+const bare_shorthand = "o/a|/a|/A|/s|/¨a|/가|/a("
+
 test "the rules hold with endings and sets declared" (comparison: Comparison, seed: u32) {
-  var rng = random.new(Int(seed))
-  notation = with_declarations()
+  var rng = random.new(Int(seed)), notation = with_declarations()
   declared = declared_shorthand.split('|').map(piece => "{piece}")
-  from = pieces + declared + declared
+  var from = pieces + declared + declared
+  if each(false, true) {
+    notation.use_bare_endings(true)
+    from.append(bare_shorthand.split('|').map(piece => "{piece}"))
+  }
+
   for _ in 0..50 {
     text = jumble(edit rng, from)
     entry = parse(text, notation) catch error {
