@@ -6,7 +6,8 @@ import ./declared { Declarations, fits_at }
 import ./errors { ParseError }
 import ./letters
 import ./notation {
-  Notation, all_in_an_ending, declarations_for, declared_for, has_endings, is_in_an_ending,
+  Notation, all_in_an_ending, begin_a_set, declarations_for, declared_for, has_endings,
+  is_in_an_ending,
 }
 import ./scanner { Item, Stem, any_has_whole, first_word, holds_all, written_chars }
 
@@ -35,12 +36,18 @@ pub fn is_declared(word: [Item], notation: Notation) -> Bool {
 // Whether a word is a declared ending that has no hyphen, as in amigo/a. The hyphen of ¨-er counts
 // even if it's an exception's.
 pub fn is_bare(word: [Item], notation: Notation) -> Bool {
+  claim if are_letters(word) {
+    result == (declared_for(notation, letters_of(word)) is not none)
+  }
+
   declarations_of(word, notation) is not none and with_umlaut(word) is none
 }
 
 // Returns an ending's items, whether or not it was written with a hyphen.
 pub fn items_of(word: [Item]) -> List<Item> {
   claim holds_all(result, word)
+  claim if is_plain_ending(word) { result == word[1..] }
+  claim if are_letters(word) { result == word }
 
   if has_hyphen(word) { return without_hyphen(word) }
 
@@ -339,9 +346,22 @@ pub spec fn keeps_whole(stem: Stem, items: [Item], notation: Notation) -> Bool {
 // clear place on the word.
 pub spec fn is_unclear(items: [Item], notation: Notation) -> Bool {
   slash = items.find_where(item => item is :slash(_)) else return false
-  are_letters(items[..slash])
-    and is_plain_ending(items[slash + 1..])
-    and not has_clear_place(items[..slash], items[slash + 2..], notation)
+  is_unclear_pair(items[..slash], items[slash + 1..], notation)
+}
+
+pub spec fn is_unclear_pair(word: [Item], ending: [Item], notation: Notation) -> Bool {
+  are_letters(word)
+    and ((is_plain_ending(ending) and not has_clear_place(word, ending[1..], notation))
+      or (is_plain_bare_ending(word, ending, notation)
+        and not has_clear_place(word, ending, notation)))
+}
+
+// This leaves out two words that a set starts with, since a set's words stay whole.
+spec fn is_plain_bare_ending(word: [Item], ending: [Item], notation: Notation) -> Bool {
+  notation.uses_bare_endings
+    and are_letters(ending)
+    and declared_for(notation, letters_of(ending)) is not none
+    and not begin_a_set(notation, letters_of(word), letters_of(ending))
 }
 
 // Every ending starts in one of these ways, and no word of plain letters does.

@@ -126,7 +126,11 @@ pub fn Notation.use_shared_letters(edit self, is_on: Bool) { @uses_shared_letter
 
 // Says whether a declared ending may go without its hyphen after a tight slash, as in amigo/a. At
 // first it may not, since a real word can be spelled like an ending, as in give up/in.
-pub fn Notation.use_bare_endings(edit self, is_on: Bool) { @uses_bare_endings = is_on }
+pub fn Notation.use_bare_endings(edit self, is_on: Bool) {
+  claim identical(self, Notation { ..old self, uses_bare_endings: is_on })
+
+  @uses_bare_endings = is_on
+}
 
 // Declares an ordered set of words, such as el and la. In a phrase that has el/la, the sets and the
 // words with an ending all choose together, so el/la amigo/-a is only el amigo and la amiga.
@@ -161,6 +165,8 @@ pub fn has_sets(notation: Notation) -> Bool { not notation.sets.is_empty() }
 
 // Whether some words are a declared set, in either case.
 pub fn is_set(notation: Notation, words: [List<Char>]) -> Bool {
+  claim if result and words.size > 1 { begin_a_set(notation, words[0], words[1]) }
+
   notation.sets.has(words.map(word => word.map(unicode.fold_char)))
 }
 
@@ -301,6 +307,15 @@ pub spec fn is_in_an_ending(notation: Notation, chars: [Char]) -> Bool {
 
 pub spec fn declared_for(notation: Notation, ending: [Char]) -> Declarations? {
   notation.endings.get(ending.map(unicode.fold_char))
+}
+
+// Whether two words are the first two of a declared set, in either case.
+pub spec fn begin_a_set(notation: Notation, first: [Char], second: [Char]) -> Bool {
+  any set in notation.sets {
+    set.size > 1
+      and set[0] == first.map(unicode.fold_char)
+      and set[1] == second.map(unicode.fold_char)
+  }
 }
 
 pub proof fn all_in_an_ending(notation: Notation, ending: [Char], run: [Char], piece: [Char]) {

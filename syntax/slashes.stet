@@ -3,7 +3,7 @@
 
 part proofs/slashes
 
-import ./endings { Ending, are_letters, has_clear_place, is_plain_ending, is_unclear, keeps_whole }
+import ./endings { Ending, are_letters, is_plain_ending, is_unclear, is_unclear_pair, keeps_whole }
 import ./errors { ParseError }
 import ./hyphens
 import ./letters
@@ -114,7 +114,8 @@ fn read_word(items: [Item], notation: Notation) -> List<Item> fails ParseError {
   closing = shared_closing(choices[last].items, words[..last], items[..opening])
   prove share_out(choices, items)
   prove if starts_unclear(items, notation) {
-    are_letters(choices[0].items) and is_plain_ending(choices[1].items)
+    are_letters(choices[0].items)
+      and (is_plain_ending(choices[1].items) or are_letters(choices[1].items))
   }
 
   prove if starts_unclear(items, notation) {
@@ -146,6 +147,8 @@ fn read_word(items: [Item], notation: Notation) -> List<Item> fails ParseError {
 }
 
 fn are_a_set(choices: [Choice], notation: Notation) -> Bool {
+  claim if result and begin_unclear(choices, notation) { is_plain_ending(choices[1].items) }
+
   has_sets(notation)  // This is for speed.
     and not choices.any(choice => choice.items.any(item => item is :group(_)))
     and is_set(notation, choices.map(choice => written_chars(choice.items)))

@@ -62,10 +62,6 @@ spec fn next_slash(items: [Item], from: Int) -> Int {
   from + (items[from..].find_where(item => item is :slash(_)) else { items.size - from })
 }
 
-spec fn is_unclear_pair(word: [Item], ending: [Item], notation: Notation) -> Bool {
-  are_letters(word) and is_plain_ending(ending) and not has_clear_place(word, ending[1..], notation)
-}
-
 spec fn begin_unclear(choices: [Choice], notation: Notation) -> Bool {
   choices.size > 1 and is_unclear_pair(choices[0].items, choices[1].items, notation)
 }
