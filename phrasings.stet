@@ -39,8 +39,8 @@ pub type Entry { pub readonly parts: List<Part>, graph: Graph }
 pub fn parse(text: Str, notation: Notation = Notation.new(), max_nesting: Size = 100) -> Entry
     fails ParseError {
   // Exceptions and fractions are never split.
-  claim if succeeds and not parser.nests_agreement(text, notation, max_nesting) {
-    parser.splits_nothing_protected(result.parts, text, notation)
+  claim if succeeds {
+    parser.splits_nothing_protected(result.parts, text, notation, max_nesting)
   }
 
   // An ending with no clear place is reported.

@@ -13,9 +13,9 @@ data Member { slash_at: Size, choices: Size, is_set: Bool } where choices > 0
 
 // Converts a whole entry's items. Only the slashes outside all parentheses cut it into phrases.
 pub fn to_parts(items: [Item]) -> List<Part> fails ParseError {
-  claim if succeeds and are_flat(items) {
+  claim if succeeds {
     every piece: List<Char> {
-      if any_has_whole(items, piece) { has_whole(result, piece) }
+      if has_outside_nests(items, piece) { has_whole(result, piece) }
     }
   }
 
@@ -24,9 +24,9 @@ pub fn to_parts(items: [Item]) -> List<Part> fails ParseError {
 }
 
 fn phrase_to_parts(items: [Item]) -> List<Part> fails ParseError {
-  claim if succeeds and are_flat(items) {
+  claim if succeeds {
     every piece: List<Char> {
-      if any_has_whole(items, piece) { has_whole(result, piece) }
+      if has_outside_nests(items, piece) { has_whole(result, piece) }
     }
   }
 
@@ -39,7 +39,7 @@ fn phrase_to_parts(items: [Item]) -> List<Part> fails ParseError {
   }
 
   prove every piece: List<Char> {
-    if any_has_whole(items, piece) and are_flat(items) {
+    if has_outside_nests(items, piece) {
       any index in 0..set.choices { any_keeps(items, piece, index) }
     }
   } by {

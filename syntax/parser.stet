@@ -16,8 +16,8 @@ import ./tree { Part, has_whole }
 data Opening { at: Size, before: List<Item> }
 
 pub fn parse(text: Str, notation: Notation, max_nesting: Size) -> List<Part> fails ParseError {
-  claim if succeeds and not nests_agreement(text, notation, max_nesting) {
-    splits_nothing_protected(result, text, notation)
+  claim if succeeds {
+    splits_nothing_protected(result, text, notation, max_nesting)
   }
 
   claim if has_unclear_ending(text, notation) { fails }
@@ -103,8 +103,13 @@ fn read(tokens: [Token], notation: Notation, max_nesting: Size) -> List<Item> fa
 fn is_visible(token: Token) -> Bool { token is :item(item) and not item.is_separator() }
 
 // Whether each exception or fraction in the text is whole in one required part, unless it's within
-// an abbreviation or a declared ending.
-pub spec fn splits_nothing_protected(parts: [Part], text: Str, notation: Notation) -> Bool {
+// an abbreviation, a declared ending or nested words that agree.
+pub spec fn splits_nothing_protected(
+  parts: [Part],
+  text: Str,
+  notation: Notation,
+  max_nesting: Size,
+) -> Bool {
   chars = normalized(text)
   every start in 0..chars.size {
     every end in 0..=chars.size {
@@ -112,16 +117,20 @@ pub spec fn splits_nothing_protected(parts: [Part], text: Str, notation: Notatio
         has_whole(parts, chars[start..end])
           or is_abbreviated(notation, chars, start, end)
           or is_in_an_ending(notation, chars[start..end])
+          or is_only_in_nests(chars[start..end], text, notation, max_nesting)
       }
     }
   }
 }
 
-// Whether sets are declared, and a set or a word with an ending is inside another.
-pub spec fn nests_agreement(text: Str, notation: Notation, max_nesting: Size) -> Bool {
+// Whether sets are declared, and a piece is whole in the text's items, but only within a set or a
+// word with an ending that has another inside it.
+spec fn is_only_in_nests(piece: [Char], text: Str, notation: Notation, max_nesting: Size) -> Bool {
   if scanner.scan(text, notation) returns tokens
       and read(tokens, notation, max_nesting) returns items {
-    return has_sets(notation) and not agreement.are_flat(items)
+    return has_sets(notation)
+      and any_has_whole(items, piece)
+      and not agreement.has_outside_nests(items, piece)
   }
 
   false

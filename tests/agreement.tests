@@ -91,6 +91,18 @@ test "a word inside one choice of another agrees too, so its other choices are i
   expect forms("el/la amigo/-a( km/h/-s)") == "el amigo | la amiga | la amiga km/hs"
 }
 
+test "exceptions and fractions outside such nested words are in the forms" {
+  (entry, expected) = each(
+    ("1/2 el/la amigo/-a( un/une)", "1/2 el amigo | 1/2 la amiga | 1/2 la amiga une"),
+    ("amigo/-a( un/une) km/h/-s", "amigo km/h | amiga km/hs | amiga une km/hs"),
+    ("(km/h amigo/-a( un/une))", "km/h amigo | km/h amiga | km/h amiga une"),
+    ("amigo/-a( un/une) / 1/2", "amigo | amiga | amiga une | 1/2"),
+    ("km/h el/la amigo/-a( km/h/-s)", "km/h el amigo | km/h la amiga | km/h la amiga km/hs"),
+  )
+
+  expect forms(entry) == expected
+}
+
 test "the leftmost word with another number of choices than the first set is reported" {
   var notation = glossary()
   notation.add_agreement(["der", "die", "das"])

@@ -2,22 +2,32 @@
 
 part of agreement
 
-// Whether no set or word with an ending is inside the parentheses of another. If one is, some of
-// its choices may be in no form, like the un of el/la amigo/-a(un/une).
-pub spec fn are_flat(items: [Item]) -> Bool {
-  every item in items { is_flat(item) }
+// Whether the items have a piece whole outside every nest. A nest is a set or a word with an ending
+// that has another in its parentheses. Some of its choices may be in no form, like the un of
+// el/la amigo/-a(un/une).
+pub spec fn has_outside_nests(items: [Item], piece: [Char]) -> Bool {
+  claim if result { any_has_whole(items, piece) }
+
+  any item in items { is_outside_nests(item, piece) }
 }
 
-spec fn is_flat(item: Item) -> Bool {
+spec fn is_outside_nests(item: Item, piece: [Char]) -> Bool {
+  claim if result { item.has_whole(piece) }
+
   match item {
-    :group(group) => are_flat(group.items)
-    :phrases(phrases) => every phrase in phrases { are_flat(phrase) }
-    :word(word) if word.role != :free => every stem in word.stems { is_free_stem(stem) }
-    :word(word) => every stem in word.stems {
-      are_flat(stem.head) and every tail in stem.tails { are_flat(tail) }
-    }
-    else => true
+    :group(group) => has_outside_nests(group.items, piece)
+    :phrases(phrases) => any phrase in phrases { has_outside_nests(phrase, piece) }
+    :word(word) if word.role != :free => item.has_whole(piece)
+      and every stem in word.stems { is_free_stem(stem) }
+    :word(word) => any stem in word.stems { stem_has_outside_nests(stem, piece) }
+    else => item.has_whole(piece)
   }
+}
+
+spec fn stem_has_outside_nests(stem: Stem, piece: [Char]) -> Bool {
+  claim if result { stem.has_whole(piece) }
+
+  has_outside_nests(stem.head, piece) or any tail in stem.tails { has_outside_nests(tail, piece) }
 }
 
 // Whether each set and each word with an ending, at any depth, has `size` choices.
@@ -46,16 +56,16 @@ spec fn all_have(members: [Member], size: Int) -> Bool {
 }
 
 proof fn some_choice_keeps(items: [Item], piece: [Char], size: Size) {
-  require any_has_whole(items, piece), are_flat(items), size > 0
+  require has_outside_nests(items, piece), size > 0
   require all_match(items, size)
 
   claim any index in 0..size { any_keeps(items, piece, index) }
 
-  item = items.first_where(each => each.has_whole(piece)) else return
+  item = items.first_where(each => is_outside_nests(each, piece)) else return
   match item {
     :group(group) => some_choice_keeps(group.items, piece, size)
     :phrases(phrases) => {
-      if phrases.first_where(each => any_has_whole(each, piece)) is some(phrase) {
+      if phrases.first_where(each => has_outside_nests(each, piece)) is some(phrase) {
         some_choice_keeps(phrase, piece, size)
       }
     }
@@ -64,8 +74,8 @@ proof fn some_choice_keeps(items: [Item], piece: [Char], size: Size) {
       one_choice_is_enough(item, piece, index, size)
     }
     :word(word) => {
-      stem = word.stems.first_where(each => each.has_whole(piece)) else return
-      if stem.tails.first_where(each => any_has_whole(each, piece)) is some(tail) {
+      stem = word.stems.first_where(each => stem_has_outside_nests(each, piece)) else return
+      if stem.tails.first_where(each => has_outside_nests(each, piece)) is some(tail) {
         some_choice_keeps(tail, piece, size)
       } else {
         some_choice_keeps(stem.head, piece, size)
