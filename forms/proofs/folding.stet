@@ -51,6 +51,8 @@ pub proof fn keys_stay_equal(strict: Folding, loose: Folding, a: [u8], b: [u8]) 
   exact_key_is_pieces(a)
   exact_key_is_pieces(b)
   pieces_key_follows(strict, loose, marks.in_order(all_pieces(chars_of(a))))
+
+  // The same goes for b, so both loose keys follow from the one strict key.
   pieces_key_follows(strict, loose, marks.in_order(all_pieces(chars_of(b))))
 }
 
