@@ -76,4 +76,10 @@ test "the README's declarations do what it says" {
     problem: :unequal_choices(3, 2),
     ..,
   }
+
+  notation.use_bare_endings(true)
+  expect parse("amigo/a", notation).forms() == ["amigo", "amiga"]
+  expect parse("Lehrer/in(nen)", notation).forms() == ["Lehrer", "Lehrerin", "Lehrerinnen"]
+  expect parse("give up/in", notation).forms() == ["give up", "give upin"]
+  expect parse("give up / give in", notation).forms() == ["give up", "give in"]
 }
