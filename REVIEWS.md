@@ -1,7 +1,7 @@
 # Reviews
 
 ## 2027-01-09, at 66020d1
-I tried the package through a caller that isn't committed: about 400 entries written by hand, in ten scripts, and the gaps that README.md and NOTES.md name. These found nothing more than is listed below:
+I tried the package through a caller that isn't committed: about 400 entries written by hand, in several scripts, and the gaps that README.md and NOTES.md name. These found nothing more than is listed below:
 
 - 1.5 million jumbles of odd Unicode, with random declarations. None panicked, refused its own form or was miscounted.
 - 400,000 random entries with the switch off, against the commit before the ticket, and 376,000 with it on, against the same entries with their hyphens put in.
