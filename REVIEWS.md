@@ -46,3 +46,63 @@ Each of these follows README.md or NOTES.md, but teaches a wrong form with no wa
 - **Should a bare ending give way to an exception or an abbreviation that has the sentence's dot?** With `in: → in` and the exception `in.`, `Sie ist Journalist/in.` gives "Sie ist in.". A test wants that for `cm/in.`.
 - **Should a set be found in more of the ways that glossaries write it?** Each of these mixes words that agree. With the set ein, eine and bare e and in, `ein/e Lehrer/in` gives "ein Lehrerin". With the set el, la, both `el/la(s) amigo/-a` and `el/la amigo/amiga` give "el amiga", and `—El/La amigo/-a` gives "—El amiga". With the set Herr, Fr., `Herr/Fr. Lehrer/-in` gives "Herr. Lehrerin".
 - **README.md's limits are all as it says:** "hes", "give upin", "USA.", "'yes" and "pre-". The first needs no switch or declaration, and also hits ordinary French, where `bon/-ne` gives "bone" and `gros/-se` gives "grose". Should shared letters be on at first?
+
+## 2027-01-09, at 2e951a7
+A second look at the same code, where the review above didn't go. Its bugs are still open, and the numbers here follow on from them. Through a caller that isn't committed, I tried:
+
+- About 500 entries written by hand, mostly with stress marks, scripts that aren't Latin, marks inside words, dashes and decimals beside parentheses, and declarations that overlap.
+- 60,000 random entries, of which 27,698 parse, each compared with itself after one change: NFD and odd spaces, capitals, parentheses around it, another phrase after it, exceptions for its plain words, declarations in reverse, an unused set, or an abbreviation written out. No form changed that shouldn't have, and sets only took forms away.
+- A 9 MB answer, a letter with 400,000 accents, 100,000 declared endings, a set of 2,000 words, 5,000 wordings, endings nested 99 deep, and listing 2^20 forms. None panicked or took over 3 s.
+- Adding the package to a new project. README.md's first example prints what it says, and the demo runs.
+
+### Bugs, worst first
+7. **An abbreviation is expanded inside a longer word.**
+   - Input: `(동) 운동하다`, with the abbreviation 동 for 동사 ("verb").
+   - Right: "운동하다" and "동사 운동하다". NOTES.md says that an abbreviation is expanded only "where it's a whole word in every form", and that a word is what's between spaces, which Korean has. Neither it nor README.md leaves out any script.
+   - Got: "운동사하다" and "동사 운동사하다", with no warning. "운동하다" is refused under every option.
+   - Likewise `名前`, with 名 for 名詞, gives "名詞前", and `นอน`, with น for นาม, gives "นามอนาม".
+   - In Latin letters, it happens beside a mark that's part of the word. The Catalan `col·legi`, with col for "columna", gives "columna·legi". `Q&A`, with A for "Akkusativ", gives "Q&Akkusativ". A soft hyphen (U+00AD) or Persian's U+200C does the same.
+8. **An ending with no clear place is guessed at if it has punctuation of its own.** Nothing need be declared.
+   - Input: `Is it a horse? / -s?`.
+   - Right: a report, as `Is it a horse / -s?` gets. NOTES.md says that a written ending stops at its first punctuation, and that an undeclared one can't only shorten its word. This breaks rule 5.
+   - Got: "Is it a horse?" and "Is it a hors?".
+   - Likewise `horse/-s!/pony!` lists "hors!". `blanco/-as.../negro` lists "blas...", though `blanco/-as` and `blanco/-as...` are both reported.
+9. **Stress marks change where an undeclared ending attaches.** Russian glossaries write them (U+0301) on most words.
+   - Input: `ко́локол/-олокола́`.
+   - Right: "ко́локол" and "колокола́". README.md says that an ending's letters are matched "ignoring case and accents", and `колокол/-олокола` gives "колокола".
+   - Got: "ко́локолокола́", with no warning.
+   - Likewise `па́спорт/-а́ми` gives "па́ми" and `по́езд/-о́в` gives "по́в", though both are reported without their marks. And `хоро́ший/-ошая` is refused, though `хороший/-ошая` gives "хорошая".
+10. **Leaving out an optional zero drops the space before a number.**
+    - Input: `about (0).5 mm`.
+    - Right: "about .5 mm" and "about 0.5 mm". The space is outside the parentheses, and a decimal point isn't a stop that ends the word before it.
+    - Got: "about.5 mm", and the right answer is refused under every option.
+    - Likewise `x = (0).5` gives "x =.5", and `etwa (0),5 Liter` gives "etwa,5 Liter".
+11. **Leaving out an optional word leaves a stray space after an opening mark that follows a dash or other punctuation.**
+    - Input: `—¿(Tú) vienes?`, which is how Spanish writes dialogue.
+    - Right: "—¿vienes?" and "—¿Tú vienes?", by rule 6. `¿(Tú) vienes?` gives "¿vienes?".
+    - Got: "—¿ vienes?", and the right answer is refused under every option.
+    - Likewise `Pero...¿(tú) vienes?` gives "Pero...¿ vienes?", and `He said—"(please) go"` gives `He said—" go"`.
+12. **An exception is found inside a longer word, among its optional letters.**
+    - Input: `wegen de(m/s) Regen(s)`, with the exception m/s.
+    - Right: forms with "dem" and with "des", as there are without the exception, or for `de(s/m)`. NOTES.md says that an exception isn't found inside a longer word, and every form that has these letters has them after "de".
+    - Got: "wegen dem/s Regen" and "wegen dem/s Regens" in their place. "wegen des Regens" is refused.
+    - Likewise `ragazz(e/o)`, with the exception e/o, gives "ragazze/o".
+13. **An abbreviation isn't expanded at the end of a sentence if another is declared in the other case, with a dot.**
+    - Input: `Il mesure 2 m.`, with m for "mètres" and M. for "Monsieur".
+    - Right: "Il mesure 2 mètres.", as without M., since an abbreviation applies only in its declared case and m is a whole word here.
+    - Got: "Il mesure 2 m.", with neither expanded. `Il mesure 2 m!` is expanded.
+14. **An abbreviation with a dot takes one from an ellipsis.**
+    - Input: `tell sb... to go`, with sb. for "somebody".
+    - Right: "tell somebody... to go", since nobody writes two dots.
+    - Got: "tell somebody.. to go". Likewise `apples, etc...` gives "apples, et cetera..".
+
+### For the owner to decide
+Each of these follows README.md or NOTES.md, but teaches a wrong form with no warning, and isn't among README.md's limits.
+
+- **Should a comma go with the part that's left out?** `Thank you, (sir).` gives "Thank you,." and refuses "Thank you.". `Yes, (of course), sir` gives "Yes,, sir", and `(Well), yes` gives ", yes".
+- **Should an 's or a dash close up over a part that's left out?** `John (Smith)'s book` gives "John 's book", and `he said (it)—no` gives "he said —no". Rule 6 forbids a stray space, but NOTES.md counts neither as punctuation.
+- **How far should a tight slash reach in Chinese and Japanese,** which have no spaces? `我喜欢猫/狗。` gives "狗。" for its second form, and `他/她是学生。` gives "他。" for its first.
+- **Should French spacing, or quotes around a phrase, stop a tight slash from cutting in?** `Oui !/Non !` gives "Oui ! !" and "Oui Non !". `« oui »/« non »` gives "« oui » non »", and `"thank you"/"thanks"` gives `"thank "thanks"`.
+- **Should an ending after an opening mark be attached or reported?** `¡Bienvenido!/¡-da!` lists "¡-da!", and `"actor"/"-tress"` lists `"-tress"`. And `"actor"/-tress` gives `"actress`, with its quote left open.
+- **Is `-(e)r` a suffix?** It isn't now, since no letter follows its hyphen. So `-(e)r ending / -ir ending` lists "-er endir ending", the form that an earlier ticket (b6eb3f8) called a fault for `-er`.
+- **Should a closing quote that nothing opened be shared?** An inch mark is taken for one, so `a 12-inch/12" record` gives `a 12-inch" record`, and `5'/60"` gives `5'"`.
