@@ -131,3 +131,34 @@ test "an abbreviation has to stand for something" {
 
   expect parse("x", notation).forms() == ["x"]
 }
+
+test "an abbreviation in a script such as Korean isn't expanded where a letter touches it" {
+  var notation = Notation.new()
+  notation.add_abbreviation("동", ["동사"])
+  notation.add_abbreviation("名", ["名詞"])
+  notation.add_abbreviation("น", ["นาม"])
+  notation.add_abbreviation("スーパー", ["スーパーマーケット"])
+  (entry, expected) = each(
+    ("(동) 운동하다", "운동하다 | 동사 운동하다"),
+    ("(名) 名前", "名前 | 名詞 名前"),
+    ("名の", "名の"),
+    ("น นอน", "นาม นอน"),
+    ("名(前)", "名 | 名前"),
+    ("名・形", "名詞・形"),
+    ("スーパー/スーパーマン", "スーパーマーケット | スーパーマン"),
+  )
+
+  expect parse(entry, notation).forms().join(" | ") == expected
+  expect parse("(동) 운동하다", notation).accepts("운동하다")
+}
+
+test "a middle dot or the like between two letters makes them one word" {
+  var notation = glossary()
+  notation.add_abbreviation("col", ["columna"])
+  notation.add_abbreviation("A", ["Akkusativ"])
+  notation.add_exception("円/個")
+  entry = each("col·legi", "Q&A", "col\u{ad}umn", "col\u{200c}s", "円/個です")
+  expect parse(entry, notation).forms() == [entry]
+  expect parse("Q & A", notation).forms() == ["Q & Akkusativ"]
+  expect parse("给sb打电话", notation).forms() == ["给somebody打电话", "给someone打电话"]
+}
