@@ -1,4 +1,5 @@
 import phrasings { BadAbbreviation, Notation, parse }
+import unicode
 
 fn glossary() -> Notation {
   var notation = Notation.new()
@@ -161,4 +162,67 @@ test "a middle dot or the like between two letters makes them one word" {
   expect parse(entry, notation).forms() == [entry]
   expect parse("Q & A", notation).forms() == ["Q & Akkusativ"]
   expect parse("给sb打电话", notation).forms() == ["给somebody打电话", "给someone打电话"]
+}
+
+// Whether each `short` in a form is a word of its own. The form's letters are a, s, 前 and `short`.
+fn stands_alone(short: Char, is_latin: Bool, form: Str) -> Bool {
+  chars = form.char_list()
+  letters = ['a', 's', '前', short]
+  for at, char in chars {
+    if char != short { continue }
+    for side in [chars[..at].reversed(), copy chars[at + 1..]] {
+      if side is ['&', beyond, ..] and letters.has(beyond) { return false }
+      if side is [next, ..] and letters.has(next) and not (is_latin and next == '前') {
+        return false
+      }
+    }
+  }
+
+  true
+}
+
+test "in any mix of scripts, an abbreviation is expanded just when it's a word in each form" {
+  set_time_limit(120s)
+  (short, is_latin) = each(('x', true), ('名', false))
+  var notation = Notation.new()
+  notation.add_abbreviation("{short}", ["W"])
+  pieces: List<Text> = ["a", "前", "{short}", "&", " ", "/", "(", ")"]
+  var entries: List<Text> = [""]
+  for _ in 0..6 {
+    entries = entries.flat_map(entry => pieces.map(piece => entry + piece))
+    for text in entries {
+      if not text.contains("{short}") { continue }
+      as_written = parse(text).forms() catch _ { continue }
+      expanded = parse(text, notation).forms()
+      expect expanded.filter(form => not stands_alone('W', is_latin, form)).map(_ => text) == []
+      if as_written.all(form => stands_alone(short, is_latin, form)) {
+        expect (text, expanded) == (text, as_written.map(form => form.replace("{short}", "W")))
+      }
+    }
+  }
+}
+
+test "whatever letter of those scripts an abbreviation is, any letter joins it to a word" {
+  set_time_limit(120s)
+  script = each("Hangul", "Han", "Hiragana", "Katakana", "Thai", "Lao", "Khmer", "Myanmar")
+  ranges = unicode.property_ranges("scx={script}") else panic("Unicode has {script}")
+  for range in ranges.chunks(2) {
+    for code in [range[0], range[1]] {
+      letter = Char.of(u32(code)) else continue
+
+      // U+02BC is an apostrophe that Thai shares with Latin.
+      if not unicode.is_letter(letter) or letter == '\u{2bc}' { continue }
+      short = unicode.nfc("{letter}")
+      var notation = Notation.new()
+      notation.add_abbreviation(short, ["W"])
+      expect parse("前 {short} a", notation).forms() == ["前 W a"]
+      for other in ["a", "前", "น"] {
+        for between in ["", "·", "&", "\u{ad}", "\u{200c}"] {
+          for text in ["{short}{between}{other}", "{other}{between}{short}"] {
+            expect parse(text, notation).forms() == [text]
+          }
+        }
+      }
+    }
+  }
 }
