@@ -33,6 +33,7 @@
 - An exception is found in either case, and beside digits, but not inside a longer word. Its parentheses, spaces and dots are plain text too. It has to be spaced as it was declared, and a fraction has no spaces, so `1 / 2` is two alternatives.
 - No exception starts at the s of an 's or ’s that closes a word, in either case. That's one with a letter or a digit before it, and no letter, digit or hyphen after it, looking past dots and parentheses. Any other apostrophe ends a word, so `s/he's`, `'s/he'` and `l'A/R` stay whole.
 - An abbreviation is expanded only in its declared case, and where it's a whole word in every form, so not in `km(s)` or `5( )km`. The longest wins, and neither does if two only overlap. It isn't expanded if an accent or the like is on its last letter. It may take a possessive, as in `sb's`, but any other apostrophe before a letter joins it to a longer word. It's also an exception, and its wordings are plain text. It isn't one of its own forms unless the caller lists it among them.
+- Where an abbreviation starts or ends in a Korean, Chinese, Japanese, Thai, Lao, Khmer or Burmese letter, it isn't expanded if any letter touches that end. A Latin one beside those scripts is, as in `给sb打电话`. A middle dot (U+00B7, and not the ・ of `名・形`), &, soft hyphen or U+200C between two letters of any script makes them one word. None of this changes where an exception is found.
 - An undeclared ending has to share a letter with its word, and one is enough. So `Lehrer/-in` and `amigo/-a` are reported, `woman/-men` attaches, and so does `hero/-es`, at the e. With shared letters off, every undeclared ending is reported.
 - An ending only hangs after a slash. The hyphen is plain text in `actor, -tress` and `actor (-tress)`, and so is that of a hanging prefix, as in `pre-/post-war`.
 - An ending belongs to the nearest whole word before it, even if its slash is spaced, so `an actor / -tress sings` gives two whole sentences.

@@ -66,9 +66,7 @@ pub fn is_digit(c: Char) -> Bool {
 }
 
 // Whether `c` is a letter, or a mark that goes on one.
-pub fn is_letter(c: Char) -> Bool {
-  unicode.is_letter(c) or unicode.category(c) is :nonspacing_mark | :spacing_mark
-}
+pub fn is_letter(c: Char) -> Bool { unicode.is_letter(c) or is_mark(c) }
 
 // Whether `c` is in the same word as a letter beside it. That can't be told in scripts that put no
 // space between words, or before a particle as Korean doesn't.
@@ -77,6 +75,20 @@ pub fn continues_word(c: Char) -> Bool {
     and unicode.script(c) is not :han | :hiragana | :katakana | :hangul | :thai | :lao | :khmer
       | :myanmar
 }
+
+// Whether `c` is a letter of one of those scripts. Unicode gives no one script to the few, such as
+// ー, that two of them share.
+pub fn is_unspaced_letter(c: Char) -> Bool {
+  (is_letter(c) and not continues_word(c))
+    or c is '〆' | '〱'..='〵' | '〼' | 'ー' | 'ｰ' | '\u{ff9e}' | '\u{ff9f}'
+}
+
+// Whether `c` makes one word of two letters that it's between. The last two are the soft hyphen and
+// Persian's non-joiner.
+pub fn is_joiner(c: Char) -> Bool { c is '·' | '&' | '\u{ad}' | '\u{200c}' }
+
+// Whether `c` is a mark that goes on a letter.
+pub fn is_mark(c: Char) -> Bool { unicode.category(c) is :nonspacing_mark | :spacing_mark }
 
 // A hyphen, or the en dash that's often typeset for one.
 pub fn is_hyphen(c: Char) -> Bool { c is '-' | '\u{2010}' | '\u{2011}' | '–' }

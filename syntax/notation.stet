@@ -187,7 +187,7 @@ pub fn expansion_at(
 
   end = ends[start]
   if end <= start or (start > 0 and ends[start - 1] > start) or ends[end - 1] > end { return none }
-  if not edges.stands_alone(start, end) { return none }
+  if not edges.stands_alone(chars, start, end) { return none }
   wordings = try notation.abbreviations.get(chars[start..end])
 
   // The mark would land on a wording's last letter, which the edges miss in a script such as Thai.
