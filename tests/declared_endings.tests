@@ -239,3 +239,25 @@ test "every short word agrees with a slow model, whatever is declared in whateve
     }
   }
 }
+
+test "an abbreviation or an exception with a dot doesn't spoil a declared ending" {
+  var notation = glossary()
+  notation.add_abbreviation("a.", ["adjective"])
+  notation.add_exception("in.")
+  notation.use_shared_letters(each(true, false))
+  notation.use_bare_endings(each(false, true))
+  expect forms("Es mi hermano/-a.", notation) == ["Es mi hermano.", "Es mi hermana."]
+  expect parse("Es mi hermano/-a.", notation).accepts("Es mi hermana.")
+  expect forms("a. bueno/-a.", notation) == ["adjective bueno.", "adjective buena."]
+  expect forms("Sie ist Journalist/-in.", notation)
+    == ["Sie ist Journalist.", "Sie ist Journalistin."]
+
+  expect forms("2 cm/in.", notation) == ["2 cm", "2 in."]
+}
+
+test "the message names all of an ending that has an abbreviation in it, declared or not" {
+  var notation = each(glossary(), Notation.new())
+  notation.add_abbreviation("er", ["he"])
+  expect forms(each("Buch/-¨er", "Buch/(-¨er)"), notation) fails ParseError(error)
+    and "{error}" == "the ending -¨er has no clear place to attach (at byte 4)"
+}
