@@ -261,3 +261,45 @@ test "the message names all of an ending that has an abbreviation in it, declare
   expect forms(each("Buch/-¨er", "Buch/(-¨er)"), notation) fails ParseError(error)
     and "{error}" == "the ending -¨er has no clear place to attach (at byte 4)"
 }
+
+fn outcome(entry: Str, notation: Notation) -> Text {
+  forms(entry, notation).join(" | ") catch error { "{error}" }
+}
+
+test "no abbreviation or exception without a slash changes how a declared ending is read" {
+  set_time_limit(120s)
+  (word, ending) = each(
+    ("hermano", "-a"),
+    ("aleman", "-a"),
+    ("Journalist", "–IN"),
+    ("Haus", "-¨er"),
+    ("Haus", "¨-er"),
+    ("Buch", "¨-er"),
+    ("Lehrer", "(-in"),
+  )
+
+  close = if ending.starts_with("(") { ")" } else { "" }
+  for slash in ["/", " / "] {
+    for after in ["", ".", "...", "!", "(s)", "(s).", " lo x", ", x", "./x."] {
+      rest = close + after
+      text = "x {word}{slash}{ending}{rest}"
+      expected = outcome(text, glossary())
+
+      // Each stretch of the entry that starts in the ending, or straight after it.
+      chars = "{ending}{rest.cut('/').0}".char_list()
+      for start in 0..=ending.char_count() {
+        for end in start + 1..=chars.size {
+          short = Text.from_chars(chars[start..end])
+
+          // One that's found further on as well rightly counts there.
+          if rest.size > 0 and rest[1..].contains(short.trim()) { continue }
+          var with_exception = glossary(), with_abbreviation = glossary()
+          with_exception.add_exception(short)
+          with_abbreviation.add_abbreviation(short, ["W"])
+          expect (text, short, outcome(text, with_exception)) == (text, short, expected)
+          expect (text, short, outcome(text, with_abbreviation)) == (text, short, expected)
+        }
+      }
+    }
+  }
+}
