@@ -1,8 +1,7 @@
 # Notes
 
 ## Open questions about the spec
-- **Is a declared set still a set if one of its words is spelled like a bare ending,** that is, a declared one without its hyphen? Here it is, and its words stay whole. Read as a word and an ending, the `o/a` of `o/a amigo/a` would be no set, and "o amiga" would break rule 9. So with the set er, sie, es and the ending es, `er/sie/es` gives "es" and not "siees".
-- **How far does "what follows a suffix" go?** Here it's only the next word, which is whole and so takes endings, as it does with a hyphen. So with bare endings on, `-o/amigo/a` gives "amiga", and `-o/a/os` is reported, since os doesn't fit "a". The other reading would leave all of them whole.
+- **Does a declared ending win over an exception that has its hyphen?** Here it does, since it's to be read the same whatever exceptions without a slash I have. So with the ending s and the exception -s, `cat/-s` gives "cats". The other reading would keep "-s".
 
 ## Rules that must always hold
 1. An answer is accepted exactly when it's one of the listed forms, under the comparison that I chose.
@@ -37,11 +36,13 @@
 - An undeclared ending has to share a letter with its word, and one is enough. So `Lehrer/-in` and `amigo/-a` are reported, `woman/-men` attaches, and so does `hero/-es`, at the e. With shared letters off, every undeclared ending is reported.
 - An ending only hangs after a slash. The hyphen is plain text in `actor, -tress` and `actor (-tress)`, and so is that of a hanging prefix, as in `pre-/post-war`.
 - An ending belongs to the nearest whole word before it, even if its slash is spaced, so `an actor / -tress sings` gives two whole sentences.
-- Wherever an ending could stand, an undeclared one that starts with `-¨` or `¨-` is reported as having no place to attach, as in `Haus/-¨er`. So is one in parentheses, declared or not, as in `actor/(-tress)`, `Haus/(-¨er)` and `Haus/(¨-er)`. A hyphen in an exception never starts an ending, and nothing in an abbreviation's wording does.
+- Wherever an ending could stand, an undeclared one that starts with `-¨` or `¨-` is reported as having no place to attach, as in `Haus/-¨er`. So is one in parentheses, declared or not, as in `actor/(-tress)`, `Haus/(-¨er)` and `Haus/(¨-er)`. A hyphen in an exception never starts an undeclared ending, and nothing in an abbreviation's wording starts any.
 - An undeclared ending can't replace the whole word, or only shorten it. No ending can reach back over an exception's slash, an abbreviation or alternatives in parentheses. Only required letters are compared, and optional ones after the place are replaced too.
-- A written ending runs to its first parenthesis or punctuation outside an exception, and the rest follows the new letters. `-¨er` and `¨-er` are both the ending ¨er, unless the hyphen is an exception's. A declared one needn't start with a letter, as in `Lehrer/-*in`.
+- A written ending runs to its first parenthesis or punctuation outside an exception, and the rest follows the new letters. `-¨er` and `¨-er` are both the ending ¨er. A declared one needn't start with a letter, as in `Lehrer/-*in`.
+- Where a slash is followed by a hyphen and a declared ending, no exception or abbreviation without a slash starts in them or straight after them. That goes for a spaced slash, an ending in parentheses and a list of suffixes too. So `hermano/-a.` and its message are the same with the abbreviation `a.` as without. An ending without its hyphen still gives way, as in `cm/in.` with the exception `in.` declared.
 - If an ending is declared, shared letters play no part. Of its declarations that fit the word, the one with the most last letters wins, and if none fits, it's reported. One that just adds fits only a word that ends in a required letter, outside any abbreviation. A word's own punctuation is compared like a letter, so `amigo!/-a!` is reported. A digit or a mark isn't a letter to add to, so `MP3/-s` and `etc./-s` are reported.
 - With bare endings on, what follows a tight slash is an ending if its written ending is declared, and then works as it does with a hyphen. That holds inside parentheses, as in `(amigo/a)`, and if it's an exception or an abbreviation too. It's a whole word if it's undeclared, follows a spaced slash or a word that starts with a hyphen, starts with a parenthesis as in `Lehrer/(in)`, or is a word of a set that's found there.
+- A set's words stay whole when one is spelled like a bare ending, so with the set er, sie, es and the ending es, `er/sie/es` gives "es". After a suffix, only the next word stays whole, so `-o/amigo/a` gives "amiga".
 - An unattached ending's message is "the ending -a has no clear place to attach (at byte 6)", with a hyphen even if it was written without one. The byte is its slash's.
 - Endings, last letters and the words of sets match in either case, a letter at a time as exceptions do, so SS isn't ß. Accents count, however they're typed.
 - The new letters are all capitals if the written ending has a capital and no small letter. Otherwise they're as declared, but start with a capital if the replaced letters did.

@@ -239,10 +239,7 @@ fn cut_ending(items: [Item]) -> ([Item], [Item]) {
 }
 
 fn ends_the_ending(item: Item) -> Bool {
-  if item is :plain(char) {
-    return letters.is_opening_mark(char) or letters.is_closing_mark(char)
-  }
-
+  if item is :plain(char) { return letters.is_punctuation(char) }
   item is not :protected(_) | :abbreviation(_, _)
 }
 
@@ -316,8 +313,8 @@ fn base_letters(items: [Item]) -> List<Char> {
   required_chars(items).map(letters.base_letter)
 }
 
-// The required letters, for an error message.
-fn spell(items: [Item]) -> Text { Text.from_chars(required_chars(items)) }
+// What was written outside parentheses, for an error message.
+fn spell(items: [Item]) -> Text { Text.from_chars(written_chars(items)) }
 
 fn required_chars(items: [Item]) -> List<Char> {
   claim if are_letters(items) { result.map(char => Item.plain(char)) == items }

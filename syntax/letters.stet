@@ -34,6 +34,8 @@ pub fn is_closing_mark(c: Char) -> Bool {
   is_stop(c) or is_quotation_mark(c) or is_closing_bracket(c)
 }
 
+pub fn is_punctuation(c: Char) -> Bool { is_opening_mark(c) or is_closing_mark(c) }
+
 // The first and last code point of each range.
 const stops: List<Int> =
   unicode.property_ranges("Terminal_Punctuation") else panic("Unicode has it")

@@ -53,6 +53,7 @@ pub fn Notation.new() -> Notation {
 
 // Declares text that's kept as it's written, such as km/h, 401(k) or Mrs. It's found in either case
 // and after a number, as in 90KM/H, but not as part of a longer word, or from the s of a word's 's.
+// One without a slash gives way to a declared ending that's written with its hyphen.
 pub fn Notation.add_exception(edit self, text: Str) {
   claim if normalize(text) returns tidy { is_declared(self, chars_of(tidy)) }
   claim (old @exceptions).is_prefix_of(@exceptions)
@@ -204,30 +205,57 @@ pub fn protected_ends(notation: Notation, chars: [Char]) -> List<Int> {
   }
 
   folded = chars.map(unicode.fold_char)
-  var ends = List<Int>(), end = 0
+  var ends = List<Int>(), end = 0, ending_end = -1
   for start in 0..chars.size {
     invariant ends.size == start
+    invariant every later in start..=ending_end { touches_an_ending(notation, folded, later) }
     invariant every earlier in 0..start { covers(notation, chars, earlier, end) }
     invariant every index in 0..start {
       every earlier in 0..=index { covers(notation, chars, earlier, ends[index]) }
     }
 
     if is_fraction_at(chars, start) { end = max(end, start + 3) }
-    end = max(end, exception_end(notation, folded, start))
+    end = max(end, exception_end(notation, folded, start, needs_slash: start <= ending_end))
     ends.push(end)
+    if end <= start and declared_ending_end(notation, folded, start) is some(found) {
+      ending_end = found
+    }
   }
 
   ends
 }
 
+// If a slash at `slash` has a declared ending and its hyphen after it, returns where that ends. The
+// ending may follow a space, or be in parentheses.
+fn declared_ending_end(notation: Notation, folded: [Char], slash: Size) -> Int? {
+  claim if result is some(end) {
+    every start in slash + 1..=end { touches_an_ending(notation, folded, start) }
+  }
+
+  if folded[slash] != '/' or not has_endings(notation) { return none }
+  var hyphen = slash + 1
+  for skipped in [' ', '(', '¨'] {
+    if folded.get(hyphen) == skipped { hyphen += 1 }
+  }
+
+  if not letters.is_hyphen(try folded.get(hyphen)) { return none }
+  rest = folded[hyphen + 1..]
+  size = rest.find_where(char => char is ' ' | '/' or letters.is_punctuation(char)) else rest.size
+  ending = if folded[hyphen - 1] == '¨' { ['¨'] + rest[..size] } else { copy rest[..size] }
+  if notation.endings.has(ending) { hyphen + 1 + size } else { none }
+}
+
 // Returns where the longest exception at `start` ends, or `start` if there's none.
-fn exception_end(notation: Notation, folded: [Char], start: Size) -> Int {
+fn exception_end(notation: Notation, folded: [Char], start: Size, needs_slash: Bool) -> Int {
   claim every exception in notation.exceptions {
-    if stands_at(folded, start, exception) { start + exception.size <= result }
+    if stands_at(folded, start, exception) and (exception.has('/') or not needs_slash) {
+      start + exception.size <= result
+    }
   }
 
   var end: Int = start
   for exception in notation.exceptions {
+    if needs_slash and not exception.has('/') { continue }
     if is_exception_at(folded, start, exception) { end = max(end, start + exception.size) }
   }
 
@@ -276,15 +304,49 @@ fn is_inside_word(chars: [Char], boundary: Int) -> Bool {
 fn normalize(text: Str) -> Text { unicode.nfc(unicode.words(text).join(" ")) }
 
 // Whether the characters from `start` to `end` are a slash between two digits, or a declared
-// exception in either case that's not part of a longer word, and doesn't start in a word's 's.
+// exception in either case that's not part of a longer word, and doesn't start in a word's 's. One
+// without a slash doesn't start at a declared ending either.
 pub spec fn is_protected(notation: Notation, chars: [Char], start: Int, end: Int) -> Bool {
   0 <= start < end <= chars.size
     and ((chars[start..end] is [above, '/', below]
         and letters.is_digit(above)
         and letters.is_digit(below))
       or any exception in notation.exceptions {
-        end == start + exception.size and stands_at(chars.map(unicode.fold_char), start, exception)
+        end == start + exception.size
+          and stands_at(chars.map(unicode.fold_char), start, exception)
+          and (exception.has('/')
+            or not touches_an_ending(notation, chars.map(unicode.fold_char), start))
       })
+}
+
+// Whether `index` comes after a slash, and no later than the end of a hyphen and a declared ending
+// that follow it.
+spec fn touches_an_ending(notation: Notation, folded: [Char], index: Int) -> Bool {
+  any slash in 0..folded.size {
+    any hyphen in slash + 1..folded.size {
+      any end in hyphen + 1..=folded.size {
+        slash < index <= end and is_hyphenated_ending(notation, folded, slash, hyphen, end)
+      }
+    }
+  }
+}
+
+spec fn is_hyphenated_ending(
+  notation: Notation,
+  folded: [Char],
+  slash: Int,
+  hyphen: Int,
+  end: Int,
+) -> Bool {
+  0 <= slash < hyphen < end <= folded.size
+    and folded[slash] == '/'
+    and (every index in slash + 1..hyphen { folded[index] is ' ' | '(' | '¨' })
+    and letters.is_hyphen(folded[hyphen])
+    and if folded[hyphen - 1] == '¨' {
+      notation.endings.has(['¨'] + folded[hyphen + 1..end])
+    } else {
+      notation.endings.has(folded[hyphen + 1..end])
+    }
 }
 
 // Whether those characters are within a declared abbreviation, which its wordings may replace.

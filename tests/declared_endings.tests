@@ -111,12 +111,19 @@ test "an ending is still the declared one if it's an exception or an abbreviatio
   expect forms("Arzt/-in amigo/-a Haus/-¨er", notation)[7] == "Ärztin amiga Häuser"
 }
 
-test "a hyphen that's an exception's doesn't make a declared ending" {
+test "an exception takes a declared ending's hyphen or letters only if it has a slash" {
   var notation = glossary()
   notation.add_exception("-s")
   notation.add_exception("-er")
-  expect forms("cat/-s", notation) == ["cat", "-s"]
-  expect forms("Haus/¨-er", notation) fails ParseError { at: 4, problem: :unattached_ending(_) }
+  expect forms("cat/-s", notation) == ["cat", "cats"]
+  expect forms("Haus/¨-er", notation) == ["Haus", "Häuser"]
+  expect forms("Baum/¨-er", notation) fails ParseError { at: 4, problem: :unattached_ending("¨er") }
+
+  notation.add_exception("-s/-es")
+  notation.add_exception("w/")
+  notation.add_exception("-in(nen)")
+  expect forms("cat/-s/-es", notation) == ["cat", "-s/-es"]
+  expect forms("w/ -in(nen)", notation) == ["w/ -in(nen)"]
 }
 
 test "a declared ending needn't start with a letter, and is still reported in parentheses" {
