@@ -280,3 +280,22 @@ test "every short word and ending agree with a slow model" {
     }
   }
 }
+
+test "an ending with no clear place is reported even if it has punctuation of its own" {
+  (entry, at, ending) = each(
+    ("Is it a horse? / -s?", 15, "s"),
+    ("Is it a horse? / -s", 15, "s"),
+    ("horse/-s!/pony!", 5, "s"),
+    ("blanco/-as.../negro", 6, "as"),
+  )
+
+  expect parse(entry) fails ParseError(error)
+    and "{error}" == "the ending -{ending} has no clear place to attach (at byte {at})"
+}
+
+test "an ending with a clear place keeps its punctuation" {
+  expect forms("Is he an actor? / -tress?") == ["Is he an actor?", "Is he an actress?"]
+
+  // This dot is part of the word, so the letters after it are compared too.
+  expect forms("instal·lat/-al·lada") == ["instal·lat", "instal·lada"]
+}
