@@ -299,3 +299,36 @@ test "an ending with a clear place keeps its punctuation" {
   // This dot is part of the word, so the letters after it are compared too.
   expect forms("instal·lat/-al·lada") == ["instal·lat", "instal·lada"]
 }
+
+// The word that the first ending makes, up to `after`, or the kind of report.
+fn word_made(entry: Str, after: Str, notation: Notation) -> Text {
+  listed = parse(entry, notation).forms() catch error {
+    return if error.problem is :unattached_ending(ending) {
+      "no place for {ending}"
+    } else {
+      "tied"
+    }
+  }
+
+  listed[1].trim_suffix(after)
+}
+
+test "whatever punctuation follows an ending, it goes just where it would without" {
+  set_time_limit(120s)
+  after = each("!", "?!", "...", ".", "»", ",a", "。b", "[a]")
+  for ending in words_up_to(3, ["a", "b", "c"]) {
+    // An exception makes one item of the ending and its punctuation.
+    var with_exception = Notation.new()
+    with_exception.add_exception(ending + after)
+    for notation in [Notation.new(), with_exception] {
+      for letters in words_up_to(6, ["a", "b"]) {
+        for word in [letters, letters + after] {
+          // The last choice keeps the punctuation from being shared.
+          text = "{word}/-{ending}{after}/z"
+          expected = word_made("{word}/-{ending}/z", "", Notation.new())
+          expect (text, word_made(text, after, notation)) == (text, expected)
+        }
+      }
+    }
+  }
+}
