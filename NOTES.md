@@ -34,6 +34,7 @@
 - An abbreviation is expanded only in its declared case, and where it's a whole word in every form, so not in `km(s)` or `5( )km`. The longest wins, and neither does if two only overlap. It isn't expanded if an accent or the like is on its last letter. It may take a possessive, as in `sb's`, but any other apostrophe before a letter joins it to a longer word. It's also an exception, and its wordings are plain text. It isn't one of its own forms unless the caller lists it among them.
 - Where an abbreviation starts or ends in a Korean, Chinese, Japanese, Thai, Lao, Khmer or Burmese letter, it isn't expanded if any letter touches that end. A Latin one beside those scripts is, as in `给sb打电话`. A middle dot (U+00B7, and not the ・ of `名・形`), &, soft hyphen or U+200C between two letters of any script makes them one word. None of this changes where an exception is found.
 - An undeclared ending has to share a letter with its word, and one is enough. So `Lehrer/-in` and `amigo/-a` are reported, `woman/-men` attaches, and so does `hero/-es`, at the e. With shared letters off, every undeclared ending is reported.
+- An undeclared ending's letters are compared only up to its first punctuation or space, even one in an exception. A middle dot between two letters doesn't count. Its word's own punctuation is compared like a letter, so `woman? / -men?` is reported, as `woman? / -men` is.
 - An ending only hangs after a slash. The hyphen is plain text in `actor, -tress` and `actor (-tress)`, and so is that of a hanging prefix, as in `pre-/post-war`.
 - An ending belongs to the nearest whole word before it, even if its slash is spaced, so `an actor / -tress sings` gives two whole sentences.
 - Wherever an ending could stand, an undeclared one that starts with `-¨` or `¨-` is reported as having no place to attach, as in `Haus/-¨er`. So is one in parentheses, declared or not, as in `actor/(-tress)`, `Haus/(-¨er)` and `Haus/(¨-er)`. A hyphen in an exception never starts an undeclared ending, and nothing in an abbreviation's wording starts any.
@@ -43,7 +44,7 @@
 - If an ending is declared, shared letters play no part. Of its declarations that fit the word, the one with the most last letters wins, and if none fits, it's reported. One that just adds fits only a word that ends in a required letter, outside any abbreviation. A word's own punctuation is compared like a letter, so `amigo!/-a!` is reported. A digit or a mark isn't a letter to add to, so `MP3/-s` and `etc./-s` are reported.
 - With bare endings on, what follows a tight slash is an ending if its written ending is declared, and then works as it does with a hyphen. That holds inside parentheses, as in `(amigo/a)`, and if it's an exception or an abbreviation too. It's a whole word if it's undeclared, follows a spaced slash or a word that starts with a hyphen, starts with a parenthesis as in `Lehrer/(in)`, or is a word of a set that's found there.
 - A set's words stay whole when one is spelled like a bare ending, so with the set er, sie, es and the ending es, `er/sie/es` gives "es". After a suffix, only the next word stays whole, so `-o/amigo/a` gives "amiga".
-- An unattached ending's message is "the ending -a has no clear place to attach (at byte 6)", with a hyphen even if it was written without one. The byte is its slash's.
+- An unattached ending's message is "the ending -a has no clear place to attach (at byte 6)", with a hyphen even if it was written without one, and without any punctuation after it. The byte is its slash's.
 - Endings, last letters and the words of sets match in either case, a letter at a time as exceptions do, so SS isn't ß. Accents count, however they're typed.
 - The new letters are all capitals if the written ending has a capital and no small letter. Otherwise they're as declared, but start with a capital if the replaced letters did.
 - A set is found where tight slashes join just its words, in order, apart from the punctuation that they share. An abbreviation counts as it's written. Its phrase is the whole entry, cut only where a slash outside all parentheses separates phrases.

@@ -107,9 +107,9 @@ pub fn unattachable(word: [Item]) -> Text? {
 fn with_umlaut(word: [Item]) -> Text? {
   [:plain(first), next, ..] = word else return none
   second = try next.first_char()
-  if letters.is_hyphen(first) and second == '¨' { return spell(word[1..]) }
+  if letters.is_hyphen(first) and second == '¨' { return name_of(word[1..]) }
   if first == '¨' and letters.is_hyphen(second) {
-    return "¨" + spell(word[1..])[second.utf8_size()..]
+    return "¨" + name_of(word[1..])[second.utf8_size()..]
   }
 
   none
@@ -118,8 +118,8 @@ fn with_umlaut(word: [Item]) -> Text? {
 // If the items in some parentheses start like an ending, returns it without its hyphen.
 pub fn in_parentheses(items: [Item], notation: Notation) -> Text? {
   word = first_word(items)
-  if word is [:plain(_), ..] and starts_with_hyphen_and_letter(word) { return spell(word[1..]) }
-  if is_declared(word, notation) { return spell(without_hyphen(word)) }
+  if word is [:plain(_), ..] and starts_with_hyphen_and_letter(word) { return name_of(word[1..]) }
+  if is_declared(word, notation) { return name_of(without_hyphen(word)) }
   with_umlaut(word)
 }
 
@@ -266,7 +266,7 @@ fn as_declared(tail: [Item], ending: Ending, declarations: Declarations) -> List
 }
 
 fn unattached(ending: Ending) -> ParseError {
-  ParseError { at: ending.slash_at, problem: :unattached_ending(spell(ending.items)) }
+  ParseError { at: ending.slash_at, problem: :unattached_ending(name_of(ending.items)) }
 }
 
 fn required_indexes(tail: [Item]) -> List<Size> {
@@ -291,7 +291,8 @@ fn cut_for(tail: [Item], has_head: Bool, ending: Ending) -> Size fails ParseErro
   first = if has_head or indexes.first() != 0 { 0 } else { 1 }
   starts_with_letter = ending.items[0].first_char() is some(char) and unicode.is_letter(char)
   found = if starts_with_letter {
-    attachment.find(base_letters(tail), first, base_letters(ending.items))
+    own_letters = before_punctuation(required_chars(ending.items))
+    attachment.find(base_letters(required_chars(tail)), first, base_letters(own_letters))
   } else {
     :nowhere
   }
@@ -307,13 +308,28 @@ fn cut_for(tail: [Item], has_head: Bool, ending: Ending) -> Size fails ParseErro
 }
 
 // Case and accents are ignored, since an ending often changes an accent, as in léger/-ère.
-fn base_letters(items: [Item]) -> List<Char> {
-  claim if are_letters(items) { result == items.map(item => base_of(item)) }
+fn base_letters(chars: [Char]) -> List<Char> { chars.map(letters.base_letter) }
 
-  required_chars(items).map(letters.base_letter)
+// An ending's own characters stop at punctuation or a space, even if that's an exception's. The dot
+// of col·legi is part of its word.
+fn before_punctuation(chars: [Char]) -> [Char] {
+  for index in 1..chars.size {
+    is_in_word = chars[index - 1..] is [before, joiner, after, ..]
+      and letters.is_joiner(joiner)
+      and letters.is_letter(before)
+      and letters.is_letter(after)
+    if chars[index] == ' ' or (letters.is_punctuation(chars[index]) and not is_in_word) {
+      return chars[..index]
+    }
+  }
+
+  chars
 }
 
-// What was written outside parentheses, for an error message.
+// An ending, as an error message names it.
+fn name_of(items: [Item]) -> Text { Text.from_chars(before_punctuation(written_chars(items))) }
+
+// A word without its optional letters, for an error message.
 fn spell(items: [Item]) -> Text { Text.from_chars(written_chars(items)) }
 
 fn required_chars(items: [Item]) -> List<Char> {

@@ -54,7 +54,7 @@ test "a declared ending is reported if no declaration fits, whatever letters it 
     ("movie/-ies", 5, "ies"),
     ("MP3/-s", 3, "s"),
     ("etc./-s", 4, "s"),
-    ("amigo!/-a!", 6, "a!"),
+    ("amigo!/-a!", 6, "a"),
     ("amigo/-a/-ies", 8, "ies"),
   )
 
