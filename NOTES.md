@@ -25,6 +25,8 @@
 - An entry is refused if it's blank, has unmatched or empty parentheses, has a slash with nothing on one side, or parts an accent from its letter. A vowel sign may be parted from its letter, except for Sinhala's U+0DCF with a mark other than U+0DCA on it. `ice( )cream` has an optional space.
 - Forms come in the order that alternatives were written, with an optional part first left out, and the last choice changing fastest. The choice that a phrase's words agree on changes slowest, wherever they stand.
 - Punctuation is the stops and brackets of every script, `¿`, `¡` and quotation marks other than ' ‘ ’ and ‚. It closes up over a part that's left out: `thanks (a lot)!` gives "thanks!". It doesn't if the part ends with its own space, as in `merci (bien )!`.
+- An optional part that's a word of its own takes a comma with it when it's left out. That's the comma and space before it, if closing punctuation or its phrase's end comes straight after it. If it starts its phrase, apart from opening marks, it's the comma straight after it. `entry.parts` has the comma inside the optional part. Every other comma stays, and so does an exception's. Several optional parts in a row may keep theirs.
+- For that rule, the commas are , ، ፣ 、 and ，. A part isn't a word of its own if a letter or a digit follows its punctuation, as in `(0),5`, unless that letter's script has no spaces. Parentheses start and end a phrase only if they have a spaced slash, so `thanks ((a lot), Ann)` gives "thanks, Ann".
 - The fullwidth （ ） and ／ aren't shorthand.
 - A slash with a space on only one side separates whole phrases, as in `give up/ surrender`.
 - A word is what's between spaces, so a tight slash takes in hyphens and apostrophes: `left/right-handed` gives "left" and "right-handed".

@@ -46,6 +46,9 @@ pub fn is_stop(c: Char) -> Bool {
   index % 2 == 1 or stops.get(index) == Int(c) or c is '…' | '·'
 }
 
+// The Latin, Arabic, Ethiopic, ideographic and fullwidth commas.
+pub fn is_comma(c: Char) -> Bool { c is ',' | '،' | '፣' | '、' | '，' }
+
 pub fn are_a_pair(opening: Char, closing: Char) -> Bool {
   (opening is '¿' | '¡' and closing is '?' | '!')
     or (is_quotation_mark(opening) and is_quotation_mark(closing))

@@ -4,6 +4,7 @@ part proofs/parser
 
 import ./agreement
 import ./assembly
+import ./commas
 import ./endings { is_unclear }
 import ./errors { ParseError }
 import ./hyphens
@@ -97,7 +98,11 @@ fn read(tokens: [Token], notation: Notation, max_nesting: Size) -> List<Item> fa
     unclear_is_at_this_level(tokens, span, tokens.size, items, openings, notation)
   }
 
-  slashes.read_phrases(items, notation)
+  phrases = slashes.read_phrases(items, notation)
+
+  // This test is for speed.
+  has_comma = tokens.any(token => token is :item(item) and commas.is_comma(item))
+  if has_comma { commas.move_into_groups(phrases) } else { phrases }
 }
 
 fn is_visible(token: Token) -> Bool { token is :item(item) and not item.is_separator() }

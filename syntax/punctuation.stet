@@ -6,10 +6,10 @@ import ./scanner { Item }
 // How many marks at the start of the first word belong to the others too. One that's closed in that
 // word doesn't, as in "hi"/hello, and none do if another word leaves one open.
 pub fn shared_opening(first: [Item], others: [[Item]]) -> Size {
-  claim result <= first.size and every item in first[..result] { is_opening_mark(item) }
+  claim result <= first.size and every item in first[..result] { item.is_opening_mark() }
 
-  if others.any(other => is_opening_mark(other[0]) and not are_paired(other)[0]) { return 0 }
-  marks = first.find_where(item => not is_opening_mark(item)) else return 0
+  if others.any(other => other[0].is_opening_mark() and not are_paired(other)[0]) { return 0 }
+  marks = first.find_where(item => not item.is_opening_mark()) else return 0
   if marks == 0 { return 0 }
   are_paired(first)[..marks].find(true) else marks
 }
@@ -47,7 +47,7 @@ fn are_paired(word: [Item]) -> List<Bool> {
       paired[open] = true
       paired[index] = true
       unclosed.pop()
-    } else if is_opening_mark(item) {
+    } else if item.is_opening_mark() {
       unclosed.push(index)
     }
   }
@@ -79,7 +79,6 @@ fn has_stop(word: [Item]) -> Bool {
 }
 
 fn ends_with_dot(word: [Item]) -> Bool { word is [.., :plain('.') | :protected([.., '.'])] }
-fn is_opening_mark(item: Item) -> Bool { item is :plain(char) and letters.is_opening_mark(char) }
 fn is_closing_mark(item: Item) -> Bool { item is :plain(char) and letters.is_closing_mark(char) }
 fn is_stop(item: Item) -> Bool { item is :plain(char) and letters.is_stop(char) }
 

@@ -53,6 +53,15 @@ pub fn Word.choice(self, index: Size) -> List<Item> {
 // A whole word and its endings. Each tail makes one choice, and they all start with the head.
 pub data Stem { head: List<Item>, tails: List<List<Item>> } where not tails.is_empty()
 
+// Puts some items at the start and the end of each choice.
+pub fn Stem.between(self, start: [Item], end: [Item]) -> Stem {
+  if @head.is_empty() {
+    return Stem { head: [], tails: @tails.map(tail => start + tail[..] + end) }
+  }
+
+  Stem { head: start + @head[..], tails: @tails.map(tail => tail[..] + end) }
+}
+
 // The numbers here and in a slash are byte offsets, for error messages.
 pub type Token = open(Size) | close(Size) | item(Item)
 
@@ -65,6 +74,8 @@ pub fn Item.first_char(self) -> Char? {
 }
 
 pub fn Item.is_separator(self) -> Bool { self is :space | :slash(_) }
+
+pub fn Item.is_opening_mark(self) -> Bool { self is :plain(char) and letters.is_opening_mark(char) }
 
 pub fn first_word(items: [Item]) -> [Item] {
   items[..items.find_where(item => item.is_separator()) else items.size]

@@ -1,6 +1,7 @@
 import phrasings { parse }
+import ./glossary { glossary }
 
-fn forms(entry: Str) -> Text { parse(entry).forms().join(" | ") }
+fn forms(entry: Str) -> Text { parse(entry, glossary()).forms().join(" | ") }
 
 test "a comma is left out with the optional word that it sets off" {
   (entry, expected) = each(
@@ -34,6 +35,39 @@ test "every other comma stays" {
   expect forms(entry) == expected
 }
 
+test "so it is in parentheses, among choices and in other scripts" {
+  (entry, expected) = each(
+    ("Oh (yes, (sir)).", "Oh. | Oh yes. | Oh yes, sir."),
+    ("((Well), yes) I do", "I do | yes I do | Well, yes I do"),
+    ("a (b, (c) / (d), e) f", "a f | a b f | a b, c f | a e f | a d, e f"),
+    ("a (b, (c)) d", "a d | a b, d | a b, c d"),
+    ("walk((s), runs / ed)", "walk | walk, runs | walks, runs | walked"),
+    ("(a, (un) / re)do", "do | a, do | a, undo | redo"),
+    ("Yes, (sir)/madam.", "Yes. | Yes, sir. | Yes, madam."),
+    ("Hi,/Hello (sb)!", "Hi! | Hi, somebody! | Hello! | Hello somebody!"),
+    ("el/la, (amigo/-a).", "el. | el, amigo. | la. | la, amiga."),
+    ("Yes, (a), (b).", "Yes. | Yes, b. | Yes, a. | Yes, a, b."),
+    ("(Oh), (well), no", "no | well, no | Oh, no | Oh, well, no"),
+    ("« (Bon), oui »", "« oui » | « Bon, oui »"),
+    ("شكرا، (سيدي).", "شكرا. | شكرا، سيدي."),
+    ("(はい)、そうです", "そうです | はい、そうです"),
+  )
+
+  expect forms(entry) == expected
+}
+
+test "an exception keeps its comma" {
+  var notation = glossary()
+  notation.add_exception("e.g.,")
+  expect parse("e.g., (tea)", notation).forms() == ["e.g.,", "e.g., tea"]
+}
+
+test "nested choices with commas of their own don't multiply an entry's size" {
+  var entry = "x"
+  for _ in 0..99 { entry = "a,/b, ({entry})" }
+  expect parse(entry).accepts("a, b, a,")
+}
+
 // A form that has an X, with the X left out as the ticket says. Its only marks are ¡ ! and commas.
 fn without_x(form: Str) -> Text {
   (left, rest) = form.cut('X')
@@ -50,6 +84,10 @@ fn without_x(form: Str) -> Text {
   if listed.size == 1 { "" } else { listed[0].replace(";", ",") }
 }
 
+fn has_a_mark_as_choice(word: Str) -> Bool {
+  word.has('/') and word.split('/').any(choice => choice.size > 0 and choice.replace("¡", "") == "")
+}
+
 const closing_marks = ascii_set(",!")
 
 test "in every short entry, an optional word takes just the comma that it should" {
@@ -62,8 +100,11 @@ test "in every short entry, an optional word takes just the comma that it should
       .flat_map(entry => pieces.map(piece => entry + piece))
       .filter(entry => entry.count("X") <= 1)
     for outline in entries {
-      // With the X required, there's nothing to leave out.
-      if not outline.has('X') { continue }
+      // A mark that's all of a choice is a word, as in ¡/!, which the model can't see in a form.
+      if not outline.has('X') or outline.split(' ').any(word => has_a_mark_as_choice(word)) {
+        continue
+      }
+
       var expected = Set<Text>()
       for form in (parse(outline).forms() catch _ { continue }) {
         for wording in wordings.split('|') { expected.add(form.replace("X", wording)) }
