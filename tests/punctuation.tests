@@ -81,3 +81,16 @@ test "every bracket and stop in Unicode is shared, and closes up over a part tha
     if open is not '(' | '‚' { expect_marks_close_up("{open}_") }
   }
 }
+
+test "a pair that opens on one choice and closes on a later one goes around each of those" {
+  (entry, expected) = each(
+    ("¡Bienvenido/-da!/¡Hola!", "¡Bienvenido! ¡Bienvenida! ¡Hola!"),
+    ("¿Listo/-ta?/¿Preparado/-da?", "¿Listo? ¿Lista? ¿Preparado? ¿Preparada?"),
+    ("¿sí/no?/¿quizás?", "¿sí? ¿no? ¿quizás?"),
+    (`"actor/-tress"/"star"`, `"actor" "actress" "star"`),
+    (`c/"a/b"`, `c "a" "b"`),
+    (`"./b"`, `"." "b"`),
+  )
+
+  expect parse(entry).forms().join(" ") == expected
+}
