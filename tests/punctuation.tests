@@ -2,6 +2,7 @@
 // own.
 
 import phrasings { parse }
+import random
 import unicode
 
 // In each of these, _ stands for what the marks go around.
@@ -93,4 +94,50 @@ test "a pair that opens on one choice and closes on a later one goes around each
   )
 
   expect parse(entry).forms().join(" ") == expected
+}
+
+// Some choices as an entry writes them, and the form that each should give.
+data Choices { text: Text, forms: List<Text> }
+
+// Joins `count` words with slashes, and puts pairs of marks around some runs of them, at any depth.
+fn draw_choices(edit rng: random.Rng, first: Int, count: Int) -> Choices {
+  marks = if rng.below(2) == 0 { "_" } else { pairs[rng.below(pairs.size)] }
+  inner = if count == 1 {
+    word = "w{first}"
+    [
+      Choices { text: word, forms: [word] },
+      Choices { text: "{word}to/-ta", forms: ["{word}to", "{word}ta"] },
+      Choices { text: "(x/y){word}to/-ta", forms: with_prefixes(["{word}to", "{word}ta"]) },
+    ][rng.below(3)]
+  } else {
+    size = 1 + rng.below(count - 1)
+    left = draw_choices(edit rng, first, size)
+    right = draw_choices(edit rng, first + size, count - size)
+    Choices { text: "{left.text}/{right.text}", forms: left.forms + right.forms }
+  }
+
+  Choices {
+    text: marks.replace("_", inner.text),
+    forms: inner.forms.map(form => marks.replace("_", form)),
+  }
+}
+
+fn with_prefixes(words: [Text]) -> List<Text> {
+  ["", "x", "y"].flat_map(prefix => words.map(word => prefix + word))
+}
+
+test "however pairs are put around runs of choices, each choice gets just those that it's in" {
+  set_time_limit(120s)
+  var rng = random.new(6)
+  for round in 0..20_000 {
+    choices = draw_choices(edit rng, 0, 2 + round % 4)
+    expect (choices.text, parse(choices.text).forms()) == (choices.text, choices.forms)
+  }
+}
+
+test "a pair goes around choices that are only punctuation, too" {
+  marks = each(enclosed[1..])
+  (first, last) = (each("a", ".", "!", "..."), each("b", ",", "?"))
+  expect parse(marks.replace("_", "{first}/{last}")).forms()
+    == [marks.replace("_", first), marks.replace("_", last)]
 }
