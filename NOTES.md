@@ -31,6 +31,7 @@
 - A slash with a space on only one side separates whole phrases, as in `give up/ surrender`.
 - A word is what's between spaces, so a tight slash takes in hyphens and apostrophes: `left/right-handed` gives "left" and "right-handed".
 - Words keep their punctuation when each has its own, as in `yes!/no?`, `if.../when...` and `Mr./Mrs.`. A pair of marks that's around one word stays on it, as in `"hi"/hello`. Phrases never share any. Otherwise a dot on the last word is shared, and a lone dot on an earlier word is an abbreviation's.
+- A pair of marks that opens on one of a word's choices and closes on a later one goes around each of those choices and no others, and they share the stops inside it. A mark that's all of a choice opens and closes nothing, as in `[/]`, and a quotation mark straight after a letter or a digit opens nothing. An ending that comes after its word's pair has closed is outside the pair, as in `"actor/-tress"/-trix`, but is reported if the word has alternatives inside it.
 - An exception is found in either case, and beside digits, but not inside a longer word. Its parentheses, spaces and dots are plain text too. It has to be spaced as it was declared, and a fraction has no spaces, so `1 / 2` is two alternatives.
 - No exception starts at the s of an 's or ’s that closes a word, in either case. That's one with a letter or a digit before it, and no letter, digit or hyphen after it, looking past dots and parentheses. Any other apostrophe ends a word, so `s/he's`, `'s/he'` and `l'A/R` stay whole.
 - An abbreviation is expanded only in its declared case, and where it's a whole word in every form, so not in `km(s)` or `5( )km`. The longest wins, and neither does if two only overlap. It isn't expanded if an accent or the like is on its last letter. It may take a possessive, as in `sb's`, but any other apostrophe before a letter joins it to a longer word. It's also an exception, and its wordings are plain text. It isn't one of its own forms unless the caller lists it among them.

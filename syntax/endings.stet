@@ -223,7 +223,7 @@ fn one_char_each(items: [Item]) -> List<Item> {
   spelled
 }
 
-fn has_alternatives(items: [Item]) -> Bool {
+pub fn has_alternatives(items: [Item]) -> Bool {
   items.any(item => match item {
     :phrases(_) | :word(_) => true
     :abbreviation(_, wordings) => wordings.size > 1
@@ -265,7 +265,7 @@ fn as_declared(tail: [Item], ending: Ending, declarations: Declarations) -> List
   tail[..cut] + new_letters.char_list().map(char => Item.plain(char)) + rest
 }
 
-fn unattached(ending: Ending) -> ParseError {
+pub fn unattached(ending: Ending) -> ParseError {
   ParseError { at: ending.slash_at, problem: :unattached_ending(name_of(ending.items)) }
 }
 

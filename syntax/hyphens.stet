@@ -3,7 +3,7 @@
 
 import ./endings
 import ./notation { Notation }
-import ./punctuation { shared_opening }
+import ./punctuation { unclosed_opening }
 import ./scanner { Item, first_word }
 
 // `hanging` has the index of the first item of each word that a spaced slash joins to the one
@@ -32,7 +32,7 @@ pub fn read(items: [Item], notation: Notation) -> Hyphens {
     is_ending = is_joined and takes_endings and looks_like_ending
     if not is_ending {
       // The marks that the word will share, as in "-ise/-ize", aren't part of it.
-      shared = if is_joined { 0 } else { shared_opening(word, []) }
+      shared = if is_joined { 0 } else { unclosed_opening(word) }
       takes_endings = endings.takes_endings(word[shared..])
     }
 

@@ -1,43 +1,164 @@
-// Decides which of the marks around a slash's words belong to them all, as in "Is it him/her?".
+// Decides which of the marks around a slash's words belong to them all, as in "Is it him/her?",
+// and which go around just some of them, as in ¿sí/no?/¿quizás?.
 
 import ./letters
 import ./scanner { Item }
 
+// How many marks at the start and at the end belong to all the words, and what each gets besides.
+pub data Sharing { opening: Size, closing: Size, marks: List<Marks> }
+
+// The marks that go around one word, from the pairs that aren't shared. `lifted` is how many of the
+// opening ones the word itself starts with. Any other mark that was written on it stays there.
+pub data Marks { opening: List<Item> = [], closing: List<Item> = [], lifted: Size = 0 }
+
+// A pair of marks that opens on one word and closes on a later one.
+data Pair { open: Place, close: Place }
+data Place { word: Size, index: Size }
+
+// For each item of a word, `paired` says whether it's a mark that's accounted for by a pair.
+data Marked { items: [Item], paired: List<Bool> } where paired.size == items.size
+
+pub fn share(words: [[Item]]) -> Sharing {
+  require words.size > 1
+  spec final = words[words.size - 1]
+
+  claim result.opening <= words[0].size
+    and every item in words[0][..result.opening] { item.is_opening_mark() }
+  claim result.closing <= final.size
+    and every item in final[final.size - result.closing..] { is_closing_mark(item) }
+
+  last = words.size - 1
+  pairs = find_pairs(words)
+  var marked = words.map(word => Marked.new(word))
+  for pair in pairs {
+    if pair.open.word > 0 or pair.close.word < last { set_paired(edit marked, pair) }
+  }
+
+  opening = shared_opening(marked[0], marked[1..])
+  for index in 0..opening { marked[0].paired[index] = true }
+  closing = shared_closing(marked[last], marked[..last], words[0][..opening])
+
+  var marks = List.filled(words.size, Marks {})
+  for pair in reverse pairs {
+    shared = if pair.open.word == 0 { opening } else { 0 }
+    if pair.open.index >= shared { add_opening(edit marks, words, pair, shared) }
+  }
+
+  for pair in pairs {
+    set_paired(edit marked, pair)
+    if pair.close.word < last or pair.close.index < words[last].size - closing {
+      add_closing(edit marks, marked, pair)
+    }
+  }
+
+  Sharing { opening, closing, marks }
+}
+
+fn set_paired(edit marked: [Marked], pair: Pair) {
+  for place in [pair.open, pair.close] { marked[place.word].paired[place.index] = true }
+}
+
+// The outer pairs come first. `shared` is how many marks the pair's first word has given up.
+fn add_opening(edit marks: [Marks], words: [[Item]], pair: Pair, shared: Size) {
+  first = pair.open.word
+  is_lifted = pair.open.index == shared + marks[first].lifted
+  if is_lifted { marks[first].lifted += 1 }
+  for word in (if is_lifted { first } else { first + 1 })..=pair.close.word {
+    marks[word].opening.push(words[first][pair.open.index])
+  }
+}
+
+// The inner pairs come first. A pair's words share the stops inside it, as in "yes/no?"/maybe.
+fn add_closing(edit marks: [Marks], marked: [Marked], pair: Pair) {
+  (last, end) = (marked[pair.close.word], pair.close.index)
+  inside = Marked { items: last.items[..end], paired: last.paired[..end] }
+  stops = shared_closing(inside, marked[pair.open.word..pair.close.word], [])
+  for word in pair.open.word..pair.close.word {
+    marks[word].closing.extend(last.items[end - stops..end + 1])
+  }
+}
+
+// Returns the pairs in the order that they close.
+fn find_pairs(words: [[Item]]) -> List<Pair> {
+  var pairs = List<Pair>(), unclosed = List<Place>()
+  for word, items in words {
+    // A mark that's all there is isn't around anything, as in [/].
+    leading = items.find_where(item => not item.is_opening_mark()) else continue
+    if items.size == 1 { continue }
+
+    // A quotation mark could face either way, but not among the marks that a word ends with.
+    opens_before = max(leading, items.size - closing_marks(items).size)
+    paired = are_paired(items, opens_before)
+    for index, item in items {
+      if paired[index] { continue }
+      if index >= leading
+          and unclosed.last() is some(open)
+          and closes(item, words[open.word][open.index]) {
+        if open.word < word { pairs.push(Pair { open, close: Place { word, index } }) }
+        unclosed.pop()
+      } else if index < opens_before and item.is_opening_mark() and not faces_back(items, index) {
+        unclosed.push(Place { word, index })
+      }
+    }
+  }
+
+  pairs
+}
+
+// Whether a mark could close, and is straight after a letter or a number, as in 5"x.
+fn faces_back(word: [Item], index: Size) -> Bool {
+  if index == 0 or not is_closing_mark(word[index]) { return false }
+  :plain(before) = word[index - 1] else return word[index - 1] is not :group(_)
+  letters.continues_word(before) or letters.is_digit(before)
+}
+
+fn Marked.new(items: [Item]) -> Marked { Marked { items, paired: are_paired(items, items.size) } }
+
+// How many marks at the start of a word would belong to the words after it too.
+pub fn unclosed_opening(word: [Item]) -> Size {
+  claim result <= word.size
+
+  if not (word is [first, ..] and first.is_opening_mark()) { return 0 }  // This is for speed.
+  shared_opening(Marked.new(word), [])
+}
+
 // How many marks at the start of the first word belong to the others too. One that's closed in that
 // word doesn't, as in "hi"/hello, and none do if another word leaves one open.
-pub fn shared_opening(first: [Item], others: [[Item]]) -> Size {
-  claim result <= first.size and every item in first[..result] { item.is_opening_mark() }
+fn shared_opening(first: Marked, others: [Marked]) -> Size {
+  claim result <= first.items.size
+    and every item in first.items[..result] { item.is_opening_mark() }
 
-  if others.any(other => other[0].is_opening_mark() and not are_paired(other)[0]) { return 0 }
-  marks = first.find_where(item => not item.is_opening_mark()) else return 0
-  if marks == 0 { return 0 }
-  are_paired(first)[..marks].find(true) else marks
+  if others.any(other => other.items[0].is_opening_mark() and not other.paired[0]) { return 0 }
+  marks = first.items.find_where(item => not item.is_opening_mark()) else return 0
+  first.paired[..marks].find(true) else marks
 }
 
 // How many marks at the end of the last word belong to the others too. One that was opened in that
 // word doesn't, and none do if another word has a quote or bracket to spare, as in 5"/6". `opening`
 // has the marks that they share at the start.
-pub fn shared_closing(last: [Item], others: [[Item]], opening: [Item]) -> Size {
-  claim result <= last.size and every item in last[last.size - result..] { is_closing_mark(item) }
+fn shared_closing(last: Marked, others: [Marked], opening: [Item]) -> Size {
+  claim result <= last.items.size
+    and every item in last.items[last.items.size - result..] { is_closing_mark(item) }
 
-  marks = closing_marks(last)
-  if marks.size == last.size or others.any(other => has_spare_closer(other)) { return 0 }
+  marks = closing_marks(last.items)
+  if marks.size == last.items.size or others.any(other => has_spare_closer(other)) { return 0 }
 
-  paired = are_paired(last)[last.size - marks.size..]
+  paired = last.paired[last.items.size - marks.size..]
   rest = marks[paired.find_last_where(is_paired => is_paired).map(index => index + 1) else 0..]
 
   // If another word has a stop, the last keeps its own, as in yes!/no?.
-  if others.any(other => has_stop(other)) {
+  if others.any(other => has_stop(other.items)) {
     shared = rest.find_where(mark => not is_stop(mark) or opening.any(open => closes(mark, open)))
     return rest.size - (shared else rest.size)
   }
 
-  keeps_dot = rest is [:plain('.'), ..] and others.any(other => ends_with_dot(other))
+  keeps_dot = rest is [:plain('.'), ..] and others.any(other => ends_with_dot(other.items))
   if keeps_dot { rest.size - 1 } else { rest.size }
 }
 
 // For each item of a word, returns whether it's one of a pair of marks that are both in that word.
-fn are_paired(word: [Item]) -> List<Bool> {
+// No pair opens at `opens_before` or later.
+fn are_paired(word: [Item], opens_before: Size) -> List<Bool> {
   claim result.size == word.size
 
   var paired = List.filled(word.size, false), unclosed = List<Size>()
@@ -47,7 +168,7 @@ fn are_paired(word: [Item]) -> List<Bool> {
       paired[open] = true
       paired[index] = true
       unclosed.pop()
-    } else if item.is_opening_mark() {
+    } else if index < opens_before and item.is_opening_mark() {
       unclosed.push(index)
     }
   }
@@ -63,10 +184,9 @@ fn closing_marks(word: [Item]) -> [Item] {
   word[letter + 1..]
 }
 
-fn has_spare_closer(word: [Item]) -> Bool {
-  paired = are_paired(word)
-  for index in word.size - closing_marks(word).size..word.size {
-    if not is_stop(word[index]) and not paired[index] { return true }
+fn has_spare_closer(word: Marked) -> Bool {
+  for index in word.items.size - closing_marks(word.items).size..word.items.size {
+    if not is_stop(word.items[index]) and not word.paired[index] { return true }
   }
 
   false

@@ -8,7 +8,7 @@ import ./errors { ParseError }
 import ./hyphens
 import ./letters
 import ./notation { Notation, has_sets, is_set }
-import ./punctuation { shared_closing, shared_opening }
+import ./punctuation { Marks, Sharing }
 import ./scanner { Item, Role, Stem, Word, any_has_whole, holds_all, written_chars }
 
 // One side of a slash. `slash_at` is the offset of the slash before it, or after it for the first.
@@ -109,9 +109,7 @@ fn read_word(items: [Item], notation: Notation) -> List<Item> fails ParseError {
   if choices.is_empty() { return items }
 
   last = choices.size - 1
-  words = choices.map(choice => choice.items)
-  opening = shared_opening(choices[0].items, words[1..])
-  closing = shared_closing(choices[last].items, words[..last], items[..opening])
+  Sharing { opening, closing, marks } = punctuation.share(choices.map(choice => choice.items))
   prove share_out(choices, items)
   prove if starts_unclear(items, notation) {
     are_letters(choices[0].items)
@@ -133,7 +131,7 @@ fn read_word(items: [Item], notation: Notation) -> List<Item> fails ParseError {
   prove share_out(choices, items)
   prove if starts_unclear(items, notation) { begin_unclear(choices, notation) }
 
-  stems = spell_out(choices, notation)
+  stems = spell_out(choices, marks, notation)
   role: Role = if stems.size < choices.size {
     :has_ending
   } else if are_a_set(choices, notation) {
@@ -155,7 +153,8 @@ fn are_a_set(choices: [Choice], notation: Notation) -> Bool {
 }
 
 // Each ending goes on the nearest whole word before it.
-fn spell_out(choices: [Choice], notation: Notation) -> List<Stem> fails ParseError {
+fn spell_out(choices: [Choice], marks: [Marks], notation: Notation) -> List<Stem> fails ParseError {
+  require marks.size == choices.size
   claim if succeeds {
     every choice in choices { stems_keep_whole(result, choice.items, notation) }
   }
@@ -171,7 +170,7 @@ fn spell_out(choices: [Choice], notation: Notation) -> List<Stem> fails ParseErr
     invariant every earlier in choices[..index] { stems_keep_whole(stems, earlier.items, notation) }
     invariant index == 0 or not begin_unclear(choices, notation)
 
-    word = choices[index]
+    word = choices[index].without_marks(marks[index].lifted)
     others = choices[index + 1..]
     takes_endings = endings.takes_endings(word.items)
     count = if takes_endings {
@@ -181,11 +180,13 @@ fn spell_out(choices: [Choice], notation: Notation) -> List<Stem> fails ParseErr
       0
     }
 
-    if count == 0 {
-      stems.push(Stem { head: [], tails: [word.items] })
+    stem = if count == 0 {
+      Stem { head: [], tails: [word.items] }
     } else {
-      stems.push(with_endings(word, others[..count], notation))
+      with_endings(word, others[..count], notation)
     }
+
+    stems.push(with_marks(stem, marks[index..index + 1 + count], others[..count]))
 
     if takes_endings
         and others.get(count) is some(next)
@@ -197,6 +198,49 @@ fn spell_out(choices: [Choice], notation: Notation) -> List<Stem> fails ParseErr
   }
 
   stems
+}
+
+fn Choice.without_marks(self, count: Size) -> Choice {
+  require @items[..count].all(item => item.is_opening_mark())
+  claim holds_all(result.items, @items)
+  claim if are_letters(@items) { result.items == @items }
+
+  Choice { ..self, items: @items[count..] }
+}
+
+// Puts their marks around the choices that a word and its endings make.
+fn with_marks(take stem: Stem, marks: [Marks], hanging: [Choice]) -> Stem fails ParseError {
+  claim if succeeds {
+    every piece: List<Char> {
+      if (old stem).has_whole(piece) { result.has_whole(piece) }
+    }
+  }
+
+  if marks.all(each => each.opening.is_empty() and each.closing.is_empty()) { return stem }
+
+  // The head is copied for an ending that comes after its word's pair has closed. Alternatives
+  // can't be, since nesting those would double the entry's size at each level.
+  opening = marks[0].opening
+  outside = marks[1..].find_where(each => each.opening.size < opening.size)
+  if outside is some(first) and endings.has_alternatives(stem.head) {
+    fail endings.unattached(hanging[first].as_ending())
+  }
+
+  closed = List.filled_by(stem.tails.size, index => stem.tails[index] + marks[index].closing)
+  if outside is none {
+    return Stem { head: stem.head, tails: closed }.between(opening, [])
+  }
+
+  Stem {
+    head: [],
+    tails: List.filled_by(closed.size, index => {
+      marks[index].opening.first_items(opening.size) + stem.head[..] + closed[index][..]
+    }),
+  }
+}
+
+fn Choice.as_ending(self) -> Ending {
+  Ending { items: endings.items_of(@items), slash_at: @slash_at }
 }
 
 fn can_attach(word: [Item], allows_bare: Bool, notation: Notation) -> Bool {
@@ -215,9 +259,7 @@ fn with_endings(word: Choice, others: [Choice], notation: Notation) -> Stem fail
     not is_unclear_pair(word.items, others[0].items, notation)
   }
 
-  hanging =
-    others.map(other => Ending { items: endings.items_of(other.items), slash_at: other.slash_at })
-
+  hanging = others.map(other => other.as_ending())
   prove every index, other in others { holds_all(hanging[index].items, other.items) }
   endings.attach(word.items, hanging, notation)
 }

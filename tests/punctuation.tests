@@ -1,7 +1,7 @@
 // Builds entries from words whose punctuation is known, and checks that each form gets just its
 // own.
 
-import phrasings { parse }
+import phrasings { ParseError, parse }
 import random
 import unicode
 
@@ -94,6 +94,29 @@ test "a pair that opens on one choice and closes on a later one goes around each
   )
 
   expect parse(entry).forms().join(" ") == expected
+}
+
+test "such a pair goes with the marks, letters and endings that are beside it" {
+  (entry, expected) = each(
+    (`"yes/no?"/maybe`, `"yes?" "no?" maybe`),
+    (`"a/b"/c.`, `"a". "b". c.`),
+    (`"./b",`, `".", "b",`),
+    (`¿x/"a/b" y?`, `¿x y? ¿"a" y? ¿"b" y?`),
+    ("—¿Listo/-ta?", "—¿Listo? —¿Lista?"),
+    ("「はい/いいえ」と", "「はい」 「いいえ」と"),
+    (`"actor/-tress"/-trix`, `"actor" "actress" actrix`),
+    (`"1/2to/-ta"/-tos`, `"1/2to" "1/2ta" 1/2tos`),
+    (`"-o/-a"/x`, `"-o" "-a" x`),
+    (`actor/"-tress/x"`, `actor "-tress" "x"`),
+    (`5"x/6"x`, `5"x 6"x`),
+    ("[/]", "[ ]"),
+  )
+
+  expect parse(entry).forms().join(" ") == expected
+}
+
+test "an ending after its word's pair is reported if that would copy the word's alternatives" {
+  expect parse(`"(a/b)to/-ta"/-tos`) fails ParseError { at: 13, problem: :unattached_ending("tos") }
 }
 
 // Some choices as an entry writes them, and the form that each should give.
