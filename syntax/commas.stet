@@ -83,6 +83,8 @@ fn has_own_comma(word: Word) -> Bool {
 }
 
 fn each_followed_by(stem: Stem, item: Item, setting: Setting) -> Stem {
+  claim result.holds_all_of(stem) and every tail in result.tails { holds_all(tail, [item]) }
+
   var tails = copy stem.tails
   for edit tail in tails {
     tail.push(:space)
@@ -149,6 +151,8 @@ fn moved_inside(item: Item, setting: Setting) -> Item {
 }
 
 fn moved_in_stem(stem: Stem, setting: Setting) -> Stem {
+  claim result.holds_all_of(stem)
+
   before = if stem.head.is_empty() { setting.before } else { Side.more_of_the_word }
   Stem {
     head: moved(stem.head, Setting { ..setting, after: :more_of_the_word }),

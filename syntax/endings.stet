@@ -291,8 +291,7 @@ fn cut_for(tail: [Item], has_head: Bool, ending: Ending) -> Size fails ParseErro
   first = if has_head or indexes.first() != 0 { 0 } else { 1 }
   starts_with_letter = ending.items[0].first_char() is some(char) and unicode.is_letter(char)
   found = if starts_with_letter {
-    own_letters = before_punctuation(required_chars(ending.items))
-    attachment.find(base_letters(required_chars(tail)), first, base_letters(own_letters))
+    attachment.find(base_letters(tail), first, own_base_letters(ending.items))
   } else {
     :nowhere
   }
@@ -308,11 +307,24 @@ fn cut_for(tail: [Item], has_head: Bool, ending: Ending) -> Size fails ParseErro
 }
 
 // Case and accents are ignored, since an ending often changes an accent, as in léger/-ère.
-fn base_letters(chars: [Char]) -> List<Char> { chars.map(letters.base_letter) }
+fn base_letters(items: [Item]) -> List<Char> {
+  claim if are_letters(items) { result == items.map(item => base_of(item)) }
+
+  required_chars(items).map(letters.base_letter)
+}
+
+// The same for an ending. Its punctuation mustn't count, or -s? would do more than shorten horse?.
+fn own_base_letters(ending: [Item]) -> List<Char> {
+  claim if are_letters(ending) { result == ending.map(item => base_of(item)) }
+
+  before_punctuation(required_chars(ending)).map(letters.base_letter)
+}
 
 // An ending's own characters stop at punctuation or a space, even if that's an exception's. The dot
 // of col·legi is part of its word.
 fn before_punctuation(chars: [Char]) -> [Char] {
+  claim if every char in chars { is_only_a_letter(char) } { result == chars }
+
   for index in 1..chars.size {
     is_in_word = chars[index - 1..] is [before, joiner, after, ..]
       and letters.is_joiner(joiner)

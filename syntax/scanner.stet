@@ -227,6 +227,12 @@ pub spec fn holds_all(kept: [Item], items: [Item]) -> Bool {
   }
 }
 
+pub spec fn Stem.holds_all_of(self, other: Stem) -> Bool {
+  every piece: List<Char> {
+    if other.has_whole(piece) { @has_whole(piece) }
+  }
+}
+
 // Whether each exception or fraction that starts before `limit` is in one token.
 pub spec fn are_kept_up_to(notation: Notation, chars: [Char], limit: Int, tokens: [Token]) -> Bool {
   every start in 0..limit {

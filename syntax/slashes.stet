@@ -210,11 +210,7 @@ fn Choice.without_marks(self, count: Size) -> Choice {
 
 // Puts their marks around the choices that a word and its endings make.
 fn with_marks(take stem: Stem, marks: [Marks], hanging: [Choice]) -> Stem fails ParseError {
-  claim if succeeds {
-    every piece: List<Char> {
-      if (old stem).has_whole(piece) { result.has_whole(piece) }
-    }
-  }
+  claim if succeeds { result.holds_all_of(old stem) }
 
   if marks.all(each => each.opening.is_empty() and each.closing.is_empty()) { return stem }
 
