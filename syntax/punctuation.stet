@@ -29,6 +29,15 @@ pub fn share(words: [[Item]]) -> Sharing {
 
   last = words.size - 1
   pairs = find_pairs(words)
+  var marks = List.filled(words.size, Marks {})
+
+  // This test is for speed.
+  if pairs.is_empty()
+      and not words[0][0].is_opening_mark()
+      and closing_marks(words[last]).is_empty() {
+    return Sharing { opening: 0, closing: 0, marks }
+  }
+
   var marked = words.map(word => Marked.new(word))
   for pair in pairs {
     if pair.open.word > 0 or pair.close.word < last { set_paired(edit marked, pair) }
@@ -38,7 +47,6 @@ pub fn share(words: [[Item]]) -> Sharing {
   for index in 0..opening { marked[0].paired[index] = true }
   closing = shared_closing(marked[last], marked[..last], words[0][..opening])
 
-  var marks = List.filled(words.size, Marks {})
   for pair in reverse pairs {
     shared = if pair.open.word == 0 { opening } else { 0 }
     if pair.open.index >= shared { add_opening(edit marks, words, pair, shared) }
@@ -82,6 +90,10 @@ fn add_closing(edit marks: [Marks], marked: [Marked], pair: Pair) {
 fn find_pairs(words: [[Item]]) -> List<Pair> {
   var pairs = List<Pair>(), unclosed = List<Place>()
   for word, items in words {
+    // This test is for speed.
+    can_open = word < words.size - 1 and items.any(item => item.is_opening_mark())
+    if unclosed.is_empty() and not can_open { continue }
+
     // A mark that's all there is isn't around anything, as in [/].
     leading = items.find_where(item => not item.is_opening_mark()) else continue
     if items.size == 1 { continue }
