@@ -25,7 +25,7 @@
 - An entry is refused if it's blank, has unmatched or empty parentheses, has a slash with nothing on one side, or parts an accent from its letter. A vowel sign may be parted from its letter, except for Sinhala's U+0DCF with a mark other than U+0DCA on it. `ice( )cream` has an optional space.
 - Forms come in the order that alternatives were written, with an optional part first left out, and the last choice changing fastest. The choice that a phrase's words agree on changes slowest, wherever they stand.
 - Punctuation is the stops and brackets of every script, `¿`, `¡` and quotation marks other than ' ‘ ’ and ‚. It closes up over a part that's left out: `thanks (a lot)!` gives "thanks!". It doesn't if the part ends with its own space, as in `merci (bien )!`.
-- An optional part that's a word of its own takes a comma with it when it's left out. That's the comma and space before it, if closing punctuation or its phrase's end comes straight after it. If it starts its phrase, apart from opening marks, it's the comma straight after it. `entry.parts` has the comma inside the optional part. Every other comma stays, and so does an exception's. Several optional parts in a row may keep theirs.
+- An optional part that's a word of its own takes a comma with it when it's left out. That's the comma and space before it, if closing punctuation or its phrase's end comes straight after it. If it starts its phrase, apart from opening marks, it's the comma straight after it. `entry.parts` has the comma inside the optional part. Every other comma stays, and so does an exception's. Several optional parts in a row, or one inside another, may keep theirs.
 - For that rule, the commas are , ، ፣ 、 and ，. A part isn't a word of its own if a letter or a digit follows its punctuation, as in `(0),5`, unless that letter's script has no spaces. Parentheses start and end a phrase only if they have a spaced slash, so `thanks ((a lot), Ann)` gives "thanks, Ann".
 - The fullwidth （ ） and ／ aren't shorthand.
 - A slash with a space on only one side separates whole phrases, as in `give up/ surrender`.
@@ -43,7 +43,7 @@
 - Wherever an ending could stand, an undeclared one that starts with `-¨` or `¨-` is reported as having no place to attach, as in `Haus/-¨er`. So is one in parentheses, declared or not, as in `actor/(-tress)`, `Haus/(-¨er)` and `Haus/(¨-er)`. A hyphen in an exception never starts an undeclared ending, and nothing in an abbreviation's wording starts any.
 - An undeclared ending can't replace the whole word, or only shorten it. No ending can reach back over an exception's slash, an abbreviation or alternatives in parentheses. Only required letters are compared, and optional ones after the place are replaced too.
 - A written ending runs to its first parenthesis or punctuation outside an exception, and the rest follows the new letters. `-¨er` and `¨-er` are both the ending ¨er. A declared one needn't start with a letter, as in `Lehrer/-*in`.
-- Where a slash is followed by a hyphen and a declared ending, no exception or abbreviation without a slash starts in them or straight after them. That goes for a spaced slash, an ending in parentheses and a list of suffixes too. So `hermano/-a.` and its message are the same with the abbreviation `a.` as without. An ending without its hyphen still gives way, as in `cm/in.` with the exception `in.` declared.
+- Where a slash is followed by a hyphen and a declared ending, no exception or abbreviation without a slash starts in them or straight after them. That goes for a spaced slash, an ending in parentheses and a list of suffixes too. So `hermano/-a.` and its message are the same with the abbreviation `a.` as without. An ending without its hyphen still gives way, as in `cm/in.` with the exception `in.` declared. The word before the slash is read as usual, so `sb/-s` is reported. An ending that's declared with punctuation in it, such as :in, attaches only if it's an exception too.
 - If an ending is declared, shared letters play no part. Of its declarations that fit the word, the one with the most last letters wins, and if none fits, it's reported. One that just adds fits only a word that ends in a required letter, outside any abbreviation. A word's own punctuation is compared like a letter, so `amigo!/-a!` is reported. A digit or a mark isn't a letter to add to, so `MP3/-s` and `etc./-s` are reported.
 - With bare endings on, what follows a tight slash is an ending if its written ending is declared, and then works as it does with a hyphen. That holds inside parentheses, as in `(amigo/a)`, and if it's an exception or an abbreviation too. It's a whole word if it's undeclared, follows a spaced slash or a word that starts with a hyphen, starts with a parenthesis as in `Lehrer/(in)`, or is a word of a set that's found there.
 - A set's words stay whole when one is spelled like a bare ending, so with the set er, sie, es and the ending es, `er/sie/es` gives "es". After a suffix, only the next word stays whole, so `-o/amigo/a` gives "amiga".

@@ -1,4 +1,5 @@
 # Reviews
+Bugs 1, 2, 7 and 8 are fixed, and so is the first half of 6. A comma now goes with the part that's left out. The owner has kept today's behavior for the other questions, and hasn't asked for the other bugs, so README.md's limits give those.
 
 ## 2027-01-09, at 66020d1
 I tried the package through a caller that isn't committed: about 400 entries written by hand, in several scripts, and the gaps that README.md and NOTES.md name. These found nothing more than is listed below:

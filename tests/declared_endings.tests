@@ -269,6 +269,12 @@ test "the message names all of an ending that has an abbreviation in it, declare
     and "{error}" == "the ending -¨er has no clear place to attach (at byte 4)"
 }
 
+test "an ending that's declared with punctuation in it attaches if it's an exception too" {
+  var notation = glossary([(":in", "", ":in")])
+  notation.add_exception(":in")
+  expect forms("Lehrer/-:in", notation) == ["Lehrer", "Lehrer:in"]
+}
+
 fn outcome(entry: Str, notation: Notation) -> Text {
   forms(entry, notation).join(" | ") catch error { "{error}" }
 }

@@ -10,6 +10,8 @@ test "the README's table of shorthand is right" {
     ("give up / quit", "give up, quit"),
     ("(a/the) cat", "cat, a cat, the cat"),
     ("Is it him/her?", "Is it him?, Is it her?"),
+    ("¿sí/no?/¡ya!", "¿sí?, ¿no?, ¡ya!"),
+    ("Thank you, (sir).", "Thank you., Thank you, sir."),
     ("1/2/half a cup", "1/2 a cup, half a cup"),
     ("50 km/h/mph", "50 km/h, 50 mph"),
     ("ask sb", "ask somebody, ask someone"),
@@ -49,6 +51,72 @@ test "so do the ways that declare an exception" {
   expect parse("l'S/N", notation).forms() == ["l'S", "N"]
   notation.add_exception("l'S/N")
   expect parse("l'S/N", notation).forms() == ["l'S/N"]
+}
+
+test "each of its grouped limits lists a wrong form, and what it says to write doesn't" {
+  var notation = Notation.new()
+  for ending in ["in", ":in", "e", "es"] { notation.add_ending(ending, "", ending) }
+  notation.add_ending("a", "o", "a")
+  notation.use_bare_endings(true)
+  for set in ["el la", "ein eine", "Herr Fr."] {
+    notation.add_agreement(set.words().map(word => "{word}"))
+  }
+
+  for (short, long) in [("sb", "somebody"), ("sth.", "something"), ("m", "metres"), ("M.", "Mr")] {
+    notation.add_abbreviation(short, [long])
+  }
+
+  notation.add_exception("in.")
+  notation.add_exception("m/s")
+  (entry, wrong, instead, right) = each(
+    (
+      "Yes, (my) (friend).",
+      "Yes,.",
+      "Yes(, (my) friend).",
+      "Yes. | Yes, friend. | Yes, my friend.",
+    ),
+    ("Hi. (Oh), no", "Hi., no", "Hi. (Oh,) no", "Hi. no | Hi. Oh, no"),
+    ("Merci, (Ana) !", "Merci, !", "Merci(, Ana) !", "Merci ! | Merci, Ana !"),
+    ("—¿(Tú) vienes?", "—¿ vienes?", "—¿(Tú )vienes?", "—¿vienes? | —¿Tú vienes?"),
+    ("John (Smith)'s", "John 's", "John( Smith)'s", "John's | John Smith's"),
+    ("about (0).5", "about.5", "about .5 / about 0.5", "about .5 | about 0.5"),
+    ("« ami »(e) fidèle", "« ami »fidèle", "« ami(e) » fidèle", "« ami » fidèle | « amie » fidèle"),
+    ("他/她是学生。", "他。", "他是学生。 / 她是学生。", "他是学生。 | 她是学生。"),
+    (`"thank you"/"thanks"`, `"thank "thanks"`, `"thank you" / "thanks"`, `"thank you" | "thanks"`),
+    ("Oui !/Non !", "Oui Non !", "Oui ! / Non !", "Oui ! | Non !"),
+    (`12-inch/12"`, `12-inch"`, `12-inch / 12"`, `12-inch | 12"`),
+    (
+      "Journalist/-in—sie",
+      "Journalin—sie",
+      "Journalist(in)—sie",
+      "Journalist—sie | Journalistin—sie",
+    ),
+    ("Lehrer/-:in", "-:in", "Lehrer(:in)", "Lehrer | Lehrer:in"),
+    ("¡Listo!/¡-ta!", "¡-ta!", "¡Listo/-ta!", "¡Listo! | ¡Lista!"),
+    (`"actor"/-tress`, `"actress`, `"actor/-tress"`, `"actor" | "actress"`),
+    ("ко́локол/-олокола́", "ко́локолокола́", "ко́локол/колокола́", "ко́локол | колокола́"),
+    (
+      "-(e)r ending / -ir ending",
+      "-er endir ending",
+      "-r/-er ending / -ir ending",
+      "-r ending | -er ending | -ir ending",
+    ),
+    ("grand(e/es)", "grandees", "grand(e / es)", "grand | grande | grandes"),
+    ("-e/er/es", "eres", "-e/-er/-es", "-e | -er | -es"),
+    ("Journalist/in.", "in.", "Journalist/-in.", "Journalist. | Journalistin."),
+    ("ein/e Lehrer/in", "ein Lehrerin", "ein/eine Lehrer/in", "ein Lehrer | eine Lehrerin"),
+    ("el/la(s) amigo/-a", "el amiga", "el amigo / la amiga", "el amigo | la amiga"),
+    ("el/la amigo/amiga", "el amiga", "el/la amigo/-a", "el amigo | la amiga"),
+    ("—El/La amigo/-a", "—El amiga", "—El amigo / —La amiga", "—El amigo | —La amiga"),
+    ("Herr/Fr.", "Herr.", "Herr / Fr.", "Herr | Fr."),
+    ("sb...from", "sb...from", "somebody...from", "somebody...from"),
+    ("sth...", "something..", "something...", "something..."),
+    ("2 m.", "2 m.", "2 metres.", "2 metres."),
+    ("de(m/s)", "dem/s", "dem/des", "dem | des"),
+  )
+
+  expect (entry, parse(entry, notation).forms().has(wrong)) == (entry, true)
+  expect parse(instead, notation).forms().join(" | ") == right
 }
 
 test "the README's declarations do what it says" {
