@@ -29,6 +29,7 @@ test "every other comma stays" {
     ("thanks ((a lot), Ann)", "thanks | thanks, Ann | thanks a lot, Ann"),
     ("Dear sir,", "Dear sir,"),
     ("(0),5 Liter", ",5 Liter | 0,5 Liter"),
+    ("(x),\u{e38}", ",\u{e38} | x,\u{e38}"),
     ("yes, (un)do.", "yes, do. | yes, undo."),
   )
 

@@ -4,7 +4,7 @@ import phrasings { Comparison, Entry, Notation, parse }
 import random
 import unicode
 
-const characters = "a|A|é|e\u{301}|\u{323}|ß|ss|ς|ł|l|ǰ|한|’|'|1|-|.|!|\"|¿"
+const characters = "a|A|é|e\u{301}|\u{323}|ß|ss|ς|ł|l|ǰ|한|’|'|1|-|.|!|\"|¿|,|, "
 const shorthand = "tor|/-tress|/-ssa|km/h|sb|w/o|3/4|(a)|(s)|( )| | |\t|/|/| / |(|)"
 const pieces: List<Text> = "{characters}|{shorthand}".split('|').map(piece => "{piece}")
 
@@ -241,7 +241,7 @@ test "no entry has a letter's marks in two parts, whatever is declared" {
   notation.add_exception("\u{e38}/a")
   notation.add_abbreviation("x", ["ǰ", "b"])
   caseless = Comparison { ignore_case: true }
-  some_pieces: List<Text> = ["ǰ", "\u{323}", "\u{e38}", "/a", "/-ab", "x", `"`, "(", ")", " "]
+  some_pieces: List<Text> = ["ǰ", "\u{323}", "\u{e38}", "/a", "/-ab", "x", `"`, "(", ")", " ", ","]
   var entries: List<Text> = [""]
   for _ in 0..5 {
     entries = entries.flat_map(entry => some_pieces.map(piece => entry + piece))
