@@ -189,11 +189,7 @@ fn start_of_tail(word: [Item]) -> Size {
   if word[last] is not :protected(_) { return last + 1 }
 
   // An exception may start with a mark, which has to stay with its letter.
-  word[..last + 1].find_last_where(item => not starts_with_mark(item)) else 0
-}
-
-fn starts_with_mark(item: Item) -> Bool {
-  item.first_char() is some(first) and letters.needs_a_letter(first)
+  word[..last + 1].find_last_where(item => not item.needs_a_letter()) else 0
 }
 
 // What an ending can't reach back over.

@@ -69,7 +69,10 @@ fn set_paired(edit marked: [Marked], pair: Pair) {
 // The outer pairs come first. `shared` is how many marks the pair's first word has given up.
 fn add_opening(edit marks: [Marks], words: [[Item]], pair: Pair, shared: Size) {
   first = pair.open.word
+
+  // A combining mark can't be parted from the mark that it's on.
   is_lifted = pair.open.index == shared + marks[first].lifted
+    and not (words[first].get(pair.open.index + 1) is some(next) and next.needs_a_letter())
   if is_lifted { marks[first].lifted += 1 }
   for word in (if is_lifted { first } else { first + 1 })..=pair.close.word {
     marks[word].opening.push(words[first][pair.open.index])

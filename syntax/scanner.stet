@@ -77,6 +77,10 @@ pub fn Item.is_separator(self) -> Bool { self is :space | :slash(_) }
 
 pub fn Item.is_opening_mark(self) -> Bool { self is :plain(char) and letters.is_opening_mark(char) }
 
+pub fn Item.needs_a_letter(self) -> Bool {
+  @first_char() is some(first) and letters.needs_a_letter(first)
+}
+
 pub fn first_word(items: [Item]) -> [Item] {
   items[..items.find_where(item => item.is_separator()) else items.size]
 }

@@ -110,6 +110,7 @@ test "such a pair goes with the marks, letters and endings that are beside it" {
     (`actor/"-tress/x"`, `actor "-tress" "x"`),
     (`5"x/6"x`, `5"x 6"x`),
     ("[/]", "[ ]"),
+    ("«\u{e38}to/-ta»/-tos", "«\u{e38}to» «\u{e38}ta» «\u{e38}tos"),
   )
 
   expect parse(entry).forms().join(" ") == expected
