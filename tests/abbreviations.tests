@@ -62,6 +62,12 @@ test "a curly apostrophe joins an abbreviation to a word, or gives it a possessi
   expect forms(entry) == [entry]
 }
 
+test "an abbreviation's possessive may be a capital" {
+  var notation = Notation.new()
+  notation.add_abbreviation("sb", ["somebody"])
+  expect parse("sb'S hat", notation).forms() == ["somebody'S hat"]
+}
+
 // Whether a word goes on into `rest`, other than by a possessive.
 fn goes_on(rest: Str) -> Bool {
   if rest.strip_prefix("'s") is some(after) { return goes_on(after) }

@@ -147,6 +147,20 @@ test "a word with a bare ending agrees with a set" {
   }
 }
 
+test "a bare ending goes with pairs of marks, commas and a set in quotes" {
+  var notation = Notation.new()
+  notation.add_ending("a", "o", "a")
+  notation.add_agreement(["el", "la"])
+  notation.use_bare_endings(true)
+  (entry, expected) = each(
+    ("¿Listo/a?/¿Preparado/a?", "¿Listo? | ¿Lista? | ¿Preparado? | ¿Preparada?"),
+    ("(Querido/a), ven", "ven | Querido, ven | Querida, ven"),
+    (`"el/la" amigo/a`, `"el" amigo | "la" amiga`),
+  )
+
+  expect forms(entry, notation) == expected
+}
+
 test "a set's words stay whole and still agree, even if they're spelled like endings" {
   var notation = switched_on()
   notation.add_ending("es", "", "es")

@@ -57,6 +57,17 @@ test "so it is in parentheses, among choices and in other scripts" {
   expect forms(entry) == expected
 }
 
+test "a comma before an optional word goes with it only if a space is between them" {
+  (entry, expected) = each(
+    ("(好)，走吧", "走吧 | 好，走吧"),
+    ("አዎ፣ (ጌታዬ)።", "አዎ። | አዎ፣ ጌታዬ።"),
+    ("はい、(どうぞ)。", "はい、。 | はい、どうぞ。"),
+    ("はい(、どうぞ)。", "はい。 | はい、どうぞ。"),
+  )
+
+  expect parse(entry).forms().join(" | ") == expected
+}
+
 test "an exception keeps its comma" {
   var notation = glossary()
   notation.add_exception("e.g.,")

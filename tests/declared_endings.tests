@@ -262,6 +262,13 @@ test "an abbreviation or an exception with a dot doesn't spoil a declared ending
   expect forms("2 cm/in.", notation) == ["2 cm", "2 in."]
 }
 
+test "an exception with a dot doesn't spoil a declared ending with a non-breaking hyphen" {
+  var notation = Notation.new()
+  notation.add_ending("s", "", "s")
+  notation.add_exception("s.")
+  expect forms("cat/\u{2011}s.", notation) == ["cat.", "cats."]
+}
+
 test "the message names all of an ending that has an abbreviation in it, declared or not" {
   var notation = each(glossary(), Notation.new())
   notation.add_abbreviation("er", ["he"])

@@ -92,6 +92,10 @@ test "an ending belongs to its word however the slash is spaced" {
   expect forms("actor{slash}tress / film star") == ["actor", "actress", "film star"]
 }
 
+test "an ending's hyphen may be one of Unicode's own" {
+  expect forms("actor/{each("\u{2010}", "\u{2011}")}tress") == ["actor", "actress"]
+}
+
 test "each ending goes on the nearest whole word" {
   expect forms("big/-gger/-ggest") == ["big", "bigger", "biggest"]
   expect forms("actor/-tress/waiter/-tress!") == ["actor!", "actress!", "waiter!", "waitress!"]
@@ -137,6 +141,12 @@ test "other hyphens are just text" {
   expect forms("+/-") == ["+", "-"]
   expect forms("words in -ing") == ["words in -ing"]
   expect forms("mother(-in-law)") == ["mother", "mother-in-law"]
+}
+
+test "a hyphen starts an ending only straight after a slash" {
+  expect forms("actor, -tress") == ["actor, -tress"]
+  expect forms("actor (-tress)") == ["actor", "actor -tress"]
+  expect forms("left/right-handed") == ["left", "right-handed"]
 }
 
 test "a hyphen in an exception or a wording doesn't start an ending" {

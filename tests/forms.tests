@@ -42,6 +42,10 @@ test "a part that's left out doesn't take the space between two other words" {
   expect forms("the (old ).com") == ["the .com", "the old .com"]
 }
 
+test "a quote closes up over a part if just some of its choices start with a stop" {
+  expect forms(`"(.NET/Java) developer"`) == [`"developer"`, `".NET developer"`, `"Java developer"`]
+}
+
 test "no form is empty or listed twice" {
   expect forms("(a)") == ["a"]
   expect forms("(a) (b)") == ["b", "a", "a b"]

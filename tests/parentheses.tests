@@ -6,6 +6,10 @@ test "parentheses make letters or words optional" {
   expect parse("(a(n))").parts == [:optional([:required("a"), :optional([:required("n")])])]
 }
 
+test "fullwidth parentheses and slashes aren't shorthand" {
+  expect parse("（a）\u{ff0f}b").forms() == ["（a）\u{ff0f}b"]
+}
+
 test "whitespace and accents are normalized" {
   expect parse(" \tun\u{a0}\n cafe\u{301} ").parts == [:required("un café")]
 }
