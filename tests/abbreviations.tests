@@ -1,39 +1,37 @@
 import phrasings { BadAbbreviation, Notation, parse }
 import unicode
+import ./helpers { declare, forms, joined_forms }
 
-fn glossary() -> Notation {
-  var notation = Notation.new()
-  notation.add_abbreviation("sb", ["somebody", "someone"])
-  notation.add_abbreviation("sth", ["something"])
-  notation.add_abbreviation("s", ["seconds"])
-  notation.add_abbreviation("re", ["about"])
-  notation.add_abbreviation("km", ["km", "kilometers"])
-  notation.add_abbreviation("w/o", ["without"])
-  notation.add_abbreviation("e.g.", ["for example"])
-  notation.add_exception("km/h")
-  notation
+fn with_abbreviations() -> Notation {
+  declare(exceptions: ["km/h"], abbreviations: [
+    ("sb", ["somebody", "someone"]),
+    ("sth", ["something"]),
+    ("s", ["seconds"]),
+    ("re", ["about"]),
+    ("km", ["km", "kilometers"]),
+    ("w/o", ["without"]),
+    ("e.g.", ["for example"]),
+  ])
 }
 
-fn forms(entry: Str) -> List<Text> { parse(entry, glossary()).forms() }
-
 test "an abbreviation stands for its wordings" {
-  expect forms("sb/sth") == ["somebody", "someone", "something"]
-  expect forms("ask (sb) for sth.")
+  expect forms("sb/sth", with_abbreviations()) == ["somebody", "someone", "something"]
+  expect forms("ask (sb) for sth.", with_abbreviations())
     == ["ask for something.", "ask somebody for something.", "ask someone for something."]
 
-  expect forms("sb's") == ["somebody's", "someone's"]
-  expect forms("'sth'") == ["'something'"]
-  expect forms("5 km") == ["5 km", "5 kilometers"]
+  expect forms("sb's", with_abbreviations()) == ["somebody's", "someone's"]
+  expect forms("'sth'", with_abbreviations()) == ["'something'"]
+  expect forms("5 km", with_abbreviations()) == ["5 km", "5 kilometers"]
 }
 
 test "an abbreviation keeps its own slash and dots" {
-  expect forms("with/w/o milk") == ["with milk", "without milk"]
-  expect forms("like/e.g., tea") == ["like, tea", "for example, tea"]
-  expect forms("W/O") == ["W/O"]
+  expect forms("with/w/o milk", with_abbreviations()) == ["with milk", "without milk"]
+  expect forms("like/e.g., tea", with_abbreviations()) == ["like, tea", "for example, tea"]
+  expect forms("W/O", with_abbreviations()) == ["W/O"]
 }
 
 test "an exception's slash and parentheses are plain text to an abbreviation beside it" {
-  var notation = glossary()
+  var notation = with_abbreviations()
   notation.add_exception("w/")
   notation.add_exception("401(k)")
   expect parse("go(es w/ sth)", notation).forms() == ["go", "goes w/ something"]
@@ -42,24 +40,24 @@ test "an exception's slash and parentheses are plain text to an abbreviation bes
 
 test "only a whole word in the same case is an abbreviation" {
   entry = each("husband", "Sb", "it's", "re-enter", "1990s", "u.s.", "km/h")
-  expect forms(entry) == [entry]
-  expect forms("cat(s)") == ["cat", "cats"]
-  expect forms("read(ing/s)") == ["read", "reading", "reads"]
-  expect forms("(re/un)do") == ["do", "redo", "undo"]
+  expect forms(entry, with_abbreviations()) == [entry]
+  expect forms("cat(s)", with_abbreviations()) == ["cat", "cats"]
+  expect forms("read(ing/s)", with_abbreviations()) == ["read", "reading", "reads"]
+  expect forms("(re/un)do", with_abbreviations()) == ["do", "redo", "undo"]
 }
 
 test "a piece of a word isn't an abbreviation, however it's joined to the rest" {
-  expect forms("(re / un)do") == ["do", "redo", "undo"]
-  expect forms("read(ing / s)") == ["read", "reading", "reads"]
-  expect forms("re( )do") == ["redo", "re do"]
-  expect forms("s'asseoir") == ["s'asseoir"]
+  expect forms("(re / un)do", with_abbreviations()) == ["do", "redo", "undo"]
+  expect forms("read(ing / s)", with_abbreviations()) == ["read", "reading", "reads"]
+  expect forms("re( )do", with_abbreviations()) == ["redo", "re do"]
+  expect forms("s'asseoir", with_abbreviations()) == ["s'asseoir"]
 }
 
 test "a curly apostrophe joins an abbreviation to a word, or gives it a possessive" {
-  expect forms("sb’d go") == ["sb’d go"]
-  expect forms("sb’s hat") == ["somebody’s hat", "someone’s hat"]
+  expect forms("sb’d go", with_abbreviations()) == ["sb’d go"]
+  expect forms("sb’s hat", with_abbreviations()) == ["somebody’s hat", "someone’s hat"]
   entry = each("s’asseoir", "it’s")
-  expect forms(entry) == [entry]
+  expect forms(entry, with_abbreviations()) == [entry]
 }
 
 test "an abbreviation's possessive may be a capital" {
@@ -115,14 +113,14 @@ test "a word with a mark on its last letter isn't an abbreviation, whatever the 
 }
 
 test "the longest abbreviation wins, and one that's declared again gains wordings" {
-  var notation = glossary()
+  var notation = with_abbreviations()
   notation.add_abbreviation("sth else", ["another thing"])
   notation.add_abbreviation("sth else", ["more"])
   expect parse("sth else/sth", notation).forms() == ["another thing", "more", "something"]
 }
 
 test "a wording is plain text, and not more shorthand" {
-  var notation = glossary()
+  var notation = with_abbreviations()
   notation.add_abbreviation("x", [" sb  (a/b) "])
   expect parse("x", notation).forms() == ["sb (a/b)"]
 }
@@ -155,12 +153,12 @@ test "an abbreviation in a script such as Korean isn't expanded where a letter t
     ("スーパー/スーパーマン", "スーパーマーケット | スーパーマン"),
   )
 
-  expect parse(entry, notation).forms().join(" | ") == expected
+  expect joined_forms(entry, notation) == expected
   expect parse("(동) 운동하다", notation).accepts("운동하다")
 }
 
 test "a middle dot or the like between two letters makes them one word" {
-  var notation = glossary()
+  var notation = with_abbreviations()
   notation.add_abbreviation("col", ["columna"])
   notation.add_abbreviation("A", ["Akkusativ"])
   notation.add_exception("円/個")

@@ -1,9 +1,5 @@
 import phrasings { BadAgreement, Comparison, Notation, ParseError, parse }
-import ./glossary { glossary }
-
-fn forms(entry: Str, notation: Notation = glossary()) -> Text {
-  parse(entry, notation).forms().join(" | ")
-}
+import ./helpers { glossary, joined_forms }
 
 test "sets and words with an ending choose together" {
   (entry, expected) = each(
@@ -19,7 +15,7 @@ test "sets and words with an ending choose together" {
     ),
   )
 
-  expect forms(entry) == expected
+  expect joined_forms(entry, glossary()) == expected
 }
 
 test "the parts, the count and the answers follow" (comparison: Comparison) {
@@ -42,14 +38,14 @@ test "other slashes and optional parts stay free, and the agreed choice changes 
     ("el/la -o/-a", "el -o | el -a | la -o | la -a"),
   )
 
-  expect forms(entry) == expected
+  expect joined_forms(entry, glossary()) == expected
 }
 
 test "only a slash outside all parentheses ends a set's phrase" {
-  expect forms("el/la amigo/-a / cat/-s") == "el amigo | la amiga | cat | cats"
-  expect forms("el/la / amigo/-a cat/-s")
+  expect joined_forms("el/la amigo/-a / cat/-s", glossary()) == "el amigo | la amiga | cat | cats"
+  expect joined_forms("el/la / amigo/-a cat/-s", glossary())
     == "el | la | amigo cat | amigo cats | amiga cat | amiga cats"
-  expect forms("(el/la amigo/-a / cat/-s)") == "el amigo | cat | la amiga | cats"
+  expect joined_forms("(el/la amigo/-a / cat/-s)", glossary()) == "el amigo | cat | la amiga | cats"
 }
 
 test "a set is just its words, in order, joined by tight slashes" {
@@ -69,26 +65,28 @@ test "a set is just its words, in order, joined by tight slashes" {
 test "a set isn't found in an exception, but its words may be exceptions or abbreviations" {
   var notation = glossary()
   notation.add_exception("el/la")
-  expect forms("el/la amigo/-a", notation) == "el/la amigo | el/la amiga"
+  expect joined_forms("el/la amigo/-a", notation) == "el/la amigo | el/la amiga"
 
   notation.add_exception("un")
   notation.add_abbreviation("Fr.", ["Frau"])
   notation.add_agreement(["Herr", "Fr."])
   notation.add_agreement(["E\u{301}L", "ella"])
-  expect forms("un/une Herr/Fr. él/ella", notation) == "un Herr él | une Frau ella"
+  expect joined_forms("un/une Herr/Fr. él/ella", notation) == "un Herr él | une Frau ella"
 }
 
 test "a word's choices are all that its tight slashes join" {
   var notation = glossary()
   notation.add_agreement(["der", "die", "das"])
-  expect forms("der/die/das Lehrer/-in/Kind", notation) == "der Lehrer | die Lehrerin | das Kind"
-  expect forms("der/die/das Kind/(a/b)x/-s", notation)
+  expect joined_forms("der/die/das Lehrer/-in/Kind", notation)
+    == "der Lehrer | die Lehrerin | das Kind"
+  expect joined_forms("der/die/das Kind/(a/b)x/-s", notation)
     == "der Kind | die x | die ax | die bx | das xs | das axs | das bxs"
 }
 
 test "a word inside one choice of another agrees too, so its other choices are in no form" {
-  expect forms("el/la amigo/-a( un/une)") == "el amigo | la amiga | la amiga une"
-  expect forms("el/la amigo/-a( km/h/-s)") == "el amigo | la amiga | la amiga km/hs"
+  expect joined_forms("el/la amigo/-a( un/une)", glossary()) == "el amigo | la amiga | la amiga une"
+  expect joined_forms("el/la amigo/-a( km/h/-s)", glossary())
+    == "el amigo | la amiga | la amiga km/hs"
 }
 
 test "exceptions and fractions outside such nested words are in the forms" {
@@ -100,7 +98,7 @@ test "exceptions and fractions outside such nested words are in the forms" {
     ("km/h el/la amigo/-a( km/h/-s)", "km/h el amigo | km/h la amiga | km/h la amiga km/hs"),
   )
 
-  expect forms(entry) == expected
+  expect joined_forms(entry, glossary()) == expected
 }
 
 test "the leftmost word with another number of choices than the first set is reported" {
@@ -117,12 +115,12 @@ test "the leftmost word with another number of choices than the first set is rep
     ("x/-s/-s / el/la (a (y/-s/-s))", 21, 3, 2),
   )
 
-  expect forms(entry, notation) fails ParseError(error)
+  expect joined_forms(entry, notation) fails ParseError(error)
     and error == ParseError { at, problem: :unequal_choices(found, wanted) }
 }
 
 test "long entries that agree are counted and checked without being listed" {
-  expect forms("el/la" + " amigo/-a".repeat(1000))
+  expect joined_forms("el/la" + " amigo/-a".repeat(1000), glossary())
     == "el{" amigo".repeat(1000)} | la{" amiga".repeat(1000)}"
 
   entry = parse("el/la amigo/-a" + " x/y".repeat(40), glossary())

@@ -1,34 +1,15 @@
 import phrasings { Notation, ParseError, parse }
+import ./helpers { declare, joined_forms, usual_endings }
 
-const endings: List<(Text, Text, Text)> = [
-  ("in", "", "in"),
-  ("in", "arzt", "ärztin"),
-  ("a", "o", "a"),
-  ("a", "or", "ora"),
-  ("os", "o", "os"),
-  ("as", "o", "as"),
-  ("¨er", "aus", "äuser"),
-]
-
-fn with_endings(take notation: Notation = Notation.new()) -> Notation {
-  for (ending, last_letters, new_letters) in endings {
-    notation.add_ending(ending, last_letters, new_letters)
-  }
-
-  notation
-}
-
-fn switched_on(take notation: Notation = with_endings()) -> Notation {
+fn switched_on(take notation: Notation = declare(endings: usual_endings)) -> Notation {
   notation.use_bare_endings(true)
   notation
 }
 
-fn forms(entry: Str, notation: Notation = switched_on()) -> Text {
-  parse(entry, notation).forms().join(" | ")
-}
-
 test "a declared ending attaches without its hyphen, whenever the switch was set" {
-  var notation = each(switched_on(), with_endings(switched_on(Notation.new())))
+  var switched_first = switched_on(Notation.new())
+  for (ending, last, new) in usual_endings { switched_first.add_ending(ending, last, new) }
+  var notation = each(switched_on(), switched_first)
   notation.use_shared_letters(each(true, false))
   (word, ending, expected) = each(
     ("Lehrer", "in", "Lehrerin"),
@@ -39,7 +20,7 @@ test "a declared ending attaches without its hyphen, whenever the switch was set
     ("Haus", "¨er", "Häuser"),
   )
 
-  expect forms("{word}/{ending}", notation) == "{word} | {expected}"
+  expect joined_forms("{word}/{ending}", notation) == "{word} | {expected}"
 }
 
 test "the count and the answers follow" {
@@ -62,7 +43,7 @@ test "a bare ending goes with parentheses, punctuation and other choices" {
     ("-o/amigo/a", "-o | amigo | amiga"),
   )
 
-  expect forms(entry) == expected
+  expect joined_forms(entry, switched_on()) == expected
 }
 
 test "a bare ending that no declaration fits is reported at its slash" {
@@ -76,7 +57,7 @@ test "a bare ending that no declaration fits is reported at its slash" {
     ("-o/a/os", 4, "os"),
   )
 
-  expect forms(entry) fails ParseError(error)
+  expect joined_forms(entry, switched_on()) fails ParseError(error)
     and error == ParseError { at, problem: :unattached_ending(ending) }
     and "{error}" == "the ending -{ending} has no clear place to attach (at byte {at})"
 }
@@ -95,18 +76,18 @@ test "what's undeclared, in parentheses, or after a spaced slash or a suffix is 
     ("out/in-law", "out | in-law"),
   )
 
-  expect forms(entry) == expected
+  expect joined_forms(entry, switched_on()) == expected
 }
 
 test "a real word that's spelled like an ending is taken for one, unless the switch is off" {
-  expect forms("give up/in") == "give up | give upin"
-  expect forms("give up / give in") == "give up | give in"
+  expect joined_forms("give up/in", switched_on()) == "give up | give upin"
+  expect joined_forms("give up / give in", switched_on()) == "give up | give in"
 
   var switched_off = switched_on()
   switched_off.use_bare_endings(false)
-  notation = each(with_endings(), switched_off)
-  expect forms("give up/in", notation) == "give up | give in"
-  expect forms("amigo/a", notation) == "amigo | a"
+  notation = each(declare(endings: usual_endings), switched_off)
+  expect joined_forms("give up/in", notation) == "give up | give in"
+  expect joined_forms("amigo/a", notation) == "amigo | a"
 }
 
 test "a bare ending may be an exception or an abbreviation, but not just a piece of one" {
@@ -123,15 +104,18 @@ test "a bare ending may be an exception or an abbreviation, but not just a piece
     ("Lehrer/f", "Lehrer | in"),
   )
 
-  expect forms(entry, notation) == expected
-  expect forms("aleman/a", notation) fails ParseError { at: 6, problem: :unattached_ending("a") }
+  expect joined_forms(entry, notation) == expected
+  expect joined_forms("aleman/a", notation) fails ParseError {
+    at: 6,
+    problem: :unattached_ending("a"),
+  }
 }
 
 test "the hyphen after an umlaut is never a bare ending's own" {
   var notation = switched_on(Notation.new())
   notation.add_ending("¨-er", "aus", "äuser")
   if each(false, true) { notation.add_exception("-er") }
-  expect forms(each("Haus/¨-er", "Haus / ¨-er"), notation) fails ParseError {
+  expect joined_forms(each("Haus/¨-er", "Haus / ¨-er"), notation) fails ParseError {
     problem: :unattached_ending("¨er"),
     ..,
   }
@@ -140,25 +124,23 @@ test "the hyphen after an umlaut is never a bare ending's own" {
 test "a word with a bare ending agrees with a set" {
   var notation = switched_on()
   notation.add_agreement(["el", "la"])
-  expect forms("el/la amigo/a simpático/-a", notation) == "el amigo simpático | la amiga simpática"
-  expect forms("el/la amigo/a/colega", notation) fails ParseError {
+  expect joined_forms("el/la amigo/a simpático/-a", notation)
+    == "el amigo simpático | la amiga simpática"
+  expect joined_forms("el/la amigo/a/colega", notation) fails ParseError {
     at: 11,
     problem: :unequal_choices(3, 2),
   }
 }
 
 test "a bare ending goes with pairs of marks, commas and a set in quotes" {
-  var notation = Notation.new()
-  notation.add_ending("a", "o", "a")
-  notation.add_agreement(["el", "la"])
-  notation.use_bare_endings(true)
+  notation = switched_on(declare(endings: [("a", "o", "a")], sets: [["el", "la"]]))
   (entry, expected) = each(
     ("¿Listo/a?/¿Preparado/a?", "¿Listo? | ¿Lista? | ¿Preparado? | ¿Preparada?"),
     ("(Querido/a), ven", "ven | Querido, ven | Querida, ven"),
     (`"el/la" amigo/a`, `"el" amigo | "la" amiga`),
   )
 
-  expect forms(entry, notation) == expected
+  expect joined_forms(entry, notation) == expected
 }
 
 test "a set's words stay whole and still agree, even if they're spelled like endings" {
@@ -177,7 +159,7 @@ test "a set's words stay whole and still agree, even if they're spelled like end
     ("o/a/os", "o | a | os"),
   )
 
-  expect forms(entry, notation) == expected
+  expect joined_forms(entry, notation) == expected
 }
 
 // Puts in each hyphen that the switch lets an entry leave out. These entries have no suffixes.
@@ -188,7 +170,7 @@ fn with_hyphens(entry: Str) -> Text {
     if entry[at] != '/' or entry.get(at - 1) == ' ' { continue }
     rest = entry[at + 1..]
     written = rest[..rest.find_in(word_ends) else rest.size].lower_ascii()
-    if endings.any(((ending, _, _)) => ending == written) { out.add("-") }
+    if usual_endings.any(((ending, _, _)) => ending == written) { out.add("-") }
   }
 
   out
@@ -207,7 +189,7 @@ fn outcome(entry: Str, notation: Notation) -> Text {
 
 test "every short entry is read as it would be with its hyphens put in and the switch off" {
   set_time_limit(120s)
-  var off = with_endings()
+  var off = declare(endings: usual_endings)
   off.add_agreement(["el", "la"])
   on = switched_on(off)
   pieces: List<Text> = ["bo", "s", "/a", "/IN", "/-a", "/", " ", "(", ")", "!", "el/la "]

@@ -1,7 +1,5 @@
 import phrasings { parse }
-import ./glossary { glossary }
-
-fn forms(entry: Str) -> Text { parse(entry, glossary()).forms().join(" | ") }
+import ./helpers { glossary, joined_forms }
 
 test "a comma is left out with the optional word that it sets off" {
   (entry, expected) = each(
@@ -13,7 +11,7 @@ test "a comma is left out with the optional word that it sets off" {
     ("¡(Bueno), sí!", "¡sí! | ¡Bueno, sí!"),
   )
 
-  expect forms(entry) == expected
+  expect joined_forms(entry, glossary()) == expected
 }
 
 test "the count and the answers follow" {
@@ -33,7 +31,7 @@ test "every other comma stays" {
     ("yes, (un)do.", "yes, do. | yes, undo."),
   )
 
-  expect forms(entry) == expected
+  expect joined_forms(entry, glossary()) == expected
 }
 
 test "so it is in parentheses, among choices and in other scripts" {
@@ -54,7 +52,7 @@ test "so it is in parentheses, among choices and in other scripts" {
     ("(はい)、そうです", "そうです | はい、そうです"),
   )
 
-  expect forms(entry) == expected
+  expect joined_forms(entry, glossary()) == expected
 }
 
 test "a comma before an optional word goes with it only if a space is between them" {
@@ -65,7 +63,7 @@ test "a comma before an optional word goes with it only if a space is between th
     ("はい(、どうぞ)。", "はい。 | はい、どうぞ。"),
   )
 
-  expect parse(entry).forms().join(" | ") == expected
+  expect joined_forms(entry) == expected
 }
 
 test "an exception keeps its comma" {
@@ -80,7 +78,8 @@ test "nested choices with commas of their own don't multiply an entry's size" {
   expect parse(entry).accepts("a, b, a,")
 }
 
-// A form that has an X, with the X left out as the ticket says. Its only marks are ¡ ! and commas.
+// A form that has an X, with the X and its comma left out as NOTES.md says. Its only marks are ¡, !
+// and commas.
 fn without_x(form: Str) -> Text {
   (left, rest) = form.cut('X')
   var before: Text = left, after: Text = rest else panic("{form} has an X")

@@ -1,13 +1,9 @@
 import phrasings { BadEnding, Notation, ParseError, parse }
 import random
-import ./glossary { endings, glossary }
-
-fn forms(entry: Str, notation: Notation = glossary()) -> List<Text> {
-  parse(entry, notation).forms()
-}
+import ./helpers { declare, forms, glossary, usual_endings }
 
 test "the declaration with the most last letters wins, in whatever order they were made" {
-  notation = glossary(each(endings, endings.reversed()))
+  notation = glossary(each(usual_endings, usual_endings.reversed()))
   (word, ending, expected) = each(
     ("Journalist", "/-in", "Journalistin"),
     ("Kollege", "/-in", "Kollegin"),
@@ -28,17 +24,17 @@ test "the declaration with the most last letters wins, in whatever order they we
 }
 
 test "what follows a written ending follows the new letters" {
-  expect forms("Lehrer/-in(nen)") == ["Lehrer", "Lehrerin", "Lehrerinnen"]
-  expect forms("¡bienvenido/-a!") == ["¡bienvenido!", "¡bienvenida!"]
-  expect forms("Arzt/-in!/Mensch!") == ["Arzt", "Ärztin!", "Mensch!"]
-  expect forms("-o/-a") == ["-o", "-a"]
+  expect forms("Lehrer/-in(nen)", glossary()) == ["Lehrer", "Lehrerin", "Lehrerinnen"]
+  expect forms("¡bienvenido/-a!", glossary()) == ["¡bienvenido!", "¡bienvenida!"]
+  expect forms("Arzt/-in!/Mensch!", glossary()) == ["Arzt", "Ärztin!", "Mensch!"]
+  expect forms("-o/-a", glossary()) == ["-o", "-a"]
 }
 
 test "only required letters are compared, and optional ones after the place are replaced" {
-  expect forms("amigo(s)/-a(s)") == ["amigo", "amigos", "amiga", "amigas"]
-  expect forms("colo(u)r/-s") == ["color", "colour", "colors", "colours"]
-  expect forms("colo(u)r/-a") == ["color", "colour", "colora"]
-  expect forms("(Zahn)arzt/-in") == ["arzt", "Zahnarzt", "ärztin", "Zahnärztin"]
+  expect forms("amigo(s)/-a(s)", glossary()) == ["amigo", "amigos", "amiga", "amigas"]
+  expect forms("colo(u)r/-s", glossary()) == ["color", "colour", "colors", "colours"]
+  expect forms("colo(u)r/-a", glossary()) == ["color", "colour", "colora"]
+  expect forms("(Zahn)arzt/-in", glossary()) == ["arzt", "Zahnarzt", "ärztin", "Zahnärztin"]
 }
 
 test "a declared ending is reported if no declaration fits, whatever letters it shares" {
@@ -58,12 +54,12 @@ test "a declared ending is reported if no declaration fits, whatever letters it 
     ("amigo/-a/-ies", 8, "ies"),
   )
 
-  expect forms(entry) fails ParseError(error)
+  expect forms(entry, glossary()) fails ParseError(error)
     and error == ParseError { at, problem: :unattached_ending(ending) }
 }
 
 test "an unattached ending has the same message, whether or not it's declared" {
-  expect forms("aleman/-a") fails ParseError(declared)
+  expect forms("aleman/-a", glossary()) fails ParseError(declared)
     and "{declared}" == "the ending -a has no clear place to attach (at byte 6)"
   expect parse("knife/-ves") fails ParseError(undeclared)
     and "{undeclared}" == "the ending -ves has no clear place to attach (at byte 5)"
@@ -86,8 +82,9 @@ test "accents count however they're typed, and case doesn't" {
 }
 
 test "the new letters take their capitals from the written ending, or else the replaced letters" {
-  notation =
-    glossary(endings + [("e", "s", "ße"), ("j", "a", "ǆa"), ("k", "ǆ", "ǰo"), ("m", "", "Mc")])
+  notation = glossary(
+    usual_endings + [("e", "s", "ße"), ("j", "a", "ǆa"), ("k", "ǆ", "ǰo"), ("m", "", "Mc")]
+  )
   (entry, expected) = each(
     ("Arzt/-IN", "ÄRZTIN"),
     ("ARZT/-in", "Ärztin"),
@@ -135,17 +132,17 @@ test "a declared ending needn't start with a letter, and is still reported in pa
     and error.problem == :unattached_ending(ending)
 }
 
-test "an ending with an umlaut goes with other endings, and is a suffix's neighbor as before" {
-  expect forms("Haus/¨-er(n) / -s") == ["Haus", "Häuser", "Häusern", "Hauss"]
-  expect forms("Haus/-s/-¨er/Heim/-s") == ["Haus", "Hauss", "Häuser", "Heim", "Heims"]
-  expect forms("-e/-¨er") == ["-e", "-¨er"]
-  expect forms("-e nouns / -¨er nouns") == ["-e nouns", "-¨er nouns"]
-  expect forms("Baum/-¨e") fails ParseError { at: 4, problem: :unattached_ending("¨e") }
+test "an ending with an umlaut goes with other endings, and is just text after a suffix" {
+  expect forms("Haus/¨-er(n) / -s", glossary()) == ["Haus", "Häuser", "Häusern", "Hauss"]
+  expect forms("Haus/-s/-¨er/Heim/-s", glossary()) == ["Haus", "Hauss", "Häuser", "Heim", "Heims"]
+  expect forms("-e/-¨er", glossary()) == ["-e", "-¨er"]
+  expect forms("-e nouns / -¨er nouns", glossary()) == ["-e nouns", "-¨er nouns"]
+  expect forms("Baum/-¨e", glossary()) fails ParseError { at: 4, problem: :unattached_ending("¨e") }
 }
 
-test "undeclared endings attach as before" {
-  expect forms("actor/-tress") == ["actor", "actress"]
-  expect forms("Journalist/-innen") == ["Journalist", "Journalinnen"]
+test "an undeclared ending attaches by shared letters, whatever else is declared" {
+  expect forms("actor/-tress", glossary()) == ["actor", "actress"]
+  expect forms("Journalist/-innen", glossary()) == ["Journalist", "Journalinnen"]
 }
 
 test "with shared letters off, only declared endings attach" {
@@ -191,8 +188,8 @@ test "a vowel sign isn't an accent, so it can be declared" {
   expect forms("लड़का/-ी", glossary([("ी", "ा", "ी")])) == ["लड़का", "लड़की"]
 }
 
-// The word that an ending makes, by the words of NOTES.md. Each of the word's pieces is a required
-// letter or an optional one, and `rules` has what some last letters become.
+// The word that an ending makes, by the words of README.md and NOTES.md. Each of the word's pieces
+// is a required letter or an optional one, and `rules` has what some last letters become.
 fn model_word(word: [Text], written: Str, rules: [(Text, Text)]) -> Text? {
   for place in 0..=word.size {
     // The place is at a required letter, or just after one that ends the word.
@@ -237,7 +234,7 @@ test "every short word agrees with a slow model, whatever is declared in whateve
         whole = word.join("")
         text = "{whole}{slash}{written}(z)"
         if model_word(word, written, chosen) is some(made) {
-          expect (text, forms(text, notation)) == (text, forms("{whole}/{made}(z)"))
+          expect (text, forms(text, notation)) == (text, forms("{whole}/{made}(z)", glossary()))
         } else {
           expect forms(text, notation) fails ParseError(error)
             and error == ParseError { at: whole.size, problem: :unattached_ending(written) }
@@ -263,9 +260,7 @@ test "an abbreviation or an exception with a dot doesn't spoil a declared ending
 }
 
 test "an exception with a dot doesn't spoil a declared ending with a non-breaking hyphen" {
-  var notation = Notation.new()
-  notation.add_ending("s", "", "s")
-  notation.add_exception("s.")
+  notation = declare(exceptions: ["s."], endings: [("s", "", "s")])
   expect forms("cat/\u{2011}s.", notation) == ["cat.", "cats."]
 }
 

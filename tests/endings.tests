@@ -1,6 +1,5 @@
 import phrasings { Notation, ParseError, Problem, parse }
-
-fn forms(entry: Str) -> List<Text> { parse(entry).forms() }
+import ./helpers { forms }
 
 test "an ending replaces the word from the letters that they share" {
   (word, ending, expected) = each(

@@ -1,10 +1,5 @@
 import phrasings { Notation, parse }
-
-fn forms(entry: Str, exceptions: [Str] = []) -> List<Text> {
-  var notation = Notation.new()
-  for exception in exceptions { notation.add_exception(exception) }
-  parse(entry, notation).forms()
-}
+import ./helpers { declare, forms }
 
 test "a fraction is never split" {
   entry = each("1/2", "1 3/4 cups", "1/100th", "0.5/2", "9/1/2027", "¹/₂", "١/٢")
@@ -21,13 +16,13 @@ test "other slashes around numbers still split" {
 test "an exception is never split" {
   expect forms("km/h") == ["km", "h"]
   entry = each("km/h", "90km/h!", "KM/H", "時速90km/hで")
-  expect forms(entry, ["km/h"]) == [entry]
+  expect forms(entry, declare(exceptions: ["km/h"])) == [entry]
 }
 
 test "an exception can be an alternative or optional" {
-  expect forms("50 km/h/mph", ["km/h"]) == ["50 km/h", "50 mph"]
-  expect forms("m/s/km/h", ["km/h", "m/s"]) == ["m/s", "km/h"]
-  expect forms("50 (km/h)", ["km/h"]) == ["50", "50 km/h"]
+  expect forms("50 km/h/mph", declare(exceptions: ["km/h"])) == ["50 km/h", "50 mph"]
+  expect forms("m/s/km/h", declare(exceptions: ["km/h", "m/s"])) == ["m/s", "km/h"]
+  expect forms("50 (km/h)", declare(exceptions: ["km/h"])) == ["50", "50 km/h"]
 }
 
 test "an exception is in one part, even if an ending follows it" {
@@ -35,20 +30,21 @@ test "an exception is in one part, even if an ending follows it" {
   notation.add_exception("km/h")
   expect parse("km/h/-hr", notation).parts
     == [:alternatives([[:required("km/h")], [:required("km/hr")]])]
-  expect forms("(5)km/h/-hr", ["km/h"]) == ["km/h", "km/hr", "5km/h", "5km/hr"]
+  expect forms("(5)km/h/-hr", declare(exceptions: ["km/h"])) == ["km/h", "km/hr", "5km/h", "5km/hr"]
   expect forms("1/2nd/-ndes") == ["1/2nd", "1/2ndes"]
 }
 
 test "an exception isn't found inside other words" {
-  expect forms("him/she", ["m/s"]) == ["him", "she"]
-  expect forms("km/hour", ["km/h"]) == ["km", "hour"]
+  expect forms("him/she", declare(exceptions: ["m/s"])) == ["him", "she"]
+  expect forms("km/hour", declare(exceptions: ["km/h"])) == ["km", "hour"]
 }
 
 test "no exception starts at the s of a word's 's" {
-  expect forms("she's/he's here", ["s/he", "A/R"]) == ["she's here", "he's here"]
-  expect forms("IT’S/HE’S", ["s/he", "A/R"]) == ["IT’S", "HE’S"]
+  expect forms("she's/he's here", declare(exceptions: ["s/he", "A/R"]))
+    == ["she's here", "he's here"]
+  expect forms("IT’S/HE’S", declare(exceptions: ["s/he", "A/R"])) == ["IT’S", "HE’S"]
   entry = each("s/he's here", "l'A/R", "say 's/he' twice")
-  expect forms(entry, ["s/he", "A/R"]) == [entry]
+  expect forms(entry, declare(exceptions: ["s/he", "A/R"])) == [entry]
 }
 
 test "whatever word an 's closes, an exception that would start at its s changes nothing" {
@@ -56,7 +52,7 @@ test "whatever word an 's closes, an exception that would start at its s changes
   possessive = each("'s", "’s", "'S", "’S")
   rest = each("/he", "/he's", " / he", " w/o", "!/he", "./he")
   text = word + possessive + rest
-  expect forms(text, ["s{rest}"]) == forms(text) and forms(text).size > 1
+  expect forms(text, declare(exceptions: ["s{rest}"])) == forms(text) and forms(text).size > 1
 }
 
 test "any other apostrophe leaves an exception whole" {
@@ -78,21 +74,23 @@ test "any other apostrophe leaves an exception whole" {
   )
 
   text = (before + exception).replace("_", apostrophe)
-  expect forms(text, [exception.replace("_", apostrophe)]) == [text]
+  expect forms(text, declare(exceptions: [exception.replace("_", apostrophe)])) == [text]
 }
 
 test "exceptions that overlap all hold" {
-  expect forms("a/b/c", ["a/b", "b/c"]) == ["a/b/c"]
-  expect forms("m/s/s", ["m/s", "m/s/s"]) == ["m/s/s"]
+  expect forms("a/b/c", declare(exceptions: ["a/b", "b/c"])) == ["a/b/c"]
+  expect forms("m/s/s", declare(exceptions: ["m/s", "m/s/s"])) == ["m/s/s"]
 }
 
 test "an exception can hold parentheses, spaces, dots and accents" {
-  expect forms("(a) 401(k)", ["401(k)"]) == ["401(k)", "a 401(k)"]
-  expect forms("tea w/ milk", ["w/"]) == ["tea w/ milk"]
-  expect forms("AC /  DC", [" AC\t/ DC"]) == ["AC / DC"]
-  expect forms("Miss/Mrs.", ["Mrs."]) == ["Miss", "Mrs."]
-  expect forms("Mr./Mrs.", ["Mr."]) == ["Mr.", "Mrs."]
-  expect forms("é/a", ["e\u{301}/a"]) == ["é/a"]
+  expect forms("(a) 401(k)", declare(exceptions: ["401(k)"])) == ["401(k)", "a 401(k)"]
+  expect forms("tea w/ milk", declare(exceptions: ["w/"])) == ["tea w/ milk"]
+  expect forms("AC /  DC", declare(exceptions: [" AC\t/ DC"])) == ["AC / DC"]
+  expect forms("Miss/Mrs.", declare(exceptions: ["Mrs."])) == ["Miss", "Mrs."]
+  expect forms("Mr./Mrs.", declare(exceptions: ["Mr."])) == ["Mr.", "Mrs."]
+  expect forms("é/a", declare(exceptions: ["e\u{301}/a"])) == ["é/a"]
 }
 
-test "a blank exception protects nothing" { expect forms("a/b", ["", " "]) == ["a", "b"] }
+test "a blank exception protects nothing" {
+  expect forms("a/b", declare(exceptions: ["", " "])) == ["a", "b"]
+}

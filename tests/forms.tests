@@ -1,7 +1,6 @@
 import phrasings { Notation, parse }
 import unicode
-
-fn forms(entry: Str) -> List<Text> { parse(entry).forms() }
+import ./helpers { forms }
 
 test "each optional part is left out and then put in" {
   expect forms("cat") == ["cat"]

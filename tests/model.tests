@@ -2,7 +2,7 @@
 
 import phrasings { Notation, ParseError, parse }
 import random
-import ./glossary { glossary }
+import ./helpers { glossary }
 
 // The model knows ASCII letters, spaces, slashes and parentheses. It's none for a malformed entry.
 fn model_forms(entry: Str) -> List<Text>? {

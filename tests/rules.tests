@@ -3,6 +3,7 @@
 import phrasings { Comparison, Entry, Notation, parse }
 import random
 import unicode
+import ./helpers { declare }
 
 const characters = "a|A|é|e\u{301}|\u{323}|ß|ss|ς|ł|l|ǰ|한|’|'|1|-|.|!|\"|¿|,|, "
 const shorthand = "tor|/-tress|/-ssa|km/h|sb|w/o|3/4|(a)|(s)|( )| | |\t|/|/| / |(|)"
@@ -13,12 +14,9 @@ fn jumble(edit rng: random.Rng, from: [Text] = pieces) -> Text {
   List.filled_by(size, _ => from[rng.below(from.size)]).join("")
 }
 
-fn glossary() -> Notation {
-  var notation = Notation.new()
-  notation.add_exception("km/h")
-  notation.add_abbreviation("sb", ["someone", "sb"])
-  notation.add_abbreviation("w/o", ["with no"])
-  notation
+// One of sb's wordings is itself, and w/o has a slash that its wording doesn't.
+fn jumble_notation() -> Notation {
+  declare(exceptions: ["km/h"], abbreviations: [("sb", ["someone", "sb"]), ("w/o", ["with no"])])
 }
 
 // Compares whole texts, where the package goes a character at a time.
@@ -63,7 +61,7 @@ fn expect_sound_forms(entry: Entry) {
 
 test "an answer is accepted exactly when it's a listed form" (comparison: Comparison, seed: u32) {
   var rng = random.new(Int(seed))
-  notation = glossary()
+  notation = jumble_notation()
   for _ in 0..20 {
     entry = parse(jumble(edit rng), notation) catch _ { continue }
     forms = entry.forms()
@@ -93,7 +91,7 @@ fn expect_still_accepted(entry: Entry, answer: Str, comparison: Comparison) {
 
 test "ignoring more never refuses more" (comparison: Comparison, seed: u32) {
   var rng = random.new(Int(seed))
-  notation = glossary()
+  notation = jumble_notation()
   for _ in 0..20 {
     entry = parse(jumble(edit rng), notation) catch _ { continue }
     for answer in entry.forms().flat_map(form => near_misses(form)) {
@@ -172,7 +170,7 @@ test "ignoring accents takes nothing from a character that isn't a letter or an 
 test "forms are tidy, distinct and counted, and errors point into the text" {
   set_time_limit(120s)
   var rng = random.new(2), parsed = 0
-  notation = glossary()
+  notation = jumble_notation()
   for _ in 0..20_000 {
     text = jumble(edit rng)
     entry = parse(text, notation) catch error {
@@ -256,7 +254,7 @@ test "no entry has a letter's marks in two parts, whatever is declared" {
 
 test "whatever is around an exception or a fraction, it's never split" {
   set_time_limit(120s)
-  var rng = random.new(3), notation = glossary()
+  var rng = random.new(3), notation = jumble_notation()
   notation.add_exception("x/y")
   for _ in 0..10_000 {
     for (left, right) in [("7", "8"), ("x", "y")] {
@@ -275,7 +273,7 @@ test "whatever is around an exception or a fraction, it's never split" {
 }
 
 test "any text is either refused or has sound forms" (text: Text) {
-  entry = parse(text, glossary()) catch _ { return }
+  entry = parse(text, jumble_notation()) catch _ { return }
   _ = entry.count(limit: 1000) catch _ { return }
   expect_sound_forms(entry)
 }
@@ -302,7 +300,7 @@ const declared_shorthand = "el/la |(el/la)|el/la |o/-a|/-a|/-A|/-s|/-s|/¨-a|/-�
 
 // These endings replace the last letters of exceptions, and make letters that join or take marks.
 fn with_declarations() -> Notation {
-  var notation = glossary()
+  var notation = jumble_notation()
   notation.add_agreement(["el", "la"])
   for last in ["", "o", "h", "é", "ß", "ǰ", "ss", "한"] {
     notation.add_ending("a", last, "ǰ\u{323}")

@@ -1,6 +1,5 @@
 import phrasings { Notation, ParseError, parse }
-
-fn forms(entry: Str) -> List<Text> { parse(entry).forms() }
+import ./helpers { forms }
 
 test "a slash makes alternatives" {
   expect parse("a big/small dog").parts == [
