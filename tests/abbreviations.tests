@@ -1,6 +1,6 @@
 import phrasings { BadAbbreviation, Notation, parse }
 import unicode
-import ./helpers { declare, forms, joined_forms }
+import ./helpers { declare, forms, joined_forms, short_texts }
 
 fn with_abbreviations() -> Notation {
   declare(exceptions: ["km/h"], abbreviations: [
@@ -88,17 +88,13 @@ test "in every short entry, an abbreviation is expanded just when it's a whole w
   var notation = Notation.new()
   notation.add_abbreviation("x", ["W"])
   pieces: List<Text> = ["a", "x", " ", "/", " / ", "(", ")", "'", "'s"]
-  var entries: List<Text> = [""]
-  for _ in 0..6 {
-    entries = entries.flat_map(entry => pieces.map(piece => entry + piece))
-    for text in entries {
-      if not text.has('x') { continue }
-      as_written = parse(text).forms() catch _ { continue }
-      expanded = parse(text, notation).forms()
-      expect expanded.filter(form => not is_only_a_whole_word('W', form)).map(_ => text) == []
-      if as_written.all(form => is_only_a_whole_word('x', form)) {
-        expect (text, expanded) == (text, as_written.map(form => form.replace("x", "W")))
-      }
+  for text in short_texts(pieces, 6) {
+    if not text.has('x') { continue }
+    as_written = parse(text).forms() catch _ { continue }
+    expanded = parse(text, notation).forms()
+    expect expanded.filter(form => not is_only_a_whole_word('W', form)).map(_ => text) == []
+    if as_written.all(form => is_only_a_whole_word('x', form)) {
+      expect (text, expanded) == (text, as_written.map(form => form.replace("x", "W")))
     }
   }
 }
@@ -191,17 +187,13 @@ test "in any mix of scripts, an abbreviation is expanded just when it's a word i
   var notation = Notation.new()
   notation.add_abbreviation("{short}", ["W"])
   pieces: List<Text> = ["a", "前", "{short}", "&", " ", "/", "(", ")"]
-  var entries: List<Text> = [""]
-  for _ in 0..6 {
-    entries = entries.flat_map(entry => pieces.map(piece => entry + piece))
-    for text in entries {
-      if not text.contains("{short}") { continue }
-      as_written = parse(text).forms() catch _ { continue }
-      expanded = parse(text, notation).forms()
-      expect expanded.filter(form => not stands_alone('W', is_latin, form)).map(_ => text) == []
-      if as_written.all(form => stands_alone(short, is_latin, form)) {
-        expect (text, expanded) == (text, as_written.map(form => form.replace("{short}", "W")))
-      }
+  for text in short_texts(pieces, 6) {
+    if not text.contains("{short}") { continue }
+    as_written = parse(text).forms() catch _ { continue }
+    expanded = parse(text, notation).forms()
+    expect expanded.filter(form => not stands_alone('W', is_latin, form)).map(_ => text) == []
+    if as_written.all(form => stands_alone(short, is_latin, form)) {
+      expect (text, expanded) == (text, as_written.map(form => form.replace("{short}", "W")))
     }
   }
 }

@@ -1,5 +1,5 @@
 import phrasings { Notation, ParseError, parse }
-import ./helpers { declare, joined_forms, usual_endings }
+import ./helpers { declare, joined_forms, short_texts, usual_endings }
 
 fn switched_on(take notation: Notation = declare(endings: usual_endings)) -> Notation {
   notation.use_bare_endings(true)
@@ -193,15 +193,12 @@ test "every short entry is read as it would be with its hyphens put in and the s
   off.add_agreement(["el", "la"])
   on = switched_on(off)
   pieces: List<Text> = ["bo", "s", "/a", "/IN", "/-a", "/", " ", "(", ")", "!", "el/la "]
-  var entries: List<Text> = ["bo", "(bO"], attached = 0
-  for _ in 0..5 {
-    entries = entries.flat_map(entry => pieces.map(piece => entry + piece))
-    for text in entries {
-      hyphenated = with_hyphens(text)
-      expected = outcome(hyphenated, off)
-      expect (text, outcome(text, on)) == (text, expected)
-      if hyphenated != text and expected.starts_with("[") { attached += 1 }
-    }
+  var attached = 0
+  for text in short_texts(pieces, 5).flat_map(rest => ["bo{rest}", "(bO{rest}"]) {
+    hyphenated = with_hyphens(text)
+    expected = outcome(hyphenated, off)
+    expect (text, outcome(text, on)) == (text, expected)
+    if hyphenated != text and expected.starts_with("[") { attached += 1 }
   }
 
   expect attached > 5000

@@ -1,5 +1,5 @@
 import phrasings { parse }
-import ./helpers { glossary, joined_forms }
+import ./helpers { glossary, joined_forms, short_texts }
 
 test "a comma is left out with the optional word that it sets off" {
   (entry, expected) = each(
@@ -105,29 +105,24 @@ test "in every short entry, an optional word takes just the comma that it should
   set_time_limit(120s)
   (optional, wordings) = each(("(b)", "b"), ("(b c/d)", "b c|b d"), ("(b / (c))", "b|c"))
   pieces: List<Text> = ["a", "X", ",", ", ", " ", "/", " / ", "¡", "!"]
-  var entries: List<Text> = [""], dropped = 0
-  for _ in 0..6 {
-    entries = entries
-      .flat_map(entry => pieces.map(piece => entry + piece))
-      .filter(entry => entry.count("X") <= 1)
-    for outline in entries {
-      // A mark that's all of a choice is a word, as in ¡/!, which the model can't see in a form.
-      if not outline.has('X') or outline.split(' ').any(word => has_a_mark_as_choice(word)) {
-        continue
-      }
+  var dropped = 0
+  for outline in short_texts(pieces, 6) {
+    if outline.count("X") != 1 { continue }
 
-      var expected = Set<Text>()
-      for form in (parse(outline).forms() catch _ { continue }) {
-        for wording in wordings.split('|') { expected.add(form.replace("X", wording)) }
-        if not form.has('X') { continue }
-        shorter = without_x(form)
-        if not shorter.is_empty() { expected.add(shorter) }
-        if shorter.count(",") < form.count(",") { dropped += 1 }
-      }
+    // A mark that's all of a choice is a word, as in ¡/!, which the model can't see in a form.
+    if outline.split(' ').any(word => has_a_mark_as_choice(word)) { continue }
 
-      text = outline.replace("X", optional)
-      expect (text, Set.of(parse(text).forms())) == (text, expected)
+    var expected = Set<Text>()
+    for form in (parse(outline).forms() catch _ { continue }) {
+      for wording in wordings.split('|') { expected.add(form.replace("X", wording)) }
+      if not form.has('X') { continue }
+      shorter = without_x(form)
+      if not shorter.is_empty() { expected.add(shorter) }
+      if shorter.count(",") < form.count(",") { dropped += 1 }
     }
+
+    text = outline.replace("X", optional)
+    expect (text, Set.of(parse(text).forms())) == (text, expected)
   }
 
   expect dropped > 1000

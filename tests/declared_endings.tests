@@ -1,6 +1,6 @@
 import phrasings { BadEnding, Notation, ParseError, parse }
 import random
-import ./helpers { declare, forms, glossary, usual_endings }
+import ./helpers { declare, forms, glossary, short_texts, usual_endings }
 
 test "the declaration with the most last letters wins, in whatever order they were made" {
   notation = glossary(each(usual_endings, usual_endings.reversed()))
@@ -205,12 +205,6 @@ fn model_word(word: [Text], written: Str, rules: [(Text, Text)]) -> Text? {
   none
 }
 
-fn words_of(size: Size) -> List<List<Text>> {
-  if size == 0 { return [[]] }
-  pieces: List<Text> = ["a", "A", "b", "(a)"]
-  words_of(size - 1).flat_map(word => pieces.map(piece => word + [piece]))
-}
-
 test "every short word agrees with a slow model, whatever is declared in whatever order" {
   set_time_limit(120s)
   var rules: List<(Text, Text)> = [
@@ -223,13 +217,15 @@ test "every short word agrees with a slow model, whatever is declared in whateve
     ("bab", "vw"),
   ]
   slash = each("/-", "/")
+  words =
+    short_texts(["a ", "A ", "b ", "(a) "], 4).map(spaced => spaced.words().map(piece => "{piece}"))
   var rng = random.new(5)
   for round in 0..60 {
     rng.shuffle(edit rules)
     chosen = rules[..1 + round % rules.size]
     var notation = glossary(chosen.map(((last, new)) => ("ab", last, new)))
     notation.use_bare_endings(slash == "/")
-    for word in [1, 2, 3, 4].flat_map(size => words_of(size)) {
+    for word in words {
       for written in ["ab", "Ab", "AB"] {
         whole = word.join("")
         text = "{whole}{slash}{written}(z)"

@@ -1,5 +1,5 @@
 import phrasings { Notation, ParseError, Problem, parse }
-import ./helpers { forms }
+import ./helpers { forms, short_texts }
 
 test "an ending replaces the word from the letters that they share" {
   (word, ending, expected) = each(
@@ -195,7 +195,7 @@ test "however an ending is written, it's reported just where a plain one would b
   (ending, word) =
     each(("-¨z", "y"), ("¨-z", "y"), ("(-z)", "(y)"), ("(-¨z)", "(y)"), ("(¨-z)", "(y)"))
   slash = each("/", " / ")
-  for before in words_up_to(5, ["ab", "-bc", "-5", " ", "/", " / ", "(", ")"]) {
+  for before in short_texts(["ab", "-bc", "-5", " ", "/", " / ", "(", ")"], 5) {
     after = " w" + ")".repeat(max(before.count("(") - before.count(")"), 0))
     text = before + slash + ending + after
     expect (text, reported_at(text)) == (text, reported_at(before + slash + "-z" + after))
@@ -229,7 +229,7 @@ test "in every short entry, a spaced slash separates phrases after a suffix, or 
   set_time_limit(120s)
   next = each("-bd ab", "-z", "-¨z", "(-z) ab")
   pieces: List<Text> = ["ab", "-bc", "-5", " ", "/", " / -bc", "ab(-bc)", " (ab -bc)"]
-  for phrase in words_up_to(5, pieces) {
+  for phrase in short_texts(pieces, 5) {
     if phrase.ends_with(" ") { continue }
     listed = forms(phrase) catch _ { continue }
 
@@ -263,15 +263,10 @@ fn best_words(word: Str, ending: Str) -> List<Text> {
   if best is [only] and word.starts_with(only) { [] } else { best }
 }
 
-fn words_up_to(size: Size, letters: [Text]) -> List<Text> {
-  if size == 0 { return [] }
-  letters + words_up_to(size - 1, letters).flat_map(word => letters.map(letter => word + letter))
-}
-
 test "every short word and ending agree with a slow model" {
   set_time_limit(120s)
-  for word in words_up_to(7, ["a", "b"]) {
-    for ending in words_up_to(4, ["a", "b", "c"]) {
+  for word in short_texts(["a", "b"], 7) {
+    for ending in short_texts(["a", "b", "c"], 4) {
       text = "{word}/-{ending}"
       best = best_words(word, ending)
       listed = forms(text) catch error {
@@ -325,12 +320,12 @@ fn word_made(entry: Str, after: Str, notation: Notation) -> Text {
 test "whatever punctuation follows an ending, it goes just where it would without" {
   set_time_limit(120s)
   after = each("!", "?!", "...", ".", "»", ",a", "。b", "[a]")
-  for ending in words_up_to(3, ["a", "b", "c"]) {
+  for ending in short_texts(["a", "b", "c"], 3) {
     // An exception makes one item of the ending and its punctuation.
     var with_exception = Notation.new()
     with_exception.add_exception(ending + after)
     for notation in [Notation.new(), with_exception] {
-      for letters in words_up_to(6, ["a", "b"]) {
+      for letters in short_texts(["a", "b"], 6) {
         for word in [letters, letters + after] {
           // The last choice keeps the punctuation from being shared.
           text = "{word}/-{ending}{after}/z"

@@ -44,3 +44,14 @@ pub const usual_endings: List<(Text, Text, Text)> = [
 pub fn glossary(endings: [(Text, Text, Text)] = usual_endings) -> Notation {
   declare(["km/h"], [("sb", ["somebody"])], endings, [["der", "die"], ["el", "la"], ["un", "une"]])
 }
+
+// Every text that's made of one to `max_pieces` of the pieces, with the shortest first.
+pub fn short_texts(pieces: [Text], max_pieces: Size) -> List<Text> {
+  var texts = List<Text>(), longest: List<Text> = [""]
+  for _ in 0..max_pieces {
+    longest = longest.flat_map(text => pieces.map(piece => text + piece))
+    texts.extend(longest)
+  }
+
+  texts
+}

@@ -2,7 +2,7 @@
 
 import phrasings { Notation, ParseError, parse }
 import random
-import ./helpers { glossary }
+import ./helpers { glossary, short_texts }
 
 // The model knows ASCII letters, spaces, slashes and parentheses. It's none for a malformed entry.
 fn model_forms(entry: Str) -> List<Text>? {
@@ -88,10 +88,8 @@ fn expect_forms(text: Str, notation: Notation, expected: List<Text>?) {
 
 test "every entry of up to 7 characters agrees with the model" {
   set_time_limit(120s)
-  var entries: List<Text> = [""]
-  for _ in 0..7 {
-    entries = joined(entries, "", ["a", "b", " ", "/", "(", ")"])
-    for text in entries { expect_forms(text, Notation.new(), model_forms(text)) }
+  for text in short_texts(["a", "b", " ", "/", "(", ")"], 7) {
+    expect_forms(text, Notation.new(), model_forms(text))
   }
 }
 

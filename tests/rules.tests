@@ -3,7 +3,7 @@
 import phrasings { Comparison, Entry, Notation, parse }
 import random
 import unicode
-import ./helpers { declare }
+import ./helpers { declare, short_texts }
 
 const characters = "a|A|é|e\u{301}|\u{323}|ß|ss|ς|ł|l|ǰ|한|’|'|1|-|.|!|\"|¿|,|, "
 const shorthand = "tor|/-tress|/-ssa|km/h|sb|w/o|3/4|(a)|(s)|( )| | |\t|/|/| / |(|)"
@@ -240,14 +240,10 @@ test "no entry has a letter's marks in two parts, whatever is declared" {
   notation.add_abbreviation("x", ["ǰ", "b"])
   caseless = Comparison { ignore_case: true }
   some_pieces: List<Text> = ["ǰ", "\u{323}", "\u{e38}", "/a", "/-ab", "x", `"`, "(", ")", " ", ","]
-  var entries: List<Text> = [""]
-  for _ in 0..5 {
-    entries = entries.flat_map(entry => some_pieces.map(piece => entry + piece))
-    for text in entries {
-      entry = parse(text, notation) catch _ { continue }
-      for form in entry.forms() {
-        expect (text, entry.accepts(unicode.upper(unicode.nfd(form)), caseless)) == (text, true)
-      }
+  for text in short_texts(some_pieces, 5) {
+    entry = parse(text, notation) catch _ { continue }
+    for form in entry.forms() {
+      expect (text, entry.accepts(unicode.upper(unicode.nfd(form)), caseless)) == (text, true)
     }
   }
 }
