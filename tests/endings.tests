@@ -208,41 +208,6 @@ test "however an ending is written, it's reported just where a plain one would b
   }
 }
 
-// What follows the last spaced slash that no ending could follow.
-fn last_phrase(text: Str) -> Str {
-  for at in reverse 0..text.size {
-    if text[at] != '/' { continue }
-    rest = text[at + 1..].trim()
-    if (text.get(at - 1) == ' ' or text.get(at + 1) == ' ') and not rest.starts_with("-b") {
-      return rest
-    }
-  }
-
-  text
-}
-
-fn forms_if_parsed(entry: Str) -> Set<Text>? {
-  Set.of(forms(entry) catch _ { return none })
-}
-
-test "in every short entry, a spaced slash separates phrases after a suffix, or else joins an ending" {
-  set_time_limit(120s)
-  next = each("-bd ab", "-z", "-¨z", "(-z) ab")
-  pieces: List<Text> = ["ab", "-bc", "-5", " ", "/", " / -bc", "ab(-bc)", " (ab -bc)"]
-  for phrase in short_texts(pieces, 5) {
-    if phrase.ends_with(" ") { continue }
-    listed = forms(phrase) catch _ { continue }
-
-    // An ending loses its hyphen, so a word that still starts with one is a suffix.
-    text = "{phrase} / {next}"
-    if forms(last_phrase(phrase)).any(form => " {form}".contains(" -b")) {
-      expect (text, forms_if_parsed(text)) == (text, Set.of(listed + forms(next)))
-    } else if next is "-bd ab" | "-z" {
-      expect (text, forms_if_parsed(text)) == (text, forms_if_parsed("{phrase}/{next}"))
-    }
-  }
-}
-
 test "a later ending is reported too" {
   expect parse("actor/-tress/-ves") fails ParseError { at: 12, problem: :unattached_ending("ves") }
 }

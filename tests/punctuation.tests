@@ -1,14 +1,60 @@
-// Builds entries from words whose punctuation is known, and checks that each form gets just its
-// own.
+// Which punctuation a word's choices share, and which choices a pair of marks goes around.
 
 import phrasings { ParseError, parse }
 import random
 import unicode
+import ./helpers { forms }
+
+test "words share the punctuation around them" {
+  expect forms("Is it him/her?") == ["Is it him?", "Is it her?"]
+  expect forms("¿él/ella?") == ["¿él?", "¿ella?"]
+  expect forms(`"yes/no", I said`) == [`"yes", I said`, `"no", I said`]
+  expect forms("at 12 p.m./noon?") == ["at 12 p.m.?", "at 12 noon?"]
+}
+
+test "brackets and other scripts' marks are shared too" {
+  expect forms("give [him/her] up") == ["give [him] up", "give [her] up"]
+  expect forms("他/她？") == ["他？", "她？"]
+  expect forms("「はい/いいえ」。") == ["「はい」。", "「いいえ」。"]
+}
+
+test "words keep punctuation that's their own" {
+  expect forms("yes!/no?") == ["yes!", "no?"]
+  expect forms("¡sí!/¿no?") == ["¡sí!", "¿no?"]
+  expect forms("Dear Mr./Mrs.,") == ["Dear Mr.,", "Dear Mrs.,"]
+  expect forms("use and/;") == ["use and", "use ;"]
+}
+
+test "one word's own stop keeps the last word's from being shared" {
+  expect forms("yes!/maybe/no?") == ["yes!", "maybe", "no?"]
+  expect forms("maybe/yes!/no?") == ["maybe", "yes!", "no?"]
+  expect forms("Mr./Miss/Mrs.") == ["Mr.", "Miss", "Mrs."]
+  expect forms("Miss/Mr./Mrs.") == ["Miss", "Mr.", "Mrs."]
+}
+
+test "a closing mark isn't shared if another word has one to spare" {
+  expect forms(`a 5"/6" nail`) == [`a 5" nail`, `a 6" nail`]
+  expect forms(`5"/long/6"`) == [`5"`, "long", `6"`]
+  expect forms(`long/5"/6"`) == ["long", `5"`, `6"`]
+  expect forms("a]/b]") == ["a]", "b]"]
+}
+
+test "words keep their own ellipses and pairs of marks" {
+  expect forms("if.../when...") == ["if...", "when..."]
+  expect forms(`say "hi"/hello`) == [`say "hi"`, "say hello"]
+  expect forms(`say hello/"hi"`) == ["say hello", `say "hi"`]
+  expect forms("hola/¡adiós!") == ["hola", "¡adiós!"]
+}
+
+test "words that have marks of their own still share those around them" {
+  expect forms(`"yes!/no!"`) == [`"yes!"`, `"no!"`]
+  expect forms(`Say "yes"/"no".`) == [`Say "yes".`, `Say "no".`]
+}
 
 // In each of these, _ stands for what the marks go around.
 const enclosed: List<Text> = ["_", `"_"`, "“_”", "„_“", "«_»", "»_«", "‹_›", "[_]", "「_」"]
-const pairs: List<Text> = enclosed + ["¿_?", "¡_!"]
-const stops: List<Text> = ["_!", "_?", "_,", "_?!", "_...", "_…", "¿_?", "¡_!"]
+pub const pairs: List<Text> = enclosed + ["¿_?", "¡_!"]
+pub const stops: List<Text> = ["_!", "_?", "_,", "_?!", "_...", "_…", "¿_?", "¡_!"]
 
 fn expect_each_word_inside(outer: Str, marked: [Text]) {
   words = List.filled_by(marked.size, index => marked[index].replace("_", "w{index}x"))
@@ -33,26 +79,6 @@ test "words in quotes or brackets share what ends their sentence" {
 
 test "words that each end in their own way keep that, and share their quotes" {
   expect_each_word_inside(each(enclosed), [each(stops), each(stops + ["_."])])
-}
-
-// Each way to write an optional part that goes before a word, or after one.
-const leading: List<Text> = ["", "(x) ", "(x )", "(x/y )", "((x) y )", "(x (y ))", "(...) ", "(…) "]
-const trailing: List<Text> = ["", " (x)", "( x)", "(,)", "(, x)", "(,/;)", "((,) x)"]
-
-test "leaving out every optional part gives the sentence as it would be written without them" {
-  set_time_limit(120s)
-  marks = each(pairs + stops + ["« _ »", "_ !"])
-  for inner_before in leading {
-    for inner_after in trailing {
-      word = marks.replace("_", "{inner_before}b{inner_after}")
-      for before in leading {
-        for after in trailing {
-          text = "a {before}{word}{after} c"
-          expect (text, parse(text).forms()[0]) == (text, "a {marks.replace("_", "b")} c")
-        }
-      }
-    }
-  }
 }
 
 fn chars_with(property: Str) -> List<Char> {
