@@ -179,7 +179,7 @@ fn with_hyphens(entry: Str) -> Text {
 const word_ends = ascii_set(" /()!")
 
 // Hyphens move the offsets, so an error's is given without them.
-fn outcome(entry: Str, notation: Notation) -> Text {
+fn parts_or_error(entry: Str, notation: Notation) -> Text {
   parsed = parse(entry, notation) catch error {
     return "{error.problem} at {entry[..error.at].replace("-", "").size}"
   }
@@ -196,8 +196,8 @@ test "every short entry is read as it would be with its hyphens put in and the s
   var attached = 0
   for text in short_texts(pieces, 5).flat_map(rest => ["bo{rest}", "(bO{rest}"]) {
     hyphenated = with_hyphens(text)
-    expected = outcome(hyphenated, off)
-    expect (text, outcome(text, on)) == (text, expected)
+    expected = parts_or_error(hyphenated, off)
+    expect (text, parts_or_error(text, on)) == (text, expected)
     if hyphenated != text and expected.starts_with("[") { attached += 1 }
   }
 

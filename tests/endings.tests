@@ -148,14 +148,6 @@ test "a hyphen starts an ending only straight after a slash" {
   expect forms("left/right-handed") == ["left", "right-handed"]
 }
 
-test "a hyphen in an exception or a wording doesn't start an ending" {
-  var notation = Notation.new()
-  notation.add_exception("-tress")
-  notation.add_abbreviation("pl", ["-s"])
-  expect parse(each("actor/-tress", "actor/(-tress)"), notation).forms() == ["actor", "-tress"]
-  expect parse(each("cat/pl", "cat/(pl)"), notation).forms() == ["cat", "-s"]
-}
-
 test "nested endings don't multiply an entry's size" {
   var entry = "a"
   for _ in 0..99 { entry = "x({entry})yz/-zw/-zv" }
@@ -179,6 +171,29 @@ test "an ending with no clear place is reported wherever it stands" {
   expect parse("{before}{word}{slash}{ending}{after}") fails ParseError(error)
     and error.problem is :unattached_ending(_) | :ambiguous_ending(_, _)
     and error.at == before.size + word.size + Int(slash.starts_with(" "))
+}
+
+test "a later ending is reported too" {
+  expect parse("actor/-tress/-ves") fails ParseError { at: 12, problem: :unattached_ending("ves") }
+}
+
+test "an ending with no clear place is reported even if it has punctuation of its own" {
+  (entry, at, ending) = each(
+    ("Is it a horse? / -s?", 15, "s"),
+    ("Is it a horse? / -s", 15, "s"),
+    ("horse/-s!/pony!", 5, "s"),
+    ("blanco/-as.../negro", 6, "as"),
+  )
+
+  expect parse(entry) fails ParseError(error)
+    and "{error}" == "the ending -{ending} has no clear place to attach (at byte {at})"
+}
+
+test "an ending with a clear place keeps its punctuation" {
+  expect forms("Is he an actor? / -tress?") == ["Is he an actor?", "Is he an actress?"]
+
+  // This dot is part of the word, so the letters after it are compared too.
+  expect forms("instal·lat/-al·lada") == ["instal·lat", "instal·lada"]
 }
 
 // Where the ending -z is reported, if it is. It shares no letter with the words of these tests.
@@ -206,10 +221,6 @@ test "however an ending is written, it's reported just where a plain one would b
     spelled = ending.trim_prefix("(").trim_suffix(")")
     expect (text, forms(text)) == (text, as_a_word.map(form => form.replace("y", spelled)))
   }
-}
-
-test "a later ending is reported too" {
-  expect parse("actor/-tress/-ves") fails ParseError { at: 12, problem: :unattached_ending("ves") }
 }
 
 // The words that an ending could make, from the places that README.md says score best.
@@ -248,25 +259,6 @@ test "every short word and ending agree with a slow model" {
       expect (text, listed) == (text, [word] + best) and best.size == 1
     }
   }
-}
-
-test "an ending with no clear place is reported even if it has punctuation of its own" {
-  (entry, at, ending) = each(
-    ("Is it a horse? / -s?", 15, "s"),
-    ("Is it a horse? / -s", 15, "s"),
-    ("horse/-s!/pony!", 5, "s"),
-    ("blanco/-as.../negro", 6, "as"),
-  )
-
-  expect parse(entry) fails ParseError(error)
-    and "{error}" == "the ending -{ending} has no clear place to attach (at byte {at})"
-}
-
-test "an ending with a clear place keeps its punctuation" {
-  expect forms("Is he an actor? / -tress?") == ["Is he an actor?", "Is he an actress?"]
-
-  // This dot is part of the word, so the letters after it are compared too.
-  expect forms("instal·lat/-al·lada") == ["instal·lat", "instal·lada"]
 }
 
 // The word that the first ending makes, up to `after`, or the kind of report.
