@@ -1,4 +1,5 @@
 import phrasings { Notation, ParseError, parse }
+import ./helpers { declare, joined_forms }
 
 test "the README's table of shorthand is right" {
   var notation = Notation.new()
@@ -20,103 +21,6 @@ test "the README's table of shorthand is right" {
   )
 
   expect parse(entry, notation).forms().join(", ") == forms
-}
-
-test "the README's limits are real, and its ways around them work" {
-  (entry, forms) = each(
-    ("hero/-es", "hero | hes"),
-    ("hero(es)", "hero | heroes"),
-    ("Journalist/-in", "Journalist | Journalin"),
-    ("Journalist(in)", "Journalist | Journalistin"),
-    ("USA/U.S.", "USA. | U.S."),
-    ("USA / U.S.", "USA | U.S."),
-    ("Go./Stop!", "Go.! | Stop!"),
-    ("Go. / Stop!", "Go. | Stop!"),
-    ("'yes/no'", "'yes | no'"),
-    ("'yes'/'no'", "'yes' | 'no'"),
-    ("'(to) go'", "' go' | 'to go'"),
-    ("'(to )go'", "'go' | 'to go'"),
-    ("pre-/post-war", "pre- | post-war"),
-    ("pre-war/post-war", "pre-war | post-war"),
-  )
-
-  expect parse(entry).forms().join(" | ") == forms
-}
-
-test "so do the ways that declare an exception" {
-  var notation = Notation.new()
-  notation.add_exception("U.S.")
-  notation.add_exception("S/N")
-  expect parse("USA/U.S.", notation).forms() == ["USA", "U.S."]
-  expect parse("l'S/N", notation).forms() == ["l'S", "N"]
-  notation.add_exception("l'S/N")
-  expect parse("l'S/N", notation).forms() == ["l'S/N"]
-}
-
-test "each of its grouped limits lists a wrong form, and what it says to write doesn't" {
-  var notation = Notation.new()
-  for ending in ["in", ":in", "e", "es"] { notation.add_ending(ending, "", ending) }
-  notation.add_ending("a", "o", "a")
-  notation.use_bare_endings(true)
-  for set in ["el la", "ein eine", "Herr Fr."] {
-    notation.add_agreement(set.words().map(word => "{word}"))
-  }
-
-  for (short, long) in [("sb", "somebody"), ("sth.", "something"), ("m", "metres"), ("M.", "Mr")] {
-    notation.add_abbreviation(short, [long])
-  }
-
-  notation.add_exception("in.")
-  notation.add_exception("m/s")
-  (entry, wrong, instead, right) = each(
-    (
-      "Yes, (my) (friend).",
-      "Yes,.",
-      "Yes(, (my) friend).",
-      "Yes. | Yes, friend. | Yes, my friend.",
-    ),
-    ("Hi. (Oh), no", "Hi., no", "Hi. (Oh,) no", "Hi. no | Hi. Oh, no"),
-    ("Merci, (Ana) !", "Merci, !", "Merci(, Ana) !", "Merci ! | Merci, Ana !"),
-    ("—¿(Tú) vienes?", "—¿ vienes?", "—¿(Tú )vienes?", "—¿vienes? | —¿Tú vienes?"),
-    ("John (Smith)'s", "John 's", "John( Smith)'s", "John's | John Smith's"),
-    ("about (0).5", "about.5", "about .5 / about 0.5", "about .5 | about 0.5"),
-    ("« ami »(e) fidèle", "« ami »fidèle", "« ami(e) » fidèle", "« ami » fidèle | « amie » fidèle"),
-    ("他/她是学生。", "他。", "他是学生。 / 她是学生。", "他是学生。 | 她是学生。"),
-    (`"thank you"/"thanks"`, `"thank "thanks"`, `"thank you" / "thanks"`, `"thank you" | "thanks"`),
-    ("Oui !/Non !", "Oui Non !", "Oui ! / Non !", "Oui ! | Non !"),
-    (`12-inch/12"`, `12-inch"`, `12-inch / 12"`, `12-inch | 12"`),
-    (
-      "Journalist/-in—sie",
-      "Journalin—sie",
-      "Journalist(in)—sie",
-      "Journalist—sie | Journalistin—sie",
-    ),
-    ("Lehrer/-:in", "-:in", "Lehrer(:in)", "Lehrer | Lehrer:in"),
-    ("¡Listo!/¡-ta!", "¡-ta!", "¡Listo/-ta!", "¡Listo! | ¡Lista!"),
-    (`"actor"/-tress`, `"actress`, `"actor/-tress"`, `"actor" | "actress"`),
-    ("ко́локол/-олокола́", "ко́локолокола́", "ко́локол/колокола́", "ко́локол | колокола́"),
-    (
-      "-(e)r ending / -ir ending",
-      "-er endir ending",
-      "-r/-er ending / -ir ending",
-      "-r ending | -er ending | -ir ending",
-    ),
-    ("grand(e/es)", "grandees", "grand(e / es)", "grand | grande | grandes"),
-    ("-e/er/es", "eres", "-e/-er/-es", "-e | -er | -es"),
-    ("Journalist/in.", "in.", "Journalist/-in.", "Journalist. | Journalistin."),
-    ("ein/e Lehrer/in", "ein Lehrerin", "ein/eine Lehrer/in", "ein Lehrer | eine Lehrerin"),
-    ("el/la(s) amigo/-a", "el amiga", "el amigo / la amiga", "el amigo | la amiga"),
-    ("el/la amigo/amiga", "el amiga", "el/la amigo/-a", "el amigo | la amiga"),
-    ("—El/La amigo/-a", "—El amiga", "—El amigo / —La amiga", "—El amigo | —La amiga"),
-    ("Herr/Fr.", "Herr.", "Herr / Fr.", "Herr | Fr."),
-    ("sb...from", "sb...from", "somebody...from", "somebody...from"),
-    ("sth...", "something..", "something...", "something..."),
-    ("2 m.", "2 m.", "2 metres.", "2 metres."),
-    ("de(m/s)", "dem/s", "dem/des", "dem | des"),
-  )
-
-  expect (entry, parse(entry, notation).forms().has(wrong)) == (entry, true)
-  expect parse(instead, notation).forms().join(" | ") == right
 }
 
 test "the README's declarations do what it says" {
@@ -148,6 +52,124 @@ test "the README's declarations do what it says" {
   notation.use_bare_endings(true)
   expect parse("amigo/a", notation).forms() == ["amigo", "amiga"]
   expect parse("Lehrer/in(nen)", notation).forms() == ["Lehrer", "Lehrerin", "Lehrerinnen"]
-  expect parse("give up/in", notation).forms() == ["give up", "give upin"]
-  expect parse("give up / give in", notation).forms() == ["give up", "give in"]
+}
+
+// In these tables, each entry that meets a limit is followed by what to write instead.
+test "the README's limits are real, and its ways around them work, with nothing declared" {
+  (entry, forms) = each(
+    ("hero/-es", "hero | hes"),
+    ("hero(es)", "hero | heroes"),
+    ("Journalist/-in", "Journalist | Journalin"),
+    ("Journalist(in)", "Journalist | Journalistin"),
+    ("USA/U.S.", "USA. | U.S."),
+    ("USA / U.S.", "USA | U.S."),
+    ("Go./Stop!", "Go.! | Stop!"),
+    ("Go. / Stop!", "Go. | Stop!"),
+    ("'yes/no'", "'yes | no'"),
+    ("'yes'/'no'", "'yes' | 'no'"),
+    ("'(to) go'", "' go' | 'to go'"),
+    ("'(to )go'", "'go' | 'to go'"),
+    ("pre-/post-war", "pre- | post-war"),
+    ("pre-war/post-war", "pre-war | post-war"),
+  )
+
+  expect joined_forms(entry) == forms
+}
+
+test "so it is with the exceptions that they name" {
+  (entry, exceptions, forms): (Text, List<Text>, Text) = each(
+    ("USA/U.S.", ["U.S.", "S/N"], "USA | U.S."),
+    ("l'S/N", ["U.S.", "S/N"], "l'S | N"),
+    ("l'S/N", ["U.S.", "S/N", "l'S/N"], "l'S/N"),
+  )
+
+  expect joined_forms(entry, declare(exceptions)) == forms
+}
+
+test "so it is with all else that they declare" {
+  var notation = declare(
+    exceptions: ["in.", "m/s"],
+    abbreviations: [
+      ("sb", ["somebody"]),
+      ("sth.", ["something"]),
+      ("m", ["metres"]),
+      ("M.", ["Mr"]),
+    ],
+    endings: [
+      ("in", "", "in"),
+      (":in", "", ":in"),
+      ("e", "", "e"),
+      ("es", "", "es"),
+      ("a", "o", "a"),
+    ],
+    sets: [["el", "la"], ["ein", "eine"], ["Herr", "Fr."]],
+  )
+  notation.use_bare_endings(true)
+  (entry, forms) = each(
+    ("give up/in", "give up | give upin"),
+    ("give up / give in", "give up | give in"),
+    ("Yes, (my) (friend).", "Yes,. | Yes, friend. | Yes, my. | Yes, my friend."),
+    ("Yes(, (my) friend).", "Yes. | Yes, friend. | Yes, my friend."),
+    ("Hi. (Oh), no", "Hi., no | Hi. Oh, no"),
+    ("Hi. (Oh,) no", "Hi. no | Hi. Oh, no"),
+    ("Merci, (Ana) !", "Merci, ! | Merci, Ana !"),
+    ("Merci(, Ana) !", "Merci ! | Merci, Ana !"),
+    ("—¿(Tú) vienes?", "—¿ vienes? | —¿Tú vienes?"),
+    ("—¿(Tú )vienes?", "—¿vienes? | —¿Tú vienes?"),
+    ("John (Smith)'s", "John 's | John Smith's"),
+    ("John( Smith)'s", "John's | John Smith's"),
+    ("about (0).5", "about.5 | about 0.5"),
+    ("about .5 / about 0.5", "about .5 | about 0.5"),
+    ("« ami »(e) fidèle", "« ami »fidèle | « ami »e fidèle"),
+    ("« ami(e) » fidèle", "« ami » fidèle | « amie » fidèle"),
+    ("他/她是学生。", "他。 | 她是学生。"),
+    ("他是学生。 / 她是学生。", "他是学生。 | 她是学生。"),
+    (`"thank you"/"thanks"`, `"thank you" | "thank "thanks"`),
+    (`"thank you" / "thanks"`, `"thank you" | "thanks"`),
+    ("Oui !/Non !", "Oui ! ! | Oui Non !"),
+    ("Oui ! / Non !", "Oui ! | Non !"),
+    (`12-inch/12"`, `12-inch" | 12"`),
+    (`12-inch / 12"`, `12-inch | 12"`),
+    ("Journalist/-in—sie", "Journalist | Journalin—sie"),
+    ("Journalist(in)—sie", "Journalist—sie | Journalistin—sie"),
+    ("Lehrer/-:in", "Lehrer | -:in"),
+    ("Lehrer(:in)", "Lehrer | Lehrer:in"),
+    ("¡Listo!/¡-ta!", "¡Listo! | ¡-ta!"),
+    ("¡Listo/-ta!", "¡Listo! | ¡Lista!"),
+    (`"actor"/-tress`, `"actor" | "actress`),
+    (`"actor/-tress"`, `"actor" | "actress"`),
+    ("ко́локол/-олокола́", "ко́локол | ко́локолокола́"),
+    ("ко́локол/колокола́", "ко́локол | колокола́"),
+    (
+      "-(e)r ending / -ir ending",
+      "-r ending ending | -r endir ending | -er ending ending | -er endir ending",
+    ),
+    ("-r/-er ending / -ir ending", "-r ending | -er ending | -ir ending"),
+    ("grand(e/es)", "grand | grande | grandees"),
+    ("grand(e / es)", "grand | grande | grandes"),
+    ("-e/er/es", "-e | er | eres"),
+    ("-e/-er/-es", "-e | -er | -es"),
+    ("Journalist/in.", "Journalist | in."),
+    ("Journalist/-in.", "Journalist. | Journalistin."),
+    ("ein/e Lehrer/in", "ein Lehrer | ein Lehrerin | eine Lehrer | eine Lehrerin"),
+    ("ein/eine Lehrer/in", "ein Lehrer | eine Lehrerin"),
+    ("el/la(s) amigo/-a", "el amigo | el amiga | la amigo | la amiga | las amigo | las amiga"),
+    ("el amigo / la amiga", "el amigo | la amiga"),
+    ("el/la amigo/amiga", "el amigo | el amiga | la amigo | la amiga"),
+    ("el/la amigo/-a", "el amigo | la amiga"),
+    ("—El/La amigo/-a", "—El amigo | —El amiga | La amigo | La amiga"),
+    ("—El amigo / —La amiga", "—El amigo | —La amiga"),
+    ("Herr/Fr.", "Herr. | Fr."),
+    ("Herr / Fr.", "Herr | Fr."),
+    ("sb...from", "sb...from"),
+    ("somebody...from", "somebody...from"),
+    ("sth...", "something.."),
+    ("something...", "something..."),
+    ("2 m.", "2 m."),
+    ("2 metres.", "2 metres."),
+    ("de(m/s)", "de | dem/s"),
+    ("dem/des", "dem | des"),
+  )
+
+  expect joined_forms(entry, notation) == forms
 }
