@@ -5,7 +5,7 @@ part proofs/agreement
 
 import ./assembly { any_keeps, are_free, is_free_stem, keeps, stem_keeps }
 import ./errors { ParseError }
-import ./scanner { Item, Stem, Word, any_has_whole, choice_of }
+import ./items { Item, Stem, Word, any_has_whole, choice_of }
 import ./tree { Part, has_whole }
 
 // A set, or a word with an ending.

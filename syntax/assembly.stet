@@ -3,7 +3,7 @@
 part proofs/assembly
 
 import ./chars { chars_of, includes }
-import ./scanner { Item, Stem, Word, any_has_whole, choice_of }
+import ./items { Item, Stem, Word, any_has_whole, choice_of }
 import ./tree { Part, add_char, add_part, add_parts, has_whole }
 
 // Lets each word choose for itself.

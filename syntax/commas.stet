@@ -1,8 +1,8 @@
 // Moves a comma into the optional word that it sets off, so that the two are left out together.
 // "Thank you, (sir)." is read as "Thank you(, sir).", and "(Well), yes" as "(Well,) yes".
 
+import ./items { Group, Item, Stem, Word, holds_all, written_chars }
 import ./letters
-import ./scanner { Group, Item, Stem, Word, holds_all, written_chars }
 
 // What's on one side of some items. An `edge` is their phrase's start, apart from opening marks, or
 // else closing punctuation or their phrase's end.

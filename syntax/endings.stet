@@ -4,12 +4,12 @@ import unicode
 import ./attachment { is_best_place }
 import ./declared { Declarations, fits_at }
 import ./errors { ParseError }
+import ./items { Item, Stem, any_has_whole, first_word, holds_all, written_chars }
 import ./letters
 import ./notation {
   Notation, all_in_an_ending, begin_a_set, declarations_for, declared_for, has_endings,
   is_in_an_ending,
 }
-import ./scanner { Item, Stem, any_has_whole, first_word, holds_all, written_chars }
 
 // An ending's items without its hyphen, and the offset of the slash before it.
 pub data Ending { items: List<Item>, slash_at: Size }

@@ -2,9 +2,9 @@
 // -er verbs / -ir verbs. Like the slashes, it reads one level of parentheses at a time.
 
 import ./endings
+import ./items { Item, first_word }
 import ./notation { Notation }
 import ./punctuation { unclosed_opening }
-import ./scanner { Item, first_word }
 
 // `hanging` has the index of the first item of each word that a spaced slash joins to the one
 // before. `has_later_suffix` leaves out a suffix that comes first, since in parentheses that's the

@@ -8,8 +8,9 @@ import ./commas
 import ./endings { is_unclear }
 import ./errors { ParseError }
 import ./hyphens
+import ./items { Group, Item, any_has_whole }
 import ./notation { Notation, has_sets, is_abbreviated, is_in_an_ending, is_protected }
-import ./scanner { Group, Item, Token, any_has_whole, normalized, token_has_whole }
+import ./scanner { Token, normalized, token_has_whole }
 import ./slashes { Span, has_unclear, is_unclear_at }
 import ./tree { Part, has_whole }
 

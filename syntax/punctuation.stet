@@ -1,8 +1,8 @@
 // Decides which of the marks around a slash's words belong to them all, as in "Is it him/her?",
 // and which go around just some of them, as in ¿sí/no?/¿quizás?.
 
+import ./items { Item }
 import ./letters
-import ./scanner { Item }
 
 // How many marks at the start and at the end belong to all the words, and what each gets besides.
 pub data Sharing { opening: Size, closing: Size, marks: List<Marks> }

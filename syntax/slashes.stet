@@ -6,10 +6,10 @@ part proofs/slashes
 import ./endings { Ending, are_letters, is_plain_ending, is_unclear, is_unclear_pair, keeps_whole }
 import ./errors { ParseError }
 import ./hyphens
+import ./items { Item, Role, Stem, Word, any_has_whole, holds_all, written_chars }
 import ./letters
 import ./notation { Notation, has_sets, is_set }
 import ./punctuation { Marks, Sharing }
-import ./scanner { Item, Role, Stem, Word, any_has_whole, holds_all, written_chars }
 
 // One side of a slash. `slash_at` is the offset of the slash before it, or after it for the first.
 data Choice { items: [Item], slash_at: Size }
