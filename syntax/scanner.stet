@@ -5,8 +5,9 @@ import ./chars { includes }
 import ./errors { ParseError }
 import ./items { Item }
 import ./letters
-import ./notation {
-  Notation, covers, expansion_at, is_abbreviated, is_abbreviation, is_protected, protected_ends,
+import ./notation { Notation }
+import ./protection {
+  covers, expansion_at, is_abbreviated, is_abbreviation, is_protected, protected_ends,
 }
 import ./word_edges { WordEdges }
 

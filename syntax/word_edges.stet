@@ -39,7 +39,7 @@ data Level {
   after_earlier_words: Neighbors = Neighbors {},
 }
 
-// `ends` is from `notation.protected_ends`.
+// `ends` is from `protection.protected_ends`.
 pub fn WordEdges.new(chars: [Char], ends: [Int]) -> WordEdges {
   kinds = List.filled_by(chars.size, index => kind_of(chars[index..], ends[index] > index))
   WordEdges {
