@@ -1,9 +1,10 @@
 // What the caller has declared about their shorthand.
 
 import unicode
-import ./chars { chars_of, includes, start_of }
+import ./chars { includes, start_of }
 import ./declared { Declarations }
 import ./letters
+import ./normalization { normal_chars, normalized }
 
 // What's declared is kept in the form that it's compared in.
 pub type Notation {
@@ -51,10 +52,10 @@ pub fn Notation.new() -> Notation {
 // and after a number, as in 90KM/H, but not as part of a longer word, or from the s of a word's 's.
 // One without a slash gives way to a declared ending that's written with its hyphen.
 pub fn Notation.add_exception(edit self, text: Str) {
-  claim if normalize(text) returns tidy { has_exception(self, chars_of(tidy)) }
+  claim has_exception(self, normalized(text))
   claim (old @exceptions).is_prefix_of(@exceptions)
 
-  @exceptions.push(normalize(text).char_list().map(unicode.fold_char))
+  @exceptions.push(normal_chars(text).map(unicode.fold_char))
 }
 
 // Declares that a word, in exactly this case, stands for any of some plain wordings. To keep the
@@ -63,20 +64,19 @@ pub fn Notation.add_abbreviation(edit self, abbreviation: Str, wordings: [Text])
     fails BadAbbreviation {
   claim (old @exceptions).is_prefix_of(@exceptions)
 
-  short = normalize(abbreviation)
-  long = wordings.map(wording => normalize(wording))
+  short = normal_chars(abbreviation)
+  long = wordings.map(wording => normal_chars(wording))
   if short.is_empty() or long.is_empty() or not long.all(wording => can_be_a_form(wording)) {
     fail BadAbbreviation { abbreviation }
   }
 
-  @abbreviations.get_or_insert(short.char_list(), []).append(long)
-
-  // One such as w/o mustn't be split even where it isn't expanded.
-  @add_exception(short)
+  // It's an exception too, since one such as w/o mustn't be split even where it isn't expanded.
+  @exceptions.push(short.map(unicode.fold_char))
+  @abbreviations.get_or_insert(short, []).append(long.map(wording => Text.from_chars(wording)))
 }
 
-fn can_be_a_form(wording: Str) -> Bool {
-  not wording.is_empty() and not letters.starts_detached(wording.char_list())
+fn can_be_a_form(wording: [Char]) -> Bool {
+  not wording.is_empty() and not letters.starts_detached(wording)
 }
 
 // Declares that an ending, given without its hyphen, turns a word's last letters into new ones. So
@@ -166,9 +166,6 @@ pub fn is_set(notation: Notation, words: [List<Char>]) -> Bool {
 
   notation.sets.has(words.map(word => word.map(unicode.fold_char)))
 }
-
-// This has to agree with what the scanner does to an entry.
-fn normalize(text: Str) -> Text { unicode.nfc(unicode.words(text).join(" ")) }
 
 // Whether some characters have no slash, and are within a declared ending in either case. Its new
 // letters may replace them.

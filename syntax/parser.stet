@@ -9,9 +9,10 @@ import ./endings { is_unclear }
 import ./errors { ParseError }
 import ./hyphens
 import ./items { Group, Item, any_has_whole }
+import ./normalization { normalized }
 import ./notation { Notation, has_sets, is_in_an_ending }
 import ./protection { is_abbreviated, is_protected }
-import ./scanner { Token, normalized, token_has_whole }
+import ./scanner { Token, token_has_whole }
 import ./slashes { Span, has_unclear, is_unclear_at }
 import ./tree { Part, has_whole }
 

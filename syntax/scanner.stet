@@ -1,10 +1,10 @@
 // Turns an entry's text into tokens.
 
-import unicode
 import ./chars { includes }
 import ./errors { ParseError }
 import ./items { Item }
 import ./letters
+import ./normalization { Character, normalize, normalized }
 import ./notation { Notation }
 import ./protection {
   covers, expansion_at, is_abbreviated, is_abbreviation, is_protected, protected_ends,
@@ -14,9 +14,6 @@ import ./word_edges { WordEdges }
 // The numbers are byte offsets, for error messages.
 pub type Token = open(Size) | close(Size) | item(Item)
 
-// `at` is a byte offset in the text that was given. For a letter, it's that of the word.
-data Character { char: Char, at: Size }
-
 pub fn scan(text: Str, notation: Notation) -> List<Token> fails ParseError {
   claim if succeeds {
     are_kept_up_to(notation, normalized(text), normalized(text).size, result)
@@ -24,6 +21,10 @@ pub fn scan(text: Str, notation: Notation) -> List<Token> fails ParseError {
 
   characters = normalize(text)
   chars = characters.map(character => character.char)
+  if find_detached_accent(chars) is some(index) {
+    fail ParseError { at: characters[index].at, problem: :detached_accent }
+  }
+
   ends = protected_ends(notation, chars)
   edges = WordEdges.new(chars, ends)
 
@@ -39,7 +40,7 @@ pub fn scan(text: Str, notation: Notation) -> List<Token> fails ParseError {
       tokens.push(:item(:protected(chars[index..end])))
       index = end
     } else {
-      tokens.push(characters[index].token())
+      tokens.push(token_for(characters[index]))
       index += 1
     }
 
@@ -47,6 +48,16 @@ pub fn scan(text: Str, notation: Notation) -> List<Token> fails ParseError {
   }
 
   tokens
+}
+
+// Returns the start of the first word that's cut off from the letter that it belongs on.
+fn find_detached_accent(chars: [Char]) -> Size? {
+  for index in 0..chars.size {
+    starts_word = index == 0 or normalization.ends_word(chars[index - 1])
+    if starts_word and letters.starts_detached(chars[index..]) { return index }
+  }
+
+  none
 }
 
 // Returns the first place after `start` that no exception or fraction goes across.
@@ -58,47 +69,15 @@ fn end_of_overlaps(ends: [Int], start: Size) -> Size {
   end
 }
 
-fn Character.token(self) -> Token {
-  match @char {
-    '(' => :open(@at)
-    ')' => :close(@at)
-    '/' => :item(:slash(@at))
+fn token_for(character: Character) -> Token {
+  Character { char, at } = character
+  match char {
+    '(' => :open(at)
+    ')' => :close(at)
+    '/' => :item(:slash(at))
     ' ' => :item(:space)
-    else => :item(:plain(@char))
+    else => :item(:plain(char))
   }
-}
-
-// Puts the text in NFC, with one space for each run of whitespace and none at either end. It goes a
-// word at a time, since NFC would otherwise move the offsets.
-fn normalize(text: Str) -> List<Character> fails ParseError {
-  var characters = List<Character>(), word_start = 0
-  for (at, char) in unicode.char_indices(text) {
-    if not (char is '(' | ')' | '/' or char.is_space()) { continue }
-    add_word(edit characters, text[word_start..at], word_start)
-    word_start = at + char.utf8_size()
-    if not char.is_space() {
-      characters.push(Character { char, at })
-    } else if characters.last() is some(last) and last.char != ' ' {
-      characters.push(Character { char: ' ', at })
-    }
-  }
-
-  add_word(edit characters, text[word_start..], word_start)
-  if characters.last() is some(last) and last.char == ' ' { characters.pop() }
-  characters
-}
-
-fn add_word(edit characters: List<Character>, word: Str, at: Size) fails ParseError {
-  chars = unicode.nfc(word).char_list()
-  if letters.starts_detached(chars) { fail ParseError { at, problem: :detached_accent } }
-
-  for char in chars { characters.push(Character { char, at }) }
-}
-
-// An entry's characters, as the scanner sees them.
-pub spec fn normalized(text: Str) -> List<Char> {
-  if normalize(text) returns characters { return characters.map(character => character.char) }
-  []
 }
 
 pub spec fn token_has_whole(tokens: [Token], piece: [Char]) -> Bool {
