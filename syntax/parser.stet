@@ -5,9 +5,10 @@ part proofs/parser
 import ./agreement
 import ./assembly
 import ./commas
-import ./endings { is_unclear }
+import ./endings
 import ./errors { ParseError }
 import ./hyphens
+import ./inflection { is_unclear }
 import ./items { Group, Item, any_has_whole }
 import ./normalization { normalized }
 import ./notation { Notation, has_sets, is_in_an_ending }

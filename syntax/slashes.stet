@@ -3,9 +3,10 @@
 
 part proofs/slashes
 
-import ./endings { Ending, are_letters, is_plain_ending, is_unclear, is_unclear_pair, keeps_whole }
+import ./endings { Ending, are_letters, is_plain_ending }
 import ./errors { ParseError }
 import ./hyphens
+import ./inflection { is_unclear, is_unclear_pair, keeps_whole }
 import ./items { Item, Role, Stem, Word, any_has_whole, holds_all, written_chars }
 import ./letters
 import ./notation { Notation, has_sets, is_set }
@@ -218,8 +219,8 @@ fn with_marks(take stem: Stem, marks: [Marks], hanging: [Choice]) -> Stem fails 
   // can't be, since nesting those would double the entry's size at each level.
   opening = marks[0].opening
   outside = marks[1..].find_where(each => each.opening.size < opening.size)
-  if outside is some(first) and endings.has_alternatives(stem.head) {
-    fail endings.unattached(hanging[first].as_ending())
+  if outside is some(first) and inflection.has_alternatives(stem.head) {
+    fail inflection.unattached(hanging[first].as_ending())
   }
 
   closed = List.filled_by(stem.tails.size, index => stem.tails[index] + marks[index].closing)
@@ -257,7 +258,7 @@ fn with_endings(word: Choice, others: [Choice], notation: Notation) -> Stem fail
 
   hanging = others.map(other => other.as_ending())
   prove every index, other in others { holds_all(hanging[index].items, other.items) }
-  endings.attach(word.items, hanging, notation)
+  inflection.attach(word.items, hanging, notation)
 }
 
 // Splits `items` at the slashes that separate words, or phrases. With none, there are no choices.

@@ -3,13 +3,13 @@ part of slashes
 // These say that all that the items have whole stays whole, unless a declared ending replaces it.
 spec fn keeps_all(kept: [Item], items: [Item], notation: Notation) -> Bool {
   every piece: List<Char> {
-    if endings.must_stay(items, piece, notation) { any_has_whole(kept, piece) }
+    if inflection.must_stay(items, piece, notation) { any_has_whole(kept, piece) }
   }
 }
 
 spec fn phrases_keep_whole(phrases: [List<Item>], items: [Item], notation: Notation) -> Bool {
   every piece: List<Char> {
-    if endings.must_stay(items, piece, notation) {
+    if inflection.must_stay(items, piece, notation) {
       any phrase in phrases { any_has_whole(phrase, piece) }
     }
   }
@@ -17,7 +17,7 @@ spec fn phrases_keep_whole(phrases: [List<Item>], items: [Item], notation: Notat
 
 spec fn stems_keep_whole(stems: [Stem], items: [Item], notation: Notation) -> Bool {
   every piece: List<Char> {
-    if endings.must_stay(items, piece, notation) {
+    if inflection.must_stay(items, piece, notation) {
       any stem in stems { stem.has_whole(piece) }
     }
   }
