@@ -1,4 +1,5 @@
-// Recognizes the hanging endings that can follow a word, as in actor/-tress.
+// Recognizes the hanging endings that can follow a word, as in actor/-tress. All the rules for how
+// one is written are here: what makes it an ending, where its hyphen is, and where it stops.
 
 import ./declared { Declarations }
 import ./items { Item, any_has_whole, first_word, holds_all, written_chars }
@@ -10,63 +11,66 @@ import ./notation {
 // An ending's items without its hyphen, and the offset of the slash before it.
 pub data Ending { items: List<Item>, slash_at: Size }
 
-// Whether the items after a slash are an ending. A minus sign or a lone dash doesn't start one.
-pub fn is_ending(items: [Item]) -> Bool {
-  claim if result {
-    items.size > 1 and items[0] is :plain(first) and letters.is_hyphen(first)
+// What a word after a slash is written as.
+pub type Kind =
+  | hyphenated  // An ending whether or not it's declared, such as -tress, -'s or -(t)ress.
+  | declared  // One that attaches only because it's declared, such as -*in, -¨er or a bare a.
+  | unattachable(Text)  // The name of one in parentheses, or of an undeclared one with an umlaut.
+  | whole_word  // Anything else, including -5 and a lone dash.
+
+pub fn kind_of(word: [Item], notation: Notation, allows_bare: Bool) -> Kind {
+  claim if result != :whole_word and not allows_bare { may_hang(word) }
+  claim if is_plain_ending(word) { result == :hyphenated }
+  claim if allows_bare
+      and are_letters(word)
+      and declared_for(notation, letters_of(word)) is not none {
+    result == :declared
   }
 
-  claim if is_plain_ending(items) { result }
-
-  [:plain(hyphen), next, ..] = items else return false
-  is_word =
-    next.first_char() is some(char) and (letters.is_letter(char) or letters.is_apostrophe(char))
-  letters.is_hyphen(hyphen) and (is_word or next is :group(_))
-}
-
-// Whether a word is written as a declared ending. That needn't start with a letter.
-pub fn is_declared(word: [Item], notation: Notation) -> Bool {
-  has_hyphen(word) and declarations_of(without_hyphen(word), notation) is not none
-}
-
-// Whether a word is a declared ending that has no hyphen, as in amigo/a. The hyphen of ¨-er counts
-// even if it's an exception's.
-pub fn is_bare(word: [Item], notation: Notation) -> Bool {
-  claim if are_letters(word) {
-    result == (declared_for(notation, letters_of(word)) is not none)
+  if word is [:group(group), ..] and group.ending is some(name) { return :unattachable(name) }
+  hyphen = hyphen_of(word) else {
+    is_bare = allows_bare and declarations_of(word, notation) is not none
+    return if is_bare { :declared } else { :whole_word }
   }
 
-  declarations_of(word, notation) is not none and with_umlaut(word) is none
+  if hyphen.index == 0 and word is [_, next, ..] and can_start_an_ending(next) {
+    return :hyphenated
+  }
+
+  if is_declared_ending(word, notation) { return :declared }
+  if hyphen.has_umlaut { :unattachable(name_without(hyphen, word)) } else { :whole_word }
 }
 
-// Returns an ending's items, whether or not it was written with a hyphen.
-pub fn items_of(word: [Item]) -> List<Item> {
-  claim holds_all(result, word)
-  claim if is_plain_ending(word) { result == word[1..] }
-  claim if are_letters(word) { result == word }
+pub fn Kind.attaches(self) -> Bool { self is :hyphenated | :declared }
 
-  if has_hyphen(word) { return without_hyphen(word) }
-
-  // With no hyphen to join it to, the scanner may have taken it for an abbreviation.
-  (written, rest) = cut_ending(word)
-  written.map(item => unexpanded(item)) + rest
+// Whether a spaced slash can join a word of this kind to the one before it.
+pub fn Kind.can_hang(self, last_word_takes_endings: Bool) -> Bool {
+  match self {
+    :hyphenated => true
+    :declared | :unattachable(_) => last_word_takes_endings
+    :whole_word => false
+  }
 }
 
-fn unexpanded(item: Item) -> Item {
-  if item is :abbreviation(chars, _) { :protected(chars) } else { item }
+// If the items in some parentheses start like an ending, returns its name. In here an undeclared
+// one needs a letter or an umlaut after its hyphen, so (-'s) is a whole word.
+pub fn in_parentheses(items: [Item], notation: Notation) -> Text? {
+  word = first_word(items)
+  hyphen = try hyphen_of(word)
+  is_ending =
+    hyphen.has_umlaut or starts_with_hyphen_and_letter(word) or is_declared_ending(word, notation)
+  if is_ending { name_without(hyphen, word) } else { none }
 }
 
-fn has_hyphen(word: [Item]) -> Bool {
-  (word is [:plain(first), ..] and letters.is_hyphen(first))
-    or (word is [:plain('¨'), :plain(second), ..] and letters.is_hyphen(second))
+fn can_start_an_ending(item: Item) -> Bool {
+  item is :group(_)
+    or (item.first_char() is some(char)
+      and (letters.is_letter(char) or letters.is_apostrophe(char)))
 }
 
-// The hyphen comes first, or after an umlaut as in ¨-er.
-fn without_hyphen(word: [Item]) -> List<Item> {
-  require has_hyphen(word)
-  claim holds_all(result, word)
-
-  if word[0] is :plain('¨') { word[..1] + word[2..] } else { word[1..] }
+// Whether a word is a declared ending with its hyphen.
+fn is_declared_ending(word: [Item], notation: Notation) -> Bool {
+  without_hyphen(word) is some(items) and declarations_of(items, notation) is not none
 }
 
 // Returns the declarations for an ending that's lost its hyphen.
@@ -94,29 +98,21 @@ pub fn declarations_of(items: [Item], notation: Notation) -> read Declarations? 
   declarations_for(notation, chars)
 }
 
-// If the word after a slash is an ending that shared letters can never attach, returns it without
-// its hyphen. That's one with an umlaut for the word's stem, as in Haus/-¨er, or in parentheses.
-pub fn unattachable(word: [Item]) -> Text? {
-  if word is [:group(group), ..] { group.ending } else { with_umlaut(word) }
+// Returns an ending's items, whether or not it was written with a hyphen.
+pub fn items_of(word: [Item]) -> List<Item> {
+  claim holds_all(result, word)
+  claim if is_plain_ending(word) { result == word[1..] }
+  claim if are_letters(word) { result == word }
+
+  if without_hyphen(word) is some(items) { return items }
+
+  // With no hyphen to join it to, the scanner may have taken it for an abbreviation.
+  (written, rest) = cut_ending(word)
+  written.map(item => unexpanded(item)) + rest
 }
 
-fn with_umlaut(word: [Item]) -> Text? {
-  [:plain(first), next, ..] = word else return none
-  second = try next.first_char()
-  if letters.is_hyphen(first) and second == '¨' { return name_of(word[1..]) }
-  if first == '¨' and letters.is_hyphen(second) {
-    return "¨" + name_of(word[1..])[second.utf8_size()..]
-  }
-
-  none
-}
-
-// If the items in some parentheses start like an ending, returns it without its hyphen.
-pub fn in_parentheses(items: [Item], notation: Notation) -> Text? {
-  word = first_word(items)
-  if word is [:plain(_), ..] and starts_with_hyphen_and_letter(word) { return name_of(word[1..]) }
-  if is_declared(word, notation) { return name_of(without_hyphen(word)) }
-  with_umlaut(word)
+fn unexpanded(item: Item) -> Item {
+  if item is :abbreviation(chars, _) { :protected(chars) } else { item }
 }
 
 pub fn starts_with_hyphen_and_letter(items: [Item]) -> Bool {
@@ -147,20 +143,74 @@ pub fn one_char_each(items: [Item]) -> List<Item> {
   spelled
 }
 
-// Cuts an ending's items into the written ending and the rest.
+// Where an ending's hyphen is. Both -¨er and ¨-er are the ending ¨er, which has an umlaut for the
+// word's stem.
+data Hyphen { index: Size, has_umlaut: Bool }
+
+// Takes a word's first two characters.
+fn find_hyphen(first: Char, second: Char?) -> Hyphen? {
+  if letters.is_hyphen(first) { return Hyphen { index: 0, has_umlaut: second == '¨' } }
+  if first == '¨' and letters.is_hyphen(try second) { return Hyphen { index: 1, has_umlaut: true } }
+  none
+}
+
+// No ending starts with an exception, but its second character may be an exception's.
+fn hyphen_of(word: [Item]) -> Hyphen? {
+  [:plain(first), ..] = word else return none
+  find_hyphen(first, word.get(1)?.first_char())
+}
+
+// This is none if there's no hyphen, or it's an exception's, which has to stay whole.
+fn without_hyphen(word: [Item]) -> List<Item>? {
+  claim if result is some(items) { holds_all(items, word) }
+  claim if is_plain_ending(word) { result is some(items) and items == word[1..] }
+  claim if are_letters(word) { result is none }
+
+  index = (try hyphen_of(word)).index
+  if word[index] is :plain(_) { word[..index] + word[index + 1..] } else { none }
+}
+
+// An ending, as an error message names it.
+pub fn name_of(ending: Ending) -> Text { Text.from_chars(own_chars(written_chars(ending.items))) }
+
+// The same for one that still has its hyphen.
+fn name_without(hyphen: Hyphen, word: [Item]) -> Text {
+  var chars = written_chars(word)
+  _ = chars.remove(hyphen.index)
+  Text.from_chars(own_chars(chars))
+}
+
+// An ending stops at a space, a slash or punctuation, which includes parentheses. The next three
+// functions apply this at different steps, and each says where it's meant to differ.
+fn stops_ending(char: Char) -> Bool { char is ' ' | '/' or letters.is_punctuation(char) }
+
+// If some characters, whose case has been folded, start with a hyphen and a declared ending,
+// returns how many those are. This runs before exceptions are found, so nothing hides a stop from
+// it.
+pub fn declared_size(folded: [Char], notation: Notation) -> Int? {
+  index = (try find_hyphen(try folded.first(), folded.get(1))).index
+  rest = folded[index + 1..]
+  size = rest.find_where(stops_ending) else rest.size
+  if notation.endings.has(folded[..index] + rest[..size]) { index + 1 + size } else { none }
+}
+
+// Cuts an ending's items into what's looked up among the declarations, and the rest. It can't cut
+// an exception, so it runs on through one. That's why Lehrer/-:in attaches if :in is an exception.
 pub fn cut_ending(items: [Item]) -> ([Item], [Item]) {
-  end = items.find_where(item => ends_the_ending(item)) else items.size
+  end = items.find_where(item => item_stops_ending(item)) else items.size
   (items[..end], items[end..])
 }
 
-fn ends_the_ending(item: Item) -> Bool {
-  if item is :plain(char) { return letters.is_punctuation(char) }
+fn item_stops_ending(item: Item) -> Bool {
+  if item is :plain(char) { return stops_ending(char) }
   item is not :protected(_) | :abbreviation(_, _)
 }
 
-// An ending's own characters stop at punctuation or a space, even if that's an exception's. The dot
-// of col·legi is part of its word.
-pub fn before_punctuation(chars: [Char]) -> [Char] {
+// Returns the characters that an ending is compared and named by, out of those that aren't
+// optional. It cuts nothing from a form, so it can stop inside an exception, though not at its
+// slash. It always takes the first character, and goes on past the dot of col·legi, which is part
+// of a word.
+pub fn own_chars(chars: [Char]) -> [Char] {
   claim if every char in chars { is_only_a_letter(char) } { result == chars }
 
   for index in 1..chars.size {
@@ -168,16 +218,13 @@ pub fn before_punctuation(chars: [Char]) -> [Char] {
       and letters.is_joiner(joiner)
       and letters.is_letter(before)
       and letters.is_letter(after)
-    if chars[index] == ' ' or (letters.is_punctuation(chars[index]) and not is_in_word) {
+    if stops_ending(chars[index]) and chars[index] != '/' and not is_in_word {
       return chars[..index]
     }
   }
 
   chars
 }
-
-// An ending, as an error message names it.
-pub fn name_of(items: [Item]) -> Text { Text.from_chars(before_punctuation(written_chars(items))) }
 
 // Every ending starts in one of these ways, and no word of plain letters does.
 pub spec fn may_hang(items: [Item]) -> Bool {

@@ -21,14 +21,16 @@ pub fn read(items: [Item], notation: Notation) -> Hyphens {
     if item.is_separator() or before is not [] | [.., :space | :slash(_)] { continue }
 
     word = first_word(items[index..])
-    looks_like_ending = endings.is_ending(word)
-      or (takes_endings
-        and (endings.unattachable(word) is not none or endings.is_declared(word, notation)))
     is_spaced = before is [.., :space, :slash(_)] | [.., :slash(_), :space]
+    follows_slash = is_spaced or before is [.., :slash(_)]
+
+    // An ending without its hyphen can't hang on a spaced slash, so here it counts as a whole word.
+    looks_like_ending =
+      follows_slash and endings.kind_of(word, notation, allows_bare: false).can_hang(takes_endings)
     hangs = is_spaced and looks_like_ending and not phrase_has_suffix
     if hangs { hanging.add(index) } else if is_spaced { phrase_has_suffix = false }
 
-    is_joined = if is_spaced { hangs } else { before is [.., :slash(_)] }
+    is_joined = if is_spaced { hangs } else { follows_slash }
     is_ending = is_joined and takes_endings and looks_like_ending
     if not is_ending {
       // The marks that the word will share, as in "-ise/-ize", aren't part of it.

@@ -4,8 +4,8 @@ import unicode
 import ./attachment { is_best_place }
 import ./declared { Declarations, fits_at }
 import ./endings {
-  Ending, are_letters, before_punctuation, cut_ending, declarations_of, is_plain_ending, letters_of,
-  name_of, one_char_each,
+  Ending, are_letters, cut_ending, declarations_of, is_plain_ending, letters_of, name_of,
+  one_char_each, own_chars,
 }
 import ./errors { ParseError }
 import ./items { Item, Stem, any_has_whole, holds_all, written_chars }
@@ -112,7 +112,7 @@ fn as_declared(tail: [Item], ending: Ending, declarations: Declarations) -> List
 }
 
 pub fn unattached(ending: Ending) -> ParseError {
-  ParseError { at: ending.slash_at, problem: :unattached_ending(name_of(ending.items)) }
+  ParseError { at: ending.slash_at, problem: :unattached_ending(name_of(ending)) }
 }
 
 fn required_indexes(tail: [Item]) -> List<Size> {
@@ -163,7 +163,7 @@ fn base_letters(items: [Item]) -> List<Char> {
 fn own_base_letters(ending: [Item]) -> List<Char> {
   claim if are_letters(ending) { result == ending.map(item => base_of(item)) }
 
-  before_punctuation(required_chars(ending)).map(letters.base_letter)
+  own_chars(required_chars(ending)).map(letters.base_letter)
 }
 
 // A word without its optional letters, for an error message.

@@ -1,6 +1,7 @@
 // Searches an entry's characters for what isn't shorthand: exceptions, fractions and abbreviations.
 
 import unicode
+import ./endings
 import ./letters
 import ./notation { Notation, has_endings }
 import ./word_edges { WordEdges }
@@ -45,16 +46,12 @@ fn declared_ending_end(notation: Notation, folded: [Char], slash: Size) -> Int? 
   }
 
   if folded[slash] != '/' or not has_endings(notation) { return none }
-  var hyphen = slash + 1
-  for skipped in [' ', '(', '¨'] {
-    if folded.get(hyphen) == skipped { hyphen += 1 }
-  }
-
-  if not letters.is_hyphen(try folded.get(hyphen)) { return none }
-  rest = folded[hyphen + 1..]
-  size = rest.find_where(char => char is ' ' | '/' or letters.is_punctuation(char)) else rest.size
-  ending = if folded[hyphen - 1] == '¨' { ['¨'] + rest[..size] } else { copy rest[..size] }
-  if notation.endings.has(ending) { hyphen + 1 + size } else { none }
+  var first = slash + 1
+  if folded.get(first) == ' ' { first += 1 }
+  if folded.get(first) == '(' { first += 1 }
+  end = first + try endings.declared_size(folded[first..], notation)
+  prove is_hyphenated_ending(notation, folded, slash, first + Int(folded[first] == '¨'), end)
+  end
 }
 
 // Returns where the longest exception at `start` ends, or `start` if there's none.

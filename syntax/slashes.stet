@@ -175,7 +175,7 @@ fn spell_out(choices: [Choice], marks: [Marks], notation: Notation) -> List<Stem
     others = choices[index + 1..]
     takes_endings = endings.takes_endings(word.items)
     count = if takes_endings {
-      others.find_where(other => not can_attach(other.items, allows_bare, notation))
+      others.find_where(other => not endings.kind_of(other.items, notation, allows_bare).attaches())
         else others.size
     } else {
       0
@@ -191,7 +191,7 @@ fn spell_out(choices: [Choice], marks: [Marks], notation: Notation) -> List<Stem
 
     if takes_endings
         and others.get(count) is some(next)
-        and endings.unattachable(next.items) is some(ending) {
+        and endings.kind_of(next.items, notation, allows_bare) is :unattachable(ending) {
       fail ParseError { at: next.slash_at, problem: :unattached_ending(ending) }
     }
 
@@ -238,12 +238,6 @@ fn with_marks(take stem: Stem, marks: [Marks], hanging: [Choice]) -> Stem fails 
 
 fn Choice.as_ending(self) -> Ending {
   Ending { items: endings.items_of(@items), slash_at: @slash_at }
-}
-
-fn can_attach(word: [Item], allows_bare: Bool, notation: Notation) -> Bool {
-  endings.is_ending(word)
-    or endings.is_declared(word, notation)
-    or (allows_bare and endings.is_bare(word, notation))
 }
 
 fn with_endings(word: Choice, others: [Choice], notation: Notation) -> Stem fails ParseError {

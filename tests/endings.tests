@@ -65,6 +65,11 @@ test "an ending with an umlaut of its own, or in parentheses, is reported" {
     and error == ParseError { at, problem: :unattached_ending(ending) }
 }
 
+test "in parentheses, an undeclared ending needs a letter or an umlaut after its hyphen" {
+  expect forms("boy/(-'s)") == ["boy", "-'s"]
+  expect forms("actor/(-(t)ress)") == ["actor", "-ress", "-tress"]
+}
+
 test "an ending that would only shorten the word isn't moved to a worse place" {
   entry = each("achète/-eté", "hablara/-ará", "houses/-se", "hablar/-abla")
   expect parse(entry) fails ParseError { problem: :unattached_ending(_), .. }

@@ -61,6 +61,12 @@ test "the message names all of an ending that has an abbreviation in it, declare
     and "{error}" == "the ending -¨er has no clear place to attach (at byte 4)"
 }
 
+test "an ending's name stops at an exception's punctuation or space, but not at its slash" {
+  (exception, name) = each(("z.z", "z"), ("z z", "z"), ("z/z", "z/z"))
+  expect forms("cat/-{exception}", declare([exception])) fails ParseError(error)
+    and error.problem == :unattached_ending(name)
+}
+
 test "an ending that's declared with punctuation in it attaches if it's an exception too" {
   var notation = glossary([(":in", "", ":in")])
   notation.add_exception(":in")
