@@ -68,12 +68,23 @@ pub fn Item.is_separator(self) -> Bool { self is :space | :slash(_) }
 
 pub fn Item.is_opening_mark(self) -> Bool { self is :plain(char) and letters.is_opening_mark(char) }
 
+pub fn Item.is_closing_mark(self) -> Bool { self is :plain(char) and letters.is_closing_mark(char) }
+
 pub fn Item.needs_a_letter(self) -> Bool {
   @first_char() is some(first) and letters.needs_a_letter(first)
 }
 
 pub fn first_word(items: [Item]) -> [Item] {
   items[..items.find_where(item => item.is_separator()) else items.size]
+}
+
+// The closing marks that some items end with.
+pub fn closing_marks(items: [Item]) -> [Item] {
+  claim result.size <= items.size and result == items[items.size - result.size..]
+  claim every item in result { item.is_closing_mark() }
+
+  letter = items.find_last_where(item => not item.is_closing_mark()) else return items
+  items[letter + 1..]
 }
 
 // The characters that were written, outside parentheses and apart from spaces and slashes.

@@ -1,8 +1,9 @@
 // Decides which of the marks around a slash's words belong to them all, as in "Is it him/her?",
 // and which go around just some of them, as in ¿sí/no?/¿quizás?.
 
-import ./items { Item }
+import ./items { Item, closing_marks }
 import ./letters
+import ./pairs { Pair }
 
 // How many marks at the start and at the end belong to all the words, and what each gets besides.
 pub data Sharing { opening: Size, closing: Size, marks: List<Marks> }
@@ -10,10 +11,6 @@ pub data Sharing { opening: Size, closing: Size, marks: List<Marks> }
 // The marks that go around one word, from the pairs that aren't shared. `lifted` is how many of the
 // opening ones the word itself starts with. Any other mark that was written on it stays there.
 pub data Marks { opening: List<Item> = [], closing: List<Item> = [], lifted: Size = 0 }
-
-// A pair of marks that opens on one word and closes on a later one.
-data Pair { open: Place, close: Place }
-data Place { word: Size, index: Size }
 
 // For each item of a word, `paired` says whether it's a mark that's accounted for by a pair.
 data Marked { items: [Item], paired: List<Bool> } where paired.size == items.size
@@ -25,36 +22,36 @@ pub fn share(words: [[Item]]) -> Sharing {
   claim result.opening <= words[0].size
     and every item in words[0][..result.opening] { item.is_opening_mark() }
   claim result.closing <= final.size
-    and every item in final[final.size - result.closing..] { is_closing_mark(item) }
+    and every item in final[final.size - result.closing..] { item.is_closing_mark() }
 
   last = words.size - 1
-  pairs = find_pairs(words)
+  spanning = pairs.across(words)
   var marks = List.filled(words.size, Marks {})
 
   // This test is for speed.
-  if pairs.is_empty()
+  if spanning.is_empty()
       and not words[0][0].is_opening_mark()
       and closing_marks(words[last]).is_empty() {
     return Sharing { opening: 0, closing: 0, marks }
   }
 
   var marked = words.map(word => Marked.new(word))
-  for pair in pairs {
-    if pair.open.word > 0 or pair.close.word < last { set_paired(edit marked, pair) }
+  for pair in spanning {
+    if pair.open.choice > 0 or pair.close.choice < last { set_paired(edit marked, pair) }
   }
 
   opening = shared_opening(marked[0], marked[1..])
   for index in 0..opening { marked[0].paired[index] = true }
   closing = shared_closing(marked[last], marked[..last], words[0][..opening])
 
-  for pair in reverse pairs {
-    shared = if pair.open.word == 0 { opening } else { 0 }
+  for pair in reverse spanning {
+    shared = if pair.open.choice == 0 { opening } else { 0 }
     if pair.open.index >= shared { add_opening(edit marks, words, pair, shared) }
   }
 
-  for pair in pairs {
+  for pair in spanning {
     set_paired(edit marked, pair)
-    if pair.close.word < last or pair.close.index < words[last].size - closing {
+    if pair.close.choice < last or pair.close.index < words[last].size - closing {
       add_closing(edit marks, marked, pair)
     }
   }
@@ -63,71 +60,33 @@ pub fn share(words: [[Item]]) -> Sharing {
 }
 
 fn set_paired(edit marked: [Marked], pair: Pair) {
-  for place in [pair.open, pair.close] { marked[place.word].paired[place.index] = true }
+  for place in [pair.open, pair.close] { marked[place.choice].paired[place.index] = true }
 }
 
 // The outer pairs come first. `shared` is how many marks the pair's first word has given up.
 fn add_opening(edit marks: [Marks], words: [[Item]], pair: Pair, shared: Size) {
-  first = pair.open.word
+  first = pair.open.choice
 
   // A combining mark can't be parted from the mark that it's on.
   is_lifted = pair.open.index == shared + marks[first].lifted
     and not (words[first].get(pair.open.index + 1) is some(next) and next.needs_a_letter())
   if is_lifted { marks[first].lifted += 1 }
-  for word in (if is_lifted { first } else { first + 1 })..=pair.close.word {
+  for word in (if is_lifted { first } else { first + 1 })..=pair.close.choice {
     marks[word].opening.push(words[first][pair.open.index])
   }
 }
 
 // The inner pairs come first. A pair's words share the stops inside it, as in "yes/no?"/maybe.
 fn add_closing(edit marks: [Marks], marked: [Marked], pair: Pair) {
-  (last, end) = (marked[pair.close.word], pair.close.index)
+  (last, end) = (marked[pair.close.choice], pair.close.index)
   inside = Marked { items: last.items[..end], paired: last.paired[..end] }
-  stops = shared_closing(inside, marked[pair.open.word..pair.close.word], [])
-  for word in pair.open.word..pair.close.word {
+  stops = shared_closing(inside, marked[pair.open.choice..pair.close.choice], [])
+  for word in pair.open.choice..pair.close.choice {
     marks[word].closing.extend(last.items[end - stops..end + 1])
   }
 }
 
-// Returns the pairs in the order that they close.
-fn find_pairs(words: [[Item]]) -> List<Pair> {
-  var pairs = List<Pair>(), unclosed = List<Place>()
-  for word, items in words {
-    // This test is for speed.
-    can_open = word < words.size - 1 and items.any(item => item.is_opening_mark())
-    if unclosed.is_empty() and not can_open { continue }
-
-    // A mark that's all there is isn't around anything, as in [/].
-    leading = items.find_where(item => not item.is_opening_mark()) else continue
-    if items.size == 1 { continue }
-
-    // A quotation mark could face either way, but not among the marks that a word ends with.
-    opens_before = max(leading, items.size - closing_marks(items).size)
-    paired = are_paired(items, opens_before)
-    for index, item in items {
-      if paired[index] { continue }
-      if index >= leading
-          and unclosed.last() is some(open)
-          and closes(item, words[open.word][open.index]) {
-        if open.word < word { pairs.push(Pair { open, close: Place { word, index } }) }
-        unclosed.pop()
-      } else if index < opens_before and item.is_opening_mark() and not faces_back(items, index) {
-        unclosed.push(Place { word, index })
-      }
-    }
-  }
-
-  pairs
-}
-
-// Whether a mark could close, and is straight after a letter or a number, as in 5"x.
-fn faces_back(word: [Item], index: Size) -> Bool {
-  if index == 0 or not is_closing_mark(word[index]) { return false }
-  :plain(before) = word[index - 1] else return word[index - 1] is not :group(_)
-  letters.continues_word(before) or letters.is_digit(before)
-}
-
-fn Marked.new(items: [Item]) -> Marked { Marked { items, paired: are_paired(items, items.size) } }
+fn Marked.new(items: [Item]) -> Marked { Marked { items, paired: pairs.within(items, items.size) } }
 
 // How many marks at the start of a word would belong to the words after it too.
 pub fn unclosed_opening(word: [Item]) -> Size {
@@ -153,7 +112,7 @@ fn shared_opening(first: Marked, others: [Marked]) -> Size {
 // has the marks that they share at the start.
 fn shared_closing(last: Marked, others: [Marked], opening: [Item]) -> Size {
   claim result <= last.items.size
-    and every item in last.items[last.items.size - result..] { is_closing_mark(item) }
+    and every item in last.items[last.items.size - result..] { item.is_closing_mark() }
 
   marks = closing_marks(last.items)
   if marks.size == last.items.size or others.any(other => has_spare_closer(other)) { return 0 }
@@ -171,34 +130,6 @@ fn shared_closing(last: Marked, others: [Marked], opening: [Item]) -> Size {
   if keeps_dot { rest.size - 1 } else { rest.size }
 }
 
-// For each item of a word, returns whether it's one of a pair of marks that are both in that word.
-// No pair opens at `opens_before` or later.
-fn are_paired(word: [Item], opens_before: Size) -> List<Bool> {
-  claim result.size == word.size
-
-  var paired = List.filled(word.size, false), unclosed = List<Size>()
-  for index, item in word {
-    // A quotation mark straight after another one opens as well.
-    if unclosed.last() is some(open) and open < index - 1 and closes(item, word[open]) {
-      paired[open] = true
-      paired[index] = true
-      unclosed.pop()
-    } else if index < opens_before and item.is_opening_mark() {
-      unclosed.push(index)
-    }
-  }
-
-  paired
-}
-
-fn closing_marks(word: [Item]) -> [Item] {
-  claim result.size <= word.size and result == word[word.size - result.size..]
-  claim every item in result { is_closing_mark(item) }
-
-  letter = word.find_last_where(item => not is_closing_mark(item)) else return word
-  word[letter + 1..]
-}
-
 fn has_spare_closer(word: Marked) -> Bool {
   for index in word.items.size - closing_marks(word.items).size..word.items.size {
     if not is_stop(word.items[index]) and not word.paired[index] { return true }
@@ -214,7 +145,6 @@ fn has_stop(word: [Item]) -> Bool {
 }
 
 fn ends_with_dot(word: [Item]) -> Bool { word is [.., :plain('.') | :protected([.., '.'])] }
-fn is_closing_mark(item: Item) -> Bool { item is :plain(char) and letters.is_closing_mark(char) }
 fn is_stop(item: Item) -> Bool { item is :plain(char) and letters.is_stop(char) }
 
 fn closes(mark: Item, opening: Item) -> Bool {
