@@ -12,50 +12,48 @@ import ./items { Item, Stem, any_has_whole, holds_all, written_chars }
 import ./letters
 import ./notation { Notation, begin_a_set, declared_for, is_in_an_ending }
 
-// Returns the choices that a word and its endings make.
-pub fn attach(word: [Item], endings: [Ending], notation: Notation) -> Stem fails ParseError {
-  claim if succeeds {
-    keeps_whole(result, word, notation)
-      and every ending in endings { keeps_whole(result, ending.items, notation) }
-  }
+// A word that's ready for endings. Its head is what its choices share, and its tail is the rest.
+pub type Base {
+  pub readonly word: [Item],
+  tail_start: Size,
+  spelled: List<Item>,  // The tail, a character at a time.
+  reach: Size,          // How much of that no ending can replace.
+} where tail_start <= word.size
+  claim if are_letters(@word) { @tail_start == 0 and @spelled == @word and @reach == 0 }
 
-  claim if succeeds and are_letters(word) {
-    every ending in endings {
-      if are_letters(ending.items) { has_clear_place(word, ending.items, notation) }
-    }
-  }
+pub fn Base.new(word: [Item]) -> Base {
+  claim result.word == word
 
   tail_start = start_of_tail(word)
-  tail = word[tail_start..]
 
   // An ending may replace an exception's last letters, but can't reach back over its slash.
-  spelled = one_char_each(tail)
+  spelled = one_char_each(word[tail_start..])
   reach = spelled.find_last_where(item => item is :plain('/' | ' ')).map(last => last + 1) else 0
+  Base { word, tail_start, spelled, reach }
+}
 
-  prove if are_letters(word) { tail_start == 0 and spelled == word and reach == 0 }
+pub fn Base.head(self) -> [Item] { @word[..@tail_start] }
+pub fn Base.tail(self) -> [Item] { @word[@tail_start..] }
 
-  var stem = Stem { head: word[..tail_start], tails: [tail] }
-  for done, ending in endings {
-    invariant keeps_whole(stem, word, notation)
-      and every earlier in endings[..done] { keeps_whole(stem, earlier.items, notation) }
-
-    invariant if are_letters(word) {
-      every earlier in endings[..done] {
-        if are_letters(earlier.items) { has_clear_place(word, earlier.items, notation) }
-      }
-    }
-
-    if declarations_of(ending.items, notation) is some(declarations) {
-      stem.tails.push(spelled[..reach] + as_declared(spelled[reach..], ending, declarations))
-    } else if notation.uses_shared_letters {
-      cut = reach + cut_for(spelled[reach..], tail_start > 0 or reach > 0, ending)
-      stem.tails.push(spelled[..cut] + ending.items)
-    } else {
-      fail unattached(ending)
+// Returns what an ending makes of the tail.
+pub fn Base.tail_with(self, ending: Ending, notation: Notation) -> List<Item> fails ParseError {
+  claim if succeeds {
+    every piece: List<Char> {
+      if must_stay(ending.items, piece, notation) { any_has_whole(result, piece) }
     }
   }
 
-  stem
+  claim if succeeds and are_letters(@word) and are_letters(ending.items) {
+    has_clear_place(@word, ending.items, notation)
+  }
+
+  if declarations_of(ending.items, notation) is some(declarations) {
+    return @spelled[..@reach] + as_declared(@spelled[@reach..], ending, declarations)
+  }
+
+  if not notation.uses_shared_letters { fail unattached(ending) }
+  cut = @reach + cut_for(@spelled[@reach..], @tail_start > 0 or @reach > 0, ending)
+  @spelled[..cut] + ending.items
 }
 
 // The tail is what's copied for each ending. That's all of an exception, so that it stays in one

@@ -1,6 +1,7 @@
 // Matches the opening and closing marks of a word's choices: first those that are both in one
 // choice, as in "hi"/hello, and then the rest, as in "yes/no"/maybe.
 
+import ./choices { Choice }
 import ./items { Item, closing_marks }
 import ./letters
 
@@ -42,9 +43,11 @@ pub fn within(choice: [Item], opens_before: Size) -> List<Bool> {
 }
 
 // Returns the pairs that open on one choice and close on a later one, in the order that they close.
-pub fn across(choices: [[Item]]) -> List<Pair> {
+pub fn across(choices: [Choice]) -> List<Pair> {
   var pairs = List<Pair>(), matcher = Matcher {}
-  for choice, items in choices {
+  for choice in 0..choices.size {
+    items = choices[choice].items
+
     // This test is for speed.
     may_open = choice < choices.size - 1 and items.any(item => item.is_opening_mark())
     if matcher.unclosed.is_empty() and not may_open { continue }

@@ -3,17 +3,16 @@
 
 part proofs/slashes
 
-import ./endings { Ending, are_letters, is_plain_ending }
+import ./choices { Choice }
+import ./endings
 import ./errors { ParseError }
 import ./hyphens
-import ./inflection { is_unclear, is_unclear_pair, keeps_whole }
-import ./items { Item, Role, Stem, Word, any_has_whole, holds_all, written_chars }
+import ./inflection { is_unclear, is_unclear_pair }
+import ./items { Item, any_has_whole, holds_all }
 import ./letters
-import ./notation { Notation, has_sets, is_set }
-import ./punctuation { Marks, Sharing }
-
-// One side of a slash. `slash_at` is the offset of the slash before it, or after it for the first.
-data Choice { items: [Item], slash_at: Size }
+import ./notation { Notation }
+import ./punctuation { Shared }
+import ./words { begin_unclear }
 
 type Reach = words | phrases
 
@@ -109,150 +108,8 @@ fn read_word(items: [Item], notation: Notation) -> List<Item> fails ParseError {
   var choices = split(items, :words, proof_only(notation))
   if choices.is_empty() { return items }
 
-  last = choices.size - 1
-  Sharing { opening, closing, marks } = punctuation.share(choices.map(choice => choice.items))
-  prove share_out(choices, items)
-  prove if starts_unclear(items, notation) {
-    are_letters(choices[0].items)
-      and (is_plain_ending(choices[1].items) or are_letters(choices[1].items))
-  }
-
-  prove if starts_unclear(items, notation) {
-    choices[0].items[0] is :plain(first) and not letters.is_opening_mark(first)
-  }
-
-  prove if starts_unclear(items, notation) {
-    choices[1].items.last() is some(:plain(end)) and not letters.is_closing_mark(end)
-  }
-
-  prove if starts_unclear(items, notation) { opening == 0 and (last > 1 or closing == 0) }
-  choices[0].items = choices[0].items[opening..]
-  prove share_out(choices, items)
-  choices[last].items = choices[last].items[..choices[last].items.size - closing]
-  prove share_out(choices, items)
-  prove if starts_unclear(items, notation) { begin_unclear(choices, notation) }
-
-  stems = spell_out(choices, marks, notation)
-  role: Role = if stems.size < choices.size {
-    :has_ending
-  } else if are_a_set(choices, notation) {
-    :set
-  } else {
-    :free
-  }
-
-  word = Word { stems, slash_at: choices[0].slash_at, role }
-  around(items[..opening], :word(word), items[items.size - closing..])
-}
-
-fn are_a_set(choices: [Choice], notation: Notation) -> Bool {
-  claim if result and begin_unclear(choices, notation) { is_plain_ending(choices[1].items) }
-
-  has_sets(notation)  // This is for speed.
-    and not choices.any(choice => choice.items.any(item => item is :group(_)))
-    and is_set(notation, choices.map(choice => written_chars(choice.items)))
-}
-
-// Each ending goes on the nearest whole word before it.
-fn spell_out(choices: [Choice], marks: [Marks], notation: Notation) -> List<Stem> fails ParseError {
-  require marks.size == choices.size
-  claim if succeeds {
-    every choice in choices { stems_keep_whole(result, choice.items, notation) }
-  }
-
-  claim if succeeds { not begin_unclear(choices, notation) }
-
-  // A set's words stay whole, or it would be no set, and o/a amigo/a would mix its choices.
-  allows_bare = notation.uses_bare_endings and not are_a_set(choices, notation)
-
-  var stems = List<Stem>(), index = 0
-  while index < choices.size {
-    invariant 0 <= index <= choices.size
-    invariant every earlier in choices[..index] { stems_keep_whole(stems, earlier.items, notation) }
-    invariant index == 0 or not begin_unclear(choices, notation)
-
-    word = choices[index].without_marks(marks[index].lifted)
-    others = choices[index + 1..]
-    takes_endings = endings.takes_endings(word.items)
-    count = if takes_endings {
-      others.find_where(other => not endings.kind_of(other.items, notation, allows_bare).attaches())
-        else others.size
-    } else {
-      0
-    }
-
-    stem = if count == 0 {
-      Stem { head: [], tails: [word.items] }
-    } else {
-      with_endings(word, others[..count], notation)
-    }
-
-    stems.push(with_marks(stem, marks[index..index + 1 + count], others[..count]))
-
-    if takes_endings
-        and others.get(count) is some(next)
-        and endings.kind_of(next.items, notation, allows_bare) is :unattachable(ending) {
-      fail ParseError { at: next.slash_at, problem: :unattached_ending(ending) }
-    }
-
-    index += 1 + count
-  }
-
-  stems
-}
-
-fn Choice.without_marks(self, count: Size) -> Choice {
-  require @items[..count].all(item => item.is_opening_mark())
-  claim holds_all(result.items, @items)
-  claim if are_letters(@items) { result.items == @items }
-
-  Choice { ..self, items: @items[count..] }
-}
-
-// Puts their marks around the choices that a word and its endings make.
-fn with_marks(take stem: Stem, marks: [Marks], hanging: [Choice]) -> Stem fails ParseError {
-  claim if succeeds { result.holds_all_of(old stem) }
-
-  if marks.all(each => each.opening.is_empty() and each.closing.is_empty()) { return stem }
-
-  // The head is copied for an ending that comes after its word's pair has closed. Alternatives
-  // can't be, since nesting those would double the entry's size at each level.
-  opening = marks[0].opening
-  outside = marks[1..].find_where(each => each.opening.size < opening.size)
-  if outside is some(first) and inflection.has_alternatives(stem.head) {
-    fail inflection.unattached(hanging[first].as_ending())
-  }
-
-  closed = List.filled_by(stem.tails.size, index => stem.tails[index] + marks[index].closing)
-  if outside is none {
-    return Stem { head: stem.head, tails: closed }.between(opening, [])
-  }
-
-  Stem {
-    head: [],
-    tails: List.filled_by(closed.size, index => {
-      marks[index].opening.first_items(opening.size) + stem.head[..] + closed[index][..]
-    }),
-  }
-}
-
-fn Choice.as_ending(self) -> Ending {
-  Ending { items: endings.items_of(@items), slash_at: @slash_at }
-}
-
-fn with_endings(word: Choice, others: [Choice], notation: Notation) -> Stem fails ParseError {
-  claim if succeeds {
-    keeps_whole(result, word.items, notation)
-      and every other in others { keeps_whole(result, other.items, notation) }
-  }
-
-  claim if succeeds and others.size > 0 {
-    not is_unclear_pair(word.items, others[0].items, notation)
-  }
-
-  hanging = others.map(other => other.as_ending())
-  prove every index, other in others { holds_all(hanging[index].items, other.items) }
-  inflection.attach(word.items, hanging, notation)
+  Shared { opening, closing } = punctuation.share(edit choices)
+  around(items[..opening], :word(words.read(choices, notation)), items[items.size - closing..])
 }
 
 // Splits `items` at the slashes that separate words, or phrases. With none, there are no choices.
@@ -293,7 +150,7 @@ fn split(items: [Item], reach: Reach, notation: ProofOnly<Notation>) -> List<Cho
         unclear_is_in_one_phrase(items, span.start, span.end, start, index, notation)
       }
 
-      choices.push(Choice.new(items[start..index], previous else at, notation))
+      choices.push(choice_from(items[start..index], previous else at, notation))
       start = index + 1
       previous = at
     }
@@ -305,11 +162,11 @@ fn split(items: [Item], reach: Reach, notation: ProofOnly<Notation>) -> List<Cho
     unclear_is_in_one_phrase(items, span.start, span.end, start, items.size, notation)
   }
 
-  if previous is some(at) { choices.push(Choice.new(items[start..], at, notation)) }
+  if previous is some(at) { choices.push(choice_from(items[start..], at, notation)) }
   choices
 }
 
-fn Choice.new(items: [Item], slash_at: Size, notation: ProofOnly<Notation>) -> Choice
+fn choice_from(items: [Item], slash_at: Size, notation: ProofOnly<Notation>) -> Choice
     fails ParseError {
   claim if succeeds { holds_all(result.items, items) }
 

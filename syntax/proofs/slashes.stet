@@ -15,14 +15,6 @@ spec fn phrases_keep_whole(phrases: [List<Item>], items: [Item], notation: Notat
   }
 }
 
-spec fn stems_keep_whole(stems: [Stem], items: [Item], notation: Notation) -> Bool {
-  every piece: List<Char> {
-    if inflection.must_stay(items, piece, notation) {
-      any stem in stems { stem.has_whole(piece) }
-    }
-  }
-}
-
 // Whether all that the items have whole is in one of the choices.
 spec fn share_out(choices: [Choice], items: [Item]) -> Bool {
   every piece: List<Char> {
@@ -60,10 +52,6 @@ spec fn next_slash(items: [Item], from: Int) -> Int {
   claim every index in from..result { items[index] is not :slash(_) }
 
   from + (items[from..].find_where(item => item is :slash(_)) else { items.size - from })
-}
-
-spec fn begin_unclear(choices: [Choice], notation: Notation) -> Bool {
-  choices.size > 1 and is_unclear_pair(choices[0].items, choices[1].items, notation)
 }
 
 // How far `split` has got with the first two choices of a word.
