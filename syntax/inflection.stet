@@ -47,6 +47,11 @@ pub fn Base.tail_with(self, ending: Ending, notation: Notation) -> List<Item> fa
     has_clear_place(@word, ending.items, notation)
   }
 
+  claim if succeeds {
+    (every attachment.find(_, _, _) returned found { found is :at(_) })
+      and every declared.find(_, _, _) returned found { found is not none }
+  }
+
   if declarations_of(ending.items, notation) is some(declarations) {
     return @spelled[..@reach] + as_declared(@spelled[@reach..], ending, declarations)
   }

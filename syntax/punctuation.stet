@@ -67,6 +67,8 @@ fn take_marks(edit marked: [Marked], pair: Pair) {
 // Adds a pair's opening mark to the frames of its choices, unless it's one of the word's first
 // `opening` marks.
 fn add_opening(edit choices: [Choice], pair: Pair, opening: Size) {
+  claim only_frames_differ(old choices, choices)
+
   Place { choice: first, index } = pair.open
   shared = if first == 0 { opening } else { 0 }
   if index < shared { return }
@@ -83,6 +85,8 @@ fn add_opening(edit choices: [Choice], pair: Pair, opening: Size) {
 
 // A pair's choices share the stops inside it, as in "yes/no?"/maybe. The last one has them already.
 fn add_closing(edit choices: [Choice], marked: [Marked], pair: Pair) {
+  claim only_frames_differ(old choices, choices)
+
   (last, end) = (marked[pair.close.choice], pair.close.index)
   inside = Marked { items: last.items[..end], taken: last.taken[..end] }
   stops = shared_closing(inside, marked[pair.open.choice..pair.close.choice], [])
@@ -163,4 +167,8 @@ pub spec fn only_loses_marks(before: [Item], after: [Item]) -> Bool {
     and (after == before
       or (before is [first, ..] and first.is_opening_mark())
       or (before is [.., last] and last.is_closing_mark()))
+}
+
+spec fn only_frames_differ(before: [Choice], after: [Choice]) -> Bool {
+  after.size == before.size and every index, choice in before { after[index].items == choice.items }
 }

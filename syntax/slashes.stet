@@ -11,7 +11,7 @@ import ./inflection { is_unclear, is_unclear_pair }
 import ./items { Item, any_has_whole, holds_all }
 import ./letters
 import ./notation { Notation }
-import ./punctuation { Shared }
+import ./punctuation { Shared, only_loses_marks }
 import ./words { begin_unclear }
 
 type Reach = words | phrases
@@ -108,7 +108,9 @@ fn read_word(items: [Item], notation: Notation) -> List<Item> fails ParseError {
   var choices = split(items, :words, proof_only(notation))
   if choices.is_empty() { return items }
 
+  spec written = choices
   Shared { opening, closing } = punctuation.share(edit choices)
+  proof unclear_outlasts_sharing(written, choices, notation)
   around(items[..opening], :word(words.read(choices, notation)), items[items.size - closing..])
 }
 

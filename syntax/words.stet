@@ -86,7 +86,11 @@ fn stem_of(word: Choice, hanging: [Choice], notation: Notation) -> Stem fails Pa
 
   base = Base.new(items)
   var tails: List<Tail> = [Tail { items: base.tail(), frame: word.frame }]
-  for choice in hanging {
+  for done, choice in hanging {
+    invariant tails.size > 0 and tails[0].items == base.tail()
+    invariant every earlier in hanging[..done] { tails_keep_whole(tails, earlier.items, notation) }
+    invariant done == 0 or not is_unclear_pair(word.items, hanging[0].items, notation)
+
     tails.push(Tail { items: base.tail_with(ending_of(choice), notation), frame: choice.frame })
   }
 
@@ -108,6 +112,14 @@ pub spec fn stems_keep_whole(stems: [Stem], items: [Item], notation: Notation) -
   every piece: List<Char> {
     if must_stay(items, piece, notation) {
       any stem in stems { stem.has_whole(piece) }
+    }
+  }
+}
+
+spec fn tails_keep_whole(tails: [Tail], items: [Item], notation: Notation) -> Bool {
+  every piece: List<Char> {
+    if must_stay(items, piece, notation) {
+      any tail in tails { any_has_whole(tail.items, piece) }
     }
   }
 }

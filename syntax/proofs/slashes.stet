@@ -139,6 +139,18 @@ proof fn unclear_outlasts_space(before: [Item], after: [Item], notation: Notatio
   }
 }
 
+// Neither a word of plain letters nor its ending has a mark to lose.
+proof fn unclear_outlasts_sharing(before: [Choice], after: [Choice], notation: Notation) {
+  require after.size == before.size
+  require every index, choice in before { only_loses_marks(choice.items, after[index].items) }
+  claim if begin_unclear(before, notation) { begin_unclear(after, notation) }
+
+  if begin_unclear(before, notation) {
+    prove after[0].items == before[0].items
+    prove after[1].items == before[1].items
+  }
+}
+
 proof fn unclear_is_in_a_later_word(items: [Item], size: Int, notation: Notation) {
   require 0 <= size <= items.size, size == items.size or items[size] is :space
   require every item in items[..size] { item is not :space },
