@@ -5,7 +5,7 @@ part proofs/folding
 import unicode
 import ../syntax/chars { chars_are_listed, chars_of }
 import ../syntax/letters
-import ./marks
+import ./diacritics
 
 // The order only matters to the Greek iota under ῳ, which is an accent, and in capitals a letter.
 pub type Accents = kept | dropped_before_case | dropped_after_case
@@ -15,11 +15,11 @@ pub data Folding { folds_case: Bool, accents: Accents, straightens_quotes: Bool 
 // This only takes letters apart, so that it doesn't matter how they were typed.
 pub const exact = Folding { folds_case: false, accents: :kept, straightens_quotes: false }
 
-// A letter and its marks, or a Hangul syllable's consonants and vowel.
+// A letter and its diacritics, or a Hangul syllable's consonants and vowel.
 pub type Pieces = List<Char> where it.size > 0
 
 // A key is made one piece at a time, so that a form's key is the keys of its parts, one after
-// another. `exact` only compares texts that are in NFC, whose marks are already in one order.
+// another. `exact` only compares texts that are in NFC, whose diacritics are already in one order.
 pub fn Folding.key(self, text: Str) -> List<Char> {
   claim result == @key_of(text)
 
@@ -29,7 +29,7 @@ pub fn Folding.key(self, text: Str) -> List<Char> {
     return pieces
   }
 
-  ordered = marks.put_in_order(pieces)
+  ordered = diacritics.put_in_order(pieces)
   var key = List<Char>()
   key.reserve(ordered.size)
   for done, piece in ordered {
@@ -42,9 +42,9 @@ pub fn Folding.key(self, text: Str) -> List<Char> {
 }
 
 // Whether two texts' keys can be made one after the other. If the first is empty, what's before it
-// may be a mark.
+// may be a diacritic.
 pub fn can_be_keyed_apart(first: Str, next: Str) -> Bool {
-  claim if result { parts_no_marks(first, next) }
+  claim if result { parts_no_diacritics(first, next) }
 
   proof chars_are_listed(next)
   char = next.chars.first() else return true
@@ -133,7 +133,7 @@ table straighten(char: Char) -> Char {
 // The key of a text of any size.
 pub spec fn Folding.key_of(self, text: [u8]) -> List<Char> {
   pieces = all_pieces(chars_of(text))
-  @pieces_key(if self == exact { pieces } else { marks.in_order(pieces) })
+  @pieces_key(if self == exact { pieces } else { diacritics.in_order(pieces) })
 }
 
 spec fn Folding.pieces_key(self, pieces: [Char]) -> List<Char> {
@@ -179,22 +179,22 @@ pub spec fn Folding.goes_beyond(self, strict: Folding) -> Bool {
     }
 }
 
-// Whether a cut between the two texts is sure not to come between two marks.
-pub spec fn parts_no_marks(first: [u8], next: [u8]) -> Bool {
-  (all_pieces(chars_of(first)) is [.., last] and not marks.is_mark(last))
-    or not starts_with_mark(next)
+// Whether a cut between the two texts is sure not to come between two diacritics.
+pub spec fn parts_no_diacritics(first: [u8], next: [u8]) -> Bool {
+  (all_pieces(chars_of(first)) is [.., last] and not diacritics.is_diacritic(last))
+    or not starts_with_diacritic(next)
 }
 
-pub spec fn starts_with_mark(text: [u8]) -> Bool {
-  all_pieces(chars_of(text)) is [first, ..] and marks.is_mark(first)
+pub spec fn starts_with_diacritic(text: [u8]) -> Bool {
+  all_pieces(chars_of(text)) is [first, ..] and diacritics.is_diacritic(first)
 }
 
 pub proof fn keys_join(folding: Folding, first: Str, rest: [u8]) {
-  require folding == exact or parts_no_marks(first, rest)
+  require folding == exact or parts_no_diacritics(first, rest)
   claim folding.key_of(first.bytes + rest) == folding.key_of(first) + folding.key_of(rest)
 
   pieces_join(first, rest)
   if folding != exact {
-    marks.orders_join(all_pieces(chars_of(first)), all_pieces(chars_of(rest)))
+    diacritics.orders_join(all_pieces(chars_of(first)), all_pieces(chars_of(rest)))
   }
 }

@@ -1,25 +1,26 @@
 // An entry's forms, as the paths through a graph. The graph is about as large as the entry, though
 // the number of forms can double with each part.
 
-import ./folding { can_be_keyed_apart, parts_no_marks }
+import ./folding { can_be_keyed_apart, parts_no_diacritics }
 
 // A path starts at node 0, and ends at a node that has no `next`. It spells its nodes' texts.
 pub data Node { text: Text, next: List<Size> }
 
 // Links only lead forward, so one pass over the nodes visits every path in order.
-// No link comes between two of a letter's marks, so each node's marks can be put in order alone.
+// No link comes between two of a letter's diacritics, so each node's diacritics can be put in order
+// alone.
 pub type Graph { pub readonly nodes: List<Node> }
-  where links_forward(nodes) and keeps_marks_together(nodes)
+  where links_forward(nodes) and keeps_diacritics_together(nodes)
 
 fn links_forward(nodes: [Node]) -> Bool {
   nodes.size > 0 and every id, node in nodes { node.next.all(next => id < next < nodes.size) }
 }
 
-fn keeps_marks_together(nodes: [Node]) -> Bool {
+fn keeps_diacritics_together(nodes: [Node]) -> Bool {
   claim if result {
     every node in nodes {
       every next in node.next {
-        next < nodes.size and parts_no_marks(node.text, nodes[next].text)
+        next < nodes.size and parts_no_diacritics(node.text, nodes[next].text)
       }
     }
   }

@@ -2,7 +2,7 @@
 
 part proofs/matching
 
-import ./folding { Folding, exact, keys_join, keys_stay_equal, pieces_join, starts_with_mark }
+import ./folding { Folding, exact, keys_join, keys_stay_equal, pieces_join, starts_with_diacritic }
 import ./graph { Graph }
 import ./listing { are_forms_of }
 

@@ -183,7 +183,7 @@ fn side_of(rest: [Item], beyond: Side) -> Side {
   end = rest.find_where(item => not starts_with_closing_mark(item))
   chars = written_chars(rest[..end.map(last => last + 1) else rest.size])
   goes_on = if chars.first_where(char => not letters.is_closing_mark(char)) is some(next) {
-    // A combining mark can't be parted from the comma that it's on.
+    // A diacritic can't be parted from the comma that it's on.
     letters.continues_word(next) or letters.is_digit(next) or letters.needs_a_letter(next)
   } else {
     end is none and beyond == :more_of_the_word

@@ -68,7 +68,7 @@ fn start_of_tail(word: [Item]) -> Size {
   last = word.find_last_where(is_barrier) else return 0
   if word[last] is not :protected(_) { return last + 1 }
 
-  // An exception may start with a mark, which has to stay with its letter.
+  // An exception may start with a diacritic, which has to stay with its letter.
   word[..last + 1].find_last_where(item => not item.needs_a_letter()) else 0
 }
 

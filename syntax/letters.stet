@@ -1,25 +1,30 @@
-// The kinds of character that the notation tells apart.
+// The kinds of character that the notation tells apart. In this package, a mark is always
+// punctuation. What goes on a letter is a combining character, whether it's a vowel sign or a
+// diacritic. A diacritic is one that Unicode sorts, and an accent is one of those of Latin, Greek
+// and Cyrillic.
 
 import unicode
 
 // Whether `c` is one of the combining accents that Latin, Greek and Cyrillic letters take. The
-// marks of other scripts are often vowels, so they don't count. Nor does U+0338, which is the
-// stroke that makes = into ≠.
+// combining characters of other scripts are often vowels, so they don't count. Nor does U+0338,
+// which is the stroke that makes = into ≠.
 pub fn is_accent(c: Char) -> Bool { c is '\u{300}'..='\u{36f}' and c != '\u{338}' }
 
-// Whether `c` has to stay with the letter before it. Unicode sorts such marks when a letter has
-// several, so a form that got them from two parts might not equal itself once it was typed.
+// Whether `c` is a diacritic, which has to stay with the letter before it. Unicode sorts them when
+// a letter has several, so a form that got them from two parts might not equal itself once it was
+// typed.
 pub fn needs_a_letter(c: Char) -> Bool {
   if Int(c) < 0x300 or unicode.is_letter(c) { return false }  // This is for speed.
 
-  // U+0345 is sorted last, so any other mark that takes part in the sorting moves ahead of it.
+  // U+0345 is sorted last, so anything else that takes part in the sorting moves ahead of it.
   is_accent(c) or not unicode.nfd("\u{345}{c}").starts_with("\u{345}")
 }
 
 // Whether some text can't be parted from the letter before it. Sinhala's U+0DCF is the one vowel
-// sign that can join that letter and then take a mark along, U+0DCA, ahead of any that's between.
+// sign that can join that letter and then take a diacritic along, U+0DCA, ahead of any that's
+// between.
 pub fn starts_detached(chars: [Char]) -> Bool {
-  if chars is ['\u{dcf}', mark, ..] { return mark != '\u{dca}' and needs_a_letter(mark) }
+  if chars is ['\u{dcf}', next, ..] { return next != '\u{dca}' and needs_a_letter(next) }
   chars is [first, ..] and needs_a_letter(first)
 }
 
@@ -70,8 +75,8 @@ pub fn is_digit(c: Char) -> Bool {
   unicode.is_digit(c) or c is '⁰' | '¹' | '²' | '³' | '⁴'..='⁹' | '₀'..='₉'
 }
 
-// Whether `c` is a letter, or a mark that goes on one.
-pub fn is_letter(c: Char) -> Bool { unicode.is_letter(c) or is_mark(c) }
+// Whether `c` is a letter, or a combining character.
+pub fn is_letter(c: Char) -> Bool { unicode.is_letter(c) or is_combining(c) }
 
 // Whether `c` is in the same word as a letter beside it. That can't be told in scripts that put no
 // space between words, or before a particle as Korean doesn't.
@@ -92,8 +97,8 @@ pub fn is_unspaced_letter(c: Char) -> Bool {
 // Persian's non-joiner.
 pub fn is_joiner(c: Char) -> Bool { c is '·' | '&' | '\u{ad}' | '\u{200c}' }
 
-// Whether `c` is a mark that goes on a letter.
-pub fn is_mark(c: Char) -> Bool { unicode.category(c) is :nonspacing_mark | :spacing_mark }
+// Whether `c` goes on a letter, as an accent or a vowel sign does.
+pub fn is_combining(c: Char) -> Bool { unicode.category(c) is :nonspacing_mark | :spacing_mark }
 
 // A hyphen, or the en dash that's often typeset for one.
 pub fn is_hyphen(c: Char) -> Bool { c is '-' | '\u{2010}' | '\u{2011}' | '–' }

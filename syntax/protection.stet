@@ -129,7 +129,8 @@ pub fn expansion_at(
   if not edges.stands_alone(chars, start, end) { return none }
   wordings = try notation.abbreviations.get(chars[start..end])
 
-  // The mark would land on a wording's last letter, which the edges miss in a script such as Thai.
+  // A diacritic would land on a wording's last letter, which the edges miss in a script such as
+  // Thai.
   if letters.starts_detached(chars[end..]) { return none }
   Expansion { end, wordings }
 }

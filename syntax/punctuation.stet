@@ -73,7 +73,7 @@ fn add_opening(edit choices: [Choice], pair: Pair, opening: Size) {
   shared = if first == 0 { opening } else { 0 }
   if index < shared { return }
 
-  // A combining character can't be parted from the mark that it's on.
+  // A diacritic can't be parted from the mark that it's on.
   items = choices[first].items
   is_lifted = index == shared + choices[first].frame.lifted
     and not (items.get(index + 1) is some(next) and next.needs_a_letter())

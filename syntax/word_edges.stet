@@ -50,7 +50,7 @@ pub fn WordEdges.new(chars: [Char], ends: [Int]) -> WordEdges {
 
 // Whether the characters from `start` to `end` are a whole word in every form that has them.
 pub fn WordEdges.stands_alone(self, chars: [Char], start: Size, end: Size) -> Bool {
-  last = chars[start..end].last_where(char => not letters.is_mark(char)) else chars[end - 1]
+  last = chars[start..end].last_where(char => not letters.is_combining(char)) else chars[end - 1]
   not @before[start].take_in(chars[start], @after[start])
     and not @after[end - 1].take_in(last, @before[end - 1])
 }

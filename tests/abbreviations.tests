@@ -99,7 +99,7 @@ test "in every short entry, an abbreviation is expanded just when it's a whole w
   }
 }
 
-test "a word with a mark on its last letter isn't an abbreviation, whatever the mark's script" {
+test "a word with a diacritic on its last letter isn't an abbreviation, whatever its script" {
   var notation = Notation.new()
   notation.add_abbreviation("x", ["q\u{301}"])
   text = each("x\u{301}", "x\u{e38}")

@@ -65,7 +65,7 @@ test "ignoring case follows Unicode, across parts" {
   expect parse("οδό(ς)").accepts("ΟΔΟΣ", forgiving)
 }
 
-test "a letter's capital is accepted, though its marks come in another order" (
+test "a letter's capital is accepted, though its diacritics come in another order" (
   comparison: Comparison,
 ) {
   for (one, other) in [

@@ -164,7 +164,8 @@ test "whatever is declared as an exception is its own only form, however it's ty
 
 const declared_shorthand = "el/la |(el/la)|el/la |o/-a|/-a|/-A|/-s|/-s|/¨-a|/-가|/-a(|km/h|7/8"
 
-// These endings replace the last letters of exceptions, and make letters that join or take marks.
+// These endings replace the last letters of exceptions, and make letters that join or take
+// diacritics.
 fn with_declarations() -> Notation {
   var notation = jumble_notation()
   notation.add_agreement(["el", "la"])

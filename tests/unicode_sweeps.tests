@@ -25,9 +25,9 @@ test "each Latin, Greek or Cyrillic letter is still accepted when more is ignore
 }
 
 // Unicode sorts each of these into a different place, apart from the last two.
-const marks = "\u{334}|\u{e38}|\u{327}|\u{323}|\u{345}|\u{301}|\u{342}"
+const diacritics = "\u{334}|\u{e38}|\u{327}|\u{323}|\u{345}|\u{301}|\u{342}"
 
-test "with any more marks on a letter, ignoring case agrees with Unicode's caseless match" {
+test "with any more diacritics on a letter, ignoring case agrees with Unicode's caseless match" {
   set_time_limit(120s)
   caseless = Comparison { ignore_case: true }
   (start, end) = each((0x41, 0x530), (0x1e00, 0x2000))
@@ -37,13 +37,13 @@ test "with any more marks on a letter, ignoring case agrees with Unicode's casel
     pieces_of_letter = unicode.nfd("{letter}")
     base = pieces_of_letter.first_chars(1)
     own = pieces_of_letter[base.size..]
-    for mark in marks.split('|') {
+    for diacritic in diacritics.split('|') {
       spellings = ["{base}", unicode.upper(base), unicode.lower(base)].flat_map(cased => [
-        "{cased}{own}{mark}",
-        "{cased}{mark}{own}",
+        "{cased}{own}{diacritic}",
+        "{cased}{diacritic}{own}",
         "{cased}{own}",
       ])
-      for text in ["{letter}{mark}", unicode.upper("{letter}{mark}")] {
+      for text in ["{letter}{diacritic}", unicode.upper("{letter}{diacritic}")] {
         entry = parse("(x){text}(x)")
         for answer in spellings {
           is_same = comparable(text, caseless) == comparable(answer, caseless)
@@ -101,7 +101,7 @@ test "every letter that Unicode puts together is accepted and listed once, where
       next = pieces_of_letter[cut]
       rest = Text.from_chars(pieces_of_letter[cut + 1..])
 
-      // U+0334 is an overlay, which Unicode sorts before every other mark.
+      // U+0334 is an overlay, which Unicode sorts before every other diacritic.
       for overlay in ["", "\u{334}"] {
         text = "{head}({next}{overlay}{rest})/{head}{next}{overlay}{rest}"
         entry = parse(text) catch error {
@@ -120,7 +120,7 @@ test "every letter that Unicode puts together is accepted and listed once, where
   expect parsed > 500
 }
 
-test "no entry has a letter's marks in two parts, whatever is declared" {
+test "no entry has a letter's diacritics in two parts, whatever is declared" {
   set_time_limit(120s)
   var notation = Notation.new()
   notation.add_exception("\u{e38}/a")

@@ -47,13 +47,13 @@ pub proof fn keys_stay_equal(strict: Folding, loose: Folding, a: [u8], b: [u8]) 
   require loose.goes_beyond(strict), strict.key_of(a) == strict.key_of(b)
   claim loose.key_of(a) == loose.key_of(b)
 
-  // Unless it's exact, the strict folding has the marks in the same order as the loose one.
+  // Unless it's exact, the strict folding has the diacritics in the same order as the loose one.
   exact_key_is_pieces(a)
   exact_key_is_pieces(b)
-  pieces_key_follows(strict, loose, marks.in_order(all_pieces(chars_of(a))))
+  pieces_key_follows(strict, loose, diacritics.in_order(all_pieces(chars_of(a))))
 
   // The same goes for b, so both loose keys follow from the one strict key.
-  pieces_key_follows(strict, loose, marks.in_order(all_pieces(chars_of(b))))
+  pieces_key_follows(strict, loose, diacritics.in_order(all_pieces(chars_of(b))))
 }
 
 pub proof fn exact_key_is_pieces(text: [u8]) {

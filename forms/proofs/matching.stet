@@ -67,21 +67,21 @@ proof fn keys_join_at_link(graph: Graph, id: Int, next: Int, rest: [u8], folding
   spec text = graph.nodes[id].text
   claim folding.key_of(text.bytes + rest) == folding.key_of(text) + folding.key_of(rest)
 
-  if not starts_with_mark(graph.nodes[next].text) { no_mark_follows(graph, next, rest) }
+  if not starts_with_diacritic(graph.nodes[next].text) { no_diacritic_follows(graph, next, rest) }
   keys_join(folding, text, rest)
 }
 
-proof fn no_mark_follows(graph: Graph, id: Int, text: [u8]) {
-  require graph.spells(id, text), not starts_with_mark(graph.nodes[id].text)
-  claim not starts_with_mark(text)
+proof fn no_diacritic_follows(graph: Graph, id: Int, text: [u8]) {
+  require graph.spells(id, text), not starts_with_diacritic(graph.nodes[id].text)
+  claim not starts_with_diacritic(text)
   decreases graph.nodes.size - id
 
   node = graph.nodes[id]
   rest = text[node.text.size..]
   pieces_join(node.text, rest)
   if node.next.first_where(next => next > id and graph.spells(next, rest)) is some(next)
-      and not starts_with_mark(graph.nodes[next].text) {
-    no_mark_follows(graph, next, rest)
+      and not starts_with_diacritic(graph.nodes[next].text) {
+    no_diacritic_follows(graph, next, rest)
   }
 }
 
