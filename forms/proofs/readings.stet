@@ -51,5 +51,5 @@ proof fn text_includes(starts: [List<Symbol>], chars: [Char], piece: [Char]) {
 
   if includes(chars, piece) {
     still_includes(starts[0], symbols_of(chars), [], symbols_of(piece))
-  } else if starts.find_where(start => includes(start, symbols_of(piece))) is some(index) {}
+  }
 }

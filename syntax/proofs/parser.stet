@@ -95,7 +95,7 @@ proof fn unclear_is_followed(
   claim follows_unclear(tokens, span, done + 1, next_items, next_openings, notation)
 
   start = items.size - (done - span.start)
-  if span.start <= done < span.end {} else if done == span.end {
+  if done == span.end {
     prove next_items[start..items.size] == items[start..]
   } else if done > span.end and next_items.size > 0 {
     last = next_items.size - 1
