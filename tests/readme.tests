@@ -71,6 +71,10 @@ test "the README's limits are real, and its ways around them work, with nothing 
     ("'(to )go'", "'go' | 'to go'"),
     ("pre-/post-war", "pre- | post-war"),
     ("pre-war/post-war", "pre-war | post-war"),
+    ("left/right-handed", "left | right-handed"),
+    ("left-handed/right-handed", "left-handed | right-handed"),
+    ("はい、(どうぞ)。", "はい、。 | はい、どうぞ。"),
+    ("はい(、どうぞ)。", "はい。 | はい、どうぞ。"),
   )
 
   expect joined_forms(entry) == forms
