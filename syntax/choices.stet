@@ -5,9 +5,9 @@ import ./items { Item, Stem, any_has_whole, holds_all }
 // One side of a slash. `slash_at` is the offset of the slash before it, or after it for the first.
 pub data Choice { items: [Item], slash_at: Size, frame: Frame = Frame {} }
 
-// The marks that go around a choice because it's inside pairs that span several, as no is in
-// ¿sí/no?/ya. `lifted` is how many of the opening ones the choice's items start with. Any other
-// mark that was written on the choice stays among its items, and isn't here.
+// The marks that go around a choice because it's inside pairs that span several choices, like the
+// ¿? of ¿sí/no?/ya. `lifted` is how many of the opening ones the choice's items start with. Any
+// other mark that was written on the choice stays among its items, and isn't here.
 pub data Frame { opening: List<Item> = [], closing: List<Item> = [], lifted: Size = 0 }
 
 // A choice's items, without the marks that were lifted into its frame.

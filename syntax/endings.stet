@@ -21,10 +21,10 @@ pub type Kind =
 pub fn kind_of(word: [Item], notation: Notation, allows_bare: Bool) -> Kind {
   claim if result != :whole_word and not allows_bare { may_hang(word) }
   claim if is_plain_ending(word) { result == :hyphenated }
-  claim if allows_bare
-      and are_letters(word)
-      and declared_for(notation, letters_of(word)) is not none {
-    result == :declared
+  claim if result == :hyphenated { word is [:plain(first), _, ..] and letters.is_hyphen(first) }
+
+  claim if are_letters(word) {
+    (result == :declared) == (allows_bare and declared_for(notation, letters_of(word)) is not none)
   }
 
   if word is [:group(group), ..] and group.ending is some(name) { return :unattachable(name) }
@@ -184,9 +184,8 @@ fn name_without(hyphen: Hyphen, word: [Item]) -> Text {
 // functions apply this at different steps, and each says where it's meant to differ.
 fn stops_ending(char: Char) -> Bool { char is ' ' | '/' or letters.is_punctuation(char) }
 
-// If some characters, whose case has been folded, start with a hyphen and a declared ending,
-// returns how many those are. This runs before exceptions are found, so nothing hides a stop from
-// it.
+// Returns the size of the declared ending, with its hyphen, that some case-folded characters start
+// with. This runs before exceptions are found, so it stops at any such character.
 pub fn declared_size(folded: [Char], notation: Notation) -> Int? {
   index = (try find_hyphen(try folded.first(), folded.get(1))).index
   rest = folded[index + 1..]

@@ -17,6 +17,13 @@ data Marked { items: [Item], taken: List<Bool> } where taken.size == items.size
 // pairs that it's in.
 pub fn share(edit choices: List<Choice>) -> Shared {
   require choices.size > 1
+  spec first = (old choices)[0].items
+  spec final = (old choices)[(old choices).size - 1].items
+
+  claim result.opening <= first.size
+    and every item in first[..result.opening] { item.is_opening_mark() }
+  claim result.closing <= final.size
+    and every item in final[final.size - result.closing..] { item.is_closing_mark() }
   claim choices.size == (old choices).size
   claim every index, choice in old choices { only_loses_marks(choice.items, choices[index].items) }
 
