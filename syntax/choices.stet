@@ -19,6 +19,18 @@ pub fn Choice.inside_frame(self) -> [Item] {
   @items[@frame.lifted..]
 }
 
+pub fn Frame.around(self, items: [Item]) -> List<Item> {
+  claim holds_all(result, items)
+
+  // Deeply nested pairs make long frames, and a list that grew would waste as much again.
+  var framed = List<Item>()
+  framed.reserve(@opening.size + items.size + @closing.size)
+  framed.extend(@opening)
+  framed.extend(items)
+  framed.extend(@closing)
+  framed
+}
+
 // Whether an ending comes after a pair that its word is in has closed, as in "actor/-tress"/-trix.
 pub fn Frame.is_outside(self, word: Frame) -> Bool { @opening.size < word.opening.size }
 

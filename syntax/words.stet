@@ -80,9 +80,7 @@ fn stem_of(word: Choice, hanging: [Choice], notation: Notation) -> Stem fails Pa
   }
 
   items = word.inside_frame()
-  if hanging.is_empty() {
-    return Stem { head: [], tails: [word.frame.opening[..] + items + word.frame.closing[..]] }
-  }
+  if hanging.is_empty() { return Stem { head: [], tails: [word.frame.around(items)] } }
 
   base = Base.new(items)
   var tails: List<Tail> = [Tail { items: base.tail(), frame: word.frame }]
